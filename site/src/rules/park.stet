@@ -89,9 +89,10 @@ pub fn slope_at(place: Point) -> Point {
 }
 
 // Lumps too small to see, which nudge a wheel to the right or the left. They belong to the place,
-// so a bicycle that comes the same way meets the same ones.
+// so a bicycle that comes the same way meets the same ones. They lie across the park, since a
+// wheel that ran along one would be steered as if by a rut.
 pub fn bump_at(place: Point) -> F64 {
-  ripples = (2.1 * place.y + 0.7 * place.x).sin() + (1.5 * place.y - 1.9 * place.x).sin()
+  ripples = (2.1 * place.y + 0.7 * place.x).sin() + (1.5 * place.y - 0.5 * place.x).sin()
   surface_at(place).roughness * ripples / 2.0
 }
 
