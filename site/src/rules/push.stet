@@ -2,7 +2,7 @@
 // is in kilometers an hour.
 pub const widest_heading = 40.0
 pub const slowest = 6.0
-pub const fastest = 18.0
+pub const fastest = 20.0
 pub const deepest_lean = 6.0
 
 pub type Heading = F64 where -widest_heading <= it <= widest_heading

@@ -1,0 +1,67 @@
+// What a ride aims for: a waiting relative, with a soft hedge near by.
+import vectors { vec2 }
+import ./bicycle { Bicycle }
+import ./park { Point }
+
+// The goals, from the nearest to the farthest. Each relative waits at one of two bearings, which
+// are in degrees, and the middle of the hedge is `hedge_aside` meters to their outer side.
+pub table Relative | title: Str       | meters: Int | left: F64 | right: F64 | hedge_aside: F64 {
+  grandma          | "Grandma"        | 15          | -12.0     | 22.0       | 0.0
+  grandpa          | "Grandpa"        | 25          | -7.0      | 19.0       | 0.0
+  aunt             | "Aunt Rosa"      | 36          | -13.0     | 9.0        | 1.0
+  cousin           | "Cousin Theo"    | 53          | -7.0      | 8.0        | 1.5
+  uncle            | "Uncle Ben"      | 64          | -14.0     | 7.0        | 2.0
+  sister           | "Big sister Mia" | 88          | -8.0      | 7.0        | 2.5
+}
+
+pub type Side = left | right
+pub data Goal { relative: Relative, side: Side }
+
+pub table Outcome | label: Str  | is_safe: Bool {
+  caught          | "Caught"    | true
+  cushioned       | "Cushioned" | true
+  toppled         | "Toppled"   | false
+}
+
+pub const reach = 1.2
+
+// A relative can hold a bicycle that's doing up to this many meters a second, and dodges a faster
+// one. A hedge takes any speed.
+pub const catching_speed = 14.0 / 3.6
+
+// A hedge runs across the park, and has round ends.
+pub const hedge_half_length = 2.2
+pub const hedge_half_depth = 0.5
+const hedge_setback = 3.5
+
+pub fn Goal.bearing(self) -> F64 {
+  if @side == :left { @relative.left } else { @relative.right }
+}
+
+pub fn Goal.place(self) -> Point { park.along(@bearing().to_radians()) * F64(@relative.meters) }
+
+pub fn Goal.hedge(self) -> Point {
+  behind = @place() + park.along(@bearing().to_radians()) * hedge_setback
+  behind + vec2(@relative.hedge_aside * @bearing().sign(), 0.0)
+}
+
+// How a ride ends if the bicycle has come to this, or none if it rolls on.
+pub fn Goal.ending(self, bicycle: Bicycle) -> Outcome? {
+  // A bicycle that's down is never called safe, and one that's up is never called toppled.
+  claim (result == some(Outcome.toppled)) == not bicycle.is_up()
+  claim if result == some(Outcome.caught) { bicycle.speed <= catching_speed }
+
+  if not bicycle.is_up() { return :toppled }
+  if @is_in_reach(bicycle) and bicycle.speed <= catching_speed { return :caught }
+  if @is_in_hedge(bicycle) { return :cushioned }
+  none
+}
+
+pub fn Goal.is_in_reach(self, bicycle: Bicycle) -> Bool {
+  (bicycle.front() - @place()).length() <= reach
+}
+
+fn Goal.is_in_hedge(self, bicycle: Bicycle) -> Bool {
+  offset = bicycle.front() - @hedge()
+  max(offset.x.abs() - hedge_half_length, 0.0).hypot(offset.y) <= hedge_half_depth
+}

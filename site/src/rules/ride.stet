@@ -1,0 +1,71 @@
+// One ride, from letting go to its end. All of it is worked out at the moment of release, and the
+// page only plays it back.
+import math
+import ./bicycle { Bicycle, ticks_a_second }
+import ./goal { Goal, Outcome }
+import ./push { Push }
+
+// The long grass round the park ends a ride well before this, which is a minute and a half.
+const most_ticks = 9000
+
+// `moments` has the bicycle at each tick.
+pub type Ride {
+  pub readonly push: Push,
+  pub readonly goal: Goal,
+  pub readonly moments: List<Bicycle>,
+  pub readonly outcome: Outcome,
+}
+  // Nothing steers the bicycle. It starts as it was pushed, and each moment follows from the one
+  // before, whatever the goal is.
+  claim @moments.size >= 1 and identical(@moments[0], Bicycle.released(@push))
+  claim every i in 1..@moments.size { identical(@moments[i], @moments[i - 1].rolled()) }
+  // The first thing that ends the ride is its outcome.
+  claim every i in 0..@moments.size - 1 { @goal.ending(@moments[i]) is none }
+  claim @outcome == (@goal.ending(@moments[@moments.size - 1]) else Outcome.toppled)
+  claim @goal.ending(@moments[@moments.size - 1]) is not none or @moments.size > most_ticks
+
+pub fn Ride.new(push: Push, goal: Goal) -> Ride {
+  claim identical(result.push, push) and result.goal == goal
+  claim terminates
+
+  var bicycle = Bicycle.released(push)
+  var moments: List<Bicycle> = [bicycle]
+  while goal.ending(bicycle) is none and moments.size <= most_ticks {
+    bicycle = bicycle.rolled()
+    moments.push(bicycle)
+  }
+
+  Ride { push, goal, moments, outcome: goal.ending(bicycle) else :toppled }
+}
+
+pub fn Ride.end(self) -> Bicycle { @moments[@moments.size - 1] }
+
+pub fn Ride.seconds(self) -> F64 { F64(@moments.size - 1) / ticks_a_second }
+
+// The length of the rear wheel's track.
+pub fn Ride.meters(self) -> F64 {
+  math.sum_of(@moments[..@moments.size - 1], moment => moment.speed) / ticks_a_second
+}
+
+// The last tick that has come this long after release.
+pub fn Ride.tick_at(self, seconds: F64) -> Int {
+  (seconds * ticks_a_second).to_int_clamped(0, @moments.size - 1)
+}
+
+// The bicycle this long after release, which may be between two ticks.
+pub fn Ride.at(self, seconds: F64) -> Bicycle {
+  tick = @tick_at(seconds)
+  next = @moments.get(tick + 1) else return @end()
+  share = max(seconds * ticks_a_second - F64(tick), 0.0)
+  @moments[tick] + (next - @moments[tick]) * share
+}
+
+// No goal draws the bicycle toward itself. Two rides from one push go the same way for as long as
+// they both last.
+pub proof fn goal_never_steers(one: Ride, other: Ride, tick: Int) {
+  require identical(one.push, other.push)
+  require 0 <= tick < min(one.moments.size, other.moments.size)
+  claim identical(one.moments[tick], other.moments[tick])
+
+  if tick > 0 { goal_never_steers(one, other, tick - 1) }
+}

@@ -1,0 +1,43 @@
+import ./goal { Relative, Side }
+import ./samples { catching, feeble }
+
+const grandma = Goal { relative: :grandma, side: :left }
+
+test "every relative can be reached on both sides, but not by the same push" {
+  (relative, side) = (each(Relative.all), each(Side.all))
+  push = catching(Goal { relative, side })
+  for waiting in Side.all {
+    expect (Ride(push, Goal { relative, side: waiting }).outcome == :caught) == (waiting == side)
+  }
+}
+
+test "a push that's too hard goes past Grandma into the hedge, and a feeble one topples" {
+  expect Ride(Push { heading: -12.0, speed: 20.0 }, grandma).outcome == :cushioned
+  expect Ride(feeble, grandma).outcome == :toppled
+}
+
+test "a straight ride is as long as the line to its end" {
+  ride = Ride(Push { heading: -12.0, speed: 20.0 }, grandma)
+  expect ride.meters().is_near(ride.end().place.length(), 0.01)
+}
+
+test "playback goes between ticks, and holds at each end" {
+  ride = Ride(Push { speed: 18.0 }, grandma)
+  expect ride.at(0.005).place.y.is_near(0.025, 1e-9)
+  expect ride.at(-1.0) == ride.moments[0]
+  expect ride.at(1000.0) == ride.end()
+}
+
+// Spreads three bytes over all that the controls allow.
+fn any_push(heading: u8, speed: u8, lean: u8) -> Push {
+  Push {
+    heading: F64(heading) * 80.0 / 255.0 - 40.0,
+    speed: F64(speed) * 14.0 / 255.0 + 6.0,
+    lean: F64(lean) * 12.0 / 255.0 - 6.0,
+  }
+}
+
+test "a ride ends by itself, long before the limit" (heading: u8, speed: u8, lean: u8, goal: Goal) {
+  ride = Ride(any_push(heading, speed, lean), goal)
+  expect ride.seconds() < 60.0 and ride.end().place.is_finite()
+}

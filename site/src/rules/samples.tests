@@ -1,0 +1,22 @@
+// Pushes that the tests share.
+import ./goal { Goal, Relative, Side }
+import ./push { Push }
+
+pub const feeble: Push = Push { speed: 6.0 }
+
+pub fn catching(goal: Goal) -> Push { catching_at(goal.relative, goal.side) }
+
+table catching_at(relative: Relative, side: Side) -> Push {
+  :grandma | :left  => Push { heading: -12.0, speed: 13.0 }
+  :grandma | :right => Push { heading: 22.0, speed: 14.0 }
+  :grandpa | :left  => Push { heading: -7.0, speed: 14.0 }
+  :grandpa | :right => Push { heading: 20.0, speed: 15.0 }
+  :aunt    | :left  => Push { heading: -26.0, speed: 20.0, lean: 2.0 }
+  :aunt    | :right => Push { heading: 16.0, speed: 13.0, lean: -1.0 }
+  :cousin  | :left  => Push { heading: -15.0, speed: 15.0, lean: 1.0 }
+  :cousin  | :right => Push { heading: 25.0, speed: 20.0, lean: -2.0 }
+  :uncle   | :left  => Push { heading: -2.0, speed: 18.0, lean: -2.0 }
+  :uncle   | :right => Push { heading: 6.0, speed: 12.0 }
+  :sister  | :left  => Push { heading: -5.0, speed: 17.0, lean: -1.0 }
+  :sister  | :right => Push { heading: -5.0, speed: 15.0, lean: 2.0 }
+}
