@@ -1,0 +1,107 @@
+// The record of the afternoon. Only the rides are kept. Where the goal stands and how the family is
+// doing are both read from them, so they can't disagree.
+import ./goal { Goal, Outcome, Relative }
+import ./push { Push }
+import ./ride { Ride }
+
+pub data Entry { push: Push, goal: Goal, outcome: Outcome, meters: F64 }
+
+pub type Afternoon { pub readonly rides: List<Entry> }
+  // Each ride aimed for the goal that those before it had earned.
+  claim every i in 0..@rides.size { @rides[i].goal == goal_after(@rides[..i]) }
+
+pub fn Afternoon.new() -> Afternoon {
+  claim result.rides.is_empty()
+  claim every other: Relative { result.goal().relative.meters <= other.meters }
+
+  Afternoon { rides: [] }
+}
+
+// Rides to the present goal, and records how that went.
+pub fn Afternoon.let_go(edit self, push: Push) -> Ride {
+  claim identical(result.push, push) and result.goal == old @goal()
+
+  // The ride is recorded once, under its own outcome, and the earlier ones are left alone.
+  spec before = old @rides
+  claim @rides.size == before.size + 1 and identical(@rides[..before.size], before[..])
+  claim @rides[before.size].outcome == result.outcome
+  claim identical(@rides[before.size].push, push)
+  claim every outcome: Outcome {
+    @count(outcome) == (old self).count(outcome) + (if outcome == result.outcome { 1 } else { 0 })
+  }
+
+  // The goal moves away only after two safe rides in a row, and never comes nearer.
+  spec relative = result.goal.relative
+  spec is_second_safe = result.outcome != :toppled
+    and before.size >= 1
+    and before[before.size - 1].outcome != :toppled
+    and before[before.size - 1].goal.relative == relative
+  claim @goal().relative.meters >= relative.meters
+  claim (@goal().relative.meters > relative.meters) == (is_second_safe and relative != :sister)
+
+  // Nobody is skipped, and after a fall the child gets another try at just the same goal.
+  claim Int(@goal().relative) <= Int(relative) + 1
+  claim if result.outcome == :toppled { @goal() == result.goal }
+
+  ride = Ride(push, @goal())
+  @rides.push(Entry { push, goal: ride.goal, outcome: ride.outcome, meters: ride.meters() })
+  ride
+}
+
+pub fn Afternoon.goal(self) -> Goal { goal_after(@rides) }
+
+pub fn Afternoon.count(self, outcome: Outcome) -> Int {
+  @rides.count(ride => ride.outcome == outcome)
+}
+
+// Every ride is counted as exactly one of the three.
+pub proof fn counts_add_up(afternoon: Afternoon) {
+  claim afternoon.count(:caught) + afternoon.count(:cushioned) + afternoon.count(:toppled)
+    == afternoon.rides.size
+}
+
+// How many of the two safe rides in a row have been made to the present relative. It only gets to
+// two at the last of them, where there's nobody farther to move on to.
+pub fn Afternoon.streak(self) -> Int {
+  last = @rides.last() else return 0
+  if not last.outcome.is_safe or last.goal.relative != @goal().relative { return 0 }
+  if ends_with_safe_pair(@rides) { 2 } else { 1 }
+}
+
+// How many rides it took to reach the last relative twice in a row, if that's been done.
+pub fn Afternoon.rides_to_learn(self) -> Int? {
+  for i, ride in @rides {
+    if ride.goal.relative == :sister and ends_with_safe_pair(@rides[..i + 1]) { return i + 1 }
+  }
+
+  none
+}
+
+// The same push always makes the same ride. So the goal changes sides after each safe one, and the
+// second of a pair has to be found afresh.
+fn goal_after(rides: [Entry]) -> Goal {
+  last = rides.last() else return Goal { relative: :grandma, side: :left }
+  if not last.outcome.is_safe { return last.goal }
+  Goal {
+    relative: if ends_with_safe_pair(rides) {
+      farther(last.goal.relative)
+    } else {
+      last.goal.relative
+    },
+    side: if last.goal.side == :left { :right } else { :left },
+  }
+}
+
+fn ends_with_safe_pair(rides: [Entry]) -> Bool {
+  if rides.size < 2 { return false }
+  (first, second) = (rides[rides.size - 2], rides[rides.size - 1])
+  first.outcome.is_safe and second.outcome.is_safe and first.goal.relative == second.goal.relative
+}
+
+table farther(relative: Relative) -> Relative {
+  :grandma          => :grandpa
+  :grandpa          => :aunt
+  :aunt             => :cousin
+  :cousin           => :uncle
+  :uncle or :sister => :sister
+}
