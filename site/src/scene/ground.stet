@@ -1,0 +1,137 @@
+// The shapes that lie on the ground. They're made from the same plan that the bicycle rolls over.
+import math { tau }
+import random
+import vectors { vec2 }
+import ../rules/park { Bank, Mound, Point, Surface, lawn_center, lawn_radii }
+import ./camera { Spot, on_ground }
+
+pub data Shape { color: Literal, corners: List<Spot> }
+
+// Tufts of one kind. Flowers are dots, and the rest are blades.
+pub data Growth { color: Literal, height: F64, is_flower: Bool = false, roots: List<Spot> }
+
+pub table color_of(surface: Surface) -> Literal {
+  :path       => "#e6d5b0"
+  :lawn       => "#93c263"
+  :long_grass => "#6b9c4c"
+  :sand       => "#f3d68c"
+}
+
+const sunlit: Literal = "rgb(255 250 190 / 0.055)"
+const shaded: Literal = "rgb(20 75 70 / 0.03)"
+
+// These are in the order to paint them in.
+pub fn shapes() -> List<Shape> {
+  var all: List<Shape> = [strip(color_of(:lawn), -lawn_radii.x, lawn_radii.x)]
+  for x in -27..27 by 4 { all.push(strip("#9cc96b", F64(x), F64(x + 2))) }
+  for patch in park.patches {
+    all.push(oval(color_of(patch.surface), patch.center, patch.radii))
+  }
+
+  all.push(path("#c9bd8b", park.path_width + 0.2))
+  all.push(path(color_of(:path), park.path_width))
+  for layer in 1..=7 {
+    share = F64(layer) / 7.0
+    for bank in park.banks { all.push(bank_shade(bank, share)) }
+    for mound in park.mounds { all.extend(mound_shades(mound, share)) }
+  }
+
+  all
+}
+
+pub fn oval(color: Literal, center: Point, radii: Point) -> Shape {
+  Shape {
+    color,
+    corners: List.filled_by(36, i => on_ground(center + park.along(tau * F64(i) / 36.0) * radii)),
+  }
+}
+
+// The part of the lawn between two values of x.
+fn strip(color: Literal, left: F64, right: F64) -> Shape {
+  steps = (right - left).to_int_clamped(1, 100) * 2
+  far = List.filled_by(steps + 1, i => lawn_edge(left + (right - left) * F64(i) / F64(steps), 1.0))
+  near =
+    List.filled_by(steps + 1, i => lawn_edge(right + (left - right) * F64(i) / F64(steps), -1.0))
+  places = far + between(far[steps], near[0]) + near + between(near[steps], far[0])
+  Shape { color, corners: places.map(place => on_ground(place)) }
+}
+
+// `end` is 1 for the far edge, and -1 for the near one.
+fn lawn_edge(x: F64, end: F64) -> Point {
+  vec2(x, lawn_center.y + end * lawn_radii.y * max(1.0 - (x / lawn_radii.x).powi(4), 0.0).pow(0.25))
+}
+
+// Enough places along a straight line for it to follow the slopes.
+fn between(from: Point, to: Point) -> List<Point> {
+  List.filled_by(41, i => from.mix(to, F64(i) / 40.0))
+}
+
+fn path(color: Literal, width: F64) -> Shape {
+  start = lawn_center.y - lawn_radii.y
+  ys = List.filled_by(109, i => start + 2.0 * lawn_radii.y * F64(i) / 108.0)
+  left = ys.map(y => on_ground(vec2(park.path_x(y) - width / 2.0, y)))
+  right = ys.map(y => on_ground(vec2(park.path_x(y) + width / 2.0, y)))
+  Shape { color, corners: left + right.reversed() }
+}
+
+// Faint layers of each size pile up, so that the shade is deepest where the slope is steepest.
+fn bank_shade(bank: Bank, share: F64) -> Shape {
+  middle = (bank.top + bank.bottom) / 2.0
+  half = (bank.bottom - bank.top) * 0.46 * share.sqrt()
+  top = between(vec2(-60.0, middle - half), vec2(60.0, middle - half))
+  bottom = between(vec2(60.0, middle + half), vec2(-60.0, middle + half))
+  places = top + [vec2(160.0, middle)] + bottom + [vec2(-160.0, middle)]
+  Shape { color: shaded, corners: places.map(place => on_ground(place)) }
+}
+
+// The sun is on the left.
+fn mound_shades(mound: Mound, share: F64) -> List<Shape> {
+  radii = vec2(0.5, 0.8) * (mound.radius * share.sqrt())
+  [
+    oval(shaded, mound.center + vec2(mound.radius * 0.45, 0.0), radii),
+    oval(sunlit, mound.center - vec2(mound.radius * 0.25, 0.0), radii * vec2(1.3, 1.0)),
+  ]
+}
+
+pub fn growths() -> List<Growth> {
+  var rng = random.new(7)
+  [
+    Growth { color: "#7fb255", height: 0.09, roots: scattered(edit rng, 9000, :lawn) },
+    Growth { color: "#568a40", height: 0.4, roots: tall_roots(edit rng) },
+    Growth { color: "#8db35a", height: 0.5, roots: tall_roots(edit rng) },
+    Growth {
+      color: "#fffdf2",
+      height: 0.06,
+      is_flower: true,
+      roots: scattered(edit rng, 1500, :lawn),
+    },
+    Growth {
+      color: "#f9d648",
+      height: 0.06,
+      is_flower: true,
+      roots: scattered(edit rng, 600, :lawn),
+    },
+  ]
+}
+
+// The patches that a ride may meet get more tufts than the meadow does.
+fn tall_roots(edit rng: random.Rng) -> List<Spot> {
+  var roots = scattered(edit rng, 900, :long_grass)
+  for patch in park.patches {
+    roots.extend(scattered(edit rng, 70, :long_grass, patch.center, patch.radii))
+  }
+
+  roots
+}
+
+// Throws seeds over a box, and keeps those that land on the surface.
+fn scattered(
+  edit rng: random.Rng,
+  seeds: Size,
+  surface: Surface,
+  center: Point = lawn_center,
+  radii: Point = lawn_radii + 5.0,
+) -> List<Spot> {
+  places = List.filled_by(seeds, _ => center + (vec2(rng.float(), rng.float()) * 2.0 - 1.0) * radii)
+  places.filter(place => park.surface_at(place) == surface).map(place => on_ground(place))
+}
