@@ -13,7 +13,7 @@ pub view Stage() {
 fn animate(canvas: HTMLCanvasElement) {
   pen = canvas.get_context("2d") else return
   scenery = Scenery()
-  camera = Camera { target: vec3(0.0, 6.0, 0.0), heading: 0.0, pitch: 0.26, distance: 18.0 }
+  camera = Camera { target: vec3(0.0, 6.0, 0.0), heading: -0.15, pitch: 0.24, distance: 13.0 }
   loop {
     _ = await Window.next_frame()
     size = fit(canvas, pen)

@@ -14,6 +14,30 @@ pub fn Brush.fill(self, color: Str, add_shapes: fn()) {
   @pen.fill()
 }
 
+// `width` is in pixels.
+pub fn Brush.stroke(self, color: Str, width: F64, add_lines: fn()) {
+  @pen.begin_path()
+  add_lines()
+  @pen.stroke_style = color
+  @pen.line_width = width
+  @pen.line_cap = :round
+  @pen.line_join = :round
+  @pen.stroke()
+}
+
+// The line breaks off wherever it goes behind the camera.
+pub fn Brush.add_line(self, spots: [Spot]) {
+  var is_joined = false
+  for spot in spots {
+    sighting = @lens.see(spot)
+    if sighting?.pixel is some(pixel) {
+      if is_joined { @pen.line_to(pixel.x, pixel.y) } else { @pen.move_to(pixel.x, pixel.y) }
+    }
+
+    is_joined = sighting is not none
+  }
+}
+
 pub fn Brush.add_polygon(self, corners: [Spot]) {
   for i, pixel in @lens.outline(corners) {
     if i == 0 { @pen.move_to(pixel.x, pixel.y) } else { @pen.line_to(pixel.x, pixel.y) }

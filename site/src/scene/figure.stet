@@ -1,0 +1,34 @@
+// All that stands up in the park is built from rods with round ends. A ball is a rod of no length.
+import vectors { Vec3 }
+import ../rules/park { Point }
+import ./camera { Spot, on_ground }
+
+pub data Rod { from: Spot, to: Spot, width: F64, color: Literal }
+
+// No part of a figure is much more than `radius` from its base.
+pub data Figure { base: Spot, radius: F64, rods: List<Rod> }
+
+pub fn rod(from: Spot, to: Spot, width: F64, color: Literal) -> Rod {
+  Rod { from, to, width, color }
+}
+
+pub fn ball(center: Spot, width: F64, color: Literal) -> Rod { rod(center, center, width, color) }
+
+pub fn Rod.middle(self) -> Spot { @from.mix(@to, 0.5) }
+
+pub fn Rod.moved(self, move: fn(Spot) -> Spot) -> Rod {
+  Rod { ..self, from: move(@from), to: move(@to) }
+}
+
+// Stands a model in the park. In the model, x is to its right, y is ahead of it and z is up.
+pub fn placed(model: [Rod], place: Point, heading: F64 = 0.0, scale: F64 = 1.0) -> Figure {
+  (base, right, ahead) = (on_ground(place), park.right_of(heading), park.along(heading))
+  var rods = List<Rod>(), radius = 0.0
+  for part in model {
+    standing = part.moved(spot => base + Vec3.of(right * spot.x + ahead * spot.y, spot.z) * scale)
+    rods.push(Rod { ..standing, width: part.width * scale })
+    radius = max(radius, (part.middle().length() + part.width) * scale)
+  }
+
+  Figure { base, radius, rods }
+}

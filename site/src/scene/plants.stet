@@ -1,0 +1,60 @@
+// The trees round the park, and the hedge.
+import math { tau }
+import random
+import vectors { vec3 }
+import ../rules/goal { Goal, hedge_half_depth, hedge_half_length }
+import ../rules/park { Point, lawn_center, lawn_radii }
+import ./figure { Figure, Rod, ball, placed, rod }
+
+table Foliage | shade: Literal | body: Literal | light: Literal {
+  oak         | "#3c7146"      | "#4d8650"     | "#69a05a"
+  lime        | "#5c9048"      | "#74a850"     | "#94c063"
+  beech       | "#35654f"      | "#447a58"     | "#5e9466"
+  maple       | "#b98a3c"      | "#d3a447"     | "#e6c163"
+}
+
+// They stand so deep in the long grass that no bicycle gets to them.
+pub fn trees() -> List<Figure> {
+  var rng = random.new(3)
+  List.filled_by(70, i => {
+    outward = park.along(tau * F64(i) / 70.0)
+    to_edge = (outward.x.powi(4) + outward.y.powi(4)).pow(-0.25)
+    place = lawn_center + outward * to_edge * (lawn_radii + 17.0 + 9.0 * rng.float())
+    tree(
+      place,
+      if i % 9 == 4 { :maple } else { Foliage.all[rng.below(3)] },
+      0.8 + 0.6 * rng.float(),
+    )
+  })
+}
+
+fn tree(place: Point, leaves: Foliage, scale: F64) -> Figure {
+  model = [
+    rod(vec3(0.0, 0.0, 0.1), vec3(0.0, 0.0, 3.0), 0.55, "#6d5340"),
+    ball(vec3(1.4, 0.6, 4.0), 4.0, leaves.shade),
+    ball(vec3(-1.3, -0.6, 4.1), 3.9, leaves.body),
+    ball(vec3(0.2, 0.2, 5.7), 4.3, leaves.body),
+    ball(vec3(-0.7, -0.8, 5.9), 2.7, leaves.light),
+  ]
+  placed(model, place, scale: scale)
+}
+
+// It grows in pots, which is how it follows the family down the park. It shakes for a moment after
+// it's hit.
+pub fn hedge(goal: Goal, seconds_since_hit: F64?) -> Figure {
+  var model = List<Rod>()
+  for bush in -4..=4 {
+    x = hedge_half_length * F64(bush) / 4.0
+    sway = seconds_since_hit.map(t => 0.3 * (-2.5 * t).exp() * (t * (13.0 + x)).sin()) else 0.0
+    top = 0.95 + 0.06 * (x * 5.0).sin()
+    leaves = if bush % 2 == 0 { Foliage.oak } else { Foliage.beech }
+    model.extend([
+      rod(vec3(x, 0.0, 0.12), vec3(x, 0.0, 0.3), 0.4, "#c0714a"),
+      rod(vec3(x, 0.0, 0.66), vec3(x, sway, top), 2.0 * hedge_half_depth, leaves.body),
+      ball(vec3(x - 0.08, sway - 0.2, top + 0.2), 0.5, leaves.light),
+      ball(vec3(x + 0.15, sway - 0.5, 0.8 + 0.25 * (x * 9.0).cos()), 0.11, "#fbd5df"),
+    ])
+  }
+
+  placed(model, goal.hedge())
+}
