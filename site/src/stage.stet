@@ -1,10 +1,15 @@
 // The canvas, and the loop that keeps it painted.
 import browser
-import vectors { vec2, vec3 }
+import vectors { vec2 }
 import ./paint/brush { Brush }
 import ./paint/picture { Scenery }
 import ./rules/park { Point }
-import ./scene/camera { Camera, Lens }
+import ./scene/camera { Lens }
+import ./scene/shots
+import ./scene/playback { Playback }
+import ./rules/goal { Goal }
+import ./rules/ride { Ride }
+import ./rules/push { Push }
 
 pub view Stage() {
   <canvas role="img" aria-label="The park" on.mount={await animate(element)}></canvas>
@@ -13,11 +18,24 @@ pub view Stage() {
 fn animate(canvas: HTMLCanvasElement) {
   pen = canvas.get_context("2d") else return
   scenery = Scenery()
-  camera = Camera { target: vec3(0.0, 6.0, 0.0), heading: -0.15, pitch: 0.24, distance: 13.0 }
+  goal = Goal { relative: :grandma, side: :left }
+  var playback = Playback(Ride(Push { heading: -12.0, speed: 13.0 }, goal))
+  var camera = shots.aiming(goal)
+  var last_frame = await Window.next_frame()
   loop {
-    _ = await Window.next_frame()
-    size = fit(canvas, pen)
-    picture.paint(Brush { pen, lens: Lens(camera, size) }, scenery)
+    now = await Window.next_frame()
+
+    // A hidden tab gets no frames, so a long gap counts as a short one.
+    seconds = min(now - last_frame, 250.0) / 1000.0
+    last_frame = now
+    playback.seconds += seconds
+    camera += (shots.following(playback) - camera) * (1.0 - (-3.0 * seconds).exp())
+    picture.paint(
+      Brush { pen, lens: Lens(camera, fit(canvas, pen)) },
+      scenery,
+      playback,
+      now / 1000.0,
+    )
   }
 }
 

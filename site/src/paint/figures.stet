@@ -7,8 +7,8 @@ import ../scene/camera { Spot }
 import ../scene/figure { Figure, Rod }
 import ./brush { Brush }
 
-// `cast` is where the shadow of something one meter high ends.
-pub fn paint_figures(brush: Brush, figures: [Figure], cast: Point) {
+// `slant` is where the shadow of something one meter high ends.
+pub fn paint_figures(brush: Brush, figures: [Figure], slant: Point) {
   lens = brush.lens
   var in_view = figures.filter(
     figure => lens.see(figure.base) is some(seen) and lens.frames(seen, figure.radius * 3.0)
@@ -16,7 +16,7 @@ pub fn paint_figures(brush: Brush, figures: [Figure], cast: Point) {
   in_view.sort_by(figure => -lens.depth(figure.base))
   for figure in in_view {
     brush.fill("rgb(25 60 55 / 0.22)", () => {
-      for rod in figure.rods { brush.add_polygon(shadow(rod, figure.base.z, cast)) }
+      for rod in figure.rods { brush.add_polygon(shadow(rod, figure.base.z, slant)) }
     })
   }
 
@@ -38,9 +38,9 @@ fn paint_rod(brush: Brush, rod: Rod) {
 
 const compass: List<Point> = List.filled_by(14, i => park.along(tau * F64(i) / 14.0))
 
-fn shadow(rod: Rod, ground: F64, cast: Point) -> List<Spot> {
-  from = rod.from.xy() + cast * (rod.from.z - ground)
-  to = rod.to.xy() + cast * (rod.to.z - ground)
+fn shadow(rod: Rod, ground: F64, slant: Point) -> List<Spot> {
+  from = rod.from.xy() + slant * (rod.from.z - ground)
+  to = rod.to.xy() + slant * (rod.to.z - ground)
   compass.map(outward => {
     end = if outward.dot(to - from) > 0.0 { to } else { from }
     Vec3.of(end + outward * (rod.width / 2.0), ground)

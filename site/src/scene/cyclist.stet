@@ -5,13 +5,14 @@ import ../rules/bicycle { Bicycle, design }
 import ../rules/park { Point }
 import ./camera { Spot }
 import ./figure { Figure, Rod, ball, placed, rod }
-import ./people { skin }
+import ./people { child, skin }
 
 const paintwork: Literal = "#d93a2b"
 const chrome: Literal = "#d9dde0"
 const rubber: Literal = "#33302e"
-const raincoat: Literal = "#f9c732"
-const leggings: Literal = "#2f6f8f"
+const raincoat: Literal = child.shirt
+const leggings: Literal = child.trousers
+const helmet: Literal = child.hair
 
 const radius = design.rear_wheel.radius
 const rear_hub: Spot = vec3(0.0, 0.0, radius)
@@ -104,7 +105,7 @@ fn body(hips: Spot, chest: Spot) -> List<Rod> {
   [
     rod(hips + vec3(0.0, 0.0, 0.04), chest, 0.25, raincoat),
     ball(head + vec3(0.0, 0.03, 0.0), 0.2, skin),
-    ball(head + vec3(0.0, -0.02, 0.05), 0.25, "#1fa6a0"),
+    ball(head + vec3(0.0, -0.02, 0.05), 0.25, helmet),
   ]
 }
 

@@ -15,6 +15,7 @@ pub data Look {
   scale: F64 = 1.0,
 }
 
+pub const child: Look = Look { shirt: "#f9c732", trousers: "#2f6f8f", hair: "#1fa6a0", scale: 0.66 }
 pub const parent: Look = Look { shirt: "#3f7fb5", trousers: "#3b4558", hair: "#4a3226" }
 
 pub table look_of(relative: Relative) -> Look {
@@ -32,6 +33,14 @@ pub Pose is vector
 
 pub const at_ease: Pose = mirrored(vec3(0.3, 0.05, 0.85))
 pub const arms_open: Pose = Pose { ..mirrored(vec3(0.7, 0.45, 1.0)), stoop: 0.6 }
+pub const holding: Pose = Pose { ..mirrored(vec3(0.2, 0.75, 0.82)), stoop: 1.0 }
+pub const cheering: Pose = mirrored(vec3(0.5, 0.05, 1.9))
+
+pub const pushing: Pose = Pose {
+  left_hand: vec3(-0.3, 0.4, 0.8),
+  right_hand: vec3(0.48, 0.7, 0.68),
+  stoop: 0.9,
+}
 
 fn mirrored(right_hand: Spot) -> Pose {
   Pose { left_hand: right_hand * vec3(-1.0, 1.0, 1.0), right_hand }

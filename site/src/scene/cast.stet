@@ -1,0 +1,81 @@
+// Where everyone is at each moment of a ride, and what they're doing. People move to suit the
+// bicycle, and never the other way round.
+import math { pi }
+import vectors { vec3 }
+import ../rules/park { Point, along, ease, right_of }
+import ./cyclist { cyclist }
+import ./figure { Figure }
+import ./people { Pose, arms_open, at_ease, cheering, holding, person, pushing }
+import ./plants
+import ./playback { Playback }
+
+// `clock` is in seconds, and runs even while the ride is waiting to start.
+pub fn cast(playback: Playback, clock: F64) -> List<Figure> {
+  is_hit = playback.is_over() and playback.ride.outcome == :cushioned
+  hedge = plants.hedge(playback.ride.goal, if is_hit { playback.seconds_past_end() } else { none })
+  child(playback) + [parent(playback), relative(playback, clock), hedge]
+}
+
+// When the bicycle falls, she hops clear of it.
+fn child(playback: Playback) -> List<Figure> {
+  bicycle = playback.bicycle()
+  if playback.ride.outcome.is_safe or not playback.is_over() { return [cyclist(bicycle)] }
+  hop = 1.0 - (-4.0 * playback.seconds_past_end()).exp()
+  pose = Pose {
+    ..cheering.mix(at_ease, playback.seconds_past_end() - 0.4),
+    stride: 0.4 * (hop * 2.0 * pi).sin(),
+  }
+
+  place = bicycle.place + along(bicycle.heading) * (0.2 + 1.3 * hop)
+  turn = pi * ease(playback.seconds_past_end() - 0.6)
+  [cyclist(bicycle, has_rider: false), person(people.child, pose, place, bicycle.heading + turn)]
+}
+
+fn parent(playback: Playback) -> Figure {
+  released = playback.ride.moments[0]
+  forward = along(released.heading)
+  pace = (-2.0 * max(playback.seconds, 0.0)).exp()
+  meters = if playback.seconds < 0.0 {
+    playback.bicycle().place.dot(forward)
+  } else {
+    released.speed * (1.0 - pace) / 2.0
+  }
+
+  var pose = pushing.mix(at_ease, playback.seconds / 2.0)
+  if playback.ride.outcome.is_safe { pose = pose.mix(cheering, playback.seconds_past_end() * 3.0) }
+  pose.stride = 0.42 * pace * (meters * 3.4).sin()
+  person(
+    people.parent,
+    pose,
+    forward * (meters - 0.6) - right_of(released.heading) * 0.5,
+    released.heading,
+  )
+}
+
+fn relative(playback: Playback, clock: F64) -> Figure {
+  (ride, goal) = (playback.ride, playback.ride.goal)
+  look = people.look_of(goal.relative)
+  waving = Pose { ..at_ease, right_hand: vec3(0.5 + 0.16 * (clock * 6.0).sin(), 0.1, 1.85) }
+  ready = waving.mix(arms_open, playback.seconds)
+  facing = goal.bearing().to_radians() + pi
+  if ride.outcome != :caught {
+    return person(look, ready, goal.place() + dodge(playback), facing)
+  }
+
+  end = ride.end()
+  share = (playback.seconds_past_end() + 0.5) / 0.7
+  place = goal.place().mix(end.front() + along(end.heading) * 1.0, ease(share))
+  person(look, ready.mix(holding, share), place, facing + (end.heading + pi - facing) * ease(share))
+}
+
+// The step that a relative takes out of the way of a bicycle that they can't catch.
+fn dodge(playback: Playback) -> Point {
+  place = playback.ride.goal.place()
+  nearest = playback.ride.moments.min_by(moment => (moment.front() - place).length_squared())
+    else panic("a ride has a first moment")
+  room = 1.0 - (nearest.front() - place).length()
+  aside = right_of(nearest.heading)
+  to_come = (place - playback.bicycle().front()).dot(along(nearest.heading))
+  aside * max(room, 0.0).copysign((place - nearest.front()).dot(aside))
+    * ease((3.5 - to_come) / 3.0)
+}
