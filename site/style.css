@@ -19,3 +19,64 @@ main {
 
 .stage { position: relative; overflow: hidden }
 .stage canvas { position: absolute; inset: 0; width: 100%; height: 100% }
+
+/* Cards that float over the park. */
+.panel {
+  display: grid;
+  gap: 0.35rem;
+  padding: 0.8rem 1rem;
+  border-radius: 14px;
+  background: rgb(255 250 238 / 0.93);
+  box-shadow: 0 2px 14px rgb(30 60 40 / 0.18);
+}
+.panel :is(h1, h2, p, ul) { margin: 0 }
+
+.progress { position: absolute; top: 1rem; left: 1rem }
+.progress h1 { font-size: 1.35rem; font-style: italic }
+.goal { display: flex; gap: 0.75rem; justify-content: space-between; align-items: baseline }
+.streak { display: flex; gap: 0.3rem; align-items: center }
+.streak i { width: 1rem; height: 1rem; border: 2px solid var(--ink); border-radius: 50%; transition: background 0.4s }
+.streak i:last-of-type { margin-right: 0.2rem }
+.streak .made { background: #f9c732 }
+.tally { display: flex; gap: 0.8rem; padding: 0.4rem 0 0; border-top: 1px solid #e4dac2; list-style: none; font-size: 0.85rem }
+.tally li { margin: 0 }
+
+.outcome::before {
+  content: "";
+  display: inline-block;
+  width: 0.62em;
+  height: 0.62em;
+  margin-right: 0.35em;
+  border-radius: 50%;
+  background: var(--mark);
+}
+.caught { --mark: #f5b301 }
+.cushioned { --mark: #2b7fc4 }
+.toppled { --mark: #d9482f }
+
+.report { position: absolute; bottom: 1rem; right: 1rem; width: min(21rem, 100% - 2rem); pointer-events: none }
+.report h2 { font-size: 1.5rem }
+
+.controls {
+  display: grid;
+  grid-template-columns: repeat(3, minmax(0, 17rem)) 11rem;
+  gap: 0.25rem 2rem;
+  justify-content: center;
+  align-items: center;
+  padding: 0.9rem 1.5rem;
+}
+.slider { grid-template-columns: auto 1fr; gap: 0.25rem; align-items: center }
+.slider b { text-align: right; font-variant-numeric: tabular-nums; white-space: nowrap }
+.slider input { grid-column: 1 / -1; width: 100%; height: 1.75rem }
+.go { height: 3.25rem; font-size: 1.1rem }
+
+@media (max-width: 760px) {
+  .panel { gap: 0.15rem; padding: 0.5rem 0.7rem; font-size: 0.8rem }
+  .progress { top: 0.5rem; left: 0.5rem }
+  .progress h1, .report h2 { font-size: 1.05rem }
+  .tally { padding-top: 0.2rem; font-size: 0.75rem }
+  .report { bottom: 0.5rem; right: 0.5rem; width: calc(100% - 1rem) }
+  .controls { grid-template-columns: minmax(0, 1fr); padding: 0.6rem 1rem 0.9rem }
+  .slider { grid-template-columns: 4rem minmax(0, 1fr) 5.5rem }
+  .slider input { grid-area: 1 / 2; height: 2.1rem }
+}

@@ -1,10 +1,69 @@
-import test_tabs { css, open_tab, wait }
+import test_tabs { css, wait }
+import ./rules/goal { Goal, Relative, Side }
+import ./rules/push { Push }
+import ./rules/samples { catching, feeble }
+import ./steps { open_park, ride, set_push, standing, tally }
 
-test "the park is painted under a blue sky" with test_tabs {
-  tab = open_tab("/")
-  wait(100ms)
-  (sky, grass) =
-    (tab.color_at(css("canvas"), 640.0, 2.0), tab.color_at(css("canvas"), 100.0, 600.0))
+with test_tabs
+
+test "the park is painted under a blue sky" {
+  tab = open_park()
+  wait(1s)
+  sky = tab.color_at(css("canvas"), 640.0, 2.0)
+  grass = tab.color_at(css("canvas"), 100.0, 600.0)
   expect sky.b > sky.g > sky.r
   expect grass.g > grass.r > grass.b
+}
+
+test "the first press sends her to Grandma, and isn't counted until she gets there" {
+  tab = open_park()
+  expect tab.is_visible("You get one push.")
+  tab.click("Let go")
+  wait(3s)
+  expect tally(tab) == "0 caught, 0 cushioned, 0 toppled"
+  expect tab.is_disabled("Heading") and tab.is_disabled("Speed") and tab.is_disabled("Lean")
+  wait(4s)
+  expect tab.texts(css(".report h2")) == ["Caught"]
+  expect tally(tab) == "1 caught, 0 cushioned, 0 toppled"
+}
+
+test "the sliders say what's been chosen" {
+  tab = open_park()
+  expect (tab.value("Heading"), tab.value("Speed"), tab.value("Lean")) == ("0", "13", "-3")
+  set_push(tab, Push { heading: -7.5, speed: 16.5, lean: 0.3 })
+  expect tab.texts(css(".slider b")) == ["7.5° left", "16.5 km/h", "0.3° right"]
+}
+
+test "the goal moves away after two safe rides in a row, and not after two with a fall between" {
+  tab = open_park()
+  ride(tab, catching(Goal { relative: :grandma, side: :left }))
+  expect tab.is_visible("That's one safe ride. Grandma crosses the park for the second.")
+  ride(tab, feeble)
+  expect standing(tab) == "Grandma, 15 m away | Goal 1 of 6 | 0 of 2 safe rides in a row"
+  ride(tab, catching(Goal { relative: :grandma, side: :right }))
+  expect standing(tab) == "Grandma, 15 m away | Goal 1 of 6 | 1 of 2 safe rides in a row"
+  expect tab.count(css(".streak .made")) == 1
+  ride(tab, Push { heading: -12.0, speed: 20.0 })
+  expect tab.is_visible("Two in a row! Now Grandpa is waiting, 25 m away.")
+  expect standing(tab) == "Grandpa, 25 m away | Goal 2 of 6 | 0 of 2 safe rides in a row"
+  expect tally(tab) == "2 caught, 1 cushioned, 1 toppled"
+}
+
+test "a double click starts one ride, and doesn't skip it" {
+  tab = open_park()
+  tab.double_click("Let go")
+  tab.click("Skip to the end")
+  tab.click("Next ride")
+  expect tally(tab) == "1 caught, 0 cushioned, 0 toppled"
+}
+
+test "the whole afternoon can be played to its end" {
+  set_time_limit(120s)
+  tab = open_park()
+  for relative in Relative.all {
+    for side in Side.all { ride(tab, catching(Goal { relative, side })) }
+  }
+
+  expect tab.is_visible("Two in a row, the whole length of the park. She can ride!")
+  expect tally(tab) == "12 caught, 0 cushioned, 0 toppled"
 }

@@ -13,3 +13,23 @@ pub data Push { heading: Heading = 0.0, speed: Speed, lean: Lean = 0.0 }
 
 pub fn from_kmh(speed: F64) -> F64 { speed / 3.6 }
 pub fn to_kmh(meters_a_second: F64) -> F64 { meters_a_second * 3.6 }
+
+// These take the nearest value that the controls offer.
+pub fn Push.with_heading(self, degrees: F64) -> Push {
+  Push { ..self, heading: nearest(degrees, 2.0, -widest_heading, widest_heading) }
+}
+
+pub fn Push.with_speed(self, kmh: F64) -> Push {
+  Push { ..self, speed: nearest(kmh, 2.0, slowest, fastest) }
+}
+
+pub fn Push.with_lean(self, degrees: F64) -> Push {
+  Push { ..self, lean: nearest(degrees, 10.0, -deepest_lean, deepest_lean) }
+}
+
+fn nearest(wanted: F64, steps_a_unit: F64, low: F64, high: F64) -> F64 {
+  ((wanted * steps_a_unit).round() / steps_a_unit).clamp(low, high)
+}
+
+expect Push { speed: 9.0 }.with_heading(-77.0).with_speed(12.3).with_lean(0.1 + 0.2)
+  == Push { heading: -40.0, speed: 12.5, lean: 0.3 }

@@ -47,6 +47,11 @@ pub fn Ride.meters(self) -> F64 {
   math.sum_of(@moments[..@moments.size - 1], moment => moment.speed) / ticks_a_second
 }
 
+pub fn Ride.nearest_to_relative(self) -> Bicycle {
+  place = @goal.place()
+  @moments.min_by(moment => (moment.front() - place).length()) else panic("a ride has a moment")
+}
+
 // The last tick that has come this long after release.
 pub fn Ride.tick_at(self, seconds: F64) -> Int {
   (seconds * ticks_a_second).to_int_clamped(0, @moments.size - 1)

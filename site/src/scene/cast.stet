@@ -71,8 +71,7 @@ fn relative(playback: Playback, clock: F64) -> Figure {
 // The step that a relative takes out of the way of a bicycle that they can't catch.
 fn dodge(playback: Playback) -> Point {
   place = playback.ride.goal.place()
-  nearest = playback.ride.moments.min_by(moment => (moment.front() - place).length_squared())
-    else panic("a ride has a first moment")
+  nearest = playback.ride.nearest_to_relative()
   room = 1.0 - (nearest.front() - place).length()
   aside = right_of(nearest.heading)
   to_come = (place - playback.bicycle().front()).dot(along(nearest.heading))

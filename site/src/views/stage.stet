@@ -1,15 +1,12 @@
 // The canvas, and the loop that keeps it painted.
 import browser
 import vectors { vec2 }
-import ./paint/brush { Brush }
-import ./paint/picture { Scenery }
-import ./rules/park { Point }
-import ./scene/camera { Lens }
-import ./scene/shots
-import ./scene/playback { Playback }
-import ./rules/goal { Goal }
-import ./rules/ride { Ride }
-import ./rules/push { Push }
+import ../game
+import ../paint/brush { Brush }
+import ../paint/picture { Scenery }
+import ../rules/park { Point }
+import ../scene/camera { Camera, Lens }
+import ../scene/shots
 
 pub view Stage() {
   <canvas role="img" aria-label="The park" on.mount={await animate(element)}></canvas>
@@ -18,9 +15,7 @@ pub view Stage() {
 fn animate(canvas: HTMLCanvasElement) {
   pen = canvas.get_context("2d") else return
   scenery = Scenery()
-  goal = Goal { relative: :grandma, side: :left }
-  var playback = Playback(Ride(Push { heading: -12.0, speed: 13.0 }, goal))
-  var camera = shots.aiming(goal)
+  var camera = wanted_camera()
   var last_frame = await Window.next_frame()
   loop {
     now = await Window.next_frame()
@@ -28,14 +23,22 @@ fn animate(canvas: HTMLCanvasElement) {
     // A hidden tab gets no frames, so a long gap counts as a short one.
     seconds = min(now - last_frame, 250.0) / 1000.0
     last_frame = now
-    playback.seconds += seconds
-    camera += (shots.following(playback) - camera) * (1.0 - (-3.0 * seconds).exp())
+    game.pass_time(seconds)
+    camera += (wanted_camera() - camera) * (1.0 - (-3.0 * seconds).exp())
     picture.paint(
       Brush { pen, lens: Lens(camera, fit(canvas, pen)) },
       scenery,
-      playback,
+      game.playback,
       now / 1000.0,
     )
+  }
+}
+
+fn wanted_camera() -> Camera {
+  if game.phase == :aiming {
+    shots.aiming(game.afternoon.goal())
+  } else {
+    shots.following(game.playback)
   }
 }
 

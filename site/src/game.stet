@@ -1,0 +1,52 @@
+// The page's state: the afternoon so far, the next push, and the ride that's being shown.
+import ./rules/afternoon { Afternoon }
+import ./rules/push { Push }
+import ./rules/ride { Ride }
+import ./scene/playback { Playback }
+
+pub type Phase = aiming | riding | arrived
+
+var recorded = Afternoon()
+
+// The first push curves to Grandma, so that one press shows what the page is about.
+pub var push = Push { speed: 13.0, lean: -3.0 }
+
+var playing: Playback? = none
+
+// A ride is recorded as it starts. So as not to give its end away, this is shown until it's over.
+var before_ride = Afternoon()
+
+pub live phase: Phase = match @playing {
+  none => :aiming
+  some(shown) => if shown.is_over() { :arrived } else { :riding }
+}
+
+pub live afternoon = if @phase == :riding { @before_ride } else { @recorded }
+
+live ready = Playback(Ride(@push, @recorded.goal()))
+pub live playback = @playing else @ready
+
+// Once she's been let go, it's too late to change the push.
+pub fn choose(take next: Push) {
+  if @phase == :riding { return }
+  @push = next
+  @playing = none
+}
+
+// Does whatever the main button offers.
+pub fn go_on() {
+  match @phase {
+    :aiming => let_go()
+    :riding => if edit @playing is some(shown) { shown.seconds = shown.ride.seconds() }
+    :arrived => @playing = none
+  }
+}
+
+fn let_go() {
+  @before_ride = @recorded
+  @playing = Playback(@recorded.let_go(@push))
+}
+
+pub fn pass_time(seconds: F64) {
+  if edit @playing is some(shown) { shown.seconds += seconds }
+}

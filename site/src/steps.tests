@@ -1,0 +1,29 @@
+// Steps that the page tests share.
+import test_tabs { BrowserTab, css, open_blank_tab }
+import ./rules/push { Push }
+
+// Few frames are drawn, since a test's browser paints them slowly.
+pub fn open_park() -> BrowserTab {
+  tab = open_blank_tab()
+  tab.visit("/")
+  tab.set_frame_rate(4)
+  tab
+}
+
+pub fn set_push(tab: BrowserTab, push: Push) {
+  tab.type("Heading", "{push.heading}")
+  tab.type("Speed", "{push.speed}")
+  tab.type("Lean", "{push.lean}")
+}
+
+pub fn ride(tab: BrowserTab, push: Push) {
+  set_push(tab, push)
+  tab.click("Let go")
+  tab.click("Skip to the end")
+}
+
+pub fn tally(tab: BrowserTab) -> Text { tab.texts(css(".tally li")).join(", ") }
+
+pub fn standing(tab: BrowserTab) -> Text {
+  tab.texts(css(".goal b, .goal small, .streak")).join(" | ")
+}

@@ -1,0 +1,61 @@
+// What the page says about a push and a ride.
+import ./rules/afternoon { Afternoon }
+import ./rules/goal { catching_speed }
+import ./rules/park
+import ./rules/push { to_kmh }
+import ./rules/ride { Ride }
+
+pub fn heading(degrees: F64) -> Text {
+  if degrees == 0.0 { "straight" } else { sideways(degrees) }
+}
+
+pub fn lean(degrees: F64) -> Text {
+  if degrees == 0.0 { "upright" } else { sideways(degrees) }
+}
+
+fn sideways(degrees: F64) -> Text { "{degrees.abs().to_fixed(1)}° {side(degrees)}" }
+
+fn side(rightward: F64) -> Str {
+  if rightward < 0.0 { "left" } else { "right" }
+}
+
+pub fn speed(kmh: F64) -> Text { "{kmh.to_fixed(1)} km/h" }
+
+pub fn distance(meters: F64) -> Text { "{meters.to_fixed(1)} m" }
+
+pub fn story(ride: Ride) -> Text {
+  far = distance(ride.meters())
+  match ride.outcome {
+    :caught =>
+      "{ride.goal.relative.title} caught her after {far}, at {speed(to_kmh(ride.end().speed))}."
+    :cushioned => "The hedge stopped her after {far}. {why_not_caught(ride)}"
+    :toppled => "She hopped clear after {far}. {why_not_caught(ride)}"
+  }
+}
+
+fn why_not_caught(ride: Ride) -> Text {
+  (name, nearest) = (ride.goal.relative.title, ride.nearest_to_relative())
+  offset = nearest.front() - ride.goal.place()
+  gap = distance(offset.length())
+  if not nearest.is_up() { return "She ran out of speed {gap} from {name}." }
+  if ride.goal.is_in_reach(nearest) {
+    return "She was too fast for {name}, who can hold up to {to_kmh(catching_speed).to_fixed(0)} km/h."
+  }
+
+  "She passed {gap} to the {side(offset.dot(park.right_of(nearest.heading)))} of {name}."
+}
+
+// What the latest ride has led to.
+pub fn next_step(afternoon: Afternoon) -> Text {
+  last = afternoon.rides.last() else return ""
+  relative = afternoon.goal().relative
+  if not last.outcome.is_safe {
+    return "{relative.title} waits in the same spot for another try."
+  }
+
+  match afternoon.streak() {
+    0 => "Two in a row! Now {relative.title} is waiting, {relative.meters} m away."
+    1 => "That's one safe ride. {relative.title} crosses the park for the second."
+    else => "Two in a row, the whole length of the park. She can ride!"
+  }
+}

@@ -1,0 +1,21 @@
+import ./rules/goal { Goal }
+import ./rules/push { Push }
+
+fn excuse(push: Push) -> Text {
+  why_not_caught(Ride(push, Goal { relative: :grandma, side: :left }))
+}
+
+// A straight line that's 12 degrees off passes 15 sin 12° = 3.1 meters from her.
+test "a miss says which side it was on, and by how much" {
+  expect excuse(Push { heading: 0.0, speed: 20.0 }) == "She passed 3.1 m to the right of Grandma."
+  expect excuse(Push { heading: -24.0, speed: 20.0 }) == "She passed 3.1 m to the left of Grandma."
+}
+
+test "a push on the right line is called too hard or too soft" {
+  expect excuse(Push { heading: -12.0, speed: 20.0 })
+    == "She was too fast for Grandma, who can hold up to 14 km/h."
+  expect excuse(Push { heading: -12.0, speed: 6.0 }).starts_with("She ran out of speed ")
+}
+
+expect (heading(0.0), heading(-2.5), lean(0.0), lean(1.0))
+  == ("straight", "2.5° left", "upright", "1.0° right")
