@@ -66,7 +66,8 @@ main {
   padding: 0.9rem 1.5rem;
 }
 .slider { grid-template-columns: auto 1fr; gap: 0.25rem; align-items: center }
-.slider b { text-align: right; font-variant-numeric: tabular-nums; white-space: nowrap }
+.slider span { grid-area: 1 / 1 }
+.slider b { grid-area: 1 / -2; text-align: right; font-variant-numeric: tabular-nums; white-space: nowrap }
 .slider input { grid-column: 1 / -1; width: 100%; height: 1.75rem }
 .go { height: 3.25rem; font-size: 1.1rem }
 

@@ -2,7 +2,7 @@ import test_tabs { css, wait }
 import ./rules/goal { Goal, Relative, Side }
 import ./rules/push { Push }
 import ./rules/samples { catching, feeble }
-import ./steps { open_park, ride, set_push, standing, tally }
+import ./steps { open_park, take_ride, set_push, standing, tally }
 
 with test_tabs
 
@@ -36,14 +36,14 @@ test "the sliders say what's been chosen" {
 
 test "the goal moves away after two safe rides in a row, and not after two with a fall between" {
   tab = open_park()
-  ride(tab, catching(Goal { relative: :grandma, side: :left }))
+  take_ride(tab, catching(Goal { relative: :grandma, side: :left }))
   expect tab.is_visible("That's one safe ride. Grandma crosses the park for the second.")
-  ride(tab, feeble)
+  take_ride(tab, feeble)
   expect standing(tab) == "Grandma, 15 m away | Goal 1 of 6 | 0 of 2 safe rides in a row"
-  ride(tab, catching(Goal { relative: :grandma, side: :right }))
+  take_ride(tab, catching(Goal { relative: :grandma, side: :right }))
   expect standing(tab) == "Grandma, 15 m away | Goal 1 of 6 | 1 of 2 safe rides in a row"
   expect tab.count(css(".streak .made")) == 1
-  ride(tab, Push { heading: -12.0, speed: 20.0 })
+  take_ride(tab, Push { heading: -12.0, speed: 20.0 })
   expect tab.is_visible("Two in a row! Now Grandpa is waiting, 25 m away.")
   expect standing(tab) == "Grandpa, 25 m away | Goal 2 of 6 | 0 of 2 safe rides in a row"
   expect tally(tab) == "2 caught, 1 cushioned, 1 toppled"
@@ -61,7 +61,7 @@ test "the whole afternoon can be played to its end" {
   set_time_limit(120s)
   tab = open_park()
   for relative in Relative.all {
-    for side in Side.all { ride(tab, catching(Goal { relative, side })) }
+    for side in Side.all { take_ride(tab, catching(Goal { relative, side })) }
   }
 
   expect tab.is_visible("Two in a row, the whole length of the park. She can ride!")

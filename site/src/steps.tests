@@ -16,7 +16,7 @@ pub fn set_push(tab: BrowserTab, push: Push) {
   tab.type("Lean", "{push.lean}")
 }
 
-pub fn ride(tab: BrowserTab, push: Push) {
+pub fn take_ride(tab: BrowserTab, push: Push) {
   set_push(tab, push)
   tab.click("Let go")
   tab.click("Skip to the end")

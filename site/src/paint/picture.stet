@@ -8,6 +8,8 @@ import ../scene/playback { Playback }
 import ./brush { Brush }
 import ./figures { paint_figures }
 import ./landscape
+import ./markings
+import ../scene/tracks { Track, Tracks }
 
 // The parts of the picture that never change.
 pub type Scenery { shapes: List<Shape>, growths: List<Growth>, trees: List<Figure> }
@@ -16,9 +18,14 @@ pub fn Scenery.new() -> Scenery {
   Scenery { shapes: ground.shapes(), growths: ground.growths(), trees: plants.trees() }
 }
 
-pub fn paint(brush: Brush, scenery: Scenery, playback: Playback, clock: F64) {
+pub fn paint(brush: Brush, scenery: Scenery, tracks: Tracks, playback: Playback, clock: F64) {
   landscape.paint_distance(brush)
   for shape in scenery.shapes { landscape.paint_shape(brush, shape) }
+  markings.paint_tracks(brush, tracks)
+  if playback.seconds > 0.0 and not playback.is_over() {
+    markings.paint_track(brush, Track(playback.ride, playback.seconds))
+  }
+
   for growth in scenery.growths { landscape.paint_growth(brush, growth) }
   paint_figures(brush, scenery.trees + cast(playback, clock), vec2(0.8, -0.3))
 }

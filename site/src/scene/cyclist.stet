@@ -63,7 +63,7 @@ fn frame(spin: F64) -> List<Rod> {
 
 // Its long mast makes a small lean easy to see.
 fn pennant() -> List<Rod> {
-  (top, tip) = (vec3(0.0, -0.16, 1.5), vec3(0.13, -0.42, 1.43))
+  (top, tip) = (vec3(0.0, -0.16, 1.5), vec3(-0.15, -0.42, 1.43))
   cloth = List.filled_by(5, i => rod(top.mix(rear_hub, 0.03 * F64(i)), tip, 0.04, "#ff7a2f"))
   cloth + [rod(rear_hub, top, 0.014, "#fffaee")]
 }

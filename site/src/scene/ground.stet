@@ -78,10 +78,13 @@ fn path(color: Literal, width: F64) -> Shape {
 fn bank_shade(bank: Bank, share: F64) -> Shape {
   middle = (bank.top + bank.bottom) / 2.0
   half = (bank.bottom - bank.top) * 0.46 * share.sqrt()
-  top = between(vec2(-60.0, middle - half), vec2(60.0, middle - half))
-  bottom = between(vec2(60.0, middle + half), vec2(-60.0, middle + half))
-  places = top + [vec2(160.0, middle)] + bottom + [vec2(-160.0, middle)]
+  places = across_lawn(middle - half) + across_lawn(middle + half).reversed()
   Shape { color: shaded, corners: places.map(place => on_ground(place)) }
+}
+
+fn across_lawn(y: F64) -> List<Point> {
+  x = lawn_radii.x * (1.0 - ((y - lawn_center.y) / lawn_radii.y).powi(4)).pow(0.25)
+  between(vec2(-x, y), vec2(x, y))
 }
 
 // The sun is on the left.

@@ -7,6 +7,7 @@ import ../paint/picture { Scenery }
 import ../rules/park { Point }
 import ../scene/camera { Camera, Lens }
 import ../scene/shots
+import ../scene/tracks { Tracks }
 
 pub view Stage() {
   <canvas role="img" aria-label="The park" on.mount={await animate(element)}></canvas>
@@ -15,6 +16,7 @@ pub view Stage() {
 fn animate(canvas: HTMLCanvasElement) {
   pen = canvas.get_context("2d") else return
   scenery = Scenery()
+  var tracks = Tracks()
   var camera = wanted_camera()
   var last_frame = await Window.next_frame()
   loop {
@@ -24,10 +26,12 @@ fn animate(canvas: HTMLCanvasElement) {
     seconds = min(now - last_frame, 250.0) / 1000.0
     last_frame = now
     game.pass_time(seconds)
+    tracks.catch_up(game.afternoon.rides)
     camera += (wanted_camera() - camera) * (1.0 - (-3.0 * seconds).exp())
     picture.paint(
       Brush { pen, lens: Lens(camera, fit(canvas, pen)) },
       scenery,
+      tracks,
       game.playback,
       now / 1000.0,
     )
