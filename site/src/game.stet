@@ -1,4 +1,5 @@
 // The page's state: the afternoon so far, the next push, and the ride that's being shown.
+import storage
 import ./rules/afternoon { Afternoon }
 import ./rules/push { Push }
 import ./rules/ride { Ride }
@@ -6,14 +7,15 @@ import ./scene/playback { Playback }
 
 pub type Phase = aiming | riding | arrived
 
-var recorded = Afternoon()
+live saved = storage.slot("afternoon", Afternoon())
 
 // The first push curves to Grandma, so that one press shows what the page is about.
 pub var push = Push { speed: 13.0, lean: -3.0 }
 
 var playing: Playback? = none
 
-// A ride is recorded as it starts. So as not to give its end away, this is shown until it's over.
+// A ride is recorded as it starts, so a reload can't undo a fall. This is shown until the ride is
+// over, so as not to give its end away.
 var before_ride = Afternoon()
 
 pub live phase: Phase = match @playing {
@@ -21,9 +23,9 @@ pub live phase: Phase = match @playing {
   some(shown) => if shown.is_over() { :arrived } else { :riding }
 }
 
-pub live afternoon = if @phase == :riding { @before_ride } else { @recorded }
+pub live afternoon = if @phase == :riding { @before_ride } else { @saved.value }
 
-live ready = Playback(Ride(@push, @recorded.goal()))
+live ready = Playback(Ride(@push, @saved.value.goal()))
 pub live playback = @playing else @ready
 
 // Once she's been let go, it's too late to change the push.
@@ -43,8 +45,9 @@ pub fn go_on() {
 }
 
 fn let_go() {
-  @before_ride = @recorded
-  @playing = Playback(@recorded.let_go(@push))
+  chosen = @push
+  @before_ride = @saved.value
+  @playing = Playback(@saved.change(it => it.let_go(chosen)))
 }
 
 pub fn pass_time(seconds: F64) {

@@ -1,5 +1,6 @@
 // The record of the afternoon. Only the rides are kept. Where the goal stands and how the family is
 // doing are both read from them, so they can't disagree.
+import json { Json }
 import ./goal { Goal, Outcome, Relative }
 import ./push { Push }
 import ./ride { Ride }
@@ -9,6 +10,9 @@ pub data Entry { push: Push, goal: Goal, outcome: Outcome, meters: F64 }
 pub type Afternoon { pub readonly rides: List<Entry> }
   // Each ride aimed for the goal that those before it had earned.
   claim every i in 0..@rides.size { @rides[i].goal == goal_after(@rides[..i]) }
+
+pub Entry is Json
+pub Afternoon is Json
 
 pub fn Afternoon.new() -> Afternoon {
   claim result.rides.is_empty()

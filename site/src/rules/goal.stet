@@ -1,4 +1,5 @@
 // What a ride aims for: a waiting relative, with a soft hedge near by.
+import json { Json }
 import vectors { vec2 }
 import ./bicycle { Bicycle }
 import ./park { Point }
@@ -22,6 +23,11 @@ pub table Outcome | label: Str  | is_safe: Bool {
   cushioned       | "Cushioned" | true
   toppled         | "Toppled"   | false
 }
+
+pub Relative is Json
+pub Side is Json
+pub Goal is Json
+pub Outcome is Json
 
 pub const reach = 1.2
 

@@ -1,5 +1,7 @@
 // All that the player chooses. Angles are in degrees and are positive to the right, and the speed
 // is in kilometers an hour.
+import json { Json }
+
 pub const widest_heading = 40.0
 pub const slowest = 6.0
 pub const fastest = 20.0
@@ -10,6 +12,7 @@ pub type Speed = F64 where slowest <= it <= fastest
 pub type Lean = F64 where -deepest_lean <= it <= deepest_lean
 
 pub data Push { heading: Heading = 0.0, speed: Speed, lean: Lean = 0.0 }
+pub Push is Json
 
 pub fn from_kmh(speed: F64) -> F64 { speed / 3.6 }
 pub fn to_kmh(meters_a_second: F64) -> F64 { meters_a_second * 3.6 }

@@ -1,0 +1,53 @@
+import test_tabs { wait }
+import ./rules/goal { Goal }
+import ./rules/samples { catching, feeble }
+import ./steps { open_park, take_ride, set_push, standing, tally }
+
+with test_tabs
+
+test "a ride that's cut short by a reload is still recorded, once" {
+  tab = open_park()
+  take_ride(tab, catching(Goal { relative: :grandma, side: :left }))
+  set_push(tab, feeble)
+  tab.click("Let go")
+  tab.reload()
+  expect tally(tab) == "1 caught, 0 cushioned, 1 toppled"
+  expect standing(tab) == "Grandma, 15 m away | Goal 1 of 6 | 0 of 2 safe rides in a row"
+}
+
+test "two tabs that ride at the same time keep both rides" {
+  (one, other) = (open_park(), open_park())
+  set_push(other, feeble)
+  one.click("Let go")
+  other.click("Let go")
+  one.click("Skip to the end")
+  other.click("Skip to the end")
+  expect tally(one) == "1 caught, 0 cushioned, 1 toppled" and tally(other) == tally(one)
+}
+
+test "a saved afternoon that skips to a far goal is refused" {
+  tab = open_park()
+  take_ride(tab, feeble)
+  honest = tab.stored(:local, "afternoon") else panic("the ride was saved")
+  tab.store(:local, "afternoon", honest.replace("grandma", "uncle"))
+  tab.reload()
+  expect standing(tab) == "Grandma, 15 m away | Goal 1 of 6 | 0 of 2 safe rides in a row"
+}
+
+test "the afternoon goes on when nothing more can be saved" {
+  tab = open_park()
+  tab.set_storage_full(true)
+  take_ride(tab, catching(Goal { relative: :grandma, side: :left }))
+  take_ride(tab, catching(Goal { relative: :grandma, side: :right }))
+  expect standing(tab) == "Grandpa, 25 m away | Goal 2 of 6 | 0 of 2 safe rides in a row"
+}
+
+test "a ride waits while its tab is hidden" {
+  tab = open_park()
+  tab.click("Let go")
+  tab.hide()
+  wait(1m)
+  tab.show()
+  wait(1s)
+  expect tab.is_visible("Skip to the end")
+}
