@@ -7,6 +7,7 @@
   --radius: 12px;
   --paper: #fffaee;
   --ink: #33302a;
+  --lift: 0 2px 14px rgb(30 60 40 / 0.18);
 }
 
 main {
@@ -19,6 +20,7 @@ main {
 
 .stage { position: relative; overflow: hidden }
 .stage canvas { position: absolute; inset: 0; width: 100%; height: 100% }
+.stage canvas.aiming { cursor: crosshair; touch-action: none }
 
 /* Cards that float over the park. */
 .panel {
@@ -27,7 +29,7 @@ main {
   padding: 0.8rem 1rem;
   border-radius: 14px;
   background: rgb(255 250 238 / 0.93);
-  box-shadow: 0 2px 14px rgb(30 60 40 / 0.18);
+  box-shadow: var(--lift);
 }
 .panel :is(h1, h2, p, ul) { margin: 0 }
 
@@ -57,6 +59,11 @@ main {
 .report { position: absolute; bottom: 1rem; right: 1rem; width: min(21rem, 100% - 2rem); pointer-events: none }
 .report h2 { font-size: 1.5rem }
 
+.tools { position: absolute; top: 1rem; right: 1rem; display: flex; gap: 0.4rem }
+.tools button { color: var(--ink); background: var(--paper); box-shadow: var(--lift) }
+.tools button:hover { background: white }
+.tools button[aria-pressed="true"] { color: var(--paper); background: var(--ink) }
+
 .controls {
   display: grid;
   grid-template-columns: repeat(3, minmax(0, 17rem)) 11rem;
@@ -76,6 +83,9 @@ main {
   .progress { top: 0.5rem; left: 0.5rem }
   .progress h1, .report h2 { font-size: 1.05rem }
   .tally { padding-top: 0.2rem; font-size: 0.75rem }
+  .tools { top: 0.5rem; right: 0.5rem; display: grid; grid-template-columns: auto auto }
+  .tools button { width: 2.7rem; height: 2.7rem; padding: 0 }
+  .tools span { position: absolute; width: 1px; overflow: hidden; clip-path: inset(50%) }
   .report { bottom: 0.5rem; right: 0.5rem; width: calc(100% - 1rem) }
   .controls { grid-template-columns: minmax(0, 1fr); padding: 0.6rem 1rem 0.9rem }
   .slider { grid-template-columns: 4rem minmax(0, 1fr) 5.5rem }

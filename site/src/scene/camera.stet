@@ -87,3 +87,16 @@ pub fn Lens.outline(self, corners: [Spot]) -> List<Point> {
 }
 
 pub fn Lens.horizon(self) -> F64 { @size.y / 2.0 - @focal_length * @camera.pitch.tan() }
+
+// The place that's drawn at a pixel. For a pixel in the sky, it's a distant place below that.
+pub fn Lens.place_at(self, pixel: Point) -> Point {
+  offset = (pixel - @size / 2.0) / @focal_length
+  step = (@forward + @right * offset.x + @down * offset.y) * 0.1
+  var spot = @eye
+  for _ in 0..3000 {
+    if spot.z <= on_ground(spot.xy()).z { break }
+    spot += step
+  }
+
+  spot.xy()
+}

@@ -138,3 +138,21 @@ fn scattered(
   places = List.filled_by(seeds, _ => center + (vec2(rng.float(), rng.float()) * 2.0 - 1.0) * radii)
   places.filter(place => park.surface_at(place) == surface).map(place => on_ground(place))
 }
+
+// Arrowheads that point downhill, wherever the ground is steep enough to make up for the grass.
+pub fn slope_arrows() -> List<List<Spot>> {
+  var arrows = List<List<Spot>>()
+  for x in -27..=27 by 3 {
+    for y in 0..96 by 3 {
+      place = vec2(F64(x), F64(y))
+      slope = park.slope_at(place)
+      if slope.length() < Surface.lawn.drag or not park.is_on_lawn(place) { continue }
+      (back, aside) = (slope * 4.5, slope.perpendicular() * 4.5)
+      arrows.push(
+        [place + back - aside, place, place + back + aside].map(corner => on_ground(corner))
+      )
+    }
+  }
+
+  arrows
+}

@@ -1,8 +1,9 @@
 // Where the camera wants to be.
-import vectors { Vec3 }
+import math { pi }
+import vectors { Vec3, vec2 }
 import ../rules/goal { Goal }
-import ../rules/park
-import ./camera { Camera, on_ground }
+import ../rules/park { Point }
+import ./camera { Camera, focal_length, on_ground }
 import ./playback { Playback }
 
 // From behind the parent. The farther the goal is, the higher this goes to show the ground between.
@@ -27,5 +28,26 @@ pub fn following(playback: Playback) -> Camera {
     heading: heading - 0.3 - 0.75 * arrived,
     pitch: 0.28,
     distance: 6.4 - 0.4 * arrived,
+  }
+}
+
+// From high enough to see all these places, with the park along the screen's longer side.
+pub fn overhead(places: [Point], size: Point) -> Camera {
+  var low = vec2(-6.0, -3.0), high = vec2(6.0, 0.0)
+  for place in places { (low, high) = (low.min(place), high.max(place)) }
+  span = high - low + 8.0
+  (heading, across, deep) = if size.x > size.y {
+    (-pi / 2.0, span.y, span.x)
+  } else {
+    (0.0, span.x, span.y)
+  }
+
+  pitch = 1.0
+  to_near_edge = focal_length(size) * max(across / size.x, deep * pitch.sin() / size.y)
+  Camera {
+    target: on_ground(low.mix(high, 0.5)),
+    heading,
+    pitch,
+    distance: to_near_edge + deep / 2.0 * pitch.cos(),
   }
 }

@@ -9,3 +9,12 @@ test "the start, the relative and the hedge are all in view while aiming, on any
     expect lens.see(on_ground(place)) is some(seen) and lens.frames(seen, 0.0)
   }
 }
+
+test "from above, the start and the farthest tracks are in view, on any screen" {
+  ends = [vec2(-34.0, 20.0), vec2(33.0, each(10.0, 105.0))]
+  size = each(vec2(1280.0, 680.0), vec2(390.0, 540.0))
+  lens = Lens(overhead(ends, size), size)
+  for place in [vec2(0.0, 0.0), ends[0], ends[1]] {
+    expect lens.see(on_ground(place)) is some(seen) and lens.frames(seen, 0.0)
+  }
+}

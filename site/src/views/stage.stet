@@ -1,4 +1,4 @@
-// The canvas, and the loop that keeps it painted.
+// The canvas, the loop that keeps it painted, and aiming by pointing at it.
 import browser
 import vectors { vec2 }
 import ../game
@@ -9,15 +9,45 @@ import ../scene/camera { Camera, Lens }
 import ../scene/shots
 import ../scene/tracks { Tracks }
 
+// This is the one that the latest frame was painted through.
+var lens: Lens? = none
+
+// The camera that follows a ride swoops about, so it isn't the first choice for everyone.
+pub var is_overhead = prefers_stillness()
+
+pub fn switch_view() { @is_overhead = not @is_overhead }
+
 pub view Stage() {
-  <canvas role="img" aria-label="The park" on.mount={await animate(element)}></canvas>
+  var aiming_pointer: Int? = none
+
+  fn press(event: PointerEvent) {
+    if event.button != 0 or game.phase != :aiming { return }
+    @aiming_pointer = event.id
+    aim(event)
+  }
+
+  fn aim(event: PointerEvent) {
+    if @aiming_pointer != event.id or game.phase != :aiming { return }
+    place = @lens?.place_at(vec2(event.x, event.y)) else return
+    game.choose(game.push.with_heading(place.x.atan2(place.y).to_degrees()))
+  }
+
+  <canvas
+    role="img"
+    aria-label="The park, with the bicycle and its tire tracks"
+    class.aiming={game.phase == :aiming}
+    on.mount={await animate(element)}
+    on.pointerdown={press(event)}
+    on.pointermove={aim(event)}
+    on.pointerup={@aiming_pointer = none}
+    on.pointercancel={@aiming_pointer = none}
+  ></canvas>
 }
 
 fn animate(canvas: HTMLCanvasElement) {
   pen = canvas.get_context("2d") else return
   scenery = Scenery()
   var tracks = Tracks()
-  var camera = wanted_camera()
   var last_frame = await Window.next_frame()
   loop {
     now = await Window.next_frame()
@@ -27,24 +57,36 @@ fn animate(canvas: HTMLCanvasElement) {
     last_frame = now
     game.pass_time(seconds)
     tracks.catch_up(game.afternoon.rides)
-    camera += (wanted_camera() - camera) * (1.0 - (-3.0 * seconds).exp())
+    size = fit(canvas, pen)
+    brush = Brush { pen, lens: Lens(glide(wanted_camera(tracks, size), seconds), size) }
     picture.paint(
-      Brush { pen, lens: Lens(camera, fit(canvas, pen)) },
+      brush,
       scenery,
       tracks,
       game.playback,
       now / 1000.0,
+      is_aiming: game.phase == :aiming,
     )
+    @lens = brush.lens
   }
 }
 
-fn wanted_camera() -> Camera {
-  if game.phase == :aiming {
-    shots.aiming(game.afternoon.goal())
-  } else {
-    shots.following(game.playback)
+fn wanted_camera(tracks: Tracks, size: Point) -> Camera {
+  goal = game.playback.ride.goal
+  if @is_overhead {
+    ends = tracks.laid.map(((_, track)) => track.end().xy())
+    return shots.overhead(ends + [goal.hedge(), game.playback.bicycle().place], size)
   }
+
+  if game.phase == :aiming { shots.aiming(goal) } else { shots.following(game.playback) }
 }
+
+fn glide(wanted: Camera, seconds: F64) -> Camera {
+  camera = @lens?.camera else return wanted
+  if prefers_stillness() { wanted } else { wanted + (camera - wanted) * (-3.0 * seconds).exp() }
+}
+
+fn prefers_stillness() -> Bool { Window.matches_media("(prefers-reduced-motion: reduce)") }
 
 // Gives the canvas enough pixels to be sharp, and returns its size in CSS pixels.
 fn fit(canvas: HTMLCanvasElement, pen: CanvasRenderingContext2D) -> Point {

@@ -32,3 +32,49 @@ test "a ride's track, and the mark at its end, stay through later rides" {
   expect color_of(tab, camera, first.at(1.0).place).g < untouched.g - 20
   expect color_of(tab, camera, first.end().front()) == toppled_red
 }
+
+test "from above, the surfaces are painted where the bicycle feels them" {
+  tab = open_park()
+  long = Ride(Push { heading: 5.0, speed: 20.0 }, grandma)
+  take_ride(tab, long.push)
+  tab.click("From above")
+  wait(4s)
+  box = tab.bounding_box(css("canvas"))
+  camera = shots.overhead([long.end().front(), grandma.hedge()], vec2(box.width, box.height))
+  expect color_of(tab, camera, long.end().front()) == toppled_red
+  expect color_of(tab, camera, vec2(-3.5, 51.0)) == TestColor { r: 230, g: 213, b: 176, a: 255 }
+  (sand, lawn) = (color_of(tab, camera, vec2(9.5, 40.0)), color_of(tab, camera, vec2(-9.5, 40.0)))
+  expect sand.r > sand.g and lawn.r < lawn.g
+}
+
+fn point_toward(tab: BrowserTab, place: Point) {
+  pixel = pixel_of(tab, shots.aiming(grandma), place)
+  tab.point_at(css("canvas"), pixel.x, pixel.y)
+}
+
+test "a drag on the park aims at the ground under it, until it's let go" {
+  tab = open_park()
+  wait(1s)
+  point_toward(tab, grandma.place())
+  expect tab.value("Heading") == "0"
+  tab.pointer_down()
+  expect tab.value("Heading") == "-12"
+  point_toward(tab, vec2(5.0, 2.0))
+  expect tab.value("Heading") == "40"
+  tab.pointer_up()
+  point_toward(tab, grandma.place())
+  expect tab.value("Heading") == "40"
+}
+
+test "a drag that's still going when she's let go doesn't steer her, or hide how it ended" {
+  tab = open_park()
+  wait(1s)
+  point_toward(tab, vec2(0.0, 10.0))
+  tab.pointer_down()
+  tab.press_in("Let go", "enter")
+  wait(2s)
+  point_toward(tab, vec2(5.0, 10.0))
+  wait(5s)
+  point_toward(tab, vec2(4.0, 10.0))
+  expect tab.texts(css(".report h2")) == ["Caught"] and tab.value("Heading") == "0"
+}
