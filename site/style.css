@@ -59,6 +59,15 @@ main {
 .report { position: absolute; bottom: 1rem; right: 1rem; width: min(21rem, 100% - 2rem); pointer-events: none }
 .report h2 { font-size: 1.5rem }
 
+.gauges { position: absolute; bottom: 1rem; left: 1rem; width: 18rem }
+.reading { display: flex; justify-content: space-between; align-items: baseline }
+.reading b { font-size: 1.25em; font-variant-numeric: tabular-nums }
+.speedometer { fill: var(--ink); font-size: 11px; text-anchor: middle }
+.chart line { stroke: #d9cdb0 }
+.chart polyline { fill: none; stroke: currentColor; stroke-width: 2; stroke-linejoin: round }
+.lean { color: #12766f }
+.steer { color: #c8402f }
+
 .tools { position: absolute; top: 1rem; right: 1rem; display: flex; gap: 0.4rem }
 .tools button { color: var(--ink); background: var(--paper); box-shadow: var(--lift) }
 .tools button:hover { background: white }
@@ -86,6 +95,9 @@ main {
   .tools { top: 0.5rem; right: 0.5rem; display: grid; grid-template-columns: auto auto }
   .tools button { width: 2.7rem; height: 2.7rem; padding: 0 }
   .tools span { position: absolute; width: 1px; overflow: hidden; clip-path: inset(50%) }
+  .gauges { bottom: 0.5rem; left: 0.5rem; width: calc(100% - 1rem); grid-template-columns: 3fr 2fr; column-gap: 0.75rem }
+  .chart { grid-area: 1 / 2 / 3; align-self: center }
+  .gauges small { grid-column: 1 / -1 }
   .report { bottom: 0.5rem; right: 0.5rem; width: calc(100% - 1rem) }
   .controls { grid-template-columns: minmax(0, 1fr); padding: 0.6rem 1rem 0.9rem }
   .slider { grid-template-columns: 4rem minmax(0, 1fr) 5.5rem }

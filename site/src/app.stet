@@ -1,4 +1,6 @@
 import ./views/controls { Controls }
+import ./game
+import ./views/gauges { Gauges }
 import ./views/progress { Progress, Report }
 import ./views/stage { Stage }
 import ./views/toolbar { Toolbar }
@@ -9,6 +11,7 @@ view Page() {
       <Stage/>
       <Progress/>
       <Toolbar/>
+      if game.phase != :aiming { <Gauges/> }
       <Report/>
     </div>
     <Controls/>

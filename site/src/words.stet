@@ -1,5 +1,6 @@
 // What the page says about a push and a ride.
 import ./rules/afternoon { Afternoon }
+import ./rules/bicycle { Bicycle }
 import ./rules/goal { catching_speed }
 import ./rules/park
 import ./rules/push { to_kmh }
@@ -22,6 +23,13 @@ fn side(rightward: F64) -> Str {
 pub fn speed(kmh: F64) -> Text { "{kmh.to_fixed(1)} km/h" }
 
 pub fn distance(meters: F64) -> Text { "{meters.to_fixed(1)} m" }
+
+pub fn ground(bicycle: Bicycle) -> Text {
+  surface = park.surface_at(bicycle.place).label
+  rise = park.slope_at(bicycle.place).dot(park.along(bicycle.heading))
+  if rise.abs() < 0.015 { return surface }
+  if rise < 0.0 { "{surface}, downhill" } else { "{surface}, uphill" }
+}
 
 pub fn story(ride: Ride) -> Text {
   far = distance(ride.meters())

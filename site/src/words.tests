@@ -1,3 +1,4 @@
+import vectors { vec2 }
 import ./rules/goal { Goal }
 import ./rules/push { Push }
 
@@ -19,3 +20,9 @@ test "a push on the right line is called too hard or too soft" {
 
 expect (heading(0.0), heading(-2.5), lean(0.0), lean(1.0))
   == ("straight", "2.5° left", "upright", "1.0° right")
+
+test "a slope is uphill or downhill by the way that she's going" {
+  on_bank = Bicycle { ..Bicycle.released(Push { speed: 9.0 }), place: vec2(-5.0, 34.0) }
+  expect ground(on_bank) == "Grass, downhill"
+  expect ground(Bicycle { ..on_bank, heading: 3.0 }) == "Grass, uphill"
+}
