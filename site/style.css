@@ -87,6 +87,10 @@ main {
 .slider input { grid-column: 1 / -1; width: 100%; height: 1.75rem }
 .go { height: 3.25rem; font-size: 1.1rem }
 
+h2 { font-family: var(--font-heading) }
+dialog h2 { font-size: 1.4rem }
+.diary { width: min(54rem, 100vw - 1.5rem); max-width: none }
+
 @media (max-width: 760px) {
   .panel { gap: 0.15rem; padding: 0.5rem 0.7rem; font-size: 0.8rem }
   .progress { top: 0.5rem; left: 0.5rem }

@@ -1,4 +1,5 @@
 // The page's state: the afternoon so far, the next push, and the ride that's being shown.
+import ./words
 import storage
 import ./rules/afternoon { Afternoon }
 import ./rules/push { Push }
@@ -7,16 +8,21 @@ import ./scene/playback { Playback }
 
 pub type Phase = aiming | riding | arrived
 
+// This curves to Grandma, so that one press shows what the page is about.
+const first_push = Push { speed: 13.0, lean: -3.0 }
+
 live saved = storage.slot("afternoon", Afternoon())
 
-// The first push curves to Grandma, so that one press shows what the page is about.
-pub var push = Push { speed: 13.0, lean: -3.0 }
+pub var push = first_push
 
 var playing: Playback? = none
 
 // A ride is recorded as it starts, so a reload can't undo a fall. This is shown until the ride is
 // over, so as not to give its end away.
 var before_ride = Afternoon()
+
+// What to say once the ride that's being shown is over.
+pub var postscript = ""
 
 pub live phase: Phase = match @playing {
   none => :aiming
@@ -48,6 +54,22 @@ fn let_go() {
   chosen = @push
   @before_ride = @saved.value
   @playing = Playback(@saved.change(it => it.let_go(chosen)))
+  @postscript = words.next_step(@saved.value)
+}
+
+// Shows a ride again without recording it, and leaves the controls at its push. The first is 1.
+pub fn watch(number: Int) {
+  entry = @saved.value.rides.get(number - 1) else return
+  @push = entry.push
+  @before_ride = @saved.value
+  @playing = Playback(Ride(entry.push, entry.goal))
+  @postscript = "That was a replay of ride {number}."
+}
+
+pub fn start_over() {
+  @saved.set(Afternoon())
+  @push = first_push
+  @playing = none
 }
 
 pub fn pass_time(seconds: F64) {

@@ -1,4 +1,5 @@
 // What a ride aims for: a waiting relative, with a soft hedge near by.
+import fields
 import json { Json }
 import vectors { vec2 }
 import ./bicycle { Bicycle }
@@ -28,6 +29,10 @@ pub Relative is Json
 pub Side is Json
 pub Goal is Json
 pub Outcome is Json
+
+// The diary's table sorts by these.
+pub Relative is fields.Fields
+pub Outcome is fields.Fields
 
 pub const reach = 1.2
 

@@ -33,7 +33,7 @@ pub view Report() {
       <section class="panel">
         <h2 class="outcome {@ride.outcome.name}">{@ride.outcome.label}</h2>
         <p>{words.story(@ride)}</p>
-        <p class="muted">{words.next_step(game.afternoon)}</p>
+        <p class="muted">{game.postscript}</p>
       </section>
     } else if game.phase == :aiming and game.afternoon.rides.is_empty() {
       <section class="panel">

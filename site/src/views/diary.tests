@@ -1,0 +1,52 @@
+import test_tabs { css }
+import ../rules/push { Push }
+import ../rules/samples { feeble }
+import ../steps { open_park, take_ride, tally }
+
+with test_tabs
+
+const into_hedge = Push { heading: -12.0, speed: 20.0 }
+
+test "the diary lists each ride that has ended, the latest first" {
+  tab = open_park()
+  take_ride(tab, into_hedge)
+  take_ride(tab, Push { heading: 20.0, speed: 14.0, lean: 0.5 })
+  tab.click("Next ride")
+  tab.click("Let go")
+  tab.click("Diary")
+
+  // The bicycle is 0.7 m long. It stops 0.5 m short of a hedge at 18.5, or 1.2 short of Grandma
+  // at 15.
+  expect tab.texts(css("tbody tr:has(.outcome)")) == [
+    "2 Caught Grandma 13.1 m 20.0° right 14.0 km/h 0.5° right",
+    "1 Cushioned Grandma 17.3 m 12.0° left 20.0 km/h upright",
+  ]
+}
+
+test "a safe ride that's watched again ends the same way, and isn't counted again" {
+  tab = open_park()
+  take_ride(tab, into_hedge)
+  tab.type("Heading", "5")
+  tab.click("Diary")
+  tab.click("Watch ride 1 again")
+  tab.click("Skip to the end")
+  expect tab.texts(css(".report h2, .report .muted"))
+    == ["Cushioned", "That was a replay of ride 1."]
+  expect tally(tab) == "0 caught, 1 cushioned, 0 toppled"
+  expect tab.value("Heading") == "-12"
+}
+
+test "a new afternoon clears the rides only once that's confirmed" {
+  tab = open_park()
+  take_ride(tab, feeble)
+  tab.click("Diary")
+  tab.click("New afternoon")
+  tab.click("Cancel")
+  expect tab.count(css("tbody .outcome")) == 1
+  tab.click("New afternoon")
+  tab.click("Clear the park")
+  expect tab.is_visible("You get one push.") and tab.value("Speed") == "13"
+  tab.reload()
+  tab.click("Diary")
+  expect tab.is_visible("There are none yet. Give her a push.")
+}
