@@ -89,6 +89,9 @@ main {
 
 h2 { font-family: var(--font-heading) }
 dialog h2 { font-size: 1.4rem }
+.help { width: min(38rem, 100vw - 1.5rem); max-width: none }
+.help h2 { outline: none }
+.help ul { padding-left: 1.2rem; list-style: disc }
 .diary { width: min(54rem, 100vw - 1.5rem); max-width: none }
 
 @media (max-width: 760px) {

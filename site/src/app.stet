@@ -1,7 +1,9 @@
+import widgets/dialog
 import ./views/controls { Controls }
 import ./game
+import ./views/help { Help }
+import ./views/keys
 import ./views/diary { Diary }
-import widgets/dialog
 import ./views/gauges { Gauges }
 import ./views/progress { Progress, Report }
 import ./views/stage { Stage }
@@ -12,17 +14,19 @@ claim before game.start_over() { dialog.confirm returned true }
 
 view Page() {
   var shows_diary = false
+  var shows_help = false
 
-  <main class="light">
+  <main class="light" on.keydown={keys.press(event)}>
     <div class="stage">
       <Stage/>
       <Progress/>
-      <Toolbar on.open_diary={@shows_diary = true}/>
+      <Toolbar on.open_diary={@shows_diary = true} on.open_help={@shows_help = true}/>
       if game.phase != :aiming { <Gauges/> }
       <Report/>
     </div>
     <Controls/>
     if @shows_diary { <Diary on.close={@shows_diary = false}/> }
+    if @shows_help { <Help on.close={@shows_help = false}/> }
     <dialog.ConfirmDialog/>
   </main>
 }

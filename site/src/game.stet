@@ -1,6 +1,6 @@
 // The page's state: the afternoon so far, the next push, and the ride that's being shown.
-import ./words
 import storage
+import ./words
 import ./rules/afternoon { Afternoon }
 import ./rules/push { Push }
 import ./rules/ride { Ride }

@@ -51,6 +51,7 @@ pub view Controls() {
   </footer>
 }
 
+// While a slider has the focus, the arrows move it, and aren't shortcuts.
 view Slider(label: Str, reading: Str, amount: F64, on.slide: F64, ...input) {
   <label class="slider">
     <span>{label}</span>
@@ -62,6 +63,7 @@ view Slider(label: Str, reading: Str, amount: F64, on.slide: F64, ...input) {
       aria-valuetext={reading}
       disabled={game.phase == :riding}
       value={amount}
+      on.keydown={if event.key.starts_with("Arrow") { event.stop_propagation() }}
       on.input={on.slide(value)}
     />
   </label>

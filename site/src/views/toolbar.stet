@@ -2,11 +2,13 @@
 import icons { Icon }
 import ./stage
 
-pub view Toolbar(on.open_diary) {
-  <div class="tools">
+pub view Toolbar(on.open_diary, on.open_help) {
+  // Space presses the button that has the focus, and isn't a shortcut here.
+  <div class="tools" on.keydown={if event.key == " " { event.stop_propagation() }}>
     <button aria-pressed={stage.is_overhead} on.click={stage.switch_view()}>
       <Icon name={icons.map}/><span>"From above"</span>
     </button>
     <button on.click={on.open_diary()}><Icon name={icons.book_open}/><span>"Diary"</span></button>
+    <button on.click={on.open_help()}><Icon name={icons.info}/><span>"How it works"</span></button>
   </div>
 }

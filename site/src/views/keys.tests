@@ -1,0 +1,39 @@
+import test_tabs { css }
+import ../steps { open_park, tally }
+
+with test_tabs
+
+test "the keys change the push" {
+  tab = open_park()
+  for key in ["left", "left", "right", "up", "up", "down", "d", "d", "a"] { tab.press(key) }
+  expect tab.texts(css(".slider b")) == ["0.5° left", "13.5 km/h", "2.9° left"]
+}
+
+test "no key steers her once she's been let go, and a held Space doesn't skip the ride" {
+  tab = open_park()
+  tab.key_down("space")
+  tab.key_repeat("space")
+  tab.key_up("space")
+  for key in ["right", "down", "d"] { tab.press(key) }
+  expect tab.texts(css(".slider b")) == ["straight", "13.0 km/h", "3.0° left"]
+  tab.click("Skip to the end")
+  expect tally(tab) == "1 caught, 0 cushioned, 0 toppled"
+}
+
+test "a slider keeps its arrows, and Space still works from it" {
+  tab = open_park()
+  tab.press_in("Speed", "right")
+  expect (tab.value("Heading"), tab.value("Speed")) == ("0", "13.5")
+  tab.press("space")
+  tab.press("space")
+  expect tab.is_visible("Next ride")
+}
+
+test "a button keeps its Space" {
+  tab = open_park()
+  tab.press_in("How it works", "space")
+  expect tab.has_text(css("dialog"), "From about 9 km/h")
+  tab.press("escape")
+  tab.press_in("Let go", "space")
+  expect tab.is_visible("Skip to the end")
+}
