@@ -59,7 +59,7 @@ main {
 .report { position: absolute; bottom: 1rem; right: 1rem; width: min(21rem, 100% - 2rem); pointer-events: none }
 .report h2 { font-size: 1.5rem }
 
-.gauges { position: absolute; bottom: 1rem; left: 1rem; width: 18rem }
+.gauges { position: absolute; bottom: 1rem; left: 1rem; width: 19.5rem }
 .reading { display: flex; justify-content: space-between; align-items: baseline }
 .reading b { font-size: 1.25em; font-variant-numeric: tabular-nums }
 .speedometer { fill: var(--ink); font-size: 11px; text-anchor: middle }

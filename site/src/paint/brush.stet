@@ -49,6 +49,10 @@ pub fn Brush.add_disc(self, pixel: Point, radius: F64) {
   @pen.arc(pixel.x, pixel.y, radius, 0, tau)
 }
 
+pub fn Brush.flood(self, color: Str) {
+  @fill(color, () => @pen.rect(0, 0, @lens.size.x, @lens.size.y))
+}
+
 // Fills the canvas between two heights, fading from one color to the other.
 pub fn Brush.wash(self, top: F64, bottom: F64, top_color: Str, bottom_color: Str) {
   fade = @pen.create_linear_gradient(0, top, 0, bottom)

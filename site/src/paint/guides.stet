@@ -1,6 +1,7 @@
 // Paints what helps the player to aim.
 import browser
 import vectors { vec2 }
+import ../rules/bicycle { Bicycle }
 import ../rules/goal { Goal, reach }
 import ../rules/ride { Ride }
 import ../scene/camera { Spot, on_ground }
@@ -54,4 +55,11 @@ pub fn paint_name(brush: Brush, goal: Goal) {
 
   pen.fill_style = "#33302a"
   pen.fill_text(goal.relative.title, head.x, head.y - 14.5)
+}
+
+// Picks the bicycle out when it's too far off to see well.
+pub fn paint_halo(brush: Brush, bicycle: Bicycle) {
+  seen = brush.lens.see(on_ground(bicycle.place.mix(bicycle.front(), 0.5), above: 0.5)) else return
+  strength = ((26.0 - seen.scale) / 12.0).clamp(0.0, 0.7)
+  brush.fill("rgb(255 250 238 / {strength})", () => brush.add_disc(seen.pixel, 13.0))
 }

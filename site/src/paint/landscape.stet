@@ -2,12 +2,13 @@
 import browser
 import vectors { vec2 }
 import ../scene/camera { Sighting }
+import ../scene/daylight { Daylight }
 import ../scene/ground { Growth, Shape }
 import ./brush { Brush }
 
-pub fn paint_distance(brush: Brush) {
-  (size, horizon) = (brush.lens.size, brush.lens.horizon())
-  brush.fill(ground.color_of(:long_grass), () => brush.pen.rect(0, 0, size.x, size.y))
+pub fn paint_distance(brush: Brush, daylight: Daylight) {
+  horizon = brush.lens.horizon().round()
+  brush.flood(ground.color_of(:long_grass))
   brush.wash(
     horizon,
     horizon + brush.lens.focal_length * 0.09,
@@ -15,7 +16,7 @@ pub fn paint_distance(brush: Brush) {
     ground.color_of(:long_grass),
   )
   if horizon <= 0.0 { return }
-  brush.wash(0.0, horizon, "#8ec8ea", "#eef6e9")
+  brush.wash(0.0, horizon, daylight.high_sky(), daylight.low_sky())
   brush.fill("rgb(255 255 255 / 0.8)", () => for number in -9..9 { add_cloud(brush, F64(number)) })
   brush.fill("#bdd6c6", () => add_hills(brush, 0.04, 5.0))
   brush.fill("#a9c795", () => add_hills(brush, 0.018, 9.0))
@@ -36,7 +37,7 @@ fn add_cloud(brush: Brush, number: F64) {
 
 fn add_hills(brush: Brush, height: F64, frequency: F64) {
   lens = brush.lens
-  foot = lens.horizon() + 1.0
+  foot = lens.horizon().round()
   brush.pen.move_to(0, foot)
   for step in 0..=80 {
     x = lens.size.x * F64(step) / 80.0
@@ -53,11 +54,13 @@ pub fn paint_shape(brush: Brush, shape: Shape) {
 }
 
 pub fn paint_growth(brush: Brush, growth: Growth) {
+  // Far tufts are many, and too small to be missed.
+  smallest = 1.4 + 5.0 * growth.height
   brush.fill(growth.color, () => {
     for root in growth.roots {
       seen = brush.lens.see(root) else continue
       pixels = growth.height * seen.scale
-      if pixels < 1.6 or not brush.lens.frames(seen, growth.height) { continue }
+      if pixels < smallest or not brush.lens.frames(seen, growth.height) { continue }
       if growth.is_flower {
         brush.add_disc(seen.pixel, pixels / 2.0)
       } else {

@@ -1,4 +1,8 @@
-// Paints the tire tracks.
+// Paints what a ride leaves behind it.
+import browser
+import math { pi }
+import ../rules/park { Point }
+import ../scene/camera { on_ground }
 import ../rules/goal { Outcome }
 import ../scene/tracks { Track, Tracks, ribbon }
 import ./brush { Brush }
@@ -22,14 +26,17 @@ pub fn paint_tracks(brush: Brush, tracks: Tracks) {
       paint_track(brush, track, is_fresh: age == 1)
     } else {
       rough = track.front.chunks(3).map(spots => spots[0]) + [track.end()]
-      brush.stroke(flattened_grass, 1.0, () => brush.add_line(rough))
+      brush.stroke(flattened_grass, 1.4, () => brush.add_line(rough))
     }
   }
+}
 
+// A dot for how each ride ended. It shrinks away close up, where it would cover the bicycle.
+pub fn paint_endings(brush: Brush, tracks: Tracks) {
   for (entry, track) in tracks.laid {
     seen = brush.lens.see(track.end()) else continue
-    radius = (0.08 * seen.scale).clamp(3.5, 6.0)
-    brush.fill("#fffaee", () => brush.add_disc(seen.pixel, radius + 1.5))
+    radius = 4.0 * park.ease((brush.lens.depth(track.end()) - 8.0) / 2.0)
+    brush.fill("#fffaee", () => brush.add_disc(seen.pixel, radius * 1.35))
     brush.fill(color_of(entry.outcome), () => brush.add_disc(seen.pixel, radius))
   }
 }
@@ -42,4 +49,29 @@ pub fn paint_track(brush: Brush, track: Track, is_fresh: Bool = true) {
     // From far off, a tire's true width would be too thin to see.
     brush.stroke(color, 1.0, () => brush.add_line(line))
   }
+}
+
+// Hearts float up, one after another, for a few seconds after a catch.
+pub fn paint_hearts(brush: Brush, place: Point, seconds: F64) {
+  for heart in 0..7 {
+    age = (seconds - 0.3 * F64(heart)) / 2.2
+    if not 0.0 < age < 1.0 { continue }
+    drift = park.along(2.4 * F64(heart)) * (0.8 * age)
+    seen = brush.lens.see(on_ground(place + drift, above: 1.4 + 1.1 * age)) else continue
+    brush.fill("#ef5a78", () => add_heart(brush, seen.pixel, 0.22 * seen.scale * (age * pi).sin()))
+  }
+}
+
+fn add_heart(brush: Brush, tip: Point, size: F64) {
+  (x, y) = (tip.x, tip.y)
+  brush.pen.move_to(x, y)
+  brush.pen.bezier_curve_to(
+    x - size,
+    y - 0.7 * size,
+    x - 0.3 * size,
+    y - 1.3 * size,
+    x,
+    y - 0.8 * size,
+  )
+  brush.pen.bezier_curve_to(x + 0.3 * size, y - 1.3 * size, x + size, y - 0.7 * size, x, y)
 }

@@ -1,17 +1,17 @@
 // Paints one whole frame, from the back to the front.
-import vectors { vec2 }
+import ../scene/camera { Spot }
+import ../scene/cast { cast }
+import ../scene/daylight { Daylight }
 import ../scene/figure { Figure }
 import ../scene/ground { Growth, Shape }
 import ../scene/plants
-import ../scene/cast { cast }
 import ../scene/playback { Playback }
+import ../scene/tracks { Track, Tracks }
 import ./brush { Brush }
 import ./figures { paint_figures }
 import ./guides
 import ./landscape
-import ../scene/camera { Spot }
 import ./markings
-import ../scene/tracks { Track, Tracks }
 
 // The parts of the picture that never change.
 pub type Scenery {
@@ -38,17 +38,27 @@ pub fn paint(
   clock: F64,
   is_aiming: Bool = false,
 ) {
-  landscape.paint_distance(brush)
+  (ride, daylight) = (playback.ride, Daylight(tracks.laid.size))
+  landscape.paint_distance(brush, daylight)
   for shape in scenery.shapes { landscape.paint_shape(brush, shape) }
+  for growth in scenery.growths { landscape.paint_growth(brush, growth) }
   guides.paint_slopes(brush, scenery.arrows)
-  guides.paint_reach(brush, playback.ride.goal)
+  guides.paint_reach(brush, ride.goal)
+
   markings.paint_tracks(brush, tracks)
   if playback.seconds > 0.0 and not playback.is_over() {
-    markings.paint_track(brush, Track(playback.ride, playback.seconds))
+    markings.paint_track(brush, Track(ride, playback.seconds))
   }
 
-  for growth in scenery.growths { landscape.paint_growth(brush, growth) }
-  if is_aiming { guides.paint_preview(brush, playback.ride, clock) }
-  paint_figures(brush, scenery.trees + cast(playback, clock), vec2(0.8, -0.3))
-  if is_aiming { guides.paint_name(brush, playback.ride.goal) }
+  if is_aiming { guides.paint_preview(brush, ride, clock) }
+  guides.paint_halo(brush, playback.bicycle())
+  paint_figures(brush, scenery.trees + cast(playback, clock), daylight.slant())
+  brush.flood(daylight.glow())
+
+  // These keep their true colors, however late it is.
+  markings.paint_endings(brush, tracks)
+  if not playback.is_over() { guides.paint_name(brush, ride.goal) }
+  if ride.outcome == :caught {
+    markings.paint_hearts(brush, ride.end().front(), playback.seconds_past_end())
+  }
 }

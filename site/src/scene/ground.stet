@@ -18,12 +18,12 @@ pub table color_of(surface: Surface) -> Literal {
 }
 
 const sunlit: Literal = "rgb(255 250 190 / 0.055)"
-const shaded: Literal = "rgb(20 75 70 / 0.03)"
+const shaded: Literal = "rgb(20 85 50 / 0.028)"
 
 // These are in the order to paint them in.
 pub fn shapes() -> List<Shape> {
-  var all: List<Shape> = [strip(color_of(:lawn), -lawn_radii.x, lawn_radii.x)]
-  for x in -27..27 by 4 { all.push(strip("#9cc96b", F64(x), F64(x + 2))) }
+  var all: List<Shape> = [lawn()]
+  for x in -27..27 by 4 { all.push(mown_stripe(F64(x), F64(x + 2))) }
   for patch in park.patches {
     all.push(oval(color_of(patch.surface), patch.center, patch.radii))
   }
@@ -46,14 +46,24 @@ pub fn oval(color: Literal, center: Point, radii: Point) -> Shape {
   }
 }
 
-// The part of the lawn between two values of x.
-fn strip(color: Literal, left: F64, right: F64) -> Shape {
-  steps = (right - left).to_int_clamped(1, 100) * 2
-  far = List.filled_by(steps + 1, i => lawn_edge(left + (right - left) * F64(i) / F64(steps), 1.0))
-  near =
-    List.filled_by(steps + 1, i => lawn_edge(right + (left - right) * F64(i) / F64(steps), -1.0))
-  places = far + between(far[steps], near[0]) + near + between(near[steps], far[0])
-  Shape { color, corners: places.map(place => on_ground(place)) }
+fn lawn() -> Shape {
+  Shape {
+    color: color_of(:lawn),
+    corners: List.filled_by(120, i => on_ground(round_lawn(F64(i) / 120.0, 0.0))),
+  }
+}
+
+// The place that's this share of the way round the lawn, and `margin` meters outside it.
+pub fn round_lawn(share: F64, margin: F64) -> Point {
+  outward = park.along(tau * share)
+  to_edge = (outward.x.powi(4) + outward.y.powi(4)).pow(-0.25)
+  lawn_center + outward * to_edge * (lawn_radii + margin)
+}
+
+fn mown_stripe(left: F64, right: F64) -> Shape {
+  out = between(lawn_edge(left, -1.0), lawn_edge(left, 1.0))
+  back = between(lawn_edge(right, 1.0), lawn_edge(right, -1.0))
+  Shape { color: "#9cc96b", corners: (out + back).map(place => on_ground(place)) }
 }
 
 // `end` is 1 for the far edge, and -1 for the near one.
@@ -119,7 +129,7 @@ pub fn growths() -> List<Growth> {
 
 // The patches that a ride may meet get more tufts than the meadow does.
 fn tall_roots(edit rng: random.Rng) -> List<Spot> {
-  var roots = scattered(edit rng, 900, :long_grass)
+  var roots = scattered(edit rng, 2200, :long_grass, lawn_center, lawn_radii + 14.0)
   for patch in park.patches {
     roots.extend(scattered(edit rng, 70, :long_grass, patch.center, patch.radii))
   }

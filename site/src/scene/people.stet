@@ -13,9 +13,17 @@ pub data Look {
   hair: Literal,
   has_bun: Bool = false,
   scale: F64 = 1.0,
+  head_size: F64 = 1.0,
 }
 
-pub const child: Look = Look { shirt: "#f9c732", trousers: "#2f6f8f", hair: "#1fa6a0", scale: 0.66 }
+pub const child: Look = Look {
+  shirt: "#f9c732",
+  trousers: "#2f6f8f",
+  hair: "#1fa6a0",
+  scale: 0.6,
+  head_size: 1.4,
+}
+
 pub const parent: Look = Look { shirt: "#3f7fb5", trousers: "#3b4558", hair: "#4a3226" }
 
 pub table look_of(relative: Relative) -> Look {
@@ -64,8 +72,8 @@ pub fn person(look: Look, pose: Pose, place: Point, heading: F64) -> Figure {
 
 fn head(look: Look, center: Spot) -> List<Rod> {
   var rods: List<Rod> = [
-    ball(center + vec3(0.0, 0.05, -0.01), 0.26, skin),
-    ball(center + vec3(0.0, -0.01, 0.03), 0.3, look.hair),
+    ball(center + vec3(0.0, 0.05, -0.01), 0.26 * look.head_size, skin),
+    ball(center + vec3(0.0, -0.01, 0.03), 0.3 * look.head_size, look.hair),
   ]
   for x in [-0.05, 0.05] {
     rods.push(ball(center + vec3(x, 0.15, 0.02), 0.03, "#33302a"))

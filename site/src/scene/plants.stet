@@ -1,9 +1,9 @@
 // The trees round the park, and the hedge.
-import math { tau }
 import random
 import vectors { vec3 }
 import ../rules/goal { Goal, hedge_half_depth, hedge_half_length }
-import ../rules/park { Point, lawn_center, lawn_radii }
+import ../rules/park { Point }
+import ./ground { round_lawn }
 import ./figure { Figure, Rod, ball, placed, rod }
 
 table Foliage | shade: Literal | body: Literal | light: Literal {
@@ -17,9 +17,7 @@ table Foliage | shade: Literal | body: Literal | light: Literal {
 pub fn trees() -> List<Figure> {
   var rng = random.new(3)
   List.filled_by(70, i => {
-    outward = park.along(tau * F64(i) / 70.0)
-    to_edge = (outward.x.powi(4) + outward.y.powi(4)).pow(-0.25)
-    place = lawn_center + outward * to_edge * (lawn_radii + 17.0 + 9.0 * rng.float())
+    place = round_lawn(F64(i) / 70.0, 17.0 + 9.0 * rng.float())
     tree(
       place,
       if i % 9 == 4 { :maple } else { Foliage.all[rng.below(3)] },

@@ -42,7 +42,9 @@ test "from above, the surfaces are painted where the bicycle feels them" {
   box = tab.bounding_box(css("canvas"))
   camera = shots.overhead([long.end().front(), grandma.hedge()], vec2(box.width, box.height))
   expect color_of(tab, camera, long.end().front()) == toppled_red
-  expect color_of(tab, camera, vec2(-3.5, 51.0)) == TestColor { r: 230, g: 213, b: 176, a: 255 }
+
+  // This is the path's color, under one ride's worth of evening glow.
+  expect color_of(tab, camera, vec2(-3.5, 51.0)) == TestColor { r: 230, g: 212, b: 174, a: 255 }
   (sand, lawn) = (color_of(tab, camera, vec2(9.5, 40.0)), color_of(tab, camera, vec2(-9.5, 40.0)))
   expect sand.r > sand.g and lawn.r < lawn.g
 }
