@@ -28,7 +28,7 @@ main {
   gap: 0.35rem;
   padding: 0.8rem 1rem;
   border-radius: 14px;
-  background: rgb(255 250 238 / 0.93);
+  background: rgb(255 250 238 / 0.96);
   box-shadow: var(--lift);
 }
 .panel :is(h1, h2, p, ul) { margin: 0 }
@@ -92,21 +92,37 @@ dialog h2 { font-size: 1.4rem }
 .help { width: min(38rem, 100vw - 1.5rem); max-width: none }
 .help h2 { outline: none }
 .help ul { padding-left: 1.2rem; list-style: disc }
-.diary { width: min(54rem, 100vw - 1.5rem); max-width: none }
+.help li + li { margin-top: 0.35rem }
+.help .shortcuts { display: grid; grid-template-columns: 1fr 1fr; column-gap: 2rem }
+.diary { width: min(52rem, 100vw - 1.5rem); max-width: none }
 
-@media (max-width: 760px) {
+/* A phone, either way up. */
+@media (max-width: 820px), (max-height: 500px) {
   .panel { gap: 0.15rem; padding: 0.5rem 0.7rem; font-size: 0.8rem }
-  .progress { top: 0.5rem; left: 0.5rem }
+  .progress { top: 0.5rem; left: 0.5rem; max-width: calc(100% - 7.2rem) }
   .progress h1, .report h2 { font-size: 1.05rem }
+  .goal, .tally { flex-wrap: wrap; gap: 0 0.5rem }
   .tally { padding-top: 0.2rem; font-size: 0.75rem }
   .tools { top: 0.5rem; right: 0.5rem; display: grid; grid-template-columns: auto auto }
   .tools button { width: 2.7rem; height: 2.7rem; padding: 0 }
   .tools span { position: absolute; width: 1px; overflow: hidden; clip-path: inset(50%) }
-  .gauges { bottom: 0.5rem; left: 0.5rem; width: calc(100% - 1rem); grid-template-columns: 3fr 2fr; column-gap: 0.75rem }
-  .chart { grid-area: 1 / 2 / 3; align-self: center }
+  .gauges { bottom: 0.5rem; left: 0.5rem; width: 14rem }
+  .report { bottom: 0.5rem; right: 0.5rem; width: 16rem }
+  .controls { column-gap: 1rem; padding: 0.6rem 1rem }
+}
+
+@media (max-height: 500px) {
+  .chart, .gauges small { display: none }
+}
+
+/* An upright phone. */
+@media (max-width: 640px) {
+  .gauges, .report { width: calc(100% - 1rem) }
+  .gauges { grid-template-columns: 3fr 2fr; column-gap: 0.75rem }
   .gauges small { grid-column: 1 / -1 }
-  .report { bottom: 0.5rem; right: 0.5rem; width: calc(100% - 1rem) }
-  .controls { grid-template-columns: minmax(0, 1fr); padding: 0.6rem 1rem 0.9rem }
+  .gauges.stopped, .help .shortcuts { display: none }
+  .chart { grid-area: 1 / 2 / 3; align-self: center }
+  .controls { grid-template-columns: minmax(0, 1fr) }
   .slider { grid-template-columns: 4rem minmax(0, 1fr) 5.5rem }
   .slider input { grid-area: 1 / 2; height: 2.1rem }
 }

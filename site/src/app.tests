@@ -67,3 +67,18 @@ test "the whole afternoon can be played to its end" {
   expect tab.is_visible("Two in a row, the whole length of the park. She can ride!")
   expect tally(tab) == "12 caught, 0 cushioned, 0 toppled"
 }
+
+test "nothing overlaps or spills over, on a phone or a laptop" {
+  set_time_limit(120s)
+  (width, height) = each((360, 700), (844, 390), (1280, 800))
+  tab = open_park()
+  tab.resize(width, height)
+  take_ride(tab, feeble)
+  boxes = tab.bounding_boxes(css(".panel, .tools, .controls"))
+  for i, box in boxes { expect not boxes[..i].any(other => other.overlaps(box)) }
+  expect not tab.overflows_horizontally(css("html"))
+
+  tab.click("Diary")
+  (diary, button) = (tab.bounding_box(css(".diary")), tab.bounding_box("Watch ride 1 again"))
+  expect button.x + button.width < diary.x + diary.width
+}

@@ -45,13 +45,7 @@ pub view Diary(on.close) {
     column("lean", "Lean"),
     actions_column("Watch again"),
   ]
-  live table = data_table.table(
-    @lines,
-    line => "{line.number}",
-    @columns,
-    default_sort: "-number",
-    is_paged: false,
-  )
+  live table = data_table.table(@lines, line => "{line.number}", @columns, default_sort: "-number")
 
   fn watch(number: Int) {
     game.watch(number)
@@ -85,6 +79,7 @@ pub view Diary(on.close) {
         <Cell line={line} field={field} on.watch={watch(line.number)}/>
       }
     </data_table.Table>
+    if @table.page_count > 1 { <data_table.Footer table={@table}/> }
     <footer class="row">
       <button disabled={@rides.is_empty()} on.click={start_over()}>"New afternoon"</button>
       <button class="primary end" autofocus on.click={on.close()}>"Back to the park"</button>

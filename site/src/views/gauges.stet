@@ -20,7 +20,7 @@ pub view Gauges() {
 
   <section
     class="panel gauges"
-    class.wide-only={game.phase == :arrived}
+    class.stopped={game.phase == :arrived}
     aria-label="The bicycle now"
   >
     <p class="reading">

@@ -28,7 +28,7 @@ pub view Help(on.close) {
       </li>
       <li><b>"Two safe rides in a row"</b>" move the goal farther away."</li>
     </ul>
-    <shortcuts.Sheet class="wide-only" commands={keys.commands}/>
+    <shortcuts.Sheet commands={keys.commands}/>
     <footer class="row">
       <button class="primary end" on.click={on.close()}>"Back to the park"</button>
     </footer>
