@@ -45,7 +45,10 @@ fn why_not_caught(ride: Ride) -> Text {
   (name, nearest) = (ride.goal.relative.title, ride.nearest_to_relative())
   offset = nearest.front() - ride.goal.place()
   gap = distance(offset.length())
-  if not nearest.is_up() { return "She ran out of speed {gap} from {name}." }
+
+  // Her last swerve may turn her away, so she needn't be nearest at the very end.
+  fell_there = ride.outcome == :toppled and (ride.end().place - nearest.place).length() < 1.0
+  if fell_there { return "She ran out of speed {gap} from {name}." }
   if ride.goal.is_in_reach(nearest) {
     return "She was too fast for {name}, who can hold up to {to_kmh(catching_speed).to_fixed(0)} km/h."
   }

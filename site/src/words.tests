@@ -26,3 +26,11 @@ test "a slope is uphill or downhill by the way that she's going" {
   expect ground(on_bank) == "Grass, downhill"
   expect ground(Bicycle { ..on_bank, heading: 3.0 }) == "Grass, uphill"
 }
+
+test "a ride that falls far short isn't said to have passed, however it swerves at the end" {
+  for degrees in -30..=10 {
+    for kmh in [6.0, 7.0, 8.0] {
+      expect excuse(Push { heading: F64(degrees), speed: kmh }).starts_with("She ran out of speed ")
+    }
+  }
+}
