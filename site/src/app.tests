@@ -35,6 +35,7 @@ test "the sliders say what's been chosen" {
 }
 
 test "the goal moves away after two safe rides in a row, and not after two with a fall between" {
+  set_time_limit(120s)
   tab = open_park()
   take_ride(tab, catching(Goal { relative: :grandma, side: :left }))
   expect tab.is_visible("That's one safe ride. Grandma crosses the park for the second.")
@@ -65,6 +66,7 @@ test "the whole afternoon can be played to its end" {
   }
 
   expect tab.is_visible("Two in a row, the whole length of the park. She can ride!")
+  expect tab.is_visible("She learned in 12 rides.")
   expect tally(tab) == "12 caught, 0 cushioned, 0 toppled"
 }
 

@@ -53,7 +53,8 @@ pub fn go_on() {
 fn let_go() {
   chosen = @push
   @before_ride = @saved.value
-  @playing = Playback(@saved.change(it => it.let_go(chosen)))
+  ride = @saved.change(it => it.let_go(chosen))
+  @playing = Playback { ..Playback(ride), is_finale: @saved.value.streak() == 2 }
   @postscript = words.next_step(@saved.value)
 }
 

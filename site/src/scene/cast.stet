@@ -2,6 +2,7 @@
 // bicycle, and never the other way round.
 import math { pi }
 import vectors { vec3 }
+import ../rules/goal { Relative }
 import ../rules/park { Point, along, ease, right_of }
 import ./cyclist { cyclist }
 import ./figure { Figure }
@@ -13,7 +14,7 @@ import ./playback { Playback }
 pub fn cast(playback: Playback, clock: F64) -> List<Figure> {
   is_hit = playback.is_over() and playback.ride.outcome == :cushioned
   hedge = plants.hedge(playback.ride.goal, if is_hit { playback.seconds_past_end() } else { none })
-  child(playback) + [parent(playback), relative(playback, clock), hedge]
+  child(playback) + [parent(playback), relative(playback, clock), hedge] + family(playback, clock)
 }
 
 // When the bicycle falls, she hops clear of it.
@@ -77,4 +78,19 @@ fn dodge(playback: Playback) -> Point {
   to_come = (place - playback.bicycle().front()).dot(along(nearest.heading))
   aside * max(room, 0.0).copysign((place - nearest.front()).dot(aside))
     * ease((3.5 - to_come) / 3.0)
+}
+
+// After the finale, the other relatives run up and cheer, on the side away from the camera.
+fn family(playback: Playback, clock: F64) -> List<Figure> {
+  if not (playback.is_finale and playback.is_over()) { return [] }
+  end = playback.ride.end()
+  pace = (-0.9 * playback.seconds_past_end()).exp()
+  Relative.all.filter(other => other != playback.ride.goal.relative).map(other => {
+    order = F64(Int(other))
+    bearing = end.heading - 0.85 - 0.42 * order
+    place = end.place + along(bearing) * 2.8 - along(end.heading - 0.5) * (14.0 * pace)
+    arms = arms_open.mix(cheering, 0.8 + 0.2 * (clock * 7.0 + order * 2.0).sin())
+    pose = Pose { ..arms, stride: min(pace * 3.0, 0.4) * (clock * 11.0 + order).sin() }
+    person(people.look_of(other), pose, place, bearing + pi)
+  })
 }

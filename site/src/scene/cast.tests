@@ -1,0 +1,21 @@
+import ../rules/goal { Goal }
+import ../rules/push { Push }
+import ../rules/ride { Ride }
+import ../rules/samples { catching }
+
+test "the family gathers only once the finale is over" {
+  goal = Goal { relative: :sister, side: :left }
+  ride = Ride(catching(goal), goal)
+  expect family(Playback { ride, seconds: 99.0 }, 0.0).is_empty()
+  expect family(Playback { ride, seconds: 5.0, is_finale: true }, 0.0).is_empty()
+  gathered = family(Playback { ride, seconds: 99.0, is_finale: true }, 0.0)
+  expect gathered.count(one => (one.base.xy() - ride.end().place).length() < 3.0) == 5
+}
+
+test "a relative steps clear of a bicycle that's too fast to catch" {
+  ride = Ride(Push { heading: -12.0, speed: 20.0 }, Goal { relative: :grandma, side: :left })
+  for tenths in 0..40 {
+    playback = Playback { ride, seconds: F64(tenths) / 10.0 }
+    expect (relative(playback, 0.0).base.xy() - playback.bicycle().front()).length() > 0.9
+  }
+}
