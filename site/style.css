@@ -71,7 +71,7 @@ main {
 .tools { position: absolute; top: 1rem; right: 1rem; display: flex; gap: 0.4rem }
 .tools button { color: var(--ink); background: var(--paper); box-shadow: var(--lift) }
 .tools button:hover { background: white }
-.tools button[aria-pressed="true"] { color: var(--paper); background: var(--ink) }
+.tools button[aria-pressed="true"]:not(.icon) { color: var(--paper); background: var(--ink) }
 
 .controls {
   display: grid;

@@ -6,7 +6,8 @@ import ../rules/ride { Ride }
 
 const run_up_meters = 2.0
 
-// `seconds` counts from the release, so it's negative while the parent is still holding on. The finale is a second safe ride to the last goal.
+// `seconds` counts from the release, so it's negative while the parent is still holding on. The
+// finale is a second safe ride to the last goal.
 pub data Playback { ride: Ride, seconds: F64, is_finale: Bool = false }
 
 pub fn Playback.new(take ride: Ride) -> Playback {

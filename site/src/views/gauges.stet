@@ -18,11 +18,7 @@ pub view Gauges() {
     moment => moment.angles
   )
 
-  <section
-    class="panel gauges"
-    class.stopped={game.phase == :arrived}
-    aria-label="The bicycle now"
-  >
+  <section class="panel gauges" class.stopped={game.phase == :arrived} aria-label="The bicycle now">
     <p class="reading">
       <b>"{words.speed(to_kmh(@now.speed))} "</b>
       <span>{words.ground(@now)}</span>

@@ -17,7 +17,9 @@ pub view Progress() {
       for needed in 1..=2 { <i class.made={@streak >= needed}></i> }
       "{@streak} of 2 safe rides in a row"
     </p>
-    if game.afternoon.rides_to_learn() is some(rides) { <p><b>"She learned in {rides} rides."</b></p> }
+    if game.afternoon.rides_to_learn() is some(rides) {
+      <p><b>"She learned in {rides} rides."</b></p>
+    }
     <ul class="tally" aria-label="Rides so far">
       for outcome in Outcome.all {
         <li class="outcome {outcome.name}">"{game.afternoon.count(outcome)} {outcome.name}"</li>

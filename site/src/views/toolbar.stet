@@ -1,5 +1,6 @@
 // The buttons in the corner of the park.
 import icons { Icon }
+import ../sound
 import ./stage
 
 pub view Toolbar(on.open_diary, on.open_help) {
@@ -10,5 +11,8 @@ pub view Toolbar(on.open_diary, on.open_help) {
     </button>
     <button on.click={on.open_diary()}><Icon name={icons.book_open}/><span>"Diary"</span></button>
     <button on.click={on.open_help()}><Icon name={icons.info}/><span>"How it works"</span></button>
+    <button class="icon" aria-label="Sound" aria-pressed={sound.is_on} on.click={sound.toggle()}>
+      <Icon name={if sound.is_on { icons.bell } else { icons.bell_off }}/>
+    </button>
   </div>
 }
