@@ -14,7 +14,7 @@ import ./playback { Playback }
 pub fn cast(playback: Playback, clock: F64) -> List<Figure> {
   is_hit = playback.is_over() and playback.ride.outcome == :cushioned
   hedge = plants.hedge(playback.ride.goal, if is_hit { playback.seconds_past_end() } else { none })
-  child(playback) + [parent(playback), relative(playback, clock), hedge] + family(playback, clock)
+  child(playback) + [parent(playback), relative(playback, clock)] + hedge + family(playback, clock)
 }
 
 // When the bicycle falls, she hops clear of it.
@@ -57,7 +57,7 @@ fn relative(playback: Playback, clock: F64) -> Figure {
   (ride, goal) = (playback.ride, playback.ride.goal)
   look = people.look_of(goal.relative)
   waving = Pose { ..at_ease, right_hand: vec3(0.5 + 0.16 * (clock * 6.0).sin(), 0.1, 1.85) }
-  ready = waving.mix(arms_open, playback.seconds)
+  ready = waving.mix(arms_open, playback.seconds).mix(at_ease, playback.seconds_past_end())
   facing = goal.bearing().to_radians() + pi
   if ride.outcome != :caught {
     return person(look, ready, goal.place() + dodge(playback), facing)
@@ -87,7 +87,7 @@ fn family(playback: Playback, clock: F64) -> List<Figure> {
   pace = (-0.9 * playback.seconds_past_end()).exp()
   Relative.all.filter(other => other != playback.ride.goal.relative).map(other => {
     order = F64(Int(other))
-    bearing = end.heading - 0.85 - 0.42 * order
+    bearing = end.heading - 0.6 - 0.32 * order
     place = end.place + along(bearing) * 2.8 - along(end.heading - 0.5) * (14.0 * pace)
     arms = arms_open.mix(cheering, 0.8 + 0.2 * (clock * 7.0 + order * 2.0).sin())
     pose = Pose { ..arms, stride: min(pace * 3.0, 0.4) * (clock * 11.0 + order).sin() }

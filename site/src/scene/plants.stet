@@ -1,6 +1,6 @@
 // The trees round the park, and the hedge.
 import random
-import vectors { vec3 }
+import vectors { vec2, vec3 }
 import ../rules/goal { Goal, hedge_half_depth, hedge_half_length }
 import ../rules/park { Point }
 import ./ground { round_lawn }
@@ -39,20 +39,22 @@ fn tree(place: Point, leaves: Foliage, scale: F64) -> Figure {
 
 // It grows in pots, which is how it follows the family down the park. It shakes for a moment after
 // it's hit.
-pub fn hedge(goal: Goal, seconds_since_hit: F64?) -> Figure {
-  var model = List<Rod>()
-  for bush in -4..=4 {
-    x = hedge_half_length * F64(bush) / 4.0
+pub fn hedge(goal: Goal, seconds_since_hit: F64?) -> List<Figure> {
+  List.filled_by(9, i => {
+    x = hedge_half_length * F64(i - 4) / 4.0
     sway = seconds_since_hit.map(t => 0.3 * (-2.5 * t).exp() * (t * (13.0 + x)).sin()) else 0.0
-    top = 0.95 + 0.06 * (x * 5.0).sin()
-    leaves = if bush % 2 == 0 { Foliage.oak } else { Foliage.beech }
-    model.extend([
-      rod(vec3(x, 0.0, 0.12), vec3(x, 0.0, 0.3), 0.4, "#c0714a"),
-      rod(vec3(x, 0.0, 0.66), vec3(x, sway, top), 2.0 * hedge_half_depth, leaves.body),
-      ball(vec3(x - 0.08, sway - 0.2, top + 0.2), 0.5, leaves.light),
-      ball(vec3(x + 0.15, sway - 0.5, 0.8 + 0.25 * (x * 9.0).cos()), 0.11, "#fbd5df"),
-    ])
-  }
+    placed(bush(i, sway), goal.hedge() + vec2(x, 0.0))
+  })
+}
 
-  placed(model, goal.hedge())
+fn bush(number: Int, sway: F64) -> List<Rod> {
+  leaves = if number % 2 == 0 { Foliage.oak } else { Foliage.beech }
+  quirk = (2.7 * F64(number)).sin()
+  top = 0.95 + 0.06 * quirk
+  [
+    rod(vec3(0.0, 0.0, 0.12), vec3(0.0, 0.0, 0.3), 0.4, "#c0714a"),
+    rod(vec3(0.0, 0.0, 0.66), vec3(0.0, sway, top), 2.0 * hedge_half_depth, leaves.body),
+    ball(vec3(-0.08, sway - 0.2, top + 0.2), 0.5, leaves.light),
+    ball(vec3(0.15, sway - 0.42, 0.8 + 0.25 * quirk), 0.11, "#fbd5df"),
+  ]
 }
