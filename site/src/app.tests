@@ -84,3 +84,10 @@ test "nothing overlaps or spills over, on a phone or a laptop" {
   (diary, button) = (tab.bounding_box(css(".diary")), tab.bounding_box("Watch ride 1 again"))
   expect button.x + button.width < diary.x + diary.width
 }
+
+test "nothing breaks under random use" {
+  set_time_limit(180s)
+  tab = open_park()
+  tab.resize(390, 700)
+  tab.run_random_steps(40)
+}

@@ -13,7 +13,7 @@ const first_push = Push { speed: 13.0, lean: -3.0 }
 
 live saved = storage.slot("afternoon", Afternoon())
 
-pub var push = first_push
+pub var push = @saved.value.rides.last()?.push else first_push
 
 var playing: Playback? = none
 

@@ -1,3 +1,4 @@
+import json
 import test_tabs { wait }
 import ./rules/goal { Goal }
 import ./rules/samples { catching, feeble }
@@ -11,6 +12,7 @@ test "a ride that's cut short by a reload is still recorded, once" {
   set_push(tab, feeble)
   tab.click("Let go")
   tab.reload()
+  expect tab.value("Speed") == "6"
   expect tally(tab) == "1 caught, 0 cushioned, 1 toppled"
   expect standing(tab) == "Grandma, 15 m away | Goal 1 of 6 | 0 of 2 safe rides in a row"
 }
@@ -50,4 +52,18 @@ test "a ride waits while its tab is hidden" {
   tab.show()
   wait(1s)
   expect tab.is_visible("Skip to the end")
+}
+
+test "an afternoon of five hundred rides opens, and takes another" {
+  set_time_limit(120s)
+  var long = Afternoon()
+  for i in 0..500 {
+    _ = long.let_go(Push { heading: F64(i % 40), speed: 20.0, lean: F64(i % 7) / 2.0 })
+  }
+
+  tab = open_park()
+  tab.store(:local, "afternoon", json.encode(long))
+  tab.reload()
+  take_ride(tab, catching(long.goal()))
+  expect tally(tab) == "1 caught, 0 cushioned, 500 toppled"
 }
