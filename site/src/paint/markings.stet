@@ -25,8 +25,7 @@ pub fn paint_tracks(brush: Brush, tracks: Tracks) {
     if age <= sharp_tracks {
       paint_track(brush, track, is_fresh: age == 1)
     } else {
-      rough = track.front.chunks(3).map(spots => spots[0]) + [track.end()]
-      brush.stroke(flattened_grass, 1.4, () => brush.add_line(rough))
+      brush.stroke("rgb(45 70 35 / 0.42)", 1.0, () => brush.add_line(track.rough))
     }
   }
 }

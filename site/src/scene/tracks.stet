@@ -8,17 +8,28 @@ import ./camera { Spot, on_ground }
 const ticks_a_spot = 8
 const rides_a_frame = 8
 
-pub data Track { rear: List<Spot>, front: List<Spot> }
+// `rough` is the front tire's line, with few spots.
+pub data Track { rear: List<Spot>, front: List<Spot>, rough: List<Spot> }
 
 // The track as it is this long after release.
 pub fn Track.new(ride: Ride, seconds: F64) -> Track {
   var moments =
     List.filled_by(ride.tick_at(seconds) / ticks_a_spot + 1, i => ride.moments[i * ticks_a_spot])
   moments.push(ride.at(seconds))
-  Track {
-    rear: moments.map(moment => on_ground(moment.place)),
-    front: moments.map(moment => on_ground(moment.front())),
+  front = moments.map(moment => on_ground(moment.front()))
+  Track { rear: moments.map(moment => on_ground(moment.place)), front, rough: thinned(front) }
+}
+
+// Keeps a spot only where the line has bent by about three degrees since the last one kept.
+fn thinned(line: [Spot]) -> List<Spot> {
+  var kept: List<Spot> = [line[0]]
+  for i in 1..line.size - 1 {
+    so_far = (line[i] - kept[kept.size - 1]).normalize_or_zero()
+    onward = (line[i + 1] - line[i]).normalize_or_zero()
+    if (onward - so_far).length() > 0.05 { kept.push(line[i]) }
   }
+
+  kept + [line[line.size - 1]]
 }
 
 pub fn Track.end(self) -> Spot { @front[@front.size - 1] }

@@ -1,3 +1,4 @@
+import vectors { vec3 }
 import ../rules/afternoon { Afternoon }
 import ../rules/push { Push }
 
@@ -22,4 +23,9 @@ test "a new afternoon replaces the tracks, even if it has as many rides" {
   expect tracks.laid[0].1.end().x > 3.0
   tracks.catch_up(rides_toward([-30.0]))
   expect tracks.laid.size == 1 and tracks.laid[0].1.end().x < -3.0
+}
+
+test "a thinned line keeps its ends and its corner" {
+  line = List.filled_by(9, i => vec3(F64(min(i, 4)), F64(i), 0.0))
+  expect thinned(line) == [line[0], line[4], line[8]]
 }
