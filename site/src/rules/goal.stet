@@ -60,7 +60,12 @@ pub fn Goal.hedge(self) -> Point {
 pub fn Goal.ending(self, bicycle: Bicycle) -> Outcome? {
   // A bicycle that's down is never called safe, and one that's up is never called toppled.
   claim (result == some(Outcome.toppled)) == not bicycle.is_up()
-  claim if result == some(Outcome.caught) { bicycle.speed <= catching_speed }
+  claim (result == some(Outcome.caught))
+    == (bicycle.is_up() and @is_in_reach(bicycle) and bicycle.speed <= catching_speed)
+  claim if result == some(Outcome.cushioned) { @is_in_hedge(bicycle) }
+
+  // She never rolls on through the hedge.
+  claim if @is_in_hedge(bicycle) { result is not none }
 
   if not bicycle.is_up() { return :toppled }
   if @is_in_reach(bicycle) and bicycle.speed <= catching_speed { return :caught }
