@@ -3,7 +3,7 @@ import ../rules/goal { Goal }
 import ../rules/push { Push }
 import ../rules/ride { Ride }
 import ../scene/camera { on_ground }
-import ../steps { open_park, take_ride }
+import ../steps { open_park, set_push, take_ride }
 
 with test_tabs
 
@@ -79,4 +79,17 @@ test "a drag that's still going when she's let go doesn't steer her, or hide how
   wait(5s)
   point_toward(tab, vec2(4.0, 10.0))
   expect tab.texts(css(".report h2")) == ["Caught"] and tab.value("Heading") == "0"
+}
+
+test "the dots lie along the curve that she's going to take" {
+  tab = open_park()
+  coming = Ride(Push { heading: 15.0, speed: 12.0, lean: 5.0 }, grandma)
+  set_push(tab, coming.push)
+  wait(1s)
+
+  // The dots drift along, and this stretch is long enough to have one.
+  ink = TestColor { r: 51, g: 48, b: 42, a: 255 }
+  expect coming.moments[100..116].any(
+    moment => color_of(tab, shots.aiming(grandma), moment.place) == ink
+  )
 }
