@@ -1,10 +1,10 @@
 import widgets/dialog
-import ./views/controls { Controls }
 import ./game
-import ./views/help { Help }
-import ./views/keys
+import ./views/controls { Controls }
 import ./views/diary { Diary }
 import ./views/gauges { Gauges }
+import ./views/help { Help }
+import ./views/keys
 import ./views/progress { Progress, Report }
 import ./views/stage { Stage }
 import ./views/toolbar { Toolbar }

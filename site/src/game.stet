@@ -1,10 +1,10 @@
 // The page's state: the afternoon so far, the next push, and the ride that's being shown.
 import storage
-import ./words
 import ./rules/afternoon { Afternoon }
 import ./rules/push { Push }
 import ./rules/ride { Ride }
 import ./scene/playback { Playback }
+import ./words
 
 pub type Phase = aiming | riding | arrived
 

@@ -1,9 +1,9 @@
 // Paints what a ride leaves behind it.
 import browser
 import math { pi }
+import ../rules/goal { Outcome }
 import ../rules/park { Point }
 import ../scene/camera { on_ground }
-import ../rules/goal { Outcome }
 import ../scene/tracks { Track, Tracks, ribbon }
 import ./brush { Brush }
 

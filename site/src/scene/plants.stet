@@ -3,8 +3,8 @@ import random
 import vectors { vec2, vec3 }
 import ../rules/goal { Goal, hedge_half_depth, hedge_half_length }
 import ../rules/park { Point }
-import ./ground { round_lawn }
 import ./figure { Figure, Rod, ball, placed, rod }
+import ./ground { round_lawn }
 
 table Foliage | shade: Literal | body: Literal | light: Literal {
   oak         | "#3c7146"      | "#4d8650"     | "#69a05a"
