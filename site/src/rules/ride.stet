@@ -31,6 +31,12 @@ pub fn Ride.new(push: Push, goal: Goal) -> Ride {
   var bicycle = Bicycle.released(push)
   var moments: List<Bicycle> = [bicycle]
   while goal.ending(bicycle) is none and moments.size <= most_ticks {
+    // The prover can find these by itself, but it takes much longer.
+    invariant moments.size >= 1 and identical(moments[moments.size - 1], bicycle)
+    invariant identical(moments[0], Bicycle.released(push))
+    invariant every i in 1..moments.size { identical(moments[i], moments[i - 1].rolled()) }
+    invariant every i in 0..moments.size - 1 { goal.ending(moments[i]) is none }
+
     bicycle = bicycle.rolled()
     moments.push(bicycle)
   }
