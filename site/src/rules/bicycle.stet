@@ -86,5 +86,8 @@ pub fn Bicycle.rolled(self) -> Bicycle {
 pub fn Bicycle.front(self) -> Point { @place + park.along(@heading) * design.wheelbase }
 
 pub fn Bicycle.is_up(self) -> Bool {
+  // The limits are written out, so that a slip in a constant doesn't change the claim with it.
+  claim result == (-0.6 < @angles.lean < 0.6 and -1.1 < @angles.steer < 1.1 and @speed > 0.3)
+
   @angles.lean.abs() < fallen_lean and @angles.steer.abs() < folded_steer and @speed > stopped_speed
 }

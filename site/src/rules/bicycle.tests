@@ -72,3 +72,22 @@ test "a slope rescues a wobble that level grass doesn't" {
   expect not last(roll(placed(5.0, 0.0, 2.2, lean: 0.05), 5)).is_up()
   expect last(roll(placed(-5.0, 28.0, 2.2, lean: 0.05), 5)).is_up()
 }
+
+fn is_up_at(angles: Angles) -> Bool { Bicycle { ..placed(0.0, 0.0, 4.0), angles }.is_up() }
+
+test "a pedal digs in at a lean of 0.6 radians, to either side" {
+  side = each(-1.0, 1.0)
+  expect is_up_at(Angles { lean: 0.599999 * side })
+  expect not is_up_at(Angles { lean: 0.6 * side })
+}
+
+test "the front wheel folds under at 1.1 radians, to either side" {
+  side = each(-1.0, 1.0)
+  expect is_up_at(Angles { steer: 1.099999 * side })
+  expect not is_up_at(Angles { steer: 1.1 * side })
+}
+
+test "an upright bicycle is down once it has slowed to 0.3 meters a second, or rolls back" {
+  expect placed(0.0, 0.0, 0.300001).is_up()
+  expect not placed(0.0, 0.0, each(0.3, 0.0, -4.0)).is_up()
+}

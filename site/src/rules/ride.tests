@@ -16,6 +16,20 @@ test "a push that's too hard goes past Grandma into the hedge, and a feeble one 
   expect Ride(feeble, grandma).outcome == :toppled
 }
 
+// Says whether a pedal dug in, the front wheel folded, and the bicycle stopped.
+fn causes_of_fall(push: Push) -> (Bool, Bool, Bool) {
+  ride = Ride(push, grandma)
+  expect ride.outcome == :toppled
+  end = ride.end()
+  (end.angles.lean.abs() >= 0.6, end.angles.steer.abs() >= 1.1, end.speed <= 0.3)
+}
+
+test "each way of going down is enough to end a ride" {
+  expect causes_of_fall(Push { heading: -40.0, speed: 7.0 }) == (true, false, false)
+  expect causes_of_fall(Push { heading: -40.0, speed: 10.0 }) == (false, true, false)
+  expect causes_of_fall(Push { heading: 15.0, speed: 14.0 }) == (false, false, true)
+}
+
 test "a straight ride is as long as the line to its end" {
   ride = Ride(Push { heading: -12.0, speed: 20.0 }, grandma)
   expect ride.meters().is_near(ride.end().place.length(), 0.01)
