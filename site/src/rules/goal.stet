@@ -56,12 +56,13 @@ pub fn Goal.hedge(self) -> Point {
   behind + vec2(@relative.hedge_aside * @bearing().sign(), 0.0)
 }
 
-// How a ride ends if the bicycle has come to this, or none if it rolls on.
+// How a ride ends if the bicycle has come to this, or none if it rolls on. Here and below, a claim
+// writes its limits out, so that a slip in a constant doesn't change the claim with it.
 pub fn Goal.ending(self, bicycle: Bicycle) -> Outcome? {
   // A bicycle that's down is never called safe, and one that's up is never called toppled.
   claim (result == some(Outcome.toppled)) == not bicycle.is_up()
   claim (result == some(Outcome.caught))
-    == (bicycle.is_up() and @is_in_reach(bicycle) and bicycle.speed <= catching_speed)
+    == (bicycle.is_up() and @is_in_reach(bicycle) and bicycle.speed <= 14.0 / 3.6)
   claim if result == some(Outcome.cushioned) { @is_in_hedge(bicycle) }
 
   // She never rolls on through the hedge.
@@ -74,10 +75,17 @@ pub fn Goal.ending(self, bicycle: Bicycle) -> Outcome? {
 }
 
 pub fn Goal.is_in_reach(self, bicycle: Bicycle) -> Bool {
+  claim result == ((bicycle.front() - @place()).length() <= 1.2)
+
   (bicycle.front() - @place()).length() <= reach
 }
 
 fn Goal.is_in_hedge(self, bicycle: Bicycle) -> Bool {
+  // The front wheel is within half a meter of a line that runs 2.2 meters each way.
+  spec from_middle = bicycle.front() - @hedge()
+  spec past_end = max(from_middle.x.abs() - 2.2, 0.0)
+  claim result == (past_end.hypot(from_middle.y) <= 0.5)
+
   offset = bicycle.front() - @hedge()
   max(offset.x.abs() - hedge_half_length, 0.0).hypot(offset.y) <= hedge_half_depth
 }

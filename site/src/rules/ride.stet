@@ -22,7 +22,9 @@ pub type Ride {
   // The first thing that ends the ride is its outcome.
   claim every i in 0..@moments.size - 1 { @goal.ending(@moments[i]) is none }
   claim @outcome == (@goal.ending(@moments[@moments.size - 1]) else Outcome.toppled)
-  claim @goal.ending(@moments[@moments.size - 1]) is not none or @moments.size > most_ticks
+  // Nothing else cuts it short until 90 seconds have passed, and it never lasts longer.
+  claim @goal.ending(@moments[@moments.size - 1]) is not none or @moments.size - 1 == 90 * 100
+  claim @moments.size - 1 <= 90 * 100 and ticks_a_second == 100.0
 
 pub fn Ride.new(push: Push, goal: Goal) -> Ride {
   claim identical(result.push, push) and result.goal == goal
@@ -32,7 +34,7 @@ pub fn Ride.new(push: Push, goal: Goal) -> Ride {
   var moments: List<Bicycle> = [bicycle]
   while goal.ending(bicycle) is none and moments.size <= most_ticks {
     // The prover can find these by itself, but it takes much longer.
-    invariant moments.size >= 1 and identical(moments[moments.size - 1], bicycle)
+    invariant 1 <= moments.size <= most_ticks + 1 and identical(moments[moments.size - 1], bicycle)
     invariant identical(moments[0], Bicycle.released(push))
     invariant every i in 1..moments.size { identical(moments[i], moments[i - 1].rolled()) }
     invariant every i in 0..moments.size - 1 { goal.ending(moments[i]) is none }
