@@ -1,7 +1,7 @@
 import json
 import test_tabs { wait }
 import ./rules/goal { Goal }
-import ./rules/samples { catching, feeble }
+import ./rules/samples { catching, feeble, saved_afternoon }
 import ./steps { open_park, take_ride, set_push, standing, tally }
 
 with test_tabs
@@ -25,6 +25,19 @@ test "two tabs that ride at the same time keep both rides" {
   one.click("Skip to the end")
   other.click("Skip to the end")
   expect tally(one) == "1 caught, 0 cushioned, 1 toppled" and tally(other) == tally(one)
+}
+
+test "an afternoon that the first version saved opens as it was, and is saved again unchanged" {
+  tab = open_park()
+  tab.store(:local, "afternoon", saved_afternoon)
+  tab.reload()
+  expect tally(tab) == "11 caught, 1 cushioned, 6 toppled"
+  expect standing(tab) == "Big sister Mia, 88 m away | Goal 6 of 6 | 2 of 2 safe rides in a row"
+  expect tab.is_visible("She learned in 18 rides.")
+
+  take_ride(tab, feeble)
+  old_rides = saved_afternoon.replace("\n", "").replace("]}", ",")
+  expect (tab.stored(:local, "afternoon") else "").starts_with(old_rides)
 }
 
 test "a saved afternoon that skips to a far goal is refused" {

@@ -1,4 +1,4 @@
-import ./samples { catching, feeble }
+import ./samples { catching, feeble, saved_afternoon }
 
 // Plays a ride for each letter, where c is caught and t is toppled.
 fn played(letters: Str) -> Afternoon {
@@ -53,4 +53,12 @@ test "the goal agrees with a plain counter" (rides: [Bool; 20]) {
     if run == 2 and stage < 5 { (stage, run) = (stage + 1, 0) }
     expect (Int(afternoon.goal().relative), afternoon.streak()) == (stage, run)
   }
+}
+
+// If this fails, the park, the bicycle or a goal has changed, and players' saved rides no longer go
+// as they did.
+test "the pushes of an old afternoon still make the rides that were saved" {
+  var again = Afternoon()
+  for entry in json.decode<Afternoon>(saved_afternoon).rides { _ = again.let_go(entry.push) }
+  expect json.encode(again) == saved_afternoon.replace("\n", "")
 }

@@ -1,4 +1,4 @@
-// Pushes that the tests share.
+// Pushes that the tests share, and a saved afternoon.
 import ./goal { Goal, Relative, Side }
 import ./push { Push }
 
@@ -20,3 +20,7 @@ table catching_at(relative: Relative, side: Side) -> Push {
   :sister  | :left  => Push { heading: -5.0, speed: 17.0, lean: -1.0 }
   :sister  | :right => Push { heading: -5.0, speed: 15.0, lean: 2.0 }
 }
+
+// This is as the page's first version saved it. It has every goal, every ending and every patch of
+// sand or long grass, and she learns on its last ride, the 18th.
+pub const saved_afternoon: Str = embed "saved_afternoon.json"
