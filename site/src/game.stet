@@ -63,7 +63,7 @@ pub fn watch(number: Int) {
   entry = @saved.value.rides.get(number - 1) else return
   @push = entry.push
   @before_ride = @saved.value
-  @playing = Playback(Ride(entry.push, entry.goal))
+  @playing = Playback(entry.replay())
   @postscript = "That was a replay of ride {number}."
 }
 

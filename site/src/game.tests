@@ -1,5 +1,5 @@
 import json
-import test_tabs { wait }
+import test_tabs { css, wait }
 import ./rules/goal { Goal }
 import ./rules/samples { catching, feeble, saved_afternoon }
 import ./steps { open_park, take_ride, set_push, standing, tally }
@@ -40,13 +40,34 @@ test "an afternoon that the first version saved opens as it was, and is saved ag
   expect (tab.stored(:local, "afternoon") else "").starts_with(old_rides)
 }
 
-test "a saved afternoon that skips to a far goal is refused" {
+test "a saved afternoon that skips to a far goal is put back" {
   tab = open_park()
   take_ride(tab, feeble)
   honest = tab.stored(:local, "afternoon") else panic("the ride was saved")
   tab.store(:local, "afternoon", honest.replace("grandma", "uncle"))
   tab.reload()
+  expect tally(tab) == "0 caught, 0 cushioned, 1 toppled"
   expect standing(tab) == "Grandma, 15 m away | Goal 1 of 6 | 0 of 2 safe rides in a row"
+}
+
+test "a fall that's been saved as a catch is still a fall, in the counts, the diary and its replay" {
+  tab = open_park()
+  take_ride(tab, feeble)
+  honest = tab.stored(:local, "afternoon") else panic("the ride was saved")
+  expect honest.contains("toppled")
+
+  // The page hears this as another tab's save, and then reads it again as it opens.
+  tab.store(:local, "afternoon", honest.replace("toppled", "caught"))
+  expect tally(tab) == "0 caught, 0 cushioned, 1 toppled"
+  tab.reload()
+  expect tally(tab) == "0 caught, 0 cushioned, 1 toppled"
+  expect standing(tab) == "Grandma, 15 m away | Goal 1 of 6 | 0 of 2 safe rides in a row"
+
+  tab.click("Diary")
+  expect tab.texts(css("tbody .outcome")) == ["Toppled"]
+  tab.click("Watch ride 1 again")
+  tab.click("Skip to the end")
+  expect tab.texts(css(".report h2")) == ["Toppled"]
 }
 
 test "the afternoon goes on when nothing more can be saved" {

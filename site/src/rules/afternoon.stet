@@ -7,12 +7,48 @@ import ./ride { Ride }
 
 pub data Entry { push: Push, goal: Goal, outcome: Outcome, meters: F64 }
 
+pub fn Entry.replay(self) -> Ride { Ride(@push, @goal) }
+
 pub type Afternoon { pub readonly rides: List<Entry> }
   // Each ride aimed for the goal that those before it had earned.
   claim every i in 0..@rides.size { @rides[i].goal == goal_after(@rides[..i]) }
+  // Each one's replay ends as it's recorded, and goes as far.
+  claim every entry in @rides {
+    entry.outcome == entry.replay().outcome and identical(entry.meters, entry.replay().meters())
+  }
+
+// An afternoon as it's saved. It may have been edited since, or ridden in a park that has changed.
+pub data Saved { rides: List<Entry> }
 
 pub Entry is Json
+pub Saved is Json
 pub Afternoon is Json
+
+// Only the pushes of a saved afternoon are believed, and the rest is found by riding them again.
+pub Afternoon is StandIn {
+  fn stand_in(self) -> Saved { Saved { rides: @rides } }
+
+  fn from_stand_in(take saved: Saved) -> Afternoon? {
+    // No push is lost, added or changed.
+    spec rides = old saved.rides
+    claim result is some(found)
+      and found.rides.size == rides.size
+      and every i in 0..rides.size { identical(found.rides[i].push, rides[i].push) }
+
+    var afternoon = Afternoon()
+    for entry in saved.rides { _ = afternoon.let_go(entry.push) }
+    afternoon
+  }
+}
+
+// An afternoon follows from its pushes. So one that's ridden again in the same park is as it was.
+pub proof fn pushes_decide(one: Afternoon, other: Afternoon, count: Int) {
+  require 0 <= count <= min(one.rides.size, other.rides.size)
+  require every i in 0..count { identical(one.rides[i].push, other.rides[i].push) }
+  claim identical(one.rides[..count], other.rides[..count])
+
+  if count > 0 { pushes_decide(one, other, count - 1) }
+}
 
 pub fn Afternoon.new() -> Afternoon {
   claim result.rides.is_empty()
