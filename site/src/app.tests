@@ -58,16 +58,38 @@ test "a double click starts one ride, and doesn't skip it" {
   expect tally(tab) == "1 caught, 0 cushioned, 0 toppled"
 }
 
+const goals: List<Text> = [
+  "Grandma, 15 m away | Goal 1 of 6",
+  "Grandpa, 25 m away | Goal 2 of 6",
+  "Aunt Rosa, 36 m away | Goal 3 of 6",
+  "Cousin Theo, 53 m away | Goal 4 of 6",
+  "Uncle Ben, 64 m away | Goal 5 of 6",
+  "Big sister Mia, 88 m away | Goal 6 of 6",
+]
+
 test "the whole afternoon can be played to its end" {
   set_time_limit(120s)
   tab = open_park()
   for relative in Relative.all {
-    for side in Side.all { take_ride(tab, catching(Goal { relative, side })) }
+    for side in Side.all {
+      // With no falls, the first ride to each relative is on the left, and the second on the right.
+      streak = if side == :left { 0 } else { 1 }
+      expect standing(tab) == "{goals[Int(relative)]} | {streak} of 2 safe rides in a row"
+      expect tab.count(css(".streak .made")) == streak
+      expect not tab.has_text(css(".progress"), "She learned")
+      take_ride(tab, catching(Goal { relative, side }))
+    }
   }
 
   expect tab.is_visible("Two in a row, the whole length of the park. She can ride!")
   expect tab.is_visible("She learned in 12 rides.")
   expect tally(tab) == "12 caught, 0 cushioned, 0 toppled"
+  expect tab.count(css(".streak .made")) == 2
+
+  take_ride(tab, feeble)
+  expect tab.is_visible("Big sister Mia waits in the same spot for another try.")
+  expect standing(tab) == "{goals[5]} | 0 of 2 safe rides in a row"
+  expect tab.has_text(css(".progress"), "She learned in 12 rides.")
 }
 
 test "nothing overlaps or spills over, on a phone or a laptop" {

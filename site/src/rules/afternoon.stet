@@ -51,7 +51,7 @@ pub proof fn pushes_decide(one: Afternoon, other: Afternoon, count: Int) {
 }
 
 pub fn Afternoon.new() -> Afternoon {
-  claim result.rides.is_empty()
+  claim result.rides.is_empty() and result.streak() == 0 and result.rides_to_learn() is none
   claim every other: Relative { result.goal().relative.meters <= other.meters }
 
   Afternoon { rides: [] }
@@ -83,6 +83,22 @@ pub fn Afternoon.let_go(edit self, push: Push) -> Ride {
   claim Int(@goal().relative) <= Int(relative) + 1
   claim if result.outcome == :toppled { @goal() == result.goal }
 
+  // The goal changes sides after each safe ride, and only then.
+  claim (@goal().side != result.goal.side) == (result.outcome != :toppled)
+
+  // The streak tells the truth: the goal moves just when a safe ride comes on top of "1 of 2". That
+  // starts it again, as a fall does, and any other safe ride adds one.
+  spec moves_on = old @streak() == 1 and result.outcome != :toppled and relative != :sister
+  claim (@goal().relative != relative) == moves_on
+  claim @streak()
+    == if moves_on or result.outcome == :toppled { 0 } else { min(old @streak() + 1, 2) }
+
+  // She learns on the ride that first fills the streak, and never forgets.
+  claim @rides_to_learn() == match old @rides_to_learn() {
+    some(rides) => some(rides)
+    none => if @streak() == 2 { some(@rides.size) } else { none }
+  }
+
   ride = Ride(push, @goal())
   @rides.push(Entry { push, goal: ride.goal, outcome: ride.outcome, meters: ride.meters() })
   ride
@@ -103,6 +119,11 @@ pub proof fn counts_add_up(afternoon: Afternoon) {
 // How many of the two safe rides in a row have been made to the present relative. It only gets to
 // two at the last of them, where there's nobody farther to move on to.
 pub fn Afternoon.streak(self) -> Int {
+  spec relative = @goal().relative
+  claim 0 <= result <= if relative == :sister { 2 } else { 1 }
+  claim (result >= 1) == reached(@rides, @rides.size, relative)
+  claim (result == 2) == reached_twice(@rides, @rides.size, relative)
+
   last = @rides.last() else return 0
   if not last.outcome.is_safe or last.goal.relative != @goal().relative { return 0 }
   if ends_with_safe_pair(@rides) { 2 } else { 1 }
@@ -110,11 +131,43 @@ pub fn Afternoon.streak(self) -> Int {
 
 // How many rides it took to reach the last relative twice in a row, if that's been done.
 pub fn Afternoon.rides_to_learn(self) -> Int? {
+  claim if result is some(number) { reached_twice(@rides, number, :sister) }
+  claim every number in 1..=@rides.size {
+    if reached_twice(@rides, number, :sister) { result is some(first) and first <= number }
+  }
+
   for i, ride in @rides {
     if ride.goal.relative == :sister and ends_with_safe_pair(@rides[..i + 1]) { return i + 1 }
   }
 
   none
+}
+
+// Nothing is given for free. Each goal behind her took two safe rides of its own, besides those in
+// her streak, and learning took twelve.
+pub proof fn progress_is_earned(afternoon: Afternoon) {
+  spec safe = afternoon.count(:caught) + afternoon.count(:cushioned)
+  claim safe >= 2 * Int(afternoon.goal().relative) + afternoon.streak()
+  claim if afternoon.rides_to_learn() is not none {
+    safe >= 12 and afternoon.goal().relative == :sister
+  }
+  decreases afternoon.rides.size
+
+  if afternoon.rides.size > 0 {
+    progress_is_earned(Afternoon { rides: afternoon.rides[..afternoon.rides.size - 1] })
+  }
+}
+
+// Says whether there's a ride with this number, and it was a safe one to this relative. The first
+// is 1.
+spec fn reached(rides: [Entry], number: Int, relative: Relative) -> Bool {
+  1 <= number <= rides.size
+    and rides[number - 1].outcome != :toppled
+    and rides[number - 1].goal.relative == relative
+}
+
+spec fn reached_twice(rides: [Entry], number: Int, relative: Relative) -> Bool {
+  reached(rides, number - 1, relative) and reached(rides, number, relative)
 }
 
 // The same push always makes the same ride. So the goal changes sides after each safe one, and the
