@@ -1,5 +1,6 @@
 import ../rules/goal { Goal }
 import ../rules/push { Push }
+import ../rules/samples { catching }
 
 fn sample() -> Ride {
   Ride(Push { speed: 14.4, lean: 2.0 }, Goal { relative: :grandma, side: :left })
@@ -16,4 +17,13 @@ test "what's shown after release is the ride itself, and a toppled bicycle ends 
   ride = sample()
   expect Playback { ride, seconds: 2.0 }.bicycle() == ride.moments[200]
   expect Playback { ride, seconds: 100.0 }.bicycle().angles.lean.abs() == 1.4
+}
+
+test "the picture doesn't ease her toward the goal before the ride is over" (goal: Goal) {
+  ride = Ride(catching(goal), goal)
+  var playback = Playback(ride)
+  for tick, moment in ride.moments {
+    playback.seconds = F64(tick) / 100.0
+    expect (playback.bicycle().front() - moment.front()).length() < 1e-9
+  }
 }
