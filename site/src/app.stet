@@ -1,5 +1,6 @@
 import widgets/dialog
 import ./game
+import ./sound
 import ./views/controls { Controls }
 import ./views/diary { Diary }
 import ./views/gauges { Gauges }
@@ -11,6 +12,9 @@ import ./views/toolbar { Toolbar }
 
 // The afternoon is never cleared unless the player has agreed.
 claim before game.start_over() { dialog.confirm returned true }
+
+// Nothing else saves, so a replay is never recorded, and there's no other way to clear the rides.
+claim never uses Storage.set except [game.let_go, game.start_over, sound.toggle]
 
 view Page() {
   var shows_diary = false

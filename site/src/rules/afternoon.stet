@@ -16,6 +16,10 @@ pub type Afternoon { pub readonly rides: List<Entry> }
   claim every entry in @rides {
     entry.outcome == entry.replay().outcome and identical(entry.meters, entry.replay().meters())
   }
+  // No method takes a ride back or changes it, including one that's added later.
+  claim every method {
+    (old @rides).size <= @rides.size and identical(@rides[..(old @rides).size], (old @rides)[..])
+  }
 
 // An afternoon as it's saved. It may have been edited since, or ridden in a park that has changed.
 pub data Saved { rides: List<Entry> }
@@ -151,6 +155,7 @@ pub proof fn progress_is_earned(afternoon: Afternoon) {
   claim if afternoon.rides_to_learn() is not none {
     safe >= 12 and afternoon.goal().relative == :sister
   }
+
   decreases afternoon.rides.size
 
   if afternoon.rides.size > 0 {
