@@ -24,6 +24,11 @@ var before_ride = Afternoon()
 // What to say once the ride that's being shown is over.
 pub var postscript = ""
 
+// The family gathers just when the page says that she can ride.
+tested claim if @playing is some(shown) {
+  shown.is_finale == @postscript.ends_with("She can ride!")
+}
+
 pub live phase: Phase = match @playing {
   none => :aiming
   some(shown) => if shown.is_over() { :arrived } else { :riding }

@@ -18,6 +18,14 @@ test "the last hedge stands 2.5 meters to the outer side, whichever that is" {
   expect (Goal { relative: :sister, side: :right }.hedge() - vec2(13.65, 90.82)).length() < 0.01
 }
 
+test "every hedge is 3.5 meters behind its relative, and farther aside as the goals go on" {
+  (relative, side) = (each(Relative.all), each(Side.all))
+  goal = Goal { relative, side }
+  behind = goal.place() * (1.0 + 3.5 / F64(relative.meters))
+  aside = [0.0, 0.0, 1.0, 1.5, 2.0, 2.5][Int(relative)]
+  expect (goal.hedge() - behind - vec2(aside.copysign(behind.x), 0.0)).length() < 1e-9
+}
+
 test "a relative's reach is all on the side of the park that the goal names" {
   relative = each(Relative.all)
   expect Goal { relative, side: :left }.place().x < -1.2

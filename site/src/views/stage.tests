@@ -8,6 +8,8 @@ import ../steps { open_park, set_push, take_ride }
 with test_tabs
 
 const grandma = Goal { relative: :grandma, side: :left }
+const caught_gold = TestColor { r: 245, g: 179, b: 1, a: 255 }
+const cushioned_blue = TestColor { r: 43, g: 127, b: 196, a: 255 }
 const toppled_red = TestColor { r: 217, g: 72, b: 47, a: 255 }
 
 fn pixel_of(tab: BrowserTab, camera: Camera, place: Point) -> Point {
@@ -31,6 +33,17 @@ test "a ride's track, and the mark at its end, stay through later rides" {
   wait(4s)
   expect color_of(tab, camera, first.at(1.0).place).g < untouched.g - 20
   expect color_of(tab, camera, first.end().front()) == toppled_red
+}
+
+test "a catch is marked in gold, and a ride into the hedge in blue" {
+  (speed, mark) = each((13.0, caught_gold), (20.0, cushioned_blue))
+  ride = Ride(Push { heading: -12.0, speed }, grandma)
+  tab = open_park()
+  take_ride(tab, ride.push)
+  tab.click("Next ride")
+  wait(4s)
+  camera = shots.aiming(Goal { ..grandma, side: :right })
+  expect color_of(tab, camera, ride.end().front()) == mark
 }
 
 test "from above, the surfaces are painted where the bicycle feels them" {
