@@ -1,6 +1,6 @@
 // The page's state: the afternoon so far, the next push, and the ride that's being shown.
 import storage
-import ./rules/afternoon { Afternoon }
+import ./rules/afternoon { Afternoon, Saved }
 import ./rules/push { Push }
 import ./rules/ride { Ride }
 import ./scene/playback { Playback }
@@ -11,9 +11,16 @@ pub type Phase = aiming | riding | arrived
 // This curves to Grandma, so that one press shows what the page is about.
 const first_push = Push { speed: 13.0, lean: -3.0 }
 
-live saved = storage.slot("afternoon", Afternoon())
+live saved = storage.slot("afternoon", Saved { rides: [] }, on.outside_change: catch_up())
 
-pub var push = @saved.value.rides.last()?.push else first_push
+// What the saved pushes really came to.
+var record = @saved.value.ridden_again(Afternoon())
+
+tested claim @record.rides.map(ride => ride.push) == @saved.value.rides.map(ride => ride.push)
+
+fn catch_up() { @record = @saved.value.ridden_again(@record) }
+
+pub var push = @record.rides.last()?.push else first_push
 
 var playing: Playback? = none
 
@@ -34,9 +41,9 @@ pub live phase: Phase = match @playing {
   some(shown) => if shown.is_over() { :arrived } else { :riding }
 }
 
-pub live afternoon = if @phase == :riding { @before_ride } else { @saved.value }
+pub live afternoon = if @phase == :riding { @before_ride } else { @record }
 
-live ready = Playback(Ride(@push, @saved.value.goal()))
+live ready = Playback(Ride(@push, @record.goal()))
 pub live playback = @playing else @ready
 
 // Once she's been let go, it's too late to change the push.
@@ -56,24 +63,33 @@ pub fn go_on() {
 }
 
 fn let_go() {
-  chosen = @push
-  @before_ride = @saved.value
-  ride = @saved.change(it => it.let_go(chosen))
-  @playing = Playback { ..Playback(ride), is_finale: @saved.value.streak() == 2 }
-  @postscript = words.next_step(@saved.value)
+  (chosen, known) = (@push, @record)
+  (ride, after) = @saved.change(it => {
+    // Another tab may have saved a ride that this one hasn't heard of yet.
+    var latest = it.ridden_again(known)
+    taken = latest.let_go(chosen)
+    it = latest.saved()
+    (taken, latest)
+  })
+
+  @before_ride = known
+  @record = after
+  @playing = Playback { ..Playback(ride), is_finale: @record.streak() == 2 }
+  @postscript = words.next_step(@record)
 }
 
 // Shows a ride again without recording it, and leaves the controls at its push. The first is 1.
 pub fn watch(number: Int) {
-  entry = @saved.value.rides.get(number - 1) else return
+  entry = @record.rides.get(number - 1) else return
   @push = entry.push
-  @before_ride = @saved.value
+  @before_ride = @record
   @playing = Playback(entry.replay())
   @postscript = "That was a replay of ride {number}."
 }
 
 pub fn start_over() {
-  @saved.set(Afternoon())
+  @record = Afternoon()
+  @saved.set(@record.saved())
   @push = first_push
   @playing = none
 }

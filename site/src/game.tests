@@ -27,6 +27,15 @@ test "two tabs that ride at the same time keep both rides" {
   expect tally(one) == "1 caught, 0 cushioned, 1 toppled" and tally(other) == tally(one)
 }
 
+test "a new afternoon in one tab clears the other, which doesn't bring the old rides back" {
+  (one, other) = (open_park(), open_park())
+  take_ride(other, feeble)
+  for button in ["Diary", "New afternoon", "Clear the park"] { one.click(button) }
+  expect tally(other) == "0 caught, 0 cushioned, 0 toppled"
+  take_ride(other, catching(Goal { relative: :grandma, side: :left }))
+  expect tally(one) == "1 caught, 0 cushioned, 0 toppled" and tally(other) == tally(one)
+}
+
 test "an afternoon that the first version saved opens as it was, and is saved again unchanged" {
   tab = open_park()
   tab.store(:local, "afternoon", saved_afternoon)
@@ -70,6 +79,18 @@ test "a fall that's been saved as a catch is still a fall, in the counts, the di
   expect tab.texts(css(".report h2")) == ["Toppled"]
 }
 
+test "a save that can't be read is set aside, and the next visit starts afresh" {
+  tab = open_park()
+  take_ride(tab, feeble)
+  tab.store(:local, "afternoon", "scribble")
+  expect tally(tab) == "0 caught, 0 cushioned, 1 toppled"
+  tab.reload()
+  expect tally(tab) == "0 caught, 0 cushioned, 0 toppled"
+  take_ride(tab, catching(Goal { relative: :grandma, side: :left }))
+  expect tally(tab) == "1 caught, 0 cushioned, 0 toppled"
+  expect tab.stored(:local, "afternoon.unread") == "scribble"
+}
+
 test "the afternoon goes on when nothing more can be saved" {
   tab = open_park()
   tab.set_storage_full(true)
@@ -96,7 +117,7 @@ test "an afternoon of five hundred rides opens, and takes another" {
   }
 
   tab = open_park()
-  tab.store(:local, "afternoon", json.encode(long))
+  tab.store(:local, "afternoon", json.encode(long.saved()))
   tab.reload()
   take_ride(tab, catching(long.goal()))
   expect tally(tab) == "1 caught, 0 cushioned, 500 toppled"

@@ -26,27 +26,51 @@ pub data Saved { rides: List<Entry> }
 
 pub Entry is Json
 pub Saved is Json
-pub Afternoon is Json
 
-// Only the pushes of a saved afternoon are believed, and the rest is found by riding them again.
-pub Afternoon is StandIn {
-  fn stand_in(self) -> Saved { Saved { rides: @rides } }
+pub fn Afternoon.saved(self) -> Saved {
+  claim identical(result.rides, @rides)
 
-  fn from_stand_in(take saved: Saved) -> Afternoon? {
-    // No push is lost, added or changed.
-    spec rides = old saved.rides
-    claim result is some(found)
-      and found.rides.size == rides.size
-      and every i in 0..rides.size { identical(found.rides[i].push, rides[i].push) }
-
-    var afternoon = Afternoon()
-    for entry in saved.rides { _ = afternoon.let_go(entry.push) }
-    afternoon
-  }
+  Saved { rides: @rides }
 }
 
-// An afternoon follows from its pushes. So one that's ridden again in the same park is as it was.
-pub proof fn pushes_decide(one: Afternoon, other: Afternoon, count: Int) {
+// Only the saved pushes are believed, and the rest is found by riding them again. That takes time,
+// so this goes on from an afternoon that's already `known`, if it began the same way.
+pub fn Saved.ridden_again(self, take known: Afternoon) -> Afternoon {
+  // No push is lost, added or changed.
+  claim result.rides.size == @rides.size
+  claim every i in 0..@rides.size { identical(result.rides[i].push, @rides[i].push) }
+
+  var afternoon = if @begins_as(known) { known } else { Afternoon() }
+  for i in afternoon.rides.size..@rides.size {
+    // The prover can find these by itself, but it takes much longer.
+    invariant afternoon.rides.size == i
+    invariant every done in 0..i { identical(afternoon.rides[done].push, @rides[done].push) }
+
+    _ = afternoon.let_go(@rides[i].push)
+  }
+
+  afternoon
+}
+
+fn Saved.begins_as(self, known: Afternoon) -> Bool {
+  if known.rides.size > @rides.size { return false }
+  for i, entry in known.rides {
+    if not entry.push.is_exactly(@rides[i].push) { return false }
+  }
+
+  true
+}
+
+// In an unchanged park, a saved afternoon comes back just as it was, whatever was known before.
+pub proof fn comes_back_unchanged(afternoon: Afternoon, known: Afternoon) {
+  spec found = afternoon.saved().ridden_again(known)
+  claim identical(found.rides, afternoon.rides)
+
+  pushes_decide(found, afternoon, afternoon.rides.size)
+}
+
+// An afternoon follows from its pushes.
+proof fn pushes_decide(one: Afternoon, other: Afternoon, count: Int) {
   require 0 <= count <= min(one.rides.size, other.rides.size)
   require every i in 0..count { identical(one.rides[i].push, other.rides[i].push) }
   claim identical(one.rides[..count], other.rides[..count])

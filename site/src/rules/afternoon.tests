@@ -59,35 +59,41 @@ test "the goal agrees with a plain counter" (rides: [Bool; 20]) {
 // differently when they're read, which can set their goal back.
 test "the pushes of an old afternoon still make the rides that were saved" {
   var again = Afternoon()
-  for entry in json.decode<Afternoon>(saved_afternoon).rides { _ = again.let_go(entry.push) }
-  expect json.encode(again) == saved_afternoon.replace("\n", "")
+  for entry in json.decode<Saved>(saved_afternoon).rides { _ = again.let_go(entry.push) }
+  expect json.encode(again.saved()) == saved_afternoon.replace("\n", "")
 }
 
 test "a saved afternoon reads back as it was" (pushes: [Push; 3]) {
   var afternoon = played("ccc")
   for push in pushes { _ = afternoon.let_go(push) }
-  expect json.decode<Afternoon>(json.encode(afternoon)).rides == afternoon.rides
+  saved = json.decode<Saved>(json.encode(afternoon.saved()))
+  expect saved.ridden_again(Afternoon()).rides == afternoon.rides
+}
+
+test "it makes no difference whether what's known is behind the save, ahead of it or unlike it" {
+  known = played(each("", "ct", "ctc", "ctcc", "cc", "ctt"))
+  expect played("ctc").saved().ridden_again(known).rides == played("ctc").rides
 }
 
 test "a saved ride's goal, ending and length are put right, wherever it is" (wrong: Entry) {
   honest = played("tcct")
-  var saved = Saved { rides: honest.rides }
+  var saved = honest.saved()
   edit entry = saved.rides[each(0..4)]
   entry = Entry { ..wrong, push: entry.push, meters: 999.0 }
-  expect json.decode<Afternoon>(json.encode(saved)).rides == honest.rides
+  expect saved.ridden_again(Afternoon()).rides == honest.rides
 }
 
 // To the reader, a changed park looks like this: a push that no longer ends as it was saved.
 test "when a catch has become a fall, the later pushes aim for the goals that she really earned" {
-  var saved = Saved { rides: played("ccc").rides }
+  var saved = played("ccc").saved()
   saved.rides[1].push = feeble
-  found = json.decode<Afternoon>(json.encode(saved))
+  found = saved.ridden_again(Afternoon())
   expect found.rides.map(ride => "{ride.goal.relative.name} {ride.outcome.name}")
     == ["grandma caught", "grandma toppled", "grandma toppled"]
 }
 
 test "a saved push that the controls don't allow is refused" {
-  honest = json.encode(played("t"))
-  expect json.try_decode<Afternoon>(honest.replace(`"speed":6`, `"speed":20`)) is not none
-  expect json.try_decode<Afternoon>(honest.replace(`"speed":6`, `"speed":20.5`)) is none
+  honest = json.encode(played("t").saved())
+  expect json.try_decode<Saved>(honest.replace(`"speed":6`, `"speed":20`)) is not none
+  expect json.try_decode<Saved>(honest.replace(`"speed":6`, `"speed":20.5`)) is none
 }

@@ -14,6 +14,15 @@ pub type Lean = F64 where -deepest_lean <= it <= deepest_lean
 pub data Push { heading: Heading = 0.0, speed: Speed, lean: Lean = 0.0 }
 pub Push is Json
 
+// Unlike `==`, this tells 0.0 from -0.0, so it's enough to prove that two pushes make one ride.
+pub fn Push.is_exactly(self, other: Push) -> Bool {
+  claim result == identical(self, other)
+
+  @heading.bits() == other.heading.bits()
+    and @speed.bits() == other.speed.bits()
+    and @lean.bits() == other.lean.bits()
+}
+
 pub fn from_kmh(speed: F64) -> F64 { speed / 3.6 }
 pub fn to_kmh(meters_a_second: F64) -> F64 { meters_a_second * 3.6 }
 
