@@ -14,6 +14,13 @@ or use the arrows, A, D and Space. **From above** shows the afternoon's tire tra
 
 It's written in Stet, whose pages are experimental. It has only been tried in Chromium.
 
+## An open question
+
+What should become of saved afternoons if the park, the bicycle or a goal is changed? Today their
+pushes are ridden again in the new park, without a word to the player. If one catch becomes a fall,
+the later pushes aim for other goals, so most of the progress can go. A test with a saved afternoon
+fails if a change alters any of its 18 rides, so that whoever makes one can decide then.
+
 ## The rules
 
 From the brief:
@@ -31,6 +38,9 @@ Decided here, where the brief is silent:
   same distance, and stays put after a fall.
 - A ride is recorded as it starts, so a reload can't undo a fall. A replay isn't recorded.
 - After two in a row to the last relative she has learned, and you can go on riding to that goal.
+- She's down once she leans 0.6 radians, the front wheel turns 1.1, or she slows to 0.3 m/s.
+- Only the pushes of a saved afternoon are believed. Their goals, endings and lengths are found by
+  riding them again. A save that can't be read, or has a push beyond the controls, is set aside.
 
 ## The bicycle
 
@@ -44,17 +54,28 @@ likeness. The run-up, the people and the coming to rest are animation.
 
 - A ride starts as it was pushed, and each moment follows from the one before by one function of
   the bicycle and the park. Two rides from one push go the same way while they both last, whatever
-  their goals. That this function behaves like a bicycle is only tested.
+  their goals. Turning a push into meters and radians is only tested, and so is that this function
+  behaves like a bicycle.
 - A ride ends at the first moment that she's down, in the hedge, or in reach and slow enough, and
-  gets the matching outcome. One still going after 90 seconds counts as toppled. The angles and
-  distances that decide "down", "in the hedge" and "in reach" are only tested.
-- Letting go adds one entry to the afternoon, with that ride's outcome, and changes no earlier
-  one. The three counts add up to the number of rides.
+  gets the matching outcome. One still going after 90 seconds counts as toppled.
+- Those are decided by exactly these limits: the three for "down" above, 1.2 m and 14 km/h for a
+  catch, and half a meter from the hedge's 4.4 m middle line. Where the relative, the hedge and the
+  front wheel are is only tested.
+- Letting go adds one entry to the afternoon, with that ride's outcome. None of the afternoon's
+  methods changes an earlier one. The three counts add up to the number of rides.
+- Every entry has the ending and the length of its replay, and the goal that the earlier ones
+  earned, whatever the save said. Reading a save keeps all of its pushes, and in an unchanged park
+  gives back just the afternoon that was saved. The trip through JSON and storage is only tested.
 - The goal starts at the nearest relative. It moves away just when a ride and the one before it
-  were both safe and to the same relative, unless that's the last. Within an afternoon it never
-  comes nearer or skips anyone, and a fall leaves it where it was.
-- The page calls `start_over` only after a yes in the dialog. This one rests on Stet's
-  experimental model of a page.
+  were both safe and to the same relative, unless that's the last. As she rides it never comes
+  nearer or skips anyone. It changes sides after each safe ride, and a fall leaves it where it was.
+  That "left" and "right" lie on those sides of the park is only tested.
+- The streak counts the safe rides in a row to the present relative, up to two, which it reaches
+  only at the last. Before that, the goal moves away just when a safe ride follows a streak of one.
+- She has learned at the first two safe rides in a row to the last relative, and later rides don't
+  change that. Each goal behind her took two safe rides, and learning took at least twelve.
+- The page calls `start_over` only after a yes in the dialog. Only that, letting go and the sound's
+  switch save anything, so a replay doesn't. These rest on Stet's experimental model of a page.
 
 ## What's only tested
 
@@ -62,11 +83,18 @@ likeness. The run-up, the people and the coming to rest are animation.
 - That the wheel steers into a fall, slow bicycles wobble, slopes restore speed and grass drains it.
 - That every relative can be reached on both sides, and that sampled rides end within a minute and
   short of the trees.
-- The page itself: the controls, which are locked during a ride; the counts, the words and the
-  diary; the tracks, aiming dots and gauges; saving, reloading and two tabs; and the layout.
+- That an afternoon which the first version saved still rides to the same goals, endings and lengths.
+- That the page's afternoon has the pushes that are saved, and that the family gathers just when
+  the page says that she can ride. These two are tested after every event of every page test.
+- The page itself: the controls, which are locked during a ride; the counts, the streak, the words
+  and the diary as they're shown; the tracks, aiming dots and gauges; saving, reloading and two
+  tabs; and the layout.
+
+A push's range is checked at run time, as it's chosen or read from a save.
 
 The sound's switch is tested, but nobody has listened to its notes. Every track is repainted in
-each frame, so an afternoon of several hundred rides gets slow on a browser with no GPU.
+each frame, so an afternoon of several hundred rides gets slow on a browser with no GPU. Riding a
+save again adds up to about 2 ms a ride to opening the page, or a second for 500 of the longest.
 
 ## The code
 
