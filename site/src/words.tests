@@ -34,3 +34,11 @@ test "a ride that falls far short isn't said to have passed, however it swerves 
     }
   }
 }
+
+// She falls at (2.5, 0.9), and Mia stands at (-12.2, 87.1).
+test "a fall after two meters isn't said to have passed someone who's 88 meters away" {
+  ride =
+    Ride(Push { heading: 39.5, speed: 6.5, lean: 6.0 }, Goal { relative: :sister, side: :left })
+  expect story(ride)
+    == "She hopped clear after 2.1 m. She ran out of speed 87.5 m from Big sister Mia."
+}
