@@ -1,6 +1,7 @@
 import vectors { vec2 }
 import ./rules/goal { Goal }
 import ./rules/push { Push }
+import ./rules/samples { any_push }
 
 fn excuse(push: Push) -> Text {
   why_not_caught(Ride(push, Goal { relative: :grandma, side: :left }))
@@ -41,4 +42,28 @@ test "a fall after two meters isn't said to have passed someone who's 88 meters 
     Ride(Push { heading: 39.5, speed: 6.5, lean: 6.0 }, Goal { relative: :sister, side: :left })
   expect story(ride)
     == "She hopped clear after 2.1 m. She ran out of speed 87.5 m from Big sister Mia."
+}
+
+test "whatever is said of a miss is true of her track" (aim: u8, pace: u8, tilt: u8, goal: Goal) {
+  ride = Ride(any_push(aim, pace, tilt), goal)
+  if ride.outcome == :caught { return }
+  (said, name, place) = (why_not_caught(ride), goal.relative.title, goal.place())
+
+  if said.starts_with("She passed") {
+    // She got as far from the start as the relative is, and was on that side of them.
+    track = ride.moments.map(moment => moment.front())
+    level = track.first_where(front => front.length() >= place.length())
+      else panic("she never got that far: {said}")
+    hand = if level.x.atan2(level.y) < place.x.atan2(place.y) { "left" } else { "right" }
+    gap = track.map(front => (front - place).length()).min() else panic("a ride has a moment")
+    expect said == "She passed {distance(gap)} to the {hand} of {name}."
+  } else if said.starts_with("She was too fast") {
+    expect ride.moments.any(
+      moment => (moment.front() - place).length() <= 1.2 and moment.speed > 14.0 / 3.6
+    )
+  } else {
+    expect ride.outcome == :toppled
+    expect said
+      == "She ran out of speed {distance((ride.end().front() - place).length())} from {name}."
+  }
 }

@@ -1,5 +1,5 @@
 import ./goal { Relative, Side }
-import ./samples { catching, feeble }
+import ./samples { any_push, catching, feeble }
 
 const grandma = Goal { relative: :grandma, side: :left }
 
@@ -40,15 +40,6 @@ test "playback goes between ticks, and holds at each end" {
   expect ride.at(0.005).place.y.is_near(0.025, 1e-9)
   expect ride.at(-1.0) == ride.moments[0]
   expect ride.at(1000.0) == ride.end()
-}
-
-// Spreads three bytes over all that the controls allow.
-fn any_push(heading: u8, speed: u8, lean: u8) -> Push {
-  Push {
-    heading: F64(heading) * 80.0 / 255.0 - 40.0,
-    speed: F64(speed) * 14.0 / 255.0 + 6.0,
-    lean: F64(lean) * 12.0 / 255.0 - 6.0,
-  }
 }
 
 test "a ride ends by itself, long before the limit" (heading: u8, speed: u8, lean: u8, goal: Goal) {

@@ -4,6 +4,15 @@ import ./push { Push }
 
 pub const feeble: Push = Push { speed: 6.0 }
 
+// Spreads three bytes over all that the controls allow.
+pub fn any_push(heading: u8, speed: u8, lean: u8) -> Push {
+  Push {
+    heading: F64(heading) * 80.0 / 255.0 - 40.0,
+    speed: F64(speed) * 14.0 / 255.0 + 6.0,
+    lean: F64(lean) * 12.0 / 255.0 - 6.0,
+  }
+}
+
 pub fn catching(goal: Goal) -> Push { catching_at(goal.relative, goal.side) }
 
 table catching_at(relative: Relative, side: Side) -> Push {
