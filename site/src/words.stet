@@ -42,18 +42,23 @@ pub fn story(ride: Ride) -> Text {
 }
 
 fn why_not_caught(ride: Ride) -> Text {
-  (name, nearest) = (ride.goal.relative.title, ride.nearest_to_relative())
-  offset = nearest.front() - ride.goal.place()
-  gap = distance(offset.length())
+  (name, place) = (ride.goal.relative.title, ride.goal.place())
+  (nearest, end) = (ride.nearest_to_relative(), ride.end())
+  got_as_far = ride.moments.any(moment => moment.front().length() >= place.length())
 
   // Her last swerve may turn her away, so she needn't be nearest at the very end.
-  fell_there = ride.outcome == :toppled and (ride.end().place - nearest.place).length() < 1.0
-  if fell_there { return "She ran out of speed {gap} from {name}." }
+  went_by = got_as_far and (end.place - nearest.place).length() >= 1.0
+  if ride.outcome == :toppled and not went_by {
+    return "She ran out of speed {distance((end.front() - place).length())} from {name}."
+  }
+
   if ride.goal.is_in_reach(nearest) {
     return "She was too fast for {name}, who can hold up to {to_kmh(catching_speed).to_fixed(0)} km/h."
   }
 
-  "She passed {gap} to the {side(offset.dot(park.right_of(nearest.heading)))} of {name}."
+  offset = nearest.front() - place
+  hand = side(offset.dot(park.right_of(nearest.heading)))
+  "She passed {distance(offset.length())} to the {hand} of {name}."
 }
 
 // What the latest ride has led to.
