@@ -1,5 +1,7 @@
 import vectors { vec2 }
 import ../rules/goal { Relative, Side }
+import ../rules/push { Push }
+import ../rules/ride { Ride }
 import ./camera { Lens }
 
 test "the start, the relative and the hedge are all in view while aiming, on any screen" {
@@ -17,4 +19,12 @@ test "from above, the start and the farthest tracks are in view, on any screen" 
   for place in [vec2(0.0, 0.0), ends[0], ends[1]] {
     expect lens.see(on_ground(place)) is some(seen) and lens.frames(seen, 0.0)
   }
+}
+
+test "the camera doesn't whirl round when she curves back toward the start" {
+  push = Push { heading: -35.0, speed: 20.0, lean: -5.8 }
+  ride = Ride(push, Goal { relative: :grandma, side: :left })
+  before = following(Playback { ride, seconds: 9.5 })
+  after = following(Playback { ride, seconds: 9.75 })
+  expect (after.heading - before.heading).abs() < 0.5
 }
