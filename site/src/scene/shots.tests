@@ -2,6 +2,7 @@ import vectors { vec2 }
 import ../rules/goal { Relative, Side }
 import ../rules/push { Push }
 import ../rules/ride { Ride }
+import ../rules/samples { any_push }
 import ./camera { Lens }
 
 test "the start, the relative and the hedge are all in view while aiming, on any screen" {
@@ -27,4 +28,28 @@ test "the camera doesn't whirl round when she curves back toward the start" {
   before = following(Playback { ride, seconds: 9.5 })
   after = following(Playback { ride, seconds: 9.75 })
   expect (after.heading - before.heading).abs() < 0.5
+}
+
+// In a twentieth of a second, the camera turns by under a quarter of a radian and moves under a
+// meter, and she's always in view.
+fn expect_smooth_following(ride: Ride) {
+  var playback = Playback(ride)
+  while playback.seconds_past_end() < 2.0 {
+    before = following(playback)
+    playback.seconds += 0.05
+    after = following(playback)
+    expect (after.heading - before.heading).abs() < 0.25
+    expect (after.target - before.target).length() < 1.0
+    lens = Lens(after, vec2(400.0, 400.0))
+    expect lens.see(on_ground(playback.bicycle().place)) is some(seen) and lens.frames(seen, 0.0)
+  }
+}
+
+test "the camera follows any ride smoothly" (heading: u8, speed: u8, lean: u8, goal: Goal) {
+  expect_smooth_following(Ride(any_push(heading, speed, lean), goal))
+}
+
+test "the camera follows the widest curves smoothly, at every speed" {
+  push = Push { heading: each(-40.0, 40.0), speed: F64(each(6..21)), lean: each(-6.0, 6.0) }
+  expect_smooth_following(Ride(push, Goal { relative: :sister, side: :left }))
 }
