@@ -20,7 +20,10 @@ pub fn following(playback: Playback) -> Camera {
   // This spans a whole weave, so that the camera doesn't swing with each one.
   seconds = playback.seconds.clamp(0.0, playback.ride.seconds())
   course = playback.ride.at(seconds + 0.6).place - playback.ride.at(seconds - 0.6).place
-  heading = course.x.atan2(course.y)
+
+  // It's measured from her own heading, which doesn't jump as she turns past half a circle.
+  own = playback.ride.at(seconds).heading
+  heading = own + course.dot(park.right_of(own)).atan2(course.dot(park.along(own)))
   arrived = park.ease((playback.seconds_past_end() + 1.0) / 2.0)
   lead = 2.4 - 1.7 * arrived
   Camera {
