@@ -1,4 +1,4 @@
-import test_tabs { css }
+import test_tabs { css, wait }
 import ../steps { open_park, tally }
 
 with test_tabs
@@ -36,4 +36,19 @@ test "a button keeps its Space" {
   tab.press("escape")
   tab.press_in("Let go", "space")
   expect tab.is_visible("Skip to the end")
+}
+
+test "an arrow that's held to try to steer her doesn't hide how the ride ended" {
+  tab = open_park()
+  tab.click("Let go")
+  tab.key_down("left")
+  wait(7s)
+  tab.key_repeat("left")
+  expect tab.texts(css(".report h2")) == ["Caught"] and tab.value("Heading") == "0"
+
+  // A fresh press does go on to the next push, and then repeats.
+  tab.key_up("left")
+  tab.key_down("left")
+  tab.key_repeat("left")
+  expect tab.is_visible("Let go") and tab.value("Heading") == "-1"
 }
