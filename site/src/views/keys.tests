@@ -39,6 +39,7 @@ test "a button keeps its Space" {
 }
 
 test "an arrow that's held to try to steer her doesn't hide how the ride ended" {
+  set_time_limit(120s)
   tab = open_park()
   tab.click("Let go")
   tab.key_down("left")
@@ -51,4 +52,17 @@ test "an arrow that's held to try to steer her doesn't hide how the ride ended" 
   tab.key_down("left")
   tab.key_repeat("left")
   expect tab.is_visible("Let go") and tab.value("Heading") == "-1"
+}
+
+test "no shortcut that's held through the end of a ride changes its report or its push" {
+  set_time_limit(120s)
+  held = each(commands.filter(command => command.id != :go_on)).keys
+  tab = open_park()
+  tab.press_in(each("Let go", "Speed"), "space")
+  tab.key_down(held)
+
+  // Space ends the ride, and is held too.
+  tab.key_down("space")
+  for key in [held, "space"] { tab.key_repeat(key) }
+  expect tab.texts(css(".report h2, .slider b")) == ["Caught", "straight", "13.0 km/h", "3.0° left"]
 }
