@@ -20,6 +20,9 @@ var listener = Listener()
 
 pub fn press(event: KeyEvent) {
   shortcut = @listener.press(event, commands) else return
+
+  // A key that's still held from the ride would dismiss its report unread.
+  if event.repeat and game.phase != :aiming { return }
   push = game.push
   match shortcut {
     :left => game.choose(push.with_heading(push.heading - 0.5))

@@ -58,6 +58,7 @@ test "no shortcut that's held through the end of a ride changes its report or it
   set_time_limit(120s)
   held = each(commands.filter(command => command.id != :go_on)).keys
   tab = open_park()
+  tab.resize(360, 500)  // A small park is quicker to paint.
   tab.press_in(each("Let go", "Speed"), "space")
   tab.key_down(held)
 
