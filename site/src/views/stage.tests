@@ -106,3 +106,10 @@ test "the dots lie along the curve that she's going to take" {
     moment => color_of(tab, shots.aiming(grandma), moment.place) == ink
   )
 }
+
+test "a double click on Back to the park leaves the aim alone" {
+  tab = open_park()
+  tab.click("How it works")
+  tab.double_click("Back to the park")
+  expect tab.value("Heading") == "0"
+}
