@@ -113,3 +113,32 @@ test "a double click on Back to the park leaves the aim alone" {
   tab.double_click("Back to the park")
   expect tab.value("Heading") == "0"
 }
+
+test "no way out of a dialog aims her, if it's pressed twice, and the park can be aimed at again" {
+  set_time_limit(120s)
+  (way_in, way_out) = each(
+    ("How it works", "Back to the park"),
+    ("Diary", "Back to the park"),
+    ("Diary", "Clear the park"),
+  )
+
+  tab = open_park()
+  tab.resize(700, 900)
+  for _ in 0..3 { tab.press("space") }
+  tab.click(way_in)
+  if way_out == "Clear the park" { tab.click("New afternoon") }
+  (button, canvas) = (tab.bounding_box(way_out), tab.bounding_box(css("canvas")))
+  if each("mouse", "finger") == "mouse" {
+    tab.double_click(way_out)
+  } else {
+    tab.tap(way_out)
+    tab.finger_down(css("canvas"), button.x - canvas.x, button.y - canvas.y)
+    tab.finger_up()
+  }
+
+  expect tab.value("Heading") == "0"
+  wait(1s)
+  tab.point_at(css("canvas"), 5.0, canvas.height * 0.7)
+  tab.pointer_down()
+  expect tab.value("Heading") == "-40"
+}
