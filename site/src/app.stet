@@ -22,7 +22,7 @@ view Page() {
 
   <main class="light" on.keydown={keys.press(event)}>
     <div class="stage">
-      <Stage/>
+      <Stage is_behind_dialog={@shows_diary or @shows_help}/>
       <Progress/>
       <Toolbar on.open_diary={@shows_diary = true} on.open_help={@shows_help = true}/>
       if game.phase != :aiming { <Gauges/> }
