@@ -36,6 +36,25 @@ test "a new afternoon in one tab clears the other, which doesn't bring the old r
   expect tally(one) == "1 caught, 0 cushioned, 0 toppled" and tally(other) == tally(one)
 }
 
+test "a tab stops showing a ride once another has cleared it away" {
+  (one, other) = (open_park(), open_park())
+  take_ride(other, catching(Goal { relative: :grandma, side: :left }))
+  set_push(other, catching(Goal { relative: :grandma, side: :right }))
+  other.click("Let go")
+  if each(false, true) { other.click("Skip to the end") }
+  for button in ["Diary", "New afternoon", "Clear the park"] { one.click(button) }
+  expect tally(other) == "0 caught, 0 cushioned, 0 toppled"
+  expect other.texts(css(".report h2")) == ["You get one push."]
+}
+
+test "a report doesn't say where the goal is once another tab has moved it" {
+  (one, other) = (open_park(), open_park())
+  take_ride(one, catching(Goal { relative: :grandma, side: :left }))
+  take_ride(other, catching(Goal { relative: :grandma, side: :right }))
+  expect one.texts(css(".report h2, .report .muted"))
+    == ["Caught", "The afternoon has gone on in another tab."]
+}
+
 test "an afternoon that the first version saved opens as it was, and is saved again unchanged" {
   tab = open_park()
   tab.store(:local, "afternoon", saved_afternoon)
