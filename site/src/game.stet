@@ -1,6 +1,7 @@
 // The page's state: the afternoon so far, the next push, and the ride that's being shown.
 import storage
 import ./rules/afternoon { Afternoon, Saved }
+import ./rules/goal { Relative }
 import ./rules/push { Push }
 import ./rules/ride { Ride }
 import ./scene/playback { Playback }
@@ -42,6 +43,18 @@ pub live phase: Phase = match @playing {
 }
 
 pub live afternoon = if @phase == :riding { @before_ride } else { @record }
+
+// Whatever another tab does, only rides that are in the record are counted, listed or shown, and
+// the report speaks of the goal only as it now stands.
+tested claim @record.rides.starts_with(@afternoon.rides)
+
+tested claim if @playing is some(shown) {
+  @record.rides.any(ride => ride.push == shown.ride.push and ride.goal == shown.ride.goal)
+}
+
+tested claim if @playing is not none and Relative.all.any(one => @postscript.contains(one.title)) {
+  @postscript == words.next_step(@record)
+}
 
 live ready = Playback(Ride(@push, @record.goal()))
 pub live playback = @playing else @ready
