@@ -19,8 +19,6 @@ var record = @saved.value.ridden_again(Afternoon())
 
 tested claim @record.rides.map(ride => ride.push) == @saved.value.rides.map(ride => ride.push)
 
-fn catch_up() { @record = @saved.value.ridden_again(@record) }
-
 pub var push = @record.rides.last()?.push else first_push
 
 var playing: Playback? = none
@@ -59,6 +57,19 @@ tested claim if @playing is not none and Relative.all.any(one => @postscript.con
 live ready = Playback(Ride(@push, @record.goal()))
 pub live playback = @playing else @ready
 
+// Takes in what another tab has saved, which may have overtaken the ride that's being shown.
+fn catch_up() {
+  latest = @saved.value.ridden_again(@record)
+  if not latest.rides.starts_with(@record.rides) {
+    @playing = none
+  } else if latest.rides.size > @record.rides.size {
+    if edit @playing is some(shown) { shown.is_finale = false }
+    @postscript = "The afternoon has gone on in another tab."
+  }
+
+  @record = latest
+}
+
 // Once she's been let go, it's too late to change the push.
 pub fn choose(take next: Push) {
   if @phase == :riding { return }
@@ -77,15 +88,16 @@ pub fn go_on() {
 
 fn let_go() {
   (chosen, known) = (@push, @record)
-  (ride, after) = @saved.change(it => {
+  (before, ride, after) = @saved.change(it => {
     // Another tab may have saved a ride that this one hasn't heard of yet.
-    var latest = it.ridden_again(known)
+    found = it.ridden_again(known)
+    var latest = found
     taken = latest.let_go(chosen)
     it = latest.saved()
-    (taken, latest)
+    (found, taken, latest)
   })
 
-  @before_ride = known
+  @before_ride = before
   @record = after
   @playing = Playback { ..Playback(ride), is_finale: @record.streak() == 2 }
   @postscript = words.next_step(@record)

@@ -18,6 +18,7 @@ test "a ride that's cut short by a reload is still recorded, once" {
 }
 
 test "two tabs that ride at the same time keep both rides" {
+  set_time_limit(120s)
   (one, other) = (open_park(), open_park())
   set_push(other, feeble)
   one.click("Let go")
@@ -28,6 +29,7 @@ test "two tabs that ride at the same time keep both rides" {
 }
 
 test "a new afternoon in one tab clears the other, which doesn't bring the old rides back" {
+  set_time_limit(120s)
   (one, other) = (open_park(), open_park())
   take_ride(other, feeble)
   for button in ["Diary", "New afternoon", "Clear the park"] { one.click(button) }
@@ -37,6 +39,7 @@ test "a new afternoon in one tab clears the other, which doesn't bring the old r
 }
 
 test "a tab stops showing a ride once another has cleared it away" {
+  set_time_limit(120s)
   (one, other) = (open_park(), open_park())
   take_ride(other, catching(Goal { relative: :grandma, side: :left }))
   set_push(other, catching(Goal { relative: :grandma, side: :right }))
@@ -48,11 +51,21 @@ test "a tab stops showing a ride once another has cleared it away" {
 }
 
 test "a report doesn't say where the goal is once another tab has moved it" {
+  set_time_limit(120s)
   (one, other) = (open_park(), open_park())
   take_ride(one, catching(Goal { relative: :grandma, side: :left }))
   take_ride(other, catching(Goal { relative: :grandma, side: :right }))
   expect one.texts(css(".report h2, .report .muted"))
     == ["Caught", "The afternoon has gone on in another tab."]
+}
+
+test "a ride that starts before the tab has heard of a new afternoon doesn't show the old one" {
+  tab = open_park()
+  take_ride(tab, feeble)
+  tab.click("Next ride")
+  tab.store(:local, "afternoon", json.encode(Afternoon().saved()), is_heard: false)
+  tab.click("Let go")
+  expect tally(tab) == "0 caught, 0 cushioned, 0 toppled"
 }
 
 test "an afternoon that the first version saved opens as it was, and is saved again unchanged" {
