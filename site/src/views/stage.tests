@@ -1,7 +1,8 @@
-import test_tabs { BrowserTab, TestColor, css, wait }
+import test_tabs { BoundingBox, BrowserTab, TestColor, css, wait }
 import ../rules/goal { Goal }
 import ../rules/push { Push }
 import ../rules/ride { Ride }
+import ../rules/samples { catching, saved_afternoon }
 import ../scene/camera { on_ground }
 import ../steps { open_park, set_push, take_ride }
 
@@ -141,4 +142,25 @@ test "no way out of a dialog aims her, if it's pressed twice, and the park can b
   tab.point_at(css("canvas"), 5.0, canvas.height * 0.7)
   tab.pointer_down()
   expect tab.value("Heading") == "-40"
+}
+
+// Whether a place is on the canvas, with nothing lying over it.
+fn can_be_seen(tab: BrowserTab, camera: Camera, place: Point) -> Bool {
+  pixel = pixel_of(tab, camera, place)
+  dot = BoundingBox { x: pixel.x, y: pixel.y, width: 1.0, height: 1.0 }
+  dot.overlaps(tab.bounding_box(css("canvas")))
+    and not tab.bounding_boxes(css(".panel, .tools")).any(box => box.overlaps(dot))
+}
+
+test "the last relative isn't hidden behind the panel on a phone" {
+  tab = open_park()
+  tab.resize(360, 640)
+  tab.store(:local, "afternoon", saved_afternoon)
+  wait(3s)
+
+  // An earlier catch has left its mark at her feet.
+  mia = Goal { relative: :sister, side: :left }
+  camera = shots.aiming(mia)
+  expect color_of(tab, camera, Ride(catching(mia), mia).end().front()) == caught_gold
+  expect can_be_seen(tab, camera, mia.place())
 }
