@@ -1,4 +1,6 @@
+import json
 import test_tabs { BoundingBox, BrowserTab, TestColor, css, wait }
+import ../rules/afternoon { Afternoon }
 import ../rules/goal { Goal }
 import ../rules/push { Push }
 import ../rules/ride { Ride }
@@ -163,4 +165,26 @@ test "the last relative isn't hidden behind the panel on a phone" {
   camera = shots.aiming(mia)
   expect color_of(tab, camera, Ride(catching(mia), mia).end().front()) == caught_gold
   expect can_be_seen(tab, camera, mia.place())
+}
+
+test "every relative and hedge can be seen while aiming, in both views and on any screen" {
+  set_time_limit(180s)
+  (width, height) = each((320, 568), (360, 640), (390, 664), (568, 320), (844, 390), (1024, 600))
+  tab = open_park()
+  tab.resize(width, height)
+  canvas = tab.bounding_box(css("canvas"))
+  var afternoon = Afternoon()
+
+  // The panel grows a line once she has learned, so this goes on for two rides more.
+  for _ in 0..14 {
+    tab.store(:local, "afternoon", json.encode(afternoon.saved()))
+    goal = afternoon.goal()
+    ends = afternoon.rides.map(entry => entry.replay().end().front())
+    from_above = shots.overhead(ends + [goal.hedge()], vec2(canvas.width, canvas.height))
+    for camera in [shots.aiming(goal), from_above] {
+      expect can_be_seen(tab, camera, goal.place()) and can_be_seen(tab, camera, goal.hedge())
+    }
+
+    _ = afternoon.let_go(catching(goal))
+  }
 }
