@@ -15,8 +15,9 @@ pub fn on_ground(place: Point, above: F64 = 0.0) -> Spot {
   vec3(place.x, place.y, park.height_at(place) * relief + above)
 }
 
-// A camera looks at its target along a heading, tipped down by its pitch.
-pub data Camera { target: Spot, heading: F64, pitch: F64, distance: F64 }
+// A camera looks at its target along a heading, tipped down by its pitch. A zoom of under 1
+// shrinks its picture toward the middle of the canvas's lower edge.
+pub data Camera { target: Spot, heading: F64, pitch: F64, distance: F64, zoom: F64 = 1.0 }
 pub Camera is vector
 
 // `scale` is the pixels in a meter, at that depth.
@@ -27,6 +28,7 @@ pub type Lens {
   pub readonly camera: Camera,
   pub readonly size: Point,
   pub readonly focal_length: F64,
+  center: Point,
   eye: Spot,
   right: Spot,
   down: Spot,
@@ -42,7 +44,8 @@ pub fn Lens.new(camera: Camera, size: Point) -> Lens {
   Lens {
     camera,
     size,
-    focal_length: focal_length(size),
+    focal_length: focal_length(size) * camera.zoom,
+    center: vec2(size.x / 2.0, size.y * (1.0 - camera.zoom / 2.0)),
     eye,
     right,
     down: forward.cross(right),
@@ -60,7 +63,7 @@ pub fn Lens.see(self, spot: Spot) -> Sighting? {
 fn Lens.project(self, spot: Spot) -> Sighting {
   offset = spot - @eye
   scale = @focal_length / offset.dot(@forward)
-  Sighting { pixel: @size / 2.0 + vec2(offset.dot(@right), offset.dot(@down)) * scale, scale }
+  Sighting { pixel: @center + vec2(offset.dot(@right), offset.dot(@down)) * scale, scale }
 }
 
 // Whether anything within so many meters of what was seen is on the canvas.
@@ -86,11 +89,11 @@ pub fn Lens.outline(self, corners: [Spot]) -> List<Point> {
   pixels
 }
 
-pub fn Lens.horizon(self) -> F64 { @size.y / 2.0 - @focal_length * @camera.pitch.tan() }
+pub fn Lens.horizon(self) -> F64 { @center.y - @focal_length * @camera.pitch.tan() }
 
 // The place that's drawn at a pixel. For a pixel in the sky, it's a distant place below that.
 pub fn Lens.place_at(self, pixel: Point) -> Point {
-  offset = (pixel - @size / 2.0) / @focal_length
+  offset = (pixel - @center) / @focal_length
   step = (@forward + @right * offset.x + @down * offset.y) * 0.1
   var spot = @eye
   for _ in 0..3000 {

@@ -19,7 +19,14 @@ test "what's behind the camera is cut off" {
 }
 
 test "the place at a pixel is the one that's drawn there, even down a bank" {
-  camera = Camera { target: vec3(0.0, 20.0, 0.0), heading: 0.2, pitch: 0.4, distance: 40.0 }
+  camera = Camera {
+    target: vec3(0.0, 20.0, 0.0),
+    heading: 0.2,
+    pitch: 0.4,
+    distance: 40.0,
+    zoom: each(1.0, 0.6),
+  }
+
   (lens, place) = (Lens(camera, vec2(600.0, 400.0)), vec2(-9.0, each(5.0, 50.0, 85.0)))
   expect lens.see(on_ground(place)) is some(seen)
     and (lens.place_at(seen.pixel) - place).length() < 0.2

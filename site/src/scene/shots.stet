@@ -1,9 +1,10 @@
 // Where the camera wants to be.
 import math { pi }
+import page { Rect }
 import vectors { Vec3, vec2 }
 import ../rules/goal { Goal }
 import ../rules/park { Point }
-import ./camera { Camera, focal_length, on_ground }
+import ./camera { Camera, Lens, focal_length, on_ground }
 import ./playback { Playback }
 
 // From behind the parent. The farther the goal is, the higher this goes to show the ground between.
@@ -53,4 +54,23 @@ pub fn overhead(places: [Point], size: Point) -> Camera {
     pitch,
     distance: to_near_edge + deep / 2.0 * pitch.cos(),
   }
+}
+
+// If the goal would be behind one of the panels at the top of the canvas, this zooms out until it's
+// below them all.
+pub fn clear_of(panels: [Rect], take camera: Camera, goal: Goal, size: Point) -> Camera {
+  lens = Lens(camera, size)
+  margin = 32.0  // In pixels. This leaves room for the relative's name.
+  tops = [goal.place(), goal.hedge()].filter_map(place => lens.see(on_ground(place, above: 2.1))?.pixel)
+  is_hidden = panels.any(panel => tops.any(top =>
+    -margin < top.x - panel.x < panel.width + margin and top.y < panel.y + panel.height + margin
+  ))
+  if not is_hidden { return camera }
+
+  lowest = panels.map(panel => panel.y + panel.height).max() else panic("a panel hides it")
+  highest = tops.map(top => top.y).min() else panic("a panel hides it")
+
+  // With very large text, the panels may leave no room at all.
+  room = size.y - lowest - margin
+  if room <= 0.0 { camera } else { Camera { ..camera, zoom: room / (size.y - highest) } }
 }

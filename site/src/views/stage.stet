@@ -1,5 +1,6 @@
 // The canvas, the loop that keeps it painted, and aiming by pointing at it.
 import browser
+import page
 import vectors { vec2 }
 import ../game
 import ../paint/brush { Brush }
@@ -82,12 +83,24 @@ fn animate(canvas: HTMLCanvasElement) {
 
 fn wanted_camera(tracks: Tracks, size: Point) -> Camera {
   goal = game.playback.ride.goal
-  if @is_overhead {
+  if not @is_overhead and game.phase != :aiming { return shots.following(game.playback) }
+  camera = if @is_overhead {
     ends = tracks.laid.map(((_, track)) => track.end().xy())
-    return shots.overhead(ends + [goal.hedge(), game.playback.bicycle().place], size)
+    shots.overhead(ends + [goal.hedge(), game.playback.bicycle().place], size)
+  } else {
+    shots.aiming(goal)
   }
 
-  if game.phase == :aiming { shots.aiming(goal) } else { shots.following(game.playback) }
+  shots.clear_of(top_panels(), camera, goal, size)
+}
+
+// These are measured from the canvas's corner, since a short window scrolls.
+fn top_panels() -> List<page.Rect> {
+  canvas = page.rect(".stage canvas") else panic("it's being painted")
+  [".progress", ".tools"].map(selector => {
+    panel = page.rect(selector) else panic("it's always shown")
+    page.Rect { ..panel, x: panel.x - canvas.x, y: panel.y - canvas.y }
+  })
 }
 
 fn glide(wanted: Camera, seconds: F64) -> Camera {

@@ -146,6 +146,13 @@ test "no way out of a dialog aims her, if it's pressed twice, and the park can b
   expect tab.value("Heading") == "-40"
 }
 
+fn fitted(tab: BrowserTab, take camera: Camera, goal: Goal) -> Camera {
+  canvas = tab.bounding_box(css("canvas"))
+  panels = tab.bounding_boxes(css(".progress, .tools"))
+    .map(box => page.Rect { x: box.x, y: box.y, width: box.width, height: box.height })
+  shots.clear_of(panels, camera, goal, vec2(canvas.width, canvas.height))
+}
+
 // Whether a place is on the canvas, with nothing lying over it.
 fn can_be_seen(tab: BrowserTab, camera: Camera, place: Point) -> Bool {
   pixel = pixel_of(tab, camera, place)
@@ -162,7 +169,7 @@ test "the last relative isn't hidden behind the panel on a phone" {
 
   // An earlier catch has left its mark at her feet.
   mia = Goal { relative: :sister, side: :left }
-  camera = shots.aiming(mia)
+  camera = fitted(tab, shots.aiming(mia), mia)
   expect color_of(tab, camera, Ride(catching(mia), mia).end().front()) == caught_gold
   expect can_be_seen(tab, camera, mia.place())
 }
@@ -181,7 +188,8 @@ test "every relative and hedge can be seen while aiming, in both views and on an
     goal = afternoon.goal()
     ends = afternoon.rides.map(entry => entry.replay().end().front())
     from_above = shots.overhead(ends + [goal.hedge()], vec2(canvas.width, canvas.height))
-    for camera in [shots.aiming(goal), from_above] {
+    for shot in [shots.aiming(goal), from_above] {
+      camera = fitted(tab, shot, goal)
       expect can_be_seen(tab, camera, goal.place()) and can_be_seen(tab, camera, goal.hedge())
     }
 
