@@ -13,7 +13,7 @@ import ./views/toolbar { Toolbar }
 // The afternoon is never cleared unless the player has agreed.
 claim before game.start_over() { dialog.confirm returned true }
 
-// Nothing else saves, so a replay is never recorded, and nothing else clears the saved rides.
+// Every save goes through one of these.
 claim never uses Storage.set except [game.let_go, game.start_over, sound.toggle]
 
 view Page() {

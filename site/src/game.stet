@@ -105,6 +105,8 @@ fn let_go() {
 
 // Shows a ride again without recording it, and leaves the controls at its push. The first is 1.
 pub fn watch(number: Int) {
+  claim never uses Storage.set
+
   entry = @record.rides.get(number - 1) else return
   @push = entry.push
   @before_ride = @record

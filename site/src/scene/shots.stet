@@ -61,10 +61,14 @@ pub fn overhead(places: [Point], size: Point) -> Camera {
 pub fn clear_of(panels: [Rect], take camera: Camera, goal: Goal, size: Point) -> Camera {
   lens = Lens(camera, size)
   margin = 32.0  // In pixels. This leaves room for the relative's name.
-  tops = [goal.place(), goal.hedge()].filter_map(place => lens.see(on_ground(place, above: 2.1))?.pixel)
-  is_hidden = panels.any(panel => tops.any(top =>
-    -margin < top.x - panel.x < panel.width + margin and top.y < panel.y + panel.height + margin
-  ))
+  tops =
+    [goal.place(), goal.hedge()].filter_map(place => lens.see(on_ground(place, above: 2.1))?.pixel)
+  is_hidden = panels.any(
+    panel => tops.any(
+      top => -margin < top.x - panel.x < panel.width + margin
+        and top.y < panel.y + panel.height + margin
+    )
+  )
   if not is_hidden { return camera }
 
   lowest = panels.map(panel => panel.y + panel.height).max() else panic("a panel hides it")
