@@ -56,14 +56,22 @@ test "an arrow that's held to try to steer her doesn't hide how the ride ended" 
 
 test "no shortcut that's held through the end of a ride changes its report or its push" {
   set_time_limit(120s)
-  held = each(commands.filter(command => command.id != :go_on)).keys
+  focus = each("Let go", "Speed")
   tab = open_park()
-  tab.resize(360, 500)  // A small park is quicker to paint.
-  tab.press_in(each("Let go", "Speed"), "space")
-  tab.key_down(held)
+  tab.type("Speed", "7")
+  for held in commands.filter(command => command.id != :go_on) {
+    tab.press_in(focus, "space")
+    tab.key_down(held.keys)
 
-  // Space ends the ride, and is held too.
-  tab.key_down("space")
-  for key in [held, "space"] { tab.key_repeat(key) }
-  expect tab.texts(css(".report h2, .slider b")) == ["Caught", "straight", "13.0 km/h", "3.0° left"]
+    // Space ends the ride, and is held too.
+    tab.key_down("space")
+    for key in [held.keys, "space"] {
+      tab.key_repeat(key)
+      tab.key_up(key)
+    }
+
+    expect tab.texts(css(".report h2, .slider b"))
+      == ["Toppled", "straight", "7.0 km/h", "3.0° left"]
+    tab.press("space")
+  }
 }
