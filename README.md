@@ -14,12 +14,17 @@ or use the arrows, A, D and Space. **From above** shows the afternoon's tire tra
 
 It's written in Stet, whose pages are experimental. It has only been tried in Chromium.
 
-## An open question
+## Open questions
 
-What should become of saved afternoons if the park, the bicycle or a goal is changed? Today their
-pushes are ridden again in the new park, without a word to the player. If one catch becomes a fall,
-the later pushes aim for other goals, so most of the progress can go. A test with a saved afternoon
-fails if a change alters any of its 18 rides, so that whoever makes one can decide then.
+- What should become of saved afternoons if the park, the bicycle or a goal is changed? Today their
+  pushes are ridden again in the new park, without a word to the player. If one catch becomes a
+  fall, the later pushes aim for other goals, so most of the progress can go. With a tenth more drag
+  on the lawn, the tests' finished afternoon goes back to Grandpa. A test fails if a change alters
+  any of its 18 rides. The page could instead keep each old park, or tell the player.
+- Should the player be told when a save can't be read? Today the page opens as if for the first
+  time, and keeps the old text where only a programmer would find it.
+- Should rides outlast a crash? A browser that's killed can lose the last minute's. Stet's `:unsent`
+  storage is meant to keep them, but existing saves would have to be moved there.
 
 ## The rules
 
@@ -38,6 +43,8 @@ Decided here, where the brief is silent:
   same distance, and stays put after a fall.
 - A ride is recorded as it starts, so a reload can't undo a fall. A replay isn't recorded.
 - After two in a row to the last relative she has learned, and you can go on riding to that goal.
+- A fall is said to have passed a relative only if she got as far from the start as they are.
+- Tabs share one afternoon. Starting a new one in any tab ends the ride that another is showing.
 - She's down once she leans 0.6 radians, the front wheel turns 1.1, or she slows to 0.3 m/s.
 - Only the pushes of a saved afternoon are believed. Their goals, endings and lengths are found by
   riding them again. A save that can't be read, or has a push beyond the controls, is set aside.
@@ -55,7 +62,8 @@ likeness. The run-up, the people and the coming to rest are animation.
 - A ride starts as it was pushed, and each moment follows from the one before by one function of
   the bicycle and the park. Two rides from one push go the same way while they both last, whatever
   their goals. Turning a push into meters and radians is only tested, and so is that this function
-  behaves like a bicycle.
+  behaves like a bicycle. The compiler keeps it from calling a goal's functions, though not from
+  using the same numbers.
 - A ride ends at the first moment that she's down, in the hedge, or in reach and slow enough, and
   gets the matching outcome. One still going after 90 seconds counts as toppled.
 - Those are decided by exactly these limits: the three for "down" above, 1.2 m and 14 km/h for a
@@ -75,7 +83,8 @@ likeness. The run-up, the people and the coming to rest are animation.
 - She has learned at the first two safe rides in a row to the last relative, and later rides don't
   change that. Each goal behind her took two safe rides, and learning took at least twelve.
 - The page calls `start_over` only after a yes in the dialog. Only that, letting go and the sound's
-  switch save anything, so a replay doesn't. These rest on Stet's experimental model of a page.
+  switch save anything, and starting a replay doesn't. What they save is only tested. These rest on
+  Stet's experimental model of a page.
 
 ## What's only tested
 
@@ -84,8 +93,12 @@ likeness. The run-up, the people and the coming to rest are animation.
 - That every relative can be reached on both sides, and that sampled rides end within a minute and
   short of the trees.
 - That an afternoon which the first version saved still rides to the same goals, endings and lengths.
-- That the page's afternoon has the pushes that are saved, and that the family gathers just when
-  the page says that she can ride. These two are tested after every event of every page test.
+- That the page's afternoon has the pushes that are saved, that it shows no other rides and reports
+  no stale goal, and that the family gathers just when the page says that she can ride. These are
+  tested after every event of every page test.
+- That what's said of a miss is true of her track, that the camera follows her smoothly, and that
+  no panel hides the goal while the player is aiming.
+- That a held key doesn't dismiss a report, and a double press out of a dialog doesn't aim her.
 - The page itself: the controls, which are locked during a ride; the counts, the streak, the words
   and the diary as they're shown; the tracks, aiming dots and gauges; saving, reloading and two
   tabs; and the layout.
@@ -93,7 +106,7 @@ likeness. The run-up, the people and the coming to rest are animation.
 A push's range is checked at run time, as it's chosen or read from a save.
 
 The sound's switch is tested, but nobody has listened to its notes. Every track is repainted in
-each frame, so an afternoon of several hundred rides gets slow on a browser with no GPU. Riding a
+each frame, so with 500 rides a frame takes half as long again on a browser with no GPU. Riding a
 save again adds up to about 2 ms a ride to opening the page, or a second for 500 of the longest.
 
 ## The code
