@@ -14,18 +14,6 @@ or use the arrows, A, D and Space. **From above** shows the afternoon's tire tra
 
 It's written in Stet, whose pages are experimental. It has only been tried in Chromium.
 
-## Open questions
-
-- What should become of saved afternoons if the park, the bicycle or a goal is changed? Today their
-  pushes are ridden again in the new park, without a word to the player. If one catch becomes a
-  fall, the later pushes aim for other goals, so most of the progress can go. With a tenth more drag
-  on the lawn, the tests' finished afternoon goes back to Grandpa. A test fails if a change alters
-  any of its 18 rides. The page could instead keep each old park, or tell the player.
-- Should the player be told when a save can't be read? Today the page opens as if for the first
-  time, and keeps the old text where only a programmer would find it.
-- Should rides outlast a crash? A browser that's killed can lose the last minute's. Stet's `:unsent`
-  storage is meant to keep them, but existing saves would have to be moved there.
-
 ## The rules
 
 From the brief:
@@ -33,6 +21,12 @@ From the brief:
 - Nothing steers the bicycle after release except its own motion and the ground.
 - The goal moves farther away only after two safe rides in a row.
 - Every ride is recorded as exactly one of caught, cushioned or toppled.
+
+From the owner:
+
+- A saved ride never changes. No later version may alter its goal, its ending or its length. Any
+  new park or rule must come beside the old one, and apply to new rides only.
+- No key or control changes the push, or steers her, during a ride.
 
 Decided here, where the brief is silent:
 
@@ -48,6 +42,10 @@ Decided here, where the brief is silent:
 - She's down once she leans 0.6 radians, the front wheel turns 1.1, or she slows to 0.3 m/s.
 - Only the pushes of a saved afternoon are believed. Their goals, endings and lengths are found by
   riding them again. A save that can't be read, or has a push beyond the controls, is set aside.
+
+## Limits
+
+- Rides needn't outlast a killed browser, which can lose the last minute's.
 
 ## The bicycle
 
