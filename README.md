@@ -27,6 +27,8 @@ From the owner:
 - A saved ride never changes. No later version may alter its goal, its ending or its length. Any
   new park or rule must come beside the old one, and apply to new rides only.
 - No key or control changes the push, or steers her, during a ride.
+- A slider that had the focus when she was let go has it when the ride ends or is skipped, unless
+  the player has since moved the focus or opened a dialog. Any click or tap counts as moving it.
 
 Decided here, where the brief is silent:
 
@@ -97,6 +99,7 @@ likeness. The run-up, the people and the coming to rest are animation.
 - That what's said of a miss is true of her track, that the camera follows her smoothly, and that
   no panel hides the goal while the player is aiming.
 - That a held key doesn't dismiss a report, and a double press out of a dialog doesn't aim her.
+- That a slider gets the focus back after a ride, and doesn't take it from anything else.
 - The page itself: the controls, which are locked during a ride; the counts, the streak, the words
   and the diary as they're shown; the tracks, aiming dots and gauges; saving, reloading and two
   tabs; and the layout.

@@ -1,7 +1,12 @@
 // The three choices, and the button that lets go.
+import browser
 import ../game { Phase }
 import ../rules/push { deepest_lean, fastest, slowest, widest_heading }
 import ../words
+import ./keys
+
+// How the names of the keys that move a slider begin.
+const sliding_keys = ["Arrow", "Page", "Home", "End"]
 
 table offer(phase: Phase) -> Str {
   :aiming  => "Let go"
@@ -51,9 +56,26 @@ pub view Controls() {
   </footer>
 }
 
-// While a slider has the focus, the arrows move it, and aren't shortcuts.
 view Slider(label: Str, reading: Str, amount: F64, on.slide: F64, ...input) {
-  <label class="slider">
+  live is_locked = game.phase == :riding
+
+  // Locking a slider takes its focus away. It gets that back, unless the player has gone elsewhere.
+  var is_in_use = false
+
+  fn notice_leaving() {
+    document.on_focusin(_ => if @is_locked { @is_in_use = false })
+    document.on_pointerdown(_ => if @is_locked { @is_in_use = false })
+  }
+
+  fn press(event: KeyEvent) {
+    if not sliding_keys.any(key => event.key.starts_with(key)) { return }
+
+    // While a slider has the focus, the arrows move it, and aren't shortcuts.
+    event.stop_propagation()
+    if keys.is_held_over(event) { event.prevent_default() }
+  }
+
+  <label class="slider" on.mount={notice_leaving()}>
     <span>{label}</span>
     <b>{reading}</b>
     <input
@@ -61,9 +83,12 @@ view Slider(label: Str, reading: Str, amount: F64, on.slide: F64, ...input) {
       ...
       aria-label={label}
       aria-valuetext={reading}
-      disabled={game.phase == :riding}
+      disabled={@is_locked}
+      autofocus={@is_in_use and not @is_locked}
       value={amount}
-      on.keydown={if event.key.starts_with("Arrow") { event.stop_propagation() }}
+      on.focus={@is_in_use = true}
+      on.blur={if not @is_locked { @is_in_use = false }}
+      on.keydown={press(event)}
       on.input={on.slide(value)}
     />
   </label>

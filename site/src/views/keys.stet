@@ -18,11 +18,12 @@ pub const commands: List<Command<Shortcut>> = [
 
 var listener = Listener()
 
+// A key that's still held from the ride would dismiss its report unread.
+pub fn is_held_over(event: KeyEvent) -> Bool { event.repeat and game.phase != :aiming }
+
 pub fn press(event: KeyEvent) {
   shortcut = @listener.press(event, commands) else return
-
-  // A key that's still held from the ride would dismiss its report unread.
-  if event.repeat and game.phase != :aiming { return }
+  if is_held_over(event) { return }
   push = game.push
   match shortcut {
     :left => game.choose(push.with_heading(push.heading - 0.5))
