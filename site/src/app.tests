@@ -1,4 +1,4 @@
-import test_tabs { css, wait }
+import test_tabs { css, role, wait }
 import ./rules/goal { Goal, Relative, Side }
 import ./rules/push { Push }
 import ./rules/samples { catching, feeble }
@@ -112,4 +112,13 @@ test "nothing breaks under random use" {
   tab = open_park()
   tab.resize(390, 700)
   tab.run_random_steps(40)
+}
+
+test "the notice of an unsaved ride doesn't cover the sliders" {
+  tab = open_park()
+  tab.set_storage_full(true)
+  take_ride(tab, feeble)
+  notice = tab.bounding_box(role(:alert))
+  expect not notice.overlaps(tab.bounding_box("Speed"))
+    and not notice.overlaps(tab.bounding_box("Lean"))
 }

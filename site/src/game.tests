@@ -1,5 +1,5 @@
 import json
-import test_tabs { css, wait }
+import test_tabs { BrowserTab, css, wait }
 import ./rules/goal { Goal }
 import ./rules/samples { catching, feeble, saved_afternoon }
 import ./steps { open_park, take_ride, set_push, standing, tally }
@@ -153,4 +153,38 @@ test "an afternoon of five hundred rides opens, and takes another" {
   tab.reload()
   take_ride(tab, catching(long.goal()))
   expect tally(tab) == "1 caught, 0 cushioned, 500 toppled"
+}
+
+test "each ride that can't be saved is followed by a notice, until there's room" {
+  set_time_limit(120s)
+  tab = open_park()
+  tab.set_storage_full(true)
+  take_ride(tab, feeble)
+  expect says_unsaved(tab)
+  dismiss_notice(tab)
+  take_ride(tab, Push { heading: 10.0, speed: 7.0 })
+  expect says_unsaved(tab)
+  tab.set_storage_full(false)
+  take_ride(tab, Push { heading: 11.0, speed: 7.0 })
+  expect not says_unsaved(tab)
+  tab.reload()
+  expect tally(tab) == "0 caught, 0 cushioned, 3 toppled"
+}
+
+test "a tab that has parted from another says that its next ride isn't saved either" {
+  set_time_limit(120s)
+  (one, other) = (open_park(), open_park())
+  one.set_storage_full(true)
+  take_ride(one, first_push)
+  dismiss_notice(one)
+  one.set_storage_full(false)
+  take_ride(other, feeble)
+  take_ride(one, Push { heading: 10.0, speed: 7.0 })
+  expect says_unsaved(one) and not says_unsaved(other)
+}
+
+fn says_unsaved(tab: BrowserTab) -> Bool { tab.has_text(css("body"), "couldn't be saved") }
+
+fn dismiss_notice(tab: BrowserTab) {
+  if tab.is_visible("Dismiss") { tab.click("Dismiss") }
 }
