@@ -2,7 +2,7 @@ import test_tabs { css, role, wait }
 import ./rules/goal { Goal, Relative, Side }
 import ./rules/push { Push }
 import ./rules/samples { catching, feeble }
-import ./steps { open_park, take_ride, set_push, standing, tally }
+import ./steps { open_park, screens, take_ride, set_push, standing, tally }
 
 with test_tabs
 
@@ -121,4 +121,21 @@ test "the notice of an unsaved ride doesn't cover the sliders" {
   notice = tab.bounding_box(role(:alert))
   expect not notice.overlaps(tab.bounding_box("Speed"))
     and not notice.overlaps(tab.bounding_box("Lean"))
+}
+
+test "no notice of a failed save covers a control or a panel, or pushes one over another" {
+  set_time_limit(120s)
+  tab = open_park()
+  tab.set_storage_full(true)
+  if each("ride", "sound") == "ride" {
+    take_ride(tab, Push { heading: -12.0, speed: 20.0 })
+  } else {
+    tab.click("Sound")
+  }
+
+  for (width, height) in screens {
+    tab.resize(width, height)
+    boxes = tab.bounding_boxes(role(:alert)) + tab.bounding_boxes(css(".panel, .tools, .controls"))
+    for i, box in boxes { expect not boxes[..i].any(other => other.overlaps(box)) }
+  }
 }

@@ -188,3 +188,35 @@ fn says_unsaved(tab: BrowserTab) -> Bool { tab.has_text(css("body"), "couldn't b
 fn dismiss_notice(tab: BrowserTab) {
   if tab.is_visible("Dismiss") { tab.click("Dismiss") }
 }
+
+type Mishap = nothing | full | room | other_tab_saves | scribble | new_afternoon | reload
+
+fn suffer(tab: BrowserTab, mishap: Mishap) {
+  match mishap {
+    :nothing => {}
+    :full | :room => tab.set_storage_full(mishap == :full)
+    :other_tab_saves | :scribble => {
+      tab.set_storage_full(false)
+      tab.store(:local, "afternoon", if mishap == :scribble { "scribble" } else { saved_afternoon })
+    }
+    :new_afternoon => for button in ["Diary", "New afternoon", "Clear the park"] {
+      tab.click(button)
+    }
+    :reload => tab.reload()
+  }
+}
+
+test "whatever follows a failed save, there's a notice after just the rides that aren't stored" {
+  set_time_limit(180s)
+  tab = open_park()
+  tab.resize(360, 640)
+  for i, mishap in [Mishap.nothing, :full, each(Mishap.all), :room] {
+    suffer(tab, mishap)
+    tab.type("Heading", "{30 + i}")
+    for _ in 0..2 { tab.press("space") }
+    stored = json.try_decode<Saved>(tab.stored(:local, "afternoon") else "")
+    is_stored = stored?.rides.last()?.push.heading == some(F64(30 + i))
+    expect says_unsaved(tab) == not is_stored
+    dismiss_notice(tab)
+  }
+}
