@@ -29,6 +29,8 @@ From the owner:
 - No key or control changes the push, or steers her, during a ride.
 - A slider that had the focus when she was let go has it when the ride ends or is skipped, unless
   the player has since moved the focus or opened a dialog. Any click or tap counts as moving it.
+- The player is told whenever a ride couldn't be saved. The notice covers no control, can't be
+  dismissed, and goes once the afternoon is saved.
 
 Decided here, where the brief is silent:
 
@@ -48,6 +50,9 @@ Decided here, where the brief is silent:
 ## Limits
 
 - Rides needn't outlast a killed browser, which can lose the last minute's.
+- If one tab's save fails and another tab then saves, the two have parted, and aren't merged. The
+  first goes on with its own rides, and says that they couldn't be saved, even once there's room.
+  Reloading it drops them for the other's afternoon. A new afternoon there replaces both.
 
 ## The bicycle
 
@@ -100,6 +105,7 @@ likeness. The run-up, the people and the coming to rest are animation.
   no panel hides the goal while the player is aiming.
 - That a held key doesn't dismiss a report, and a double press out of a dialog doesn't aim her.
 - That a slider gets the focus back after a ride, and doesn't take it from anything else.
+- That there's a notice after just the rides that aren't stored, and that it covers nothing.
 - The page itself: the controls, which are locked during a ride; the counts, the streak, the words
   and the diary as they're shown; the tracks, aiming dots and gauges; saving, reloading and two
   tabs; and the layout.

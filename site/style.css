@@ -12,7 +12,7 @@
 
 main {
   display: grid;
-  grid-template: minmax(16rem, 1fr) auto / minmax(0, 1fr);
+  grid-template: minmax(16rem, 1fr) auto auto / minmax(0, 1fr);
   height: 100dvh;
   color: var(--ink);
   background: var(--paper);
@@ -73,6 +73,8 @@ main {
 .tools button:hover { background: white }
 .tools button[aria-pressed="true"]:not(.icon) { color: var(--paper); background: var(--ink) }
 
+.notices p { display: block; margin: 0; padding: 0.4rem 1rem; border: 0; border-radius: 0; text-align: center }
+
 .controls {
   display: grid;
   grid-template-columns: repeat(3, minmax(0, 17rem)) 11rem;
@@ -108,6 +110,7 @@ dialog h2 { font-size: 1.4rem }
   .tools span { position: absolute; width: 1px; overflow: hidden; clip-path: inset(50%) }
   .gauges { bottom: 0.5rem; left: 0.5rem; width: 14rem }
   .report { bottom: 0.5rem; right: 0.5rem; width: 16rem }
+  .notices p { padding: 0.2rem 0.5rem; font-size: 0.8rem; line-height: 1.25 }
   .controls { column-gap: 1rem; padding: 0.6rem 1rem }
 }
 

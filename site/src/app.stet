@@ -6,6 +6,7 @@ import ./views/diary { Diary }
 import ./views/gauges { Gauges }
 import ./views/help { Help }
 import ./views/keys
+import ./views/notices { Notices }
 import ./views/progress { Progress, Report }
 import ./views/stage { Stage }
 import ./views/toolbar { Toolbar }
@@ -28,6 +29,7 @@ view Page() {
       if game.phase != :aiming { <Gauges/> }
       <Report/>
     </div>
+    <Notices/>
     <Controls/>
     if @shows_diary { <Diary on.close={@shows_diary = false}/> }
     if @shows_help { <Help on.close={@shows_help = false}/> }

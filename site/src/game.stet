@@ -12,7 +12,11 @@ pub type Phase = aiming | riding | arrived
 // This curves to Grandma, so that one press shows what the page is about.
 const first_push = Push { speed: 13.0, lean: -3.0 }
 
-live saved = storage.slot("afternoon", Saved { rides: [] }, on.outside_change: catch_up())
+live saved =
+  storage.slot("afternoon", Saved { rides: [] }, shows_notice: false, on.outside_change: catch_up())
+
+// This holds from a save that fails until one that works.
+pub live is_unsaved = @saved.has_failed
 
 // What the saved pushes really came to.
 var record = @saved.value.ridden_again(Afternoon())

@@ -161,7 +161,6 @@ test "each ride that can't be saved is followed by a notice, until there's room"
   tab.set_storage_full(true)
   take_ride(tab, feeble)
   expect says_unsaved(tab)
-  dismiss_notice(tab)
   take_ride(tab, Push { heading: 10.0, speed: 7.0 })
   expect says_unsaved(tab)
   tab.set_storage_full(false)
@@ -176,7 +175,6 @@ test "a tab that has parted from another says that its next ride isn't saved eit
   (one, other) = (open_park(), open_park())
   one.set_storage_full(true)
   take_ride(one, first_push)
-  dismiss_notice(one)
   one.set_storage_full(false)
   take_ride(other, feeble)
   take_ride(one, Push { heading: 10.0, speed: 7.0 })
@@ -184,10 +182,6 @@ test "a tab that has parted from another says that its next ride isn't saved eit
 }
 
 fn says_unsaved(tab: BrowserTab) -> Bool { tab.has_text(css("body"), "couldn't be saved") }
-
-fn dismiss_notice(tab: BrowserTab) {
-  if tab.is_visible("Dismiss") { tab.click("Dismiss") }
-}
 
 type Mishap = nothing | full | room | other_tab_saves | scribble | new_afternoon | reload
 
@@ -217,6 +211,5 @@ test "whatever follows a failed save, there's a notice after just the rides that
     stored = json.try_decode<Saved>(tab.stored(:local, "afternoon") else "")
     is_stored = stored?.rides.last()?.push.heading == some(F64(30 + i))
     expect says_unsaved(tab) == not is_stored
-    dismiss_notice(tab)
   }
 }

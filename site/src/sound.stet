@@ -4,8 +4,9 @@ import storage
 import ./game
 import ./rules/goal { Outcome }
 
-live choice = storage.slot("sound", true)
+live choice = storage.slot("sound", true, shows_notice: false)
 pub live is_on = @choice.value
+pub live is_unsaved = @choice.has_failed
 
 pub fn toggle() { @choice.set(not @is_on) }
 
