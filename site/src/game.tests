@@ -213,3 +213,23 @@ test "whatever follows a failed save, there's a notice after just the rides that
     expect says_unsaved(tab) == not is_stored
   }
 }
+
+const starts_afresh = "The earlier afternoon couldn't be read, so this is a new one."
+
+test "a save with an unknown name is said to be unreadable, until the next ride starts" {
+  set_time_limit(120s)
+  tab = open_park()
+  take_ride(tab, first_push)
+  spoiled =
+    (tab.stored(:local, "afternoon") else panic("the ride was saved")).replace("grandma", "granny")
+  tab.store(:local, "afternoon", spoiled)
+  tab.reload()
+  expect tally(tab) == "0 caught, 0 cushioned, 0 toppled" and tab.is_visible(starts_afresh)
+  for key in ["left", "right"] { tab.press(key) }
+  expect tab.is_visible(starts_afresh)
+  tab.click("Let go")
+  expect not tab.is_visible(starts_afresh)
+  tab.reload()
+  expect tally(tab) == "1 caught, 0 cushioned, 0 toppled" and not tab.is_visible(starts_afresh)
+  expect tab.stored(:local, "afternoon.unread") == spoiled
+}
