@@ -1,5 +1,5 @@
 import json
-import test_tabs { BrowserTab, css, wait }
+import test_tabs { BrowserTab, css, role, wait }
 import ./rules/goal { Goal }
 import ./rules/samples { catching, feeble, saved_afternoon }
 import ./steps { open_park, take_ride, set_push, standing, tally }
@@ -74,7 +74,7 @@ test "an afternoon that the first version saved opens as it was, and is saved ag
   tab.reload()
   expect tally(tab) == "11 caught, 1 cushioned, 6 toppled"
   expect standing(tab) == "Big sister Mia, 88 m away | Goal 6 of 6 | 2 of 2 safe rides in a row"
-  expect tab.is_visible("She learned in 18 rides.")
+  expect tab.is_visible("She learned in 18 rides.") and tab.texts(role(:alert)).is_empty()
 
   take_ride(tab, feeble)
   old_rides = saved_afternoon.replace("\n", "").replace("]}", ",")
@@ -232,4 +232,43 @@ test "a save with an unknown name is said to be unreadable, until the next ride 
   tab.reload()
   expect tally(tab) == "1 caught, 0 cushioned, 0 toppled" and not tab.is_visible(starts_afresh)
   expect tab.stored(:local, "afternoon.unread") == spoiled
+}
+
+test "the page says that it has started afresh just when it has dropped a save" {
+  set_time_limit(120s)
+  tab = open_park()
+  for damaged in [
+    "",
+    "null",
+    "\{}",
+    saved_afternoon.first_bytes(500),
+    saved_afternoon.replace("toppled", "tumbled"),
+    saved_afternoon.replace(`"speed":`, `"speed":9`),
+    saved_afternoon.replace("push", "shove"),
+  ] {
+    tab.store(:local, "afternoon", damaged)
+    tab.reload()
+    expect tab.texts(role(:alert)) == [starts_afresh]
+  }
+
+  for intact in [none, some(json.encode(Afternoon().saved())), some("{saved_afternoon}")] {
+    tab.store(:local, "afternoon", intact)
+    tab.reload()
+    expect tab.texts(role(:alert)).is_empty()
+  }
+
+  // A tab that's already open keeps its afternoon, so it has nothing to say.
+  tab.store(:local, "afternoon", "scribble")
+  expect tally(tab) == "11 caught, 1 cushioned, 6 toppled" and tab.texts(role(:alert)).is_empty()
+}
+
+test "a ride ends the notice of an unreadable save even if it can't be saved, and keeps the old text" {
+  tab = open_park()
+  tab.store(:local, "afternoon", "scribble")
+  tab.reload()
+  tab.set_storage_full(true)
+  expect tab.is_visible(starts_afresh)
+  tab.click("Let go")
+  expect says_unsaved(tab) and not tab.is_visible(starts_afresh)
+  expect tab.stored(:local, "afternoon") == "scribble"
 }
