@@ -31,6 +31,7 @@ From the owner:
   the player has since moved the focus or opened a dialog. Any click or tap counts as moving it.
 - The player is told whenever a ride couldn't be saved. The notice covers no control, can't be
   dismissed, and goes once the afternoon is saved.
+- If the page starts afresh because a save couldn't be read, it says so until she's next let go.
 
 Decided here, where the brief is silent:
 
@@ -106,6 +107,7 @@ likeness. The run-up, the people and the coming to rest are animation.
 - That a held key doesn't dismiss a report, and a double press out of a dialog doesn't aim her.
 - That a slider gets the focus back after a ride, and doesn't take it from anything else.
 - That there's a notice after just the rides that aren't stored, and that it covers nothing.
+- That the page tells of a save that it couldn't read, and of no other.
 - The page itself: the controls, which are locked during a ride; the counts, the streak, the words
   and the diary as they're shown; the tracks, aiming dots and gauges; saving, reloading and two
   tabs; and the layout.

@@ -18,6 +18,9 @@ live saved =
 // This holds from a save that fails until one that works.
 pub live is_unsaved = @saved.has_failed
 
+// The page opened on a save that it couldn't read, and she hasn't been let go since.
+pub var has_started_afresh = @saved.is_unreadable
+
 // What the saved pushes really came to.
 var record = @saved.value.ridden_again(Afternoon())
 
@@ -101,6 +104,7 @@ fn let_go() {
     (found, taken, latest)
   })
 
+  @has_started_afresh = false
   @before_ride = before
   @record = after
   @playing = Playback { ..Playback(ride), is_finale: @record.streak() == 2 }

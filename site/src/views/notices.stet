@@ -10,6 +10,10 @@ pub view Notices() {
       <p class="alert warning" role="alert" key={game.afternoon.rides.size}>
         "The afternoon couldn't be saved. Its latest changes will be lost when you leave."
       </p>
+    } else if game.has_started_afresh {
+      <p class="alert warning" role="alert">
+        "The earlier afternoon couldn't be read, so this is a new one."
+      </p>
     } else if sound.is_unsaved {
       <p class="alert warning" role="alert">"Your choice of sound won't be remembered."</p>
     }
