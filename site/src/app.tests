@@ -1,7 +1,7 @@
 import test_tabs { css, role, wait }
 import ./rules/goal { Goal, Relative, Side }
 import ./rules/push { Push }
-import ./rules/samples { catching, feeble }
+import ./rules/samples { catch_then_hedge, catching, feeble }
 import ./steps { open_park, screens, take_ride, set_push, standing, tally }
 
 with test_tabs
@@ -137,5 +137,13 @@ test "no notice of a failed save covers a control or a panel, or pushes one over
     tab.resize(width, height)
     boxes = tab.bounding_boxes(role(:alert)) + tab.bounding_boxes(css(".panel, .tools, .controls"))
     for i, box in boxes { expect not boxes[..i].any(other => other.overlaps(box)) }
+  }
+}
+
+test "the report keeps each number with its unit" {
+  tab = open_park()
+  for push in catch_then_hedge { take_ride(tab, push) }
+  for amount in ["17.3\u{a0}m", "14\u{a0}km/h", "25\u{a0}m"] {
+    expect tab.has_text(css(".report"), amount)
   }
 }

@@ -4,6 +4,12 @@ import ./push { Push }
 
 pub const feeble: Push = Push { speed: 6.0 }
 
+// The opening push, and then one that goes past Grandma, on the right, and into the hedge.
+pub const catch_then_hedge: List<Push> = [
+  Push { speed: 13.0, lean: -3.0 },
+  Push { heading: 22.0, speed: 20.0 },
+]
+
 // Spreads three bytes over all that the controls allow.
 pub fn any_push(heading: u8, speed: u8, lean: u8) -> Push {
   Push {
