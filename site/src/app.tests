@@ -1,4 +1,4 @@
-import test_tabs { css, role, wait }
+import test_tabs { BrowserTab, css, role, wait }
 import ./rules/goal { Goal, Relative, Side }
 import ./rules/push { Push }
 import ./rules/samples { catch_then_hedge, catching, feeble }
@@ -145,5 +145,29 @@ test "the report keeps each number with its unit" {
   for push in catch_then_hedge { take_ride(tab, push) }
   for amount in ["17.3\u{a0}m", "14\u{a0}km/h", "25\u{a0}m"] {
     expect tab.has_text(css(".report"), amount)
+  }
+}
+
+fn expect_units_held(tab: BrowserTab) {
+  pieces = tab.screen().split(' ').map(piece => "{piece}")
+  for i in 1..pieces.size {
+    follows_number = pieces[i - 1].bytes.last()?.is_digit() else false
+    word = pieces[i].replace(".", "\n").replace(",", "\n").cut('\n').0
+    expect not (follows_number and word is "m" | "km/h")
+  }
+}
+
+test "nowhere on the page can a line break between a number and its unit" {
+  set_time_limit(120s)
+  tab = open_park()
+  for push in catch_then_hedge + [feeble, Push { heading: 10.0, speed: 20.0 }] {
+    take_ride(tab, push)
+    expect_units_held(tab)
+  }
+
+  for button in ["Diary", "How it works"] {
+    tab.click(button)
+    expect_units_held(tab)
+    tab.press("escape")
   }
 }
