@@ -32,6 +32,7 @@ From the owner:
 - The player is told whenever a ride couldn't be saved. The notice covers no control, can't be
   dismissed, and goes once the afternoon is saved.
 - If the page starts afresh because a save couldn't be read, it says so until she's next let go.
+- A number and its unit stay on one line.
 
 Decided here, where the brief is silent:
 

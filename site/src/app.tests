@@ -45,7 +45,7 @@ test "the goal moves away after two safe rides in a row, and not after two with 
   expect standing(tab) == "Grandma, 15 m away | Goal 1 of 6 | 1 of 2 safe rides in a row"
   expect tab.count(css(".streak .made")) == 1
   take_ride(tab, Push { heading: -12.0, speed: 20.0 })
-  expect tab.is_visible("Two in a row! Now Grandpa is waiting, 25 m away.")
+  expect tab.is_visible("Two in a row! Now Grandpa is waiting, 25\u{a0}m away.")
   expect standing(tab) == "Grandpa, 25 m away | Goal 2 of 6 | 0 of 2 safe rides in a row"
   expect tally(tab) == "2 caught, 1 cushioned, 1 toppled"
 }

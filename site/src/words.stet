@@ -20,9 +20,16 @@ fn side(rightward: F64) -> Str {
   if rightward < 0.0 { "left" } else { "right" }
 }
 
-pub fn speed(kmh: F64) -> Text { "{kmh.to_fixed(1)} km/h" }
+// A line can't break at this space.
+fn with_unit(number: Str, unit: Str) -> Text { "{number}\u{a0}{unit}" }
 
-pub fn distance(meters: F64) -> Text { "{meters.to_fixed(1)} m" }
+pub fn speed(kmh: F64) -> Text { with_unit(kmh.to_fixed(1), "km/h") }
+
+pub fn whole_speed(kmh: F64) -> Text { with_unit(kmh.to_fixed(0), "km/h") }
+
+pub fn distance(meters: F64) -> Text { with_unit(meters.to_fixed(1), "m") }
+
+pub fn whole_distance(meters: Int) -> Text { with_unit("{meters}", "m") }
 
 pub fn ground(bicycle: Bicycle) -> Text {
   surface = park.surface_at(bicycle.place).label
@@ -53,7 +60,7 @@ fn why_not_caught(ride: Ride) -> Text {
   }
 
   if ride.goal.is_in_reach(nearest) {
-    return "She was too fast for {name}, who can hold up to {to_kmh(catching_speed).to_fixed(0)} km/h."
+    return "She was too fast for {name}, who can hold up to {whole_speed(to_kmh(catching_speed))}."
   }
 
   offset = nearest.front() - place
@@ -70,7 +77,7 @@ pub fn next_step(afternoon: Afternoon) -> Text {
   }
 
   match afternoon.streak() {
-    0 => "Two in a row! Now {relative.title} is waiting, {relative.meters} m away."
+    0 => "Two in a row! Now {relative.title} is waiting, {whole_distance(relative.meters)} away."
     1 => "That's one safe ride. {relative.title} crosses the park for the second."
     else => "Two in a row, the whole length of the park. She can ride!"
   }

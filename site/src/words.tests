@@ -9,13 +9,15 @@ fn excuse(push: Push) -> Text {
 
 // A straight line that's 12 degrees off passes 15 sin 12° = 3.1 meters from her.
 test "a miss says which side it was on, and by how much" {
-  expect excuse(Push { heading: 0.0, speed: 20.0 }) == "She passed 3.1 m to the right of Grandma."
-  expect excuse(Push { heading: -24.0, speed: 20.0 }) == "She passed 3.1 m to the left of Grandma."
+  expect excuse(Push { heading: 0.0, speed: 20.0 })
+    == "She passed 3.1\u{a0}m to the right of Grandma."
+  expect excuse(Push { heading: -24.0, speed: 20.0 })
+    == "She passed 3.1\u{a0}m to the left of Grandma."
 }
 
 test "a push on the right line is called too hard or too soft" {
   expect excuse(Push { heading: -12.0, speed: 20.0 })
-    == "She was too fast for Grandma, who can hold up to 14 km/h."
+    == "She was too fast for Grandma, who can hold up to 14\u{a0}km/h."
   expect excuse(Push { heading: -12.0, speed: 6.0 }).starts_with("She ran out of speed ")
 }
 
@@ -41,7 +43,7 @@ test "a fall after two meters isn't said to have passed someone who's 88 meters 
   ride =
     Ride(Push { heading: 39.5, speed: 6.5, lean: 6.0 }, Goal { relative: :sister, side: :left })
   expect story(ride)
-    == "She hopped clear after 2.1 m. She ran out of speed 87.5 m from Big sister Mia."
+    == "She hopped clear after 2.1\u{a0}m. She ran out of speed 87.5\u{a0}m from Big sister Mia."
 }
 
 test "whatever is said of a miss is true of her track" (aim: u8, pace: u8, tilt: u8, goal: Goal) {

@@ -4,6 +4,7 @@ import widgets/shortcuts
 import ../rules/bicycle { steady_speed }
 import ../rules/goal { catching_speed }
 import ../rules/push { to_kmh }
+import ../words
 import ./keys
 
 pub view Help(on.close) {
@@ -11,7 +12,7 @@ pub view Help(on.close) {
     <h2 tabindex="-1" autofocus>"Nobody is steering"</h2>
     <p>
       "When a rolling bicycle tips, its front wheel turns the same way, and that brings the "
-      "wheels back underneath. From about {to_kmh(steady_speed).to_fixed(0)} km/h, each weave "
+      "wheels back underneath. From about {words.whole_speed(to_kmh(steady_speed))}, each weave "
       "dies away. Any slower, and each is wider than the last."
     </p>
     <ul>
@@ -24,7 +25,7 @@ pub view Help(on.close) {
       </li>
       <li>
         <b>"Arrive gently."</b>
-        " A relative can catch her at up to {to_kmh(catching_speed).to_fixed(0)} km/h. The hedge is soft at any speed."
+        " A relative can catch her at up to {words.whole_speed(to_kmh(catching_speed))}. The hedge is soft at any speed."
       </li>
       <li><b>"Two safe rides in a row"</b>" move the goal farther away."</li>
     </ul>

@@ -32,7 +32,7 @@ test "a slider keeps its arrows, and Space still works from it" {
 test "a button keeps its Space" {
   tab = open_park()
   tab.press_in("How it works", "space")
-  expect tab.has_text(css("dialog"), "From about 9 km/h")
+  expect tab.has_text(css("dialog"), "From about 9\u{a0}km/h")
   tab.press("escape")
   tab.press_in("Let go", "space")
   expect tab.is_visible("Skip to the end")

@@ -10,7 +10,7 @@ pub view Progress() {
   <header class="panel progress">
     <h1>"Letting Go of the Bicycle"</h1>
     <p class="goal">
-      <b>"{@relative.title}, {@relative.meters} m away "</b>
+      <b>"{@relative.title}, {words.whole_distance(@relative.meters)} away "</b>
       <small>"Goal {Int(@relative) + 1} of {Relative.all.size}"</small>
     </p>
     <p class="streak">
