@@ -1,7 +1,7 @@
 import ../rules/goal { Goal }
 import ../rules/push { Push }
 import ../rules/ride { Ride }
-import ../rules/samples { catching }
+import ../rules/samples { catch_then_hedge, catching }
 
 test "the family gathers only once the finale is over" {
   goal = Goal { relative: :sister, side: :left }
@@ -18,4 +18,18 @@ test "a relative steps clear of a bicycle that's too fast to catch" {
     playback = Playback { ride, seconds: F64(tenths) / 10.0 }
     expect (relative(playback, 0.0).base.xy() - playback.bicycle().front()).length() > 0.9
   }
+}
+
+// Whether someone's shoes point at the child, to within five degrees.
+fn is_watching(someone: Figure, playback: Playback) -> Bool {
+  shoe = someone.rods.last() else panic("everyone has feet")
+  her = child(playback).last() else panic("she's always shown")
+  ahead = (shoe.to - shoe.from).xy().normalize_or_zero()
+  ahead.dot((her.base - someone.base).xy().normalize_or_zero()) > 5.0.to_radians().cos()
+}
+
+test "Grandma turns round to see her in the hedge" {
+  ride = Ride(catch_then_hedge[1], Goal { relative: :grandma, side: :right })
+  playback = Playback { ride, seconds: 99.0 }
+  expect is_watching(relative(playback, 0.0), playback)
 }
