@@ -1,7 +1,7 @@
 import ../rules/goal { Goal }
 import ../rules/push { Push }
 import ../rules/ride { Ride }
-import ../rules/samples { catch_then_hedge, catching }
+import ../rules/samples { any_push, catch_then_hedge, catching }
 
 test "the family gathers only once the finale is over" {
   goal = Goal { relative: :sister, side: :left }
@@ -32,4 +32,23 @@ test "Grandma turns round to see her in the hedge" {
   ride = Ride(catch_then_hedge[1], Goal { relative: :grandma, side: :right })
   playback = Playback { ride, seconds: 99.0 }
   expect is_watching(relative(playback, 0.0), playback)
+}
+
+test "every relative watches her, from the run-up until after the end" (
+  aim: u8,
+  pace: u8,
+  tilt: u8,
+  goal: Goal,
+) {
+  for push in [any_push(aim, pace, tilt), catching(goal)] {
+    ride = Ride(push, goal)
+    var playback = Playback { ..Playback(ride), is_finale: ride.outcome.is_safe }
+    while playback.seconds_past_end() < 4.0 {
+      for someone in family(playback, 0.0) + [relative(playback, 0.0)] {
+        expect is_watching(someone, playback)
+      }
+
+      playback.seconds += 0.25
+    }
+  }
 }
