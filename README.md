@@ -33,6 +33,7 @@ From the owner:
   dismissed, and goes once the afternoon is saved.
 - If the page starts afresh because a save couldn't be read, it says so until she's next let go.
 - A number and its unit stay on one line.
+- Relatives turn to watch her.
 
 Decided here, where the brief is silent:
 

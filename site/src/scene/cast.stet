@@ -6,7 +6,7 @@ import ../rules/goal { Relative }
 import ../rules/park { Point, along, ease, right_of }
 import ./cyclist { cyclist }
 import ./figure { Figure }
-import ./people { Pose, arms_open, at_ease, cheering, holding, person, pushing }
+import ./people { Look, Pose, arms_open, at_ease, cheering, holding, person, pushing }
 import ./plants
 import ./playback { Playback }
 
@@ -20,16 +20,34 @@ pub fn cast(playback: Playback, clock: F64) -> List<Figure> {
 // When the bicycle falls, she hops clear of it.
 fn child(playback: Playback) -> List<Figure> {
   bicycle = playback.bicycle()
-  if playback.ride.outcome.is_safe or not playback.is_over() { return [cyclist(bicycle)] }
-  hop = 1.0 - (-4.0 * playback.seconds_past_end()).exp()
+  if not has_fallen(playback) { return [cyclist(bicycle)] }
   pose = Pose {
     ..cheering.mix(at_ease, playback.seconds_past_end() - 0.4),
-    stride: 0.4 * (hop * 2.0 * pi).sin(),
+    stride: 0.4 * (hop(playback) * 2.0 * pi).sin(),
   }
 
-  place = bicycle.place + along(bicycle.heading) * (0.2 + 1.3 * hop)
+  place = child_place(playback)
   turn = pi * ease(playback.seconds_past_end() - 0.6)
   [cyclist(bicycle, has_rider: false), person(people.child, pose, place, bicycle.heading + turn)]
+}
+
+fn has_fallen(playback: Playback) -> Bool {
+  playback.is_over() and not playback.ride.outcome.is_safe
+}
+
+// How much of her hop she has made, from 0 to 1.
+fn hop(playback: Playback) -> F64 { 1.0 - (-4.0 * playback.seconds_past_end()).exp() }
+
+fn child_place(playback: Playback) -> Point {
+  bicycle = playback.bicycle()
+  meters = if has_fallen(playback) { 0.2 + 1.3 * hop(playback) } else { 0.2 }
+  bicycle.place + along(bicycle.heading) * meters
+}
+
+// Someone who has turned to watch her.
+fn watcher(look: Look, pose: Pose, place: Point, playback: Playback) -> Figure {
+  toward = child_place(playback) - place
+  person(look, pose, place, toward.x.atan2(toward.y))
 }
 
 fn parent(playback: Playback) -> Figure {
@@ -58,15 +76,14 @@ fn relative(playback: Playback, clock: F64) -> Figure {
   look = people.look_of(goal.relative)
   waving = Pose { ..at_ease, right_hand: vec3(0.5 + 0.16 * (clock * 6.0).sin(), 0.1, 1.85) }
   ready = waving.mix(arms_open, playback.seconds).mix(at_ease, playback.seconds_past_end())
-  facing = goal.bearing().to_radians() + pi
   if ride.outcome != :caught {
-    return person(look, ready, goal.place() + dodge(playback), facing)
+    return watcher(look, ready, goal.place() + dodge(playback), playback)
   }
 
   end = ride.end()
   share = (playback.seconds_past_end() + 0.5) / 0.7
   place = goal.place().mix(end.front() + along(end.heading) * 1.0, ease(share))
-  person(look, ready.mix(holding, share), place, facing + (end.heading + pi - facing) * ease(share))
+  watcher(look, ready.mix(holding, share), place, playback)
 }
 
 // The step that a relative takes out of the way of a bicycle that they can't catch.
@@ -91,6 +108,6 @@ fn family(playback: Playback, clock: F64) -> List<Figure> {
     place = end.place + along(bearing) * 2.8 - along(end.heading - 0.5) * (14.0 * pace)
     arms = arms_open.mix(cheering, 0.8 + 0.2 * (clock * 7.0 + order * 2.0).sin())
     pose = Pose { ..arms, stride: min(pace * 3.0, 0.4) * (clock * 11.0 + order).sin() }
-    person(people.look_of(other), pose, place, bearing + pi)
+    watcher(people.look_of(other), pose, place, playback)
   })
 }

@@ -23,9 +23,11 @@ test "a relative steps clear of a bicycle that's too fast to catch" {
 // Whether someone's shoes point at the child, to within five degrees.
 fn is_watching(someone: Figure, playback: Playback) -> Bool {
   shoe = someone.rods.last() else panic("everyone has feet")
-  her = child(playback).last() else panic("she's always shown")
+  bicycle = playback.bicycle()
+  saddle = bicycle.place + along(bicycle.heading) * 0.18
+  her = if child(playback) is [_, on_foot] { on_foot.base.xy() } else { saddle }
   ahead = (shoe.to - shoe.from).xy().normalize_or_zero()
-  ahead.dot((her.base - someone.base).xy().normalize_or_zero()) > 5.0.to_radians().cos()
+  ahead.dot((her - someone.base.xy()).normalize_or_zero()) > 5.0.to_radians().cos()
 }
 
 test "Grandma turns round to see her in the hedge" {
