@@ -21,7 +21,7 @@ pub fn paint_figures(brush: Brush, figures: [Figure], slant: Point) {
   }
 
   for figure in in_view {
-    for rod in figure.rods.sorted_by(part => -lens.depth(part.middle())) { paint_rod(brush, rod) }
+    for rod in figure.seen_through(lens) { paint_rod(brush, rod) }
   }
 }
 

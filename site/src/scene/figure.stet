@@ -1,7 +1,7 @@
 // All that stands up in the park is built from rods with round ends. A ball is a rod of no length.
 import vectors { Vec3 }
 import ../rules/park { Point }
-import ./camera { Spot, on_ground }
+import ./camera { Lens, Spot, on_ground }
 
 pub data Rod { from: Spot, to: Spot, width: F64, color: Literal }
 
@@ -31,4 +31,9 @@ pub fn placed(model: [Rod], place: Point, heading: F64 = 0.0, scale: F64 = 1.0) 
   }
 
   Figure { base, radius, rods }
+}
+
+// The rods to paint, from the back to the front.
+pub fn Figure.seen_through(self, lens: Lens) -> List<Rod> {
+  @rods.sorted_by(part => -lens.depth(part.middle()))
 }
