@@ -1,3 +1,4 @@
+import math { pi }
 import vectors { vec2 }
 import ./camera { Camera, Lens, on_ground }
 
@@ -30,4 +31,23 @@ fn wide_lens(pitch: F64) -> Lens {
 
 test "Grandma's eyes stay on her face when she's side on, at the edge of the picture" {
   _ = eyes_on_face(person(look_of(:grandma), at_ease, vec2(-2.8, 0.0), -1.8), wide_lens(0.28))
+}
+
+test "everyone's eyes stay on their face, wherever they stand and whichever way they turn" {
+  look = each(Relative.all.map(look_of) + [parent, child])
+  lens = wide_lens(each(0.28, 1.0))
+  for x in -6..=6 {
+    for degrees in 0..360 by 15 {
+      for pose in [at_ease, holding] {
+        _ = eyes_on_face(person(look, pose, vec2(F64(x), 0.0), F64(degrees).to_radians()), lens)
+      }
+    }
+  }
+}
+
+test "someone who faces the camera shows both eyes, and someone with their back to it shows none" {
+  (lens, x) = (wide_lens(0.28), F64(each(-6..7)))
+  away = x.atan2(4.0)
+  expect eyes_on_face(person(parent, at_ease, vec2(x, 0.0), away + pi), lens) == 2
+  expect eyes_on_face(person(parent, at_ease, vec2(x, 0.0), away), lens) == 0
 }
