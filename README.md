@@ -33,7 +33,7 @@ From the owner:
   dismissed, and goes once the afternoon is saved.
 - If the page starts afresh because a save couldn't be read, it says so until she's next let go.
 - A number and its unit stay on one line.
-- Relatives turn to watch her.
+- Relatives turn to watch her, and everyone's eyes stay on their face.
 
 Decided here, where the brief is silent:
 
@@ -110,6 +110,7 @@ likeness. The run-up, the people and the coming to rest are animation.
 - That a slider gets the focus back after a ride, and doesn't take it from anything else.
 - That there's a notice after just the rides that aren't stored, and that it covers nothing.
 - That the page tells of a save that it couldn't read, and of no other.
+- That relatives face her, that eyes stay on faces, and that numbers keep their units.
 - The page itself: the controls, which are locked during a ride; the counts, the streak, the words
   and the diary as they're shown; the tracks, aiming dots and gauges; saving, reloading and two
   tabs; and the layout.

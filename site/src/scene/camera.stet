@@ -66,6 +66,15 @@ fn Lens.project(self, spot: Spot) -> Sighting {
   Sighting { pixel: @center + vec2(offset.dot(@right), offset.dot(@down)) * scale, scale }
 }
 
+// A ball is painted as a plain disc, though perspective would stretch it near the picture's edge.
+// This moves a spot on the ball to its place on that disc, and is none for one on the far side.
+pub fn Lens.on_disc(self, center: Spot, spot: Spot) -> Spot? {
+  (sight, offset) = ((center - @eye).normalize_or_zero(), spot - center)
+  if offset.dot(sight) > 0.0 { return none }
+  across = @down.cross(sight).normalize_or_zero()
+  center + @right * offset.dot(across) + @down * offset.dot(sight.cross(across))
+}
+
 // Whether anything within so many meters of what was seen is on the canvas.
 pub fn Lens.frames(self, seen: Sighting, meters: F64) -> Bool {
   outside = (seen.pixel - @size / 2.0).abs() - @size / 2.0

@@ -3,7 +3,8 @@ import vectors { Vec3 }
 import ../rules/park { Point }
 import ./camera { Lens, Spot, on_ground }
 
-pub data Rod { from: Spot, to: Spot, width: F64, color: Literal }
+// A dot on a ball, such as an eye on a face, is `pinned_to` that ball's center.
+pub data Rod { from: Spot, to: Spot, width: F64, color: Literal, pinned_to: Spot? = none }
 
 // No part of a figure is much more than `radius` from its base.
 pub data Figure { base: Spot, radius: F64, rods: List<Rod> }
@@ -17,7 +18,7 @@ pub fn ball(center: Spot, width: F64, color: Literal) -> Rod { rod(center, cente
 pub fn Rod.middle(self) -> Spot { @from.mix(@to, 0.5) }
 
 pub fn Rod.moved(self, move: fn(Spot) -> Spot) -> Rod {
-  Rod { ..self, from: move(@from), to: move(@to) }
+  Rod { ..self, from: move(@from), to: move(@to), pinned_to: @pinned_to.map(move) }
 }
 
 // Stands a model in the park. In the model, x is to its right, y is ahead of it and z is up.
@@ -35,5 +36,13 @@ pub fn placed(model: [Rod], place: Point, heading: F64 = 0.0, scale: F64 = 1.0) 
 
 // The rods to paint, from the back to the front.
 pub fn Figure.seen_through(self, lens: Lens) -> List<Rod> {
-  @rods.sorted_by(part => -lens.depth(part.middle()))
+  var rods = @rods.filter_map(part => {
+    center = part.pinned_to else return part
+    spot = try lens.on_disc(center, part.from)
+    Rod { ..part, from: spot, to: spot }
+  })
+
+  // A dot comes straight after its ball, so whatever hides one hides the other.
+  rods.sort_by(part => -lens.depth(part.pinned_to else part.middle()))
+  rods
 }

@@ -71,12 +71,13 @@ pub fn person(look: Look, pose: Pose, place: Point, heading: F64) -> Figure {
 }
 
 fn head(look: Look, center: Spot) -> List<Rod> {
+  face = center + vec3(0.0, 0.05, -0.01)
   var rods: List<Rod> = [
-    ball(center + vec3(0.0, 0.05, -0.01), 0.26 * look.head_size, skin),
+    ball(face, 0.26 * look.head_size, skin),
     ball(center + vec3(0.0, -0.01, 0.03), 0.3 * look.head_size, look.hair),
   ]
   for x in [-0.05, 0.05] {
-    rods.push(ball(center + vec3(x, 0.15, 0.02), 0.03, "#33302a"))
+    rods.push(Rod { ..ball(face + vec3(x, 0.09, 0.03), 0.03, "#33302a"), pinned_to: face })
   }
 
   if look.has_bun {

@@ -20,6 +20,10 @@ fn eyes_on_face(figure: Figure, lens: Lens) -> Int {
     expect (pupil - middle).length() + size <= radius
   }
 
+  // Nothing, such as hair, is painted between the face and the eyes.
+  next = (parts.find(face) else panic("it was found there")) + 1
+  expect parts[next..next + eyes.size] == eyes[..]
+
   eyes.size
 }
 
