@@ -7,6 +7,22 @@ import ../rules/park { Point }
 import ./camera { Camera, Lens, focal_length, on_ground }
 import ./playback { Playback }
 
+// The canvas's size, and the panels that lie along its top and its bottom.
+pub data Layout { size: Point, top_panels: List<Rect>, low_panels: List<Rect> }
+
+// `ends` are where the afternoon's tracks end.
+pub fn wanted(playback: Playback, ends: [Point], layout: Layout, is_aiming: Bool = false, is_overhead: Bool = false) -> Camera {
+  goal = playback.ride.goal
+  if not is_overhead and not is_aiming { return following(playback) }
+  camera = if is_overhead {
+    overhead(ends + [goal.hedge(), playback.bicycle().place], layout.size)
+  } else {
+    aiming(goal)
+  }
+
+  clear_of(layout.top_panels, camera, goal, layout.size)
+}
+
 // From behind the parent. The farther the goal is, the higher this goes to show the ground between.
 pub fn aiming(goal: Goal) -> Camera {
   meters = F64(goal.relative.meters)

@@ -7,7 +7,7 @@ import ../paint/brush { Brush }
 import ../paint/picture { Scenery }
 import ../rules/park { Point }
 import ../scene/camera { Camera, Lens }
-import ../scene/shots
+import ../scene/shots { Layout }
 import ../scene/tracks { Tracks }
 
 // This is the one that the latest frame was painted through.
@@ -82,25 +82,30 @@ fn animate(canvas: HTMLCanvasElement) {
 }
 
 fn wanted_camera(tracks: Tracks, size: Point) -> Camera {
-  goal = game.playback.ride.goal
-  if not @is_overhead and game.phase != :aiming { return shots.following(game.playback) }
-  camera = if @is_overhead {
-    ends = tracks.laid.map(((_, track)) => track.end().xy())
-    shots.overhead(ends + [goal.hedge(), game.playback.bicycle().place], size)
-  } else {
-    shots.aiming(goal)
+  layout = Layout {
+    size,
+    top_panels: measured([".progress", ".tools"]),
+    low_panels: measured([".gauges", ".report .panel"]),
   }
 
-  shots.clear_of(top_panels(), camera, goal, size)
+  ends = tracks.laid.map(((_, track)) => track.end().xy())
+  shots.wanted(
+    game.playback,
+    ends,
+    layout,
+    is_aiming: game.phase == :aiming,
+    is_overhead: @is_overhead,
+  )
 }
 
-// These are measured from the canvas's corner, since a short window scrolls.
-fn top_panels() -> List<page.Rect> {
+// The boxes of those that are showing. They're from the canvas's corner, since a short window
+// scrolls.
+fn measured(selectors: [Str]) -> List<page.Rect> {
   canvas = page.rect(".stage canvas") else panic("it's being painted")
-  [".progress", ".tools"].map(selector => {
-    panel = page.rect(selector) else panic("it's always shown")
-    page.Rect { ..panel, x: panel.x - canvas.x, y: panel.y - canvas.y }
-  })
+  selectors
+    .filter_map(selector => page.rect(selector))
+    .filter(panel => panel.width > 0.0)
+    .map(panel => page.Rect { ..panel, x: panel.x - canvas.x, y: panel.y - canvas.y })
 }
 
 fn glide(wanted: Camera, seconds: F64) -> Camera {
