@@ -18,7 +18,7 @@ pub fn cast(playback: Playback, clock: F64) -> List<Figure> {
 }
 
 // When the bicycle falls, she hops clear of it.
-fn child(playback: Playback) -> List<Figure> {
+pub fn child(playback: Playback) -> List<Figure> {
   bicycle = playback.bicycle()
   if not has_fallen(playback) { return [cyclist(bicycle)] }
   pose = Pose {
@@ -71,7 +71,7 @@ fn parent(playback: Playback) -> Figure {
   )
 }
 
-fn relative(playback: Playback, clock: F64) -> Figure {
+pub fn relative(playback: Playback, clock: F64) -> Figure {
   (ride, goal) = (playback.ride, playback.ride.goal)
   look = people.look_of(goal.relative)
   waving = Pose { ..at_ease, right_hand: vec3(0.5 + 0.16 * (clock * 6.0).sin(), 0.1, 1.85) }

@@ -11,7 +11,13 @@ import ./playback { Playback }
 pub data Layout { size: Point, top_panels: List<Rect>, low_panels: List<Rect> }
 
 // `ends` are where the afternoon's tracks end.
-pub fn wanted(playback: Playback, ends: [Point], layout: Layout, is_aiming: Bool = false, is_overhead: Bool = false) -> Camera {
+pub fn wanted(
+  playback: Playback,
+  ends: [Point],
+  layout: Layout,
+  is_aiming: Bool = false,
+  is_overhead: Bool = false,
+) -> Camera {
   goal = playback.ride.goal
   if not is_overhead and not is_aiming { return following(playback) }
   camera = if is_overhead {

@@ -4,8 +4,11 @@ import ../rules/afternoon { Afternoon }
 import ../rules/goal { Goal }
 import ../rules/push { Push }
 import ../rules/ride { Ride }
-import ../rules/samples { catching, saved_afternoon }
+import ../rules/samples { catch_then_hedge, catching, saved_afternoon }
 import ../scene/camera { on_ground }
+import ../scene/cast
+import ../scene/figure { Figure }
+import ../scene/playback { Playback }
 import ../steps { open_park, set_push, take_ride }
 
 with test_tabs
@@ -195,4 +198,55 @@ test "every relative and hedge can be seen while aiming, in both views and on an
 
     _ = afternoon.let_go(catching(goal))
   }
+}
+
+fn layout_of(tab: BrowserTab) -> Layout {
+  canvas = tab.bounding_box(css("canvas"))
+  panels = tab.bounding_boxes(css(".panel, .tools")).map(box => page.Rect {
+    x: box.x - canvas.x,
+    y: box.y - canvas.y,
+    width: box.width,
+    height: box.height,
+  })
+
+  Layout {
+    size: vec2(canvas.width, canvas.height),
+    top_panels: panels[..2],
+    low_panels: panels[2..],
+  }
+}
+
+// Whether every part of these figures is on the canvas, with no panel over it.
+fn are_clear(figures: [Figure], camera: Camera, layout: Layout) -> Bool {
+  (sight, panels) = (Lens(camera, layout.size), layout.top_panels + layout.low_panels)
+  for rod in figures.flat_map(figure => figure.rods) {
+    for end in [rod.from, rod.to] {
+      seen = sight.see(end) else return false
+      width = rod.width * seen.scale
+      corner = seen.pixel - width / 2.0
+      box = page.Rect { x: corner.x, y: corner.y, width, height: width }
+      if not sight.frames(seen, -rod.width / 2.0) or panels.any(panel => panel.overlaps(box)) {
+        return false
+      }
+    }
+  }
+
+  true
+}
+
+test "from above, the report covers neither the child nor the hedge that stopped her" {
+  set_time_limit(120s)
+  tab = open_park()
+  for push in catch_then_hedge { take_ride(tab, push) }
+  tab.click("From above")
+  wait(4s)
+
+  rides = [
+    Ride(catch_then_hedge[0], grandma),
+    Ride(catch_then_hedge[1], Goal { ..grandma, side: :right }),
+  ]
+  (settled, layout) = (Playback { ride: rides[1], seconds: 99.0 }, layout_of(tab))
+  camera = shots.wanted(settled, rides.map(ride => ride.end().front()), layout, is_overhead: true)
+  expect color_of(tab, camera, rides[1].end().front()) == cushioned_blue
+  expect are_clear(cast.cast(settled, 0.0), camera, layout)
 }
