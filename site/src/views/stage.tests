@@ -1,15 +1,15 @@
 import json
 import test_tabs { BoundingBox, BrowserTab, TestColor, css, wait }
 import ../rules/afternoon { Afternoon }
-import ../rules/goal { Goal }
+import ../rules/goal { Goal, Relative, Side }
 import ../rules/push { Push }
 import ../rules/ride { Ride }
-import ../rules/samples { catch_then_hedge, catching, saved_afternoon }
+import ../rules/samples { catch_then_hedge, catching, feeble, saved_afternoon }
 import ../scene/camera { on_ground }
 import ../scene/cast
 import ../scene/figure { Figure }
 import ../scene/playback { Playback }
-import ../steps { open_park, set_push, take_ride }
+import ../steps { open_park, screens, set_push, take_ride }
 
 with test_tabs
 
@@ -249,4 +249,70 @@ test "from above, the report covers neither the child nor the hedge that stopped
   camera = shots.wanted(settled, rides.map(ride => ride.end().front()), layout, is_overhead: true)
   expect color_of(tab, camera, rides[1].end().front()) == cushioned_blue
   expect are_clear(cast.cast(settled, 0.0), camera, layout)
+}
+
+// To each goal: a catch, a fall at the start, a dash at the relative, and the widest curves.
+fn settled_rides() -> List<Playback> {
+  var rides = List<Playback>()
+  for relative in Relative.all {
+    for side in Side.all {
+      goal = Goal { relative, side }
+      for push in [
+        catching(goal),
+        feeble,
+        Push { heading: goal.bearing(), speed: 20.0 },
+        Push { heading: -40.0, speed: 20.0, lean: -6.0 },
+        Push { heading: 40.0, speed: 20.0, lean: 6.0 },
+      ] {
+        rides.push(Playback { ride: Ride(push, goal), seconds: 99.0 })
+      }
+    }
+  }
+
+  rides
+}
+
+test "no panel covers her once any ride has settled, in either view and on any screen" {
+  set_time_limit(180s)
+  tab = open_park()
+
+  // A finished afternoon, a long report and a notice leave the least room.
+  if each("roomy", "crowded") == "crowded" {
+    tab.store(:local, "afternoon", saved_afternoon)
+    tab.set_storage_full(true)
+  }
+
+  take_ride(tab, Push { heading: -12.0, speed: 20.0 })
+  rides = settled_rides()
+  all_ends = rides.map(settled => settled.ride.end().front())
+  for (width, height) in screens {
+    tab.resize(width, height)
+    layout = layout_of(tab)
+    for i, settled in rides {
+      behind = shots.wanted(settled, [], layout)
+      expect are_clear(cast.child(settled), behind, layout) and behind.zoom > 0.4
+      for ends in [all_ends[i..i + 1], all_ends[..]] {
+        above = shots.wanted(settled, ends, layout, is_overhead: true)
+        expect are_clear(cast.child(settled), above, layout)
+      }
+    }
+  }
+}
+
+test "from behind, she's painted clear of the report on the smallest screens" {
+  set_time_limit(120s)
+  tab = open_park()
+  settled = Playback { ride: Ride(Push { heading: -12.0, speed: 20.0 }, grandma), seconds: 99.0 }
+  coat = on_ground(settled.bicycle().place.mix(settled.bicycle().front(), 0.28), above: 0.7)
+  take_ride(tab, settled.ride.push)
+  for (width, height) in [(320, 568), (568, 320)] {
+    tab.resize(width, height)
+    wait(4s)
+    layout = layout_of(tab)
+    camera = shots.wanted(settled, [], layout)
+    pixel = Lens(camera, layout.size).see(coat)?.pixel else panic("it's in front")
+    color = tab.color_at(css("canvas"), pixel.x, pixel.y)
+    expect color.r > 240 and color.g > 190 and color.b < 60
+    expect are_clear(cast.child(settled), camera, layout)
+  }
 }
