@@ -16,8 +16,16 @@ pub fn on_ground(place: Point, above: F64 = 0.0) -> Spot {
 }
 
 // A camera looks at its target along a heading, tipped down by its pitch. A zoom of under 1
-// shrinks its picture toward the middle of the canvas's lower edge.
-pub data Camera { target: Spot, heading: F64, pitch: F64, distance: F64, zoom: F64 = 1.0 }
+// shrinks its picture toward its top left corner, which is put at the pixel `corner`.
+pub data Camera {
+  target: Spot,
+  heading: F64,
+  pitch: F64,
+  distance: F64,
+  zoom: F64 = 1.0,
+  corner: Point = vec2(0.0, 0.0),
+}
+
 pub Camera is vector
 
 // `scale` is the pixels in a meter, at that depth.
@@ -45,7 +53,7 @@ pub fn Lens.new(camera: Camera, size: Point) -> Lens {
     camera,
     size,
     focal_length: focal_length(size) * camera.zoom,
-    center: vec2(size.x / 2.0, size.y * (1.0 - camera.zoom / 2.0)),
+    center: camera.corner + size * (camera.zoom / 2.0),
     eye,
     right,
     down: forward.cross(right),

@@ -12,9 +12,14 @@ import ./playback { Playback }
 
 // `clock` is in seconds, and runs even while the ride is waiting to start.
 pub fn cast(playback: Playback, clock: F64) -> List<Figure> {
+  child(playback) + [parent(playback)] + at_goal(playback, clock) + family(playback, clock)
+}
+
+// The relative and the hedge.
+pub fn at_goal(playback: Playback, clock: F64) -> List<Figure> {
   is_hit = playback.is_over() and playback.ride.outcome == :cushioned
   hedge = plants.hedge(playback.ride.goal, if is_hit { playback.seconds_past_end() } else { none })
-  child(playback) + [parent(playback), relative(playback, clock)] + hedge + family(playback, clock)
+  hedge + [relative(playback, clock)]
 }
 
 // When the bicycle falls, she hops clear of it.
@@ -71,7 +76,7 @@ fn parent(playback: Playback) -> Figure {
   )
 }
 
-pub fn relative(playback: Playback, clock: F64) -> Figure {
+fn relative(playback: Playback, clock: F64) -> Figure {
   (ride, goal) = (playback.ride, playback.ride.goal)
   look = people.look_of(goal.relative)
   waving = Pose { ..at_ease, right_hand: vec3(0.5 + 0.16 * (clock * 6.0).sin(), 0.1, 1.85) }

@@ -5,10 +5,9 @@ import vectors { Vec3, vec2 }
 import ../rules/goal { Goal }
 import ../rules/park { Point }
 import ./camera { Camera, Lens, focal_length, on_ground }
+import ./cast
+import ./framing { Layout }
 import ./playback { Playback }
-
-// The canvas's size, and the panels that lie along its top and its bottom.
-pub data Layout { size: Point, top_panels: List<Rect>, low_panels: List<Rect> }
 
 // `ends` are where the afternoon's tracks end.
 pub fn wanted(
@@ -19,14 +18,22 @@ pub fn wanted(
   is_overhead: Bool = false,
 ) -> Camera {
   goal = playback.ride.goal
-  if not is_overhead and not is_aiming { return following(playback) }
   camera = if is_overhead {
     overhead(ends + [goal.hedge(), playback.bicycle().place], layout.size)
-  } else {
+  } else if is_aiming {
     aiming(goal)
+  } else {
+    following(playback)
   }
 
-  clear_of(layout.top_panels, camera, goal, layout.size)
+  shows_goal = is_overhead or is_aiming
+  if playback.is_over() {
+    var figures = cast.child(playback)
+    if shows_goal { figures += cast.at_goal(playback, 0.0) }
+    return framing.showing(figures, camera, layout)
+  }
+
+  if shows_goal { clear_of(layout.top_panels, camera, goal, layout.size) } else { camera }
 }
 
 // From behind the parent. The farther the goal is, the higher this goes to show the ground between.
@@ -98,5 +105,9 @@ pub fn clear_of(panels: [Rect], take camera: Camera, goal: Goal, size: Point) ->
 
   // With very large text, the panels may leave no room at all.
   room = size.y - lowest - margin
-  if room <= 0.0 { camera } else { Camera { ..camera, zoom: room / (size.y - highest) } }
+  if room <= 0.0 { return camera }
+
+  // The middle of the picture's lower edge stays where it is.
+  zoom = room / (size.y - highest)
+  Camera { ..camera, zoom, corner: vec2(size.x / 2.0, size.y) * (1.0 - zoom) }
 }

@@ -7,7 +7,8 @@ import ../paint/brush { Brush }
 import ../paint/picture { Scenery }
 import ../rules/park { Point }
 import ../scene/camera { Camera, Lens }
-import ../scene/shots { Layout }
+import ../scene/framing { Layout }
+import ../scene/shots
 import ../scene/tracks { Tracks }
 
 // This is the one that the latest frame was painted through.

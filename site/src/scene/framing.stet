@@ -1,0 +1,104 @@
+// Fits what has to be seen into a gap between the panels.
+import page { Rect }
+import vectors { vec2 }
+import ../rules/park { Point }
+import ./camera { Camera, Lens }
+import ./figure { Figure }
+
+// In pixels.
+const margin = 8.0
+
+// The canvas's size, and the panels that lie along its top and its bottom.
+pub data Layout { size: Point, top_panels: List<Rect>, low_panels: List<Rect> }
+
+// A stretch of pixels, across the canvas or down it.
+data Span { low: F64, high: F64 }
+
+// Zooms out as little as it can, to leave the figures clear of every panel. Nothing
+// that was on the canvas leaves it. With very large text there may be no gap, and nothing changes.
+pub fn showing(figures: [Figure], take camera: Camera, layout: Layout) -> Camera {
+  require camera.zoom == 1.0
+
+  size = layout.size
+  (wide, tall) = extent(figures, Lens(camera, size)) else return camera
+  cameras = gaps(layout).map(((across, down)) => {
+    zoom = min(wide.zoom_into(across, size.x), tall.zoom_into(down, size.y))
+    corner = vec2(wide.slide_into(across, size.x, zoom), tall.slide_into(down, size.y, zoom))
+    Camera { ..camera, zoom, corner }
+  })
+
+  cameras.filter(one => one.zoom > 0.0).max_by(one => one.zoom) else camera
+}
+
+// How far the figures spread across the canvas, and down it.
+fn extent(figures: [Figure], lens: Lens) -> (Span, Span)? {
+  var corners = List<Point>()
+  for figure in figures {
+    for rod in figure.rods {
+      for end in [rod.from, rod.to] {
+        seen = lens.see(end) else continue
+        reach = rod.width * seen.scale / 2.0
+        corners.extend([seen.pixel - reach, seen.pixel + reach])
+      }
+    }
+  }
+
+  var low = try corners.first(), high = low
+  for corner in corners { (low, high) = (low.min(corner), high.max(corner)) }
+  (Span { low: low.x, high: high.x }, Span { low: low.y, high: high.y })
+}
+
+// The boxes that no panel reaches into, less a margin. Each panel splits every box into the parts
+// that lie on its four sides.
+fn gaps(layout: Layout) -> List<(Span, Span)> {
+  var boxes: List<(Span, Span)> = [
+    (
+      Span { low: margin, high: layout.size.x - margin },
+      Span { low: margin, high: layout.size.y - margin },
+    ),
+  ]
+  for panel in layout.top_panels + layout.low_panels {
+    var parts = List<(Span, Span)>()
+    for (across, down) in boxes {
+      for part in across.outside(panel.x - margin, panel.x + panel.width + margin) {
+        parts.push((part, down))
+      }
+
+      for part in down.outside(panel.y - margin, panel.y + panel.height + margin) {
+        parts.push((across, part))
+      }
+    }
+
+    boxes = parts
+  }
+
+  boxes
+}
+
+// Whatever there is of this before `low`, and after `high`.
+fn Span.outside(self, low: F64, high: F64) -> List<Span> {
+  [Span { ..self, high: min(@high, low) }, Span { ..self, low: max(@low, high) }].filter(
+    part => part.low < part.high
+  )
+}
+
+// The largest zoom at which this fits in the gap, and can get there without either edge of the
+// picture leaving a canvas of this length.
+fn Span.zoom_into(self, gap: Span, length: F64) -> F64 {
+  var zoom = 1.0
+  for (needed, room) in [
+    (@high - @low, gap.high - gap.low),
+    (@high, gap.high),
+    (length - @low, length - gap.low),
+  ] {
+    if needed * zoom > room { zoom = room / needed }
+  }
+
+  zoom
+}
+
+// Where the zoomed picture has to begin for this to be in the gap. It's kept near the middle.
+fn Span.slide_into(self, gap: Span, length: F64, zoom: F64) -> F64 {
+  centered = length * (1.0 - zoom) / 2.0
+  min(max(centered, gap.low - @low * zoom), gap.high - @high * zoom)
+}
