@@ -316,3 +316,18 @@ test "from behind, she's painted clear of the report on the smallest screens" {
     expect are_clear(cast.child(settled), camera, layout)
   }
 }
+
+fn opening(push: Push) -> Playback { Playback(Ride(push, grandma)) }
+
+test "at 320 by 568, the first screen shows the child, her bicycle and Grandma" {
+  tab = open_park()
+  tab.resize(320, 568)
+  wait(3s)
+  (ready, layout) = (opening(catch_then_hedge[0]), layout_of(tab))
+  camera = shots.wanted(ready, [], layout, is_aiming: true)
+  pixel = Lens(camera, layout.size).see(on_ground(grandma.place(), above: 1.1))?.pixel
+    else panic("it's in front")
+  expect tab.color_at(css("canvas"), pixel.x, pixel.y)
+    == TestColor { r: 176, g: 88, b: 159, a: 255 }
+  expect are_clear(cast.cast(ready, 0.0), camera, layout)
+}
