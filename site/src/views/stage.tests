@@ -331,3 +331,29 @@ test "at 320 by 568, the first screen shows the child, her bicycle and Grandma" 
     == TestColor { r: 176, g: 88, b: 159, a: 255 }
   expect are_clear(cast.cast(ready, 0.0), camera, layout)
 }
+
+test "the first screen shows everyone, however she's aimed, in either view and on any screen" {
+  set_time_limit(120s)
+  tab = open_park()
+  if each("first visit", "with a notice") == "with a notice" {
+    tab.store(:local, "afternoon", "scribble")
+    tab.reload()
+  }
+
+  for (width, height) in screens {
+    tab.resize(width, height)
+    layout = layout_of(tab)
+    for from_above in [false, true] {
+      cameras = [-1.0, 0.0, 1.0].map(side => {
+        ready = opening(Push { heading: 40.0 * side, speed: 13.0, lean: -6.0 * side })
+        camera = shots.wanted(ready, [], layout, is_aiming: true, is_overhead: from_above)
+        expect are_clear(cast.cast(ready, 0.0), camera, layout)
+        camera
+      })
+
+      // A camera that moved with the aim would pull the ground from under a drag.
+      expect cameras.all(camera => camera == cameras[0])
+      expect cameras[0].zoom > if from_above { 0.25 } else { 0.5 }
+    }
+  }
+}
