@@ -33,6 +33,7 @@ From the owner:
   dismissed, and goes once the afternoon is saved.
 - If the page starts afresh because a save couldn't be read, it says so until she's next let go.
 - Once the view has settled after a ride, no panel covers the child, in either view.
+- The first screen shows the child, her bicycle and Grandma, clear of every panel.
 - A number and its unit stay on one line.
 - Relatives turn to watch her, and everyone's eyes stay on their face.
 
@@ -107,7 +108,8 @@ likeness. The run-up, the people and the coming to rest are animation.
   tested after every event of every page test.
 - That what's said of a miss is true of her track, that the camera follows her smoothly, and that
   no panel hides the goal while the player is aiming.
-- That no panel covers her after a ride, for 60 rides on ten screens from 320 by 568 to 1280 by 800.
+- That no panel covers her after a ride, for 60 rides on ten screens from 320 by 568 to 1280 by 800,
+  and that none covers anyone on the first screen.
 - That a held key doesn't dismiss a report, and a double press out of a dialog doesn't aim her.
 - That a slider gets the focus back after a ride, and doesn't take it from anything else.
 - That there's a notice after just the rides that aren't stored, and that it covers nothing.
@@ -130,4 +132,5 @@ out what to draw, paint/ puts it on the canvas, views/ has the markup, and game.
 
 The page uses Stet's look, icons, dialog, shortcuts and data table. It leaves out extra/zoomable,
 since the camera frames the park by itself and a drag is for aiming. It leaves out toasts, since a
-ride's report has to stay until the player has chosen the next push.
+ride's report has to stay until the player has chosen the next push, and a notice about saving has
+to stay while it's true, without covering a control.

@@ -129,3 +129,9 @@ dialog h2 { font-size: 1.4rem }
   .slider { grid-template-columns: 4rem minmax(0, 1fr) 5.5rem }
   .slider input { grid-area: 1 / 2; height: 2.1rem }
 }
+
+/* The narrowest phones. One column of buttons lets the panel be shorter, which leaves more park. */
+@media (max-width: 350px) and (min-height: 560px) {
+  .progress { max-width: calc(100% - 4.1rem) }
+  .tools { grid-template-columns: auto; gap: 0.2rem }
+}

@@ -16,12 +16,20 @@ data Span { low: F64, high: F64 }
 
 // Zooms out as little as it can, to leave the figures clear of every panel. Nothing
 // that was on the canvas leaves it. With very large text there may be no gap, and nothing changes.
-pub fn showing(figures: [Figure], take camera: Camera, layout: Layout) -> Camera {
+// `label_room` is the pixels to leave above and beside them, for a name.
+pub fn showing(
+  figures: [Figure],
+  take camera: Camera,
+  layout: Layout,
+  label_room: F64 = 0.0,
+) -> Camera {
   require camera.zoom == 1.0
 
   size = layout.size
   (wide, tall) = extent(figures, Lens(camera, size)) else return camera
-  cameras = gaps(layout).map(((across, down)) => {
+  cameras = gaps(layout).map(gap => {
+    across = Span { low: gap.0.low + label_room, high: gap.0.high - label_room }
+    down = Span { ..gap.1, low: gap.1.low + label_room }
     zoom = min(wide.zoom_into(across, size.x), tall.zoom_into(down, size.y))
     corner = vec2(wide.slide_into(across, size.x, zoom), tall.slide_into(down, size.y, zoom))
     Camera { ..camera, zoom, corner }

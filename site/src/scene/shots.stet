@@ -6,8 +6,20 @@ import ../rules/goal { Goal }
 import ../rules/park { Point }
 import ./camera { Camera, Lens, focal_length, on_ground }
 import ./cast
+import ./figure { Figure, placed, rod }
 import ./framing { Layout }
 import ./playback { Playback }
+
+// The pixels to leave for the relative's name.
+const name_room = 32.0
+
+// Posts round wherever she and her parent may wait, so that the camera keeps still as she's aimed.
+const starting_place: Figure = placed(
+  [vec2(-2.4, -1.5), vec2(-0.5, -2.8), vec2(1.8, -1.5)].map(
+    post => rod(Vec3.of(post, 0.0), Vec3.of(post, 1.7), 0.2, "none")
+  ),
+  vec2(0.0, 0.0),
+)
 
 // `ends` are where the afternoon's tracks end.
 pub fn wanted(
@@ -31,6 +43,12 @@ pub fn wanted(
     var figures = cast.child(playback)
     if shows_goal { figures += cast.at_goal(playback, 0.0) }
     return framing.showing(figures, camera, layout)
+  }
+
+  // While the player aims, the only low panel is the welcome card.
+  if is_aiming and not layout.low_panels.is_empty() {
+    figures = cast.at_goal(playback, 0.0) + [starting_place]
+    return framing.showing(figures, camera, layout, label_room: name_room)
   }
 
   if shows_goal { clear_of(layout.top_panels, camera, goal, layout.size) } else { camera }
@@ -86,25 +104,31 @@ pub fn overhead(places: [Point], size: Point) -> Camera {
 }
 
 // If the goal would be behind one of the panels at the top of the canvas, this zooms out until it's
-// below them all.
+// below them.
 pub fn clear_of(panels: [Rect], take camera: Camera, goal: Goal, size: Point) -> Camera {
   lens = Lens(camera, size)
-  margin = 32.0  // In pixels. This leaves room for the relative's name.
   tops =
     [goal.place(), goal.hedge()].filter_map(place => lens.see(on_ground(place, above: 2.1))?.pixel)
   is_hidden = panels.any(
     panel => tops.any(
-      top => -margin < top.x - panel.x < panel.width + margin
-        and top.y < panel.y + panel.height + margin
+      top => -name_room < top.x - panel.x < panel.width + name_room
+        and top.y < panel.y + panel.height + name_room
     )
   )
   if not is_hidden { return camera }
 
-  lowest = panels.map(panel => panel.y + panel.height).max() else panic("a panel hides it")
+  // Zooming out draws the goal toward the middle, so only the panels on its way there matter.
+  in_the_way = panels.filter(
+    panel => tops.any(
+      top => panel.x - name_room < max(top.x, size.x / 2.0)
+        and min(top.x, size.x / 2.0) < panel.x + panel.width + name_room
+    )
+  )
+  lowest = in_the_way.map(panel => panel.y + panel.height).max() else panic("a panel hides it")
   highest = tops.map(top => top.y).min() else panic("a panel hides it")
 
   // With very large text, the panels may leave no room at all.
-  room = size.y - lowest - margin
+  room = size.y - lowest - name_room
   if room <= 0.0 { return camera }
 
   // The middle of the picture's lower edge stays where it is.
