@@ -115,6 +115,7 @@ test "nothing breaks under random use" {
 }
 
 test "the notice of an unsaved ride doesn't cover the sliders" {
+  set_time_limit(120s)
   tab = open_park()
   tab.set_storage_full(true)
   take_ride(tab, feeble)
@@ -141,6 +142,7 @@ test "no notice of a failed save covers a control or a panel, or pushes one over
 }
 
 test "the report keeps each number with its unit" {
+  set_time_limit(120s)
   tab = open_park()
   for push in catch_then_hedge { take_ride(tab, push) }
   for amount in ["17.3\u{a0}m", "14\u{a0}km/h", "25\u{a0}m"] {

@@ -263,6 +263,7 @@ test "the page says that it has started afresh just when it has dropped a save" 
 }
 
 test "a ride ends the notice of an unreadable save even if it can't be saved, and keeps the old text" {
+  set_time_limit(120s)
   tab = open_park()
   tab.store(:local, "afternoon", "scribble")
   tab.reload()

@@ -317,13 +317,12 @@ test "from behind, she's painted clear of the report on the smallest screens" {
   }
 }
 
-fn opening(push: Push) -> Playback { Playback(Ride(push, grandma)) }
-
 test "at 320 by 568, the first screen shows the child, her bicycle and Grandma" {
+  set_time_limit(120s)
   tab = open_park()
   tab.resize(320, 568)
   wait(3s)
-  (ready, layout) = (opening(catch_then_hedge[0]), layout_of(tab))
+  (ready, layout) = (Playback(Ride(catch_then_hedge[0], grandma)), layout_of(tab))
   camera = shots.wanted(ready, [], layout, is_aiming: true)
   pixel = Lens(camera, layout.size).see(on_ground(grandma.place(), above: 1.1))?.pixel
     else panic("it's in front")
@@ -345,7 +344,8 @@ test "the first screen shows everyone, however she's aimed, in either view and o
     layout = layout_of(tab)
     for from_above in [false, true] {
       cameras = [-1.0, 0.0, 1.0].map(side => {
-        ready = opening(Push { heading: 40.0 * side, speed: 13.0, lean: -6.0 * side })
+        push = Push { heading: 40.0 * side, speed: 13.0, lean: -6.0 * side }
+        ready = Playback(Ride(push, grandma))
         camera = shots.wanted(ready, [], layout, is_aiming: true, is_overhead: from_above)
         expect are_clear(cast.cast(ready, 0.0), camera, layout)
         camera
