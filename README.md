@@ -28,9 +28,9 @@ From the owner:
   new park or rule must come beside the old one, and apply to new rides only.
 - No key or control changes the push, or steers her, during a ride.
 - A slider that had the focus when she was let go has it when the ride ends or is skipped, unless
-  the player has since moved the focus or opened a dialog. Any click or tap counts as moving it.
-- The player is told whenever a ride couldn't be saved. The notice covers no control, can't be
-  dismissed, and goes once the afternoon is saved.
+  the player has since moved the focus or opened a dialog.
+- The player is told whenever a ride couldn't be saved. The notice covers no control, and goes once
+  the afternoon is saved.
 - If the page starts afresh because a save couldn't be read, it says so until she's next let go.
 - Once the view has settled after a ride, no panel covers the child, in either view.
 - The first screen shows the child, her bicycle and Grandma, clear of every panel.
@@ -51,6 +51,8 @@ Decided here, where the brief is silent:
 - She's down once she leans 0.6 radians, the front wheel turns 1.1, or she slows to 0.3 m/s.
 - Only the pushes of a saved afternoon are believed. Their goals, endings and lengths are found by
   riding them again. A save that can't be read, or has a push beyond the controls, is set aside.
+- Any click or tap during a ride counts as moving the focus, even one on **Skip to the end**.
+- A notice about saving can't be dismissed. There's also one if the sound's switch can't be saved.
 
 ## Limits
 
@@ -103,6 +105,7 @@ likeness. The run-up, the people and the coming to rest are animation.
 - That every relative can be reached on both sides, and that sampled rides end within a minute and
   short of the trees.
 - That an afternoon which the first version saved still rides to the same goals, endings and lengths.
+  That's what stops a later version from changing a saved ride, and it covers only those 18.
 - That the page's afternoon has the pushes that are saved, that it shows no other rides and reports
   no stale goal, and that the family gathers just when the page says that she can ride. These are
   tested after every event of every page test.

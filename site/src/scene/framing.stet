@@ -14,8 +14,8 @@ pub data Layout { size: Point, top_panels: List<Rect>, low_panels: List<Rect> }
 // A stretch of pixels, across the canvas or down it.
 data Span { low: F64, high: F64 }
 
-// Zooms out as little as it can, to leave the figures clear of every panel. Nothing
-// that was on the canvas leaves it. With very large text there may be no gap, and nothing changes.
+// Zooms out as little as it can, to leave the figures clear of every panel. Nothing that was on the
+// canvas leaves it. With very large text there may be no gap, and then nothing changes.
 // `label_room` is the pixels to leave above and beside them, for a name.
 pub fn showing(
   figures: [Figure],
