@@ -29,13 +29,39 @@ From the owner:
 - No key or control changes the push, or steers her, during a ride.
 - A slider that had the focus when she was let go has it when the ride ends or is skipped, unless
   the player has since moved the focus or opened a dialog.
-- The player is told whenever a ride couldn't be saved. The notice covers no control, and goes once
-  the afternoon is saved.
-- If the page starts afresh because a save couldn't be read, it says so until she's next let go.
+- The player is told whenever a change couldn't be saved. The notice covers no control, and goes
+  once everything is saved.
+- An afternoon that can't be read is set aside, the page says so until she's next let go, and the
+  others are kept. If it was the present one, a new one begins on the Green.
 - Once the view has settled after a ride, no panel covers the child, in either view.
 - The first screen shows the child, her bicycle and Grandma, clear of every panel.
 - A number and its unit stay on one line.
 - Relatives turn to watch her, and everyone's eyes stay on their face.
+
+From the owner, on the parks and the Album:
+
+- A ride counts only toward its own afternoon, and always replays in its own park, with the same
+  goal, ending and length. An afternoon never changes parks.
+- No saved afternoon with a ride in it is lost, unless the player agrees to remove it.
+- Every rule here holds in all three parks. They share the lawn, path, bumps, long grass, relatives
+  and hedges, and only the Green has mounds, banks and patches of long grass. With x to the right of
+  the start and y down the park, the Hillside's height is −0.025x − 0.025y meters. The Valley's is
+  0.003x² − 0.03y, and it has sandpits of radius 2 m at (−3, 9) and (5, 9).
+- Each park has its own colors and trees, and slopes that show in both views. Trees stand clear of
+  the rides. The goal's panel names the park.
+- A new afternoon can be begun in any park at any time, with Grandma and the opening push, and
+  clears nothing. A first visit is on the Green, and so is an afternoon from before there were parks.
+- The Album lists every afternoon that has a ride, the latest begun first, and marks the present
+  one. It doesn't give away the end of a ride that's being shown.
+- An afternoon comes back with its own goal, streak, tracks, Diary and last push. Changing
+  afternoons ends a ride that's being shown, which stays recorded. One with no rides is dropped.
+- Any afternoon but the present one can be removed, after a yes.
+- A park's best afternoon is the one in which she learned in the fewest rides, then with the most
+  catches among those rides, then the earliest begun. The Album marks it, and the report says so
+  when she learns.
+- A reload opens the present afternoon. Tabs share it, and the Album.
+- Fifty other afternoons of 40 rides add at most half a second to opening the page, and opening
+  their Album doesn't freeze it.
 
 Decided here, where the brief is silent:
 
@@ -47,7 +73,7 @@ Decided here, where the brief is silent:
 - A ride is recorded as it starts, so a reload can't undo a fall. A replay isn't recorded.
 - After two in a row to the last relative she has learned, and you can go on riding to that goal.
 - A fall is said to have passed a relative only if she got as far from the start as they are.
-- Tabs share one afternoon. Starting a new one in any tab ends the ride that another is showing.
+- Changing afternoons in any tab ends the ride that another is showing, and sets its controls too.
 - She's down once she leans 0.6 radians, the front wheel turns 1.1, or she slows to 0.3 m/s.
 - Only the pushes of a saved afternoon are believed. Their goals, endings and lengths are found by
   riding them again. A save that can't be read, or has a push beyond the controls, is set aside.
@@ -59,7 +85,8 @@ Decided here, where the brief is silent:
 - Rides needn't outlast a killed browser, which can lose the last minute's.
 - If one tab's save fails and another tab then saves, the two have parted, and aren't merged. The
   first goes on with its own rides, and says that they couldn't be saved, even once there's room.
-  Reloading it drops them for the other's afternoon. A new afternoon there replaces both.
+  Reloading it drops them for the other's. That's only so for the afternoon that both rode in: the
+  first tab's other afternoons are saved as usual, and nothing it does wipes what the other saved.
 
 ## The bicycle
 
