@@ -22,7 +22,7 @@ pub live is_unsaved = @saved.has_failed
 pub var has_started_afresh = @saved.is_unreadable
 
 // What the saved pushes really came to.
-var record = @saved.value.ridden_again(Afternoon())
+var record = @saved.value.ridden_again(Afternoon(:green))
 
 tested claim @record.rides.map(ride => ride.push) == @saved.value.rides.map(ride => ride.push)
 
@@ -32,7 +32,7 @@ var playing: Playback? = none
 
 // A ride is recorded as it starts, so a reload can't undo a fall. This is shown until the ride is
 // over, so as not to give its end away.
-var before_ride = Afternoon()
+var before_ride = Afternoon(:green)
 
 // What to say once the ride that's being shown is over.
 pub var postscript = ""
@@ -61,7 +61,7 @@ tested claim if @playing is not none and Relative.all.any(one => @postscript.con
   @postscript == words.next_step(@record)
 }
 
-live ready = Playback(Ride(@push, @record.goal()))
+live ready = Playback(Ride(@record.park, @push, @record.goal()))
 pub live playback = @playing else @ready
 
 // Takes in what another tab has saved, which may have overtaken the ride that's being shown.
@@ -118,12 +118,12 @@ pub fn watch(number: Int) {
   entry = @record.rides.get(number - 1) else return
   @push = entry.push
   @before_ride = @record
-  @playing = Playback(entry.replay())
+  @playing = Playback(entry.replay(@record.park))
   @postscript = "That was a replay of ride {number}."
 }
 
 pub fn start_over() {
-  @record = Afternoon()
+  @record = Afternoon(:green)
   @saved.set(@record.saved())
   @push = first_push
   @playing = none

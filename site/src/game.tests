@@ -63,7 +63,7 @@ test "a ride that starts before the tab has heard of a new afternoon doesn't sho
   tab = open_park()
   take_ride(tab, feeble)
   tab.click("Next ride")
-  tab.store(:local, "afternoon", json.encode(Afternoon().saved()), is_heard: false)
+  tab.store(:local, "afternoon", json.encode(Afternoon(:green).saved()), is_heard: false)
   tab.click("Let go")
   expect tally(tab) == "0 caught, 0 cushioned, 0 toppled"
 }
@@ -143,7 +143,7 @@ test "a ride waits while its tab is hidden" {
 
 test "an afternoon of five hundred rides opens, and takes another" {
   set_time_limit(120s)
-  var long = Afternoon()
+  var long = Afternoon(:green)
   for i in 0..500 {
     _ = long.let_go(Push { heading: F64(i % 40), speed: 20.0, lean: F64(i % 7) / 2.0 })
   }
@@ -251,7 +251,7 @@ test "the page says that it has started afresh just when it has dropped a save" 
     expect tab.texts(role(:alert)) == [starts_afresh]
   }
 
-  for intact in [none, some(json.encode(Afternoon().saved())), some("{saved_afternoon}")] {
+  for intact in [none, some(json.encode(Afternoon(:green).saved())), some("{saved_afternoon}")] {
     tab.store(:local, "afternoon", intact)
     tab.reload()
     expect tab.texts(role(:alert)).is_empty()

@@ -2,7 +2,7 @@
 import ./rules/afternoon { Afternoon }
 import ./rules/bicycle { Bicycle }
 import ./rules/goal { catching_speed }
-import ./rules/park
+import ./rules/park { Park, along }
 import ./rules/push { to_kmh }
 import ./rules/ride { Ride }
 
@@ -31,9 +31,9 @@ pub fn distance(meters: F64) -> Text { with_unit(meters.to_fixed(1), "m") }
 
 pub fn whole_distance(meters: Int) -> Text { with_unit("{meters}", "m") }
 
-pub fn ground(bicycle: Bicycle) -> Text {
+pub fn ground(park: Park, bicycle: Bicycle) -> Text {
   surface = park.surface_at(bicycle.place).label
-  rise = park.slope_at(bicycle.place).dot(park.along(bicycle.heading))
+  rise = park.slope_at(bicycle.place).dot(along(bicycle.heading))
   if rise.abs() < 0.015 { return surface }
   if rise < 0.0 { "{surface}, downhill" } else { "{surface}, uphill" }
 }

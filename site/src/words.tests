@@ -4,7 +4,7 @@ import ./rules/push { Push }
 import ./rules/samples { any_push }
 
 fn excuse(push: Push) -> Text {
-  why_not_caught(Ride(push, Goal { relative: :grandma, side: :left }))
+  why_not_caught(Ride(:green, push, Goal { relative: :grandma, side: :left }))
 }
 
 // A straight line that's 12 degrees off passes 15 sin 12° = 3.1 meters from her.
@@ -26,8 +26,8 @@ expect (heading(0.0), heading(-2.5), lean(0.0), lean(1.0))
 
 test "a slope is uphill or downhill by the way that she's going" {
   on_bank = Bicycle { ..Bicycle.released(Push { speed: 9.0 }), place: vec2(-5.0, 34.0) }
-  expect ground(on_bank) == "Grass, downhill"
-  expect ground(Bicycle { ..on_bank, heading: 3.0 }) == "Grass, uphill"
+  expect ground(:green, on_bank) == "Grass, downhill"
+  expect ground(:green, Bicycle { ..on_bank, heading: 3.0 }) == "Grass, uphill"
 }
 
 test "a ride that falls far short isn't said to have passed, however it swerves at the end" {
@@ -40,14 +40,17 @@ test "a ride that falls far short isn't said to have passed, however it swerves 
 
 // She falls at (2.5, 0.9), and Mia stands at (-12.2, 87.1).
 test "a fall after two meters isn't said to have passed someone who's 88 meters away" {
-  ride =
-    Ride(Push { heading: 39.5, speed: 6.5, lean: 6.0 }, Goal { relative: :sister, side: :left })
+  ride = Ride(
+    :green,
+    Push { heading: 39.5, speed: 6.5, lean: 6.0 },
+    Goal { relative: :sister, side: :left },
+  )
   expect story(ride)
     == "She hopped clear after 2.1\u{a0}m. She ran out of speed 87.5\u{a0}m from Big sister Mia."
 }
 
 test "whatever is said of a miss is true of her track" (aim: u8, pace: u8, tilt: u8, goal: Goal) {
-  ride = Ride(any_push(aim, pace, tilt), goal)
+  ride = Ride(each(Park.all), any_push(aim, pace, tilt), goal)
   if ride.outcome == :caught { return }
   (said, name, place) = (why_not_caught(ride), goal.relative.title, goal.place())
 

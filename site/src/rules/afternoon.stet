@@ -1,27 +1,32 @@
-// The record of the afternoon. Only the rides are kept. Where the goal stands and how the family is
-// doing are both read from them, so they can't disagree.
+// The record of an afternoon. Only its park and its rides are kept. Where the goal stands and how
+// the family is doing are both read from them, so they can't disagree.
 import json { Json }
 import ./goal { Goal, Outcome, Relative }
+import ./park { Park }
 import ./push { Push }
 import ./ride { Ride }
 
 pub data Entry { push: Push, goal: Goal, outcome: Outcome, meters: F64 }
 
-pub fn Entry.replay(self) -> Ride { Ride(@push, @goal) }
+pub fn Entry.replay(self, park: Park) -> Ride { Ride(park, @push, @goal) }
 
-pub type Afternoon { pub readonly rides: List<Entry> }
+pub type Afternoon { pub readonly park: Park, pub readonly rides: List<Entry> }
   // Each ride aimed for the goal that those before it had earned.
   claim every i in 0..@rides.size { @rides[i].goal == goal_after(@rides[..i]) }
-  // Each one's replay ends as it's recorded, and goes as far.
+  // Each one's replay in this park ends as it's recorded, and goes as far.
   claim every entry in @rides {
-    entry.outcome == entry.replay().outcome and identical(entry.meters, entry.replay().meters())
+    entry.outcome == entry.replay(@park).outcome
+      and identical(entry.meters, entry.replay(@park).meters())
   }
   // No method takes a ride back or changes it, including one that's added later.
   claim every method {
     (old @rides).size <= @rides.size and identical(@rides[..(old @rides).size], (old @rides)[..])
   }
+  // It never changes parks.
+  claim every method { @park == old @park }
 
-// An afternoon as it's saved. It may have been edited since, or ridden in a park that has changed.
+// An afternoon's rides as they're saved. They may have been edited since, or ridden in a park that
+// has changed.
 pub data Saved { rides: List<Entry> }
 
 pub Entry is Json
@@ -34,16 +39,19 @@ pub fn Afternoon.saved(self) -> Saved {
 }
 
 // Only the saved pushes are believed, and the rest is found by riding them again. That takes time,
-// so this goes on from an afternoon that's already `known`, if it began the same way.
+// so this goes on from what's already `known` of the afternoon, if it began the same way.
 pub fn Saved.ridden_again(self, take known: Afternoon) -> Afternoon {
+  spec park = (old known).park
+  claim result.park == park
+
   // No push is lost, added or changed.
   claim result.rides.size == @rides.size
   claim every i in 0..@rides.size { identical(result.rides[i].push, @rides[i].push) }
 
-  var afternoon = if @begins_as(known) { known } else { Afternoon() }
+  var afternoon = if @begins_as(known) { known } else { Afternoon(known.park) }
   for i in afternoon.rides.size..@rides.size {
     // The prover can find these by itself, but it takes much longer.
-    invariant afternoon.rides.size == i
+    invariant afternoon.park == park and afternoon.rides.size == i
     invariant every done in 0..i { identical(afternoon.rides[done].push, @rides[done].push) }
 
     _ = afternoon.let_go(@rides[i].push)
@@ -63,14 +71,17 @@ fn Saved.begins_as(self, known: Afternoon) -> Bool {
 
 // In an unchanged park, a saved afternoon comes back just as it was, whatever was known before.
 pub proof fn comes_back_unchanged(afternoon: Afternoon, known: Afternoon) {
+  require known.park == afternoon.park
+
   spec found = afternoon.saved().ridden_again(known)
   claim identical(found.rides, afternoon.rides)
 
   pushes_decide(found, afternoon, afternoon.rides.size)
 }
 
-// An afternoon follows from its pushes.
+// An afternoon follows from its park and its pushes.
 proof fn pushes_decide(one: Afternoon, other: Afternoon, count: Int) {
+  require one.park == other.park
   require 0 <= count <= min(one.rides.size, other.rides.size)
   require every i in 0..count { identical(one.rides[i].push, other.rides[i].push) }
   claim identical(one.rides[..count], other.rides[..count])
@@ -78,16 +89,17 @@ proof fn pushes_decide(one: Afternoon, other: Afternoon, count: Int) {
   if count > 0 { pushes_decide(one, other, count - 1) }
 }
 
-pub fn Afternoon.new() -> Afternoon {
+pub fn Afternoon.new(park: Park) -> Afternoon {
+  claim result.park == park
   claim result.rides.is_empty() and result.streak() == 0 and result.rides_to_learn() is none
   claim every other: Relative { result.goal().relative.meters <= other.meters }
 
-  Afternoon { rides: [] }
+  Afternoon { park, rides: [] }
 }
 
 // Rides to the present goal, and records how that went.
 pub fn Afternoon.let_go(edit self, push: Push) -> Ride {
-  claim identical(result.push, push) and result.goal == old @goal()
+  claim result.park == @park and identical(result.push, push) and result.goal == old @goal()
 
   // The ride is recorded once, under its own outcome, and the earlier ones are left alone.
   spec before = old @rides
@@ -127,7 +139,7 @@ pub fn Afternoon.let_go(edit self, push: Push) -> Ride {
     none => if @streak() == 2 { some(@rides.size) } else { none }
   }
 
-  ride = Ride(push, @goal())
+  ride = Ride(@park, push, @goal())
   @rides.push(Entry { push, goal: ride.goal, outcome: ride.outcome, meters: ride.meters() })
   ride
 }
@@ -183,7 +195,10 @@ pub proof fn progress_is_earned(afternoon: Afternoon) {
   decreases afternoon.rides.size
 
   if afternoon.rides.size > 0 {
-    progress_is_earned(Afternoon { rides: afternoon.rides[..afternoon.rides.size - 1] })
+    progress_is_earned(Afternoon {
+      ..afternoon,
+      rides: afternoon.rides[..afternoon.rides.size - 1],
+    })
   }
 }
 

@@ -2,7 +2,7 @@ import ./samples { catching, feeble, saved_afternoon }
 
 // Plays a ride for each letter, where c is caught and t is toppled.
 fn played(letters: Str) -> Afternoon {
-  var afternoon = Afternoon()
+  var afternoon = Afternoon(:green)
   for letter in letters.chars {
     _ = afternoon.let_go(if letter == 'c' { catching(afternoon.goal()) } else { feeble })
   }
@@ -33,7 +33,7 @@ test "a safe ride isn't counted toward two goals" {
 }
 
 test "a ride into the hedge is a safe one" {
-  var afternoon = Afternoon()
+  var afternoon = Afternoon(:green)
   expect afternoon.let_go(Push { heading: -12.0, speed: 20.0 }).outcome == :cushioned
   expect afternoon.let_go(catching(afternoon.goal())).outcome == :caught
   expect afternoon.goal().relative == :grandpa
@@ -46,7 +46,7 @@ test "the child has learned after two in a row to the last relative, and doesn't
 }
 
 test "the goal agrees with a plain counter" (rides: [Bool; 20]) {
-  var afternoon = Afternoon(), stage = 0, run = 0
+  var afternoon = Afternoon(:green), stage = 0, run = 0
   for is_safe in rides {
     _ = afternoon.let_go(if is_safe { catching(afternoon.goal()) } else { feeble })
     run = if is_safe { min(run + 1, 2) } else { 0 }
@@ -58,7 +58,7 @@ test "the goal agrees with a plain counter" (rides: [Bool; 20]) {
 // If this fails, the park, the bicycle or a goal has changed. Players' saved rides would then end
 // differently when they're read, which can set their goal back.
 test "the pushes of an old afternoon still make the rides that were saved" {
-  var again = Afternoon()
+  var again = Afternoon(:green)
   for entry in json.decode<Saved>(saved_afternoon).rides { _ = again.let_go(entry.push) }
   expect json.encode(again.saved()) == saved_afternoon.replace("\n", "")
 }
@@ -67,7 +67,7 @@ test "a saved afternoon reads back as it was" (pushes: [Push; 3]) {
   var afternoon = played("ccc")
   for push in pushes { _ = afternoon.let_go(push) }
   saved = json.decode<Saved>(json.encode(afternoon.saved()))
-  expect saved.ridden_again(Afternoon()).rides == afternoon.rides
+  expect saved.ridden_again(Afternoon(:green)).rides == afternoon.rides
 }
 
 test "it makes no difference whether what's known is behind the save, ahead of it or unlike it" {
@@ -80,14 +80,14 @@ test "a saved ride's goal, ending and length are put right, wherever it is" (wro
   var saved = honest.saved()
   edit entry = saved.rides[each(0..4)]
   entry = Entry { ..wrong, push: entry.push, meters: 999.0 }
-  expect saved.ridden_again(Afternoon()).rides == honest.rides
+  expect saved.ridden_again(Afternoon(:green)).rides == honest.rides
 }
 
 // To the reader, a changed park looks like this: a push that no longer ends as it was saved.
 test "when a catch has become a fall, the later pushes aim for the goals that she really earned" {
   var saved = played("ccc").saved()
   saved.rides[1].push = feeble
-  found = saved.ridden_again(Afternoon())
+  found = saved.ridden_again(Afternoon(:green))
   expect found.rides.map(ride => "{ride.goal.relative.name} {ride.outcome.name}")
     == ["grandma caught", "grandma toppled", "grandma toppled"]
 }
@@ -96,4 +96,31 @@ test "a saved push that the controls don't allow is refused" {
   honest = json.encode(played("t").saved())
   expect json.try_decode<Saved>(honest.replace(`"speed":6`, `"speed":20`)) is not none
   expect json.try_decode<Saved>(honest.replace(`"speed":6`, `"speed":20.5`)) is none
+}
+
+test "twelve catches teach her in each new park, and each is as long as it has always been" {
+  (park, lengths) = each(
+    (Park.hillside, "13.1 13.1 23.3 23.2 34.6 34.4 52.1 51.9 63.7 63.6 91.2 88.4"),
+    (Park.valley, "13.1 13.1 23.6 23.2 35.5 34.5 55.8 53.3 62.8 62.8 91.5 91.9"),
+  )
+
+  var afternoon = Afternoon(park)
+  for _ in 0..12 { _ = afternoon.let_go(catching(afternoon.goal(), park: park)) }
+  expect afternoon.count(:caught) == 12 and afternoon.rides_to_learn() == 12
+  expect afternoon.rides.map(ride => ride.meters.to_fixed(1)).join(" ") == lengths
+  expect afternoon.saved().ridden_again(Afternoon(park)) == afternoon
+}
+
+test "the same two pushes make different rides in each park" {
+  (park, endings) = each(
+    (Park.green, "caught 13.2, caught 13.1"),
+    (Park.hillside, "caught 13.3, cushioned 17.4"),
+    (Park.valley, "caught 13.2, toppled 12.6"),
+  )
+
+  var afternoon = Afternoon(park)
+  _ = afternoon.let_go(Push { speed: 13.0, lean: -3.0 })
+  _ = afternoon.let_go(Push { heading: 22.0, speed: 14.0 })
+  expect afternoon.rides.map(ride => "{ride.outcome.name} {ride.meters.to_fixed(1)}").join(", ")
+    == endings
 }

@@ -1,8 +1,8 @@
-// How the child's bicycle moves once it's been let go. `rolled` takes nothing but the bicycle, and
-// reads nothing but the park, so there's no way for a goal or a player to steer it.
+// How the child's bicycle moves once it's been let go. `rolled` takes nothing but the bicycle and
+// the park, so there's no way for a goal or a player to steer it.
 import vectors { vec2 }
 import ./balance { Angles, Body, Design, Equations, Wheel, gravity }
-import ./park { Point }
+import ./park { Park, Point, along, right_of }
 import ./push { Push, from_kmh }
 
 pub const ticks_a_second = 100.0
@@ -61,11 +61,11 @@ pub fn Bicycle.released(push: Push) -> Bicycle {
 }
 
 // The same bicycle, a tick later.
-pub fn Bicycle.rolled(self) -> Bicycle {
+pub fn Bicycle.rolled(self, park: Park) -> Bicycle {
   slope = park.slope_at(@place)
-  forward = park.along(@heading)
+  forward = along(@heading)
   torque = Angles {
-    lean: -weight * tire_crown * slope.dot(park.right_of(@heading)),
+    lean: -weight * tire_crown * slope.dot(right_of(@heading)),
     steer: bump_torque * park.bump_at(@front()),
   }
 
@@ -83,7 +83,7 @@ pub fn Bicycle.rolled(self) -> Bicycle {
 }
 
 // Where the front wheel touches the ground.
-pub fn Bicycle.front(self) -> Point { @place + park.along(@heading) * design.wheelbase }
+pub fn Bicycle.front(self) -> Point { @place + along(@heading) * design.wheelbase }
 
 pub fn Bicycle.is_up(self) -> Bool {
   // The limits are written out, so that a slip in a constant doesn't change the claim with it.

@@ -4,7 +4,7 @@ import math
 fn roll(take start: Bicycle, seconds: Int) -> List<Bicycle> {
   var moments: List<Bicycle> = [start]
   while moments.size <= seconds * 100 and last(moments).is_up() {
-    moments.push(last(moments).rolled())
+    moments.push(last(moments).rolled(:green))
   }
 
   moments
@@ -63,7 +63,7 @@ test "grass drains more speed in a second than the path does" {
 
 test "a slope gives back the speed that its drop is worth, less what the grass takes" {
   end = last(roll(placed(-5.0, 28.0, 3.0), 3))
-  drop = park.height_at(vec2(-5.0, 28.0)) - park.height_at(end.place)
+  drop = Park.green.height_at(vec2(-5.0, 28.0)) - Park.green.height_at(end.place)
   expect end.speed > 4.0
   expect end.speed.is_near((9.0 + 2.0 * 9.81 * (drop - 0.03 * (end.place.y - 28.0))).sqrt(), 0.01)
 }

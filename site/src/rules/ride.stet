@@ -3,6 +3,7 @@
 import math
 import ./bicycle { Bicycle, ticks_a_second }
 import ./goal { Goal, Outcome }
+import ./park { Park }
 import ./push { Push }
 
 // The long grass round the park ends a ride well before this, which is a minute and a half.
@@ -10,15 +11,16 @@ const most_ticks = 9000
 
 // `moments` has the bicycle at each tick.
 pub type Ride {
+  pub readonly park: Park,
   pub readonly push: Push,
   pub readonly goal: Goal,
   pub readonly moments: List<Bicycle>,
   pub readonly outcome: Outcome,
 }
   // Nothing steers the bicycle. It starts as it was pushed, and each moment follows from the one
-  // before, whatever the goal is.
+  // before and the park, whatever the goal is.
   claim @moments.size >= 1 and identical(@moments[0], Bicycle.released(@push))
-  claim every i in 1..@moments.size { identical(@moments[i], @moments[i - 1].rolled()) }
+  claim every i in 1..@moments.size { identical(@moments[i], @moments[i - 1].rolled(@park)) }
   // The first thing that ends the ride is its outcome.
   claim every i in 0..@moments.size - 1 { @goal.ending(@moments[i]) is none }
   claim @outcome == (@goal.ending(@moments[@moments.size - 1]) else Outcome.toppled)
@@ -26,8 +28,8 @@ pub type Ride {
   claim @goal.ending(@moments[@moments.size - 1]) is not none or @moments.size - 1 == 90 * 100
   claim @moments.size - 1 <= 90 * 100 and ticks_a_second == 100.0
 
-pub fn Ride.new(push: Push, goal: Goal) -> Ride {
-  claim identical(result.push, push) and result.goal == goal
+pub fn Ride.new(park: Park, push: Push, goal: Goal) -> Ride {
+  claim result.park == park and identical(result.push, push) and result.goal == goal
   claim terminates
 
   var bicycle = Bicycle.released(push)
@@ -36,14 +38,14 @@ pub fn Ride.new(push: Push, goal: Goal) -> Ride {
     // The prover can find these by itself, but it takes much longer.
     invariant 1 <= moments.size <= most_ticks + 1 and identical(moments[moments.size - 1], bicycle)
     invariant identical(moments[0], Bicycle.released(push))
-    invariant every i in 1..moments.size { identical(moments[i], moments[i - 1].rolled()) }
+    invariant every i in 1..moments.size { identical(moments[i], moments[i - 1].rolled(park)) }
     invariant every i in 0..moments.size - 1 { goal.ending(moments[i]) is none }
 
-    bicycle = bicycle.rolled()
+    bicycle = bicycle.rolled(park)
     moments.push(bicycle)
   }
 
-  Ride { push, goal, moments, outcome: goal.ending(bicycle) else :toppled }
+  Ride { park, push, goal, moments, outcome: goal.ending(bicycle) else :toppled }
 }
 
 pub fn Ride.end(self) -> Bicycle { @moments[@moments.size - 1] }
@@ -73,10 +75,10 @@ pub fn Ride.at(self, seconds: F64) -> Bicycle {
   @moments[tick] + (next - @moments[tick]) * share
 }
 
-// No goal draws the bicycle toward itself. Two rides from one push go the same way for as long as
-// they both last.
+// No goal draws the bicycle toward itself. Two rides from one push in one park go the same way for
+// as long as they both last.
 pub proof fn goal_never_steers(one: Ride, other: Ride, tick: Int) {
-  require identical(one.push, other.push)
+  require one.park == other.park and identical(one.push, other.push)
   require 0 <= tick < min(one.moments.size, other.moments.size)
   claim identical(one.moments[tick], other.moments[tick])
 

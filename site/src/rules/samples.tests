@@ -1,5 +1,6 @@
 // Pushes that the tests share, and a saved afternoon.
 import ./goal { Goal, Relative, Side }
+import ./park { Park }
 import ./push { Push }
 
 pub const feeble: Push = Push { speed: 6.0 }
@@ -19,9 +20,15 @@ pub fn any_push(heading: u8, speed: u8, lean: u8) -> Push {
   }
 }
 
-pub fn catching(goal: Goal) -> Push { catching_at(goal.relative, goal.side) }
+pub fn catching(goal: Goal, park: Park = :green) -> Push {
+  match park {
+    :green => catching_on_green(goal.relative, goal.side)
+    :hillside => catching_on_hillside(goal.relative, goal.side)
+    :valley => catching_in_valley(goal.relative, goal.side)
+  }
+}
 
-table catching_at(relative: Relative, side: Side) -> Push {
+table catching_on_green(relative: Relative, side: Side) -> Push {
   :grandma | :left  => Push { heading: -12.0, speed: 13.0 }
   :grandma | :right => Push { heading: 22.0, speed: 14.0 }
   :grandpa | :left  => Push { heading: -7.0, speed: 14.0 }
@@ -34,6 +41,36 @@ table catching_at(relative: Relative, side: Side) -> Push {
   :uncle   | :right => Push { heading: 6.0, speed: 12.0 }
   :sister  | :left  => Push { heading: -5.0, speed: 17.0, lean: -1.0 }
   :sister  | :right => Push { heading: -5.0, speed: 15.0, lean: 2.0 }
+}
+
+table catching_on_hillside(relative: Relative, side: Side) -> Push {
+  :grandma | :left  => Push { heading: -13.0, speed: 13.0 }
+  :grandma | :right => Push { heading: 21.0, speed: 11.0 }
+  :grandpa | :left  => Push { heading: -17.0, speed: 11.0, lean: 1.0 }
+  :grandpa | :right => Push { heading: 16.0, speed: 11.0 }
+  :aunt    | :left  => Push { heading: -26.0, speed: 13.0 }
+  :aunt    | :right => Push { heading: -5.0, speed: 11.0, lean: 1.0 }
+  :cousin  | :left  => Push { heading: -21.0, speed: 15.0 }
+  :cousin  | :right => Push { heading: -7.0, speed: 11.0 }
+  :uncle   | :left  => Push { heading: -29.0, speed: 19.0 }
+  :uncle   | :right => Push { heading: -15.0, speed: 13.0, lean: 1.0 }
+  :sister  | :left  => Push { heading: -34.0, speed: 19.0 }
+  :sister  | :right => Push { heading: -14.0, speed: 13.0 }
+}
+
+table catching_in_valley(relative: Relative, side: Side) -> Push {
+  :grandma | :left  => Push { heading: -12.0, speed: 17.0 }
+  :grandma | :right => Push { heading: 23.0, speed: 17.0 }
+  :grandpa | :left  => Push { heading: -8.0, speed: 13.0 }
+  :grandpa | :right => Push { heading: 22.0, speed: 19.0 }
+  :aunt    | :left  => Push { heading: -36.0, speed: 13.0, lean: 1.0 }
+  :aunt    | :right => Push { heading: 19.0, speed: 13.0 }
+  :cousin  | :left  => Push { heading: -37.0, speed: 15.0 }
+  :cousin  | :right => Push { heading: 22.0, speed: 19.0, lean: 1.0 }
+  :uncle   | :left  => Push { heading: 6.0, speed: 17.0, lean: -3.0 }
+  :uncle   | :right => Push { heading: -11.0, speed: 13.0, lean: 3.0 }
+  :sister  | :left  => Push { heading: 21.0, speed: 19.0 }
+  :sister  | :right => Push { heading: -26.0, speed: 19.0 }
 }
 
 // This is as the page's first version saved it. It has every goal, every ending and every patch of

@@ -1,6 +1,6 @@
 // The park is drawn in perspective. This works out where each spot in it goes on the canvas.
 import vectors { Vec3, vec2, vec3 }
-import ../rules/park { Point }
+import ../rules/park { Park, Point }
 
 // A place in the park, with a height.
 pub type Spot = Vec3<F64>
@@ -12,7 +12,7 @@ const relief = 1.6
 const nearest = 0.5
 
 pub fn on_ground(place: Point, above: F64 = 0.0) -> Spot {
-  vec3(place.x, place.y, park.height_at(place) * relief + above)
+  vec3(place.x, place.y, Park.green.height_at(place) * relief + above)
 }
 
 // A camera looks at its target along a heading, tipped down by its pitch. A zoom of under 1

@@ -5,7 +5,7 @@ import ../rules/samples { any_push, catch_then_hedge, catching }
 
 test "the family gathers only once the finale is over" {
   goal = Goal { relative: :sister, side: :left }
-  ride = Ride(catching(goal), goal)
+  ride = Ride(:green, catching(goal), goal)
   expect family(Playback { ride, seconds: 99.0 }, 0.0).is_empty()
   expect family(Playback { ride, seconds: 5.0, is_finale: true }, 0.0).is_empty()
   gathered = family(Playback { ride, seconds: 99.0, is_finale: true }, 0.0)
@@ -13,7 +13,8 @@ test "the family gathers only once the finale is over" {
 }
 
 test "a relative steps clear of a bicycle that's too fast to catch" {
-  ride = Ride(Push { heading: -12.0, speed: 20.0 }, Goal { relative: :grandma, side: :left })
+  ride =
+    Ride(:green, Push { heading: -12.0, speed: 20.0 }, Goal { relative: :grandma, side: :left })
   for tenths in 0..40 {
     playback = Playback { ride, seconds: F64(tenths) / 10.0 }
     expect (relative(playback, 0.0).base.xy() - playback.bicycle().front()).length() > 0.9
@@ -31,7 +32,7 @@ fn is_watching(someone: Figure, playback: Playback) -> Bool {
 }
 
 test "Grandma turns round to see her in the hedge" {
-  ride = Ride(catch_then_hedge[1], Goal { relative: :grandma, side: :right })
+  ride = Ride(:green, catch_then_hedge[1], Goal { relative: :grandma, side: :right })
   playback = Playback { ride, seconds: 99.0 }
   expect is_watching(relative(playback, 0.0), playback)
 }
@@ -43,7 +44,7 @@ test "every relative watches her, from the run-up until after the end" (
   goal: Goal,
 ) {
   for push in [any_push(aim, pace, tilt), catching(goal)] {
-    ride = Ride(push, goal)
+    ride = Ride(:green, push, goal)
     var playback = Playback { ..Playback(ride), is_finale: ride.outcome.is_safe }
     while playback.seconds_past_end() < 4.0 {
       for someone in family(playback, 0.0) + [relative(playback, 0.0)] {

@@ -2,7 +2,7 @@
 import math { tau }
 import random
 import vectors { vec2 }
-import ../rules/park { Bank, Mound, Point, Surface, lawn_center, lawn_radii }
+import ../rules/park { Bank, Mound, Park, Point, Surface, lawn_center, lawn_radii }
 import ./camera { Spot, on_ground }
 
 pub data Shape { color: Literal, corners: List<Spot> }
@@ -24,7 +24,7 @@ const shaded: Literal = "rgb(20 85 50 / 0.028)"
 pub fn shapes() -> List<Shape> {
   var all: List<Shape> = [lawn()]
   for x in -27..27 by 4 { all.push(mown_stripe(F64(x), F64(x + 2))) }
-  for patch in park.patches {
+  for patch in park.patches_of(:green) {
     all.push(oval(color_of(patch.surface), patch.center, patch.radii))
   }
 
@@ -130,7 +130,7 @@ pub fn growths() -> List<Growth> {
 // The patches that a ride may meet get more tufts than the meadow does.
 fn tall_roots(edit rng: random.Rng) -> List<Spot> {
   var roots = scattered(edit rng, 2200, :long_grass, lawn_center, lawn_radii + 14.0)
-  for patch in park.patches {
+  for patch in park.patches_of(:green) {
     roots.extend(scattered(edit rng, 70, :long_grass, patch.center, patch.radii))
   }
 
@@ -146,7 +146,7 @@ fn scattered(
   radii: Point = lawn_radii + 5.0,
 ) -> List<Spot> {
   places = List.filled_by(seeds, _ => center + (vec2(rng.float(), rng.float()) * 2.0 - 1.0) * radii)
-  places.filter(place => park.surface_at(place) == surface).map(place => on_ground(place))
+  places.filter(place => Park.green.surface_at(place) == surface).map(place => on_ground(place))
 }
 
 // Arrowheads that point downhill, wherever the ground is steep enough to make up for the grass.
@@ -155,7 +155,7 @@ pub fn slope_arrows() -> List<List<Spot>> {
   for x in -27..=27 by 3 {
     for y in 0..96 by 3 {
       place = vec2(F64(x), F64(y))
-      slope = park.slope_at(place)
+      slope = Park.green.slope_at(place)
       if slope.length() < Surface.lawn.drag or not park.is_on_lawn(place) { continue }
       (back, aside) = (slope * 4.5, slope.perpendicular() * 4.5)
       arrows.push(

@@ -6,7 +6,7 @@ test "the hardest pushes end well short of every tree" {
   for heading in -40..=40 by 4 {
     for lean in -6..=6 by 2 {
       push = Push { heading: F64(heading), speed: 20.0, lean: F64(lean) }
-      end = Ride(push, Goal { relative: :sister, side: :left }).end().place
+      end = Ride(:green, push, Goal { relative: :sister, side: :left }).end().place
       expect trunks.all(trunk => (trunk - end).length() > 2.0)
     }
   }

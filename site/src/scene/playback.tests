@@ -3,7 +3,7 @@ import ../rules/push { Push }
 import ../rules/samples { catching }
 
 fn sample() -> Ride {
-  Ride(Push { speed: 14.4, lean: 2.0 }, Goal { relative: :grandma, side: :left })
+  Ride(:green, Push { speed: 14.4, lean: 2.0 }, Goal { relative: :grandma, side: :left })
 }
 
 test "the run-up starts at rest two meters back, and ends in the push" {
@@ -20,7 +20,7 @@ test "what's shown after release is the ride itself, and a toppled bicycle ends 
 }
 
 test "the picture doesn't ease her toward the goal before the ride is over" (goal: Goal) {
-  ride = Ride(catching(goal), goal)
+  ride = Ride(:green, catching(goal), goal)
   var playback = Playback(ride)
   for tick, moment in ride.moments {
     playback.seconds = F64(tick) / 100.0

@@ -24,7 +24,7 @@ test "from above, the start and the farthest tracks are in view, on any screen" 
 
 test "the camera doesn't whirl round when she curves back toward the start" {
   push = Push { heading: -35.0, speed: 20.0, lean: -5.8 }
-  ride = Ride(push, Goal { relative: :grandma, side: :left })
+  ride = Ride(:green, push, Goal { relative: :grandma, side: :left })
   before = following(Playback { ride, seconds: 9.5 })
   after = following(Playback { ride, seconds: 9.75 })
   expect (after.heading - before.heading).abs() < 0.5
@@ -46,10 +46,10 @@ fn expect_smooth_following(ride: Ride) {
 }
 
 test "the camera follows any ride smoothly" (heading: u8, speed: u8, lean: u8, goal: Goal) {
-  expect_smooth_following(Ride(any_push(heading, speed, lean), goal))
+  expect_smooth_following(Ride(:green, any_push(heading, speed, lean), goal))
 }
 
 test "the camera follows the widest curves smoothly, at every speed" {
   push = Push { heading: each(-40.0, 40.0), speed: F64(each(6..21)), lean: each(-6.0, 6.0) }
-  expect_smooth_following(Ride(push, Goal { relative: :sister, side: :left }))
+  expect_smooth_following(Ride(:green, push, Goal { relative: :sister, side: :left }))
 }

@@ -58,7 +58,7 @@ pub fn Tracks.catch_up(edit self, rides: [Entry]) {
   while kept < min(@laid.size, rides.size) and @laid[kept].0 == rides[kept] { kept += 1 }
   @laid.truncate(kept)
   for entry in rides[kept..min(kept + rides_a_frame, rides.size)] {
-    ride = entry.replay()
+    ride = entry.replay(:green)
     @laid.push((entry, Track(ride, ride.seconds())))
   }
 }

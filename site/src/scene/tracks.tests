@@ -3,7 +3,7 @@ import ../rules/afternoon { Afternoon }
 import ../rules/push { Push }
 
 fn rides_toward(headings: [F64]) -> List<Entry> {
-  var afternoon = Afternoon()
+  var afternoon = Afternoon(:green)
   for heading in headings { _ = afternoon.let_go(Push { heading, speed: 10.0 }) }
   afternoon.rides
 }

@@ -21,7 +21,7 @@ pub view Gauges() {
   <section class="panel gauges" class.stopped={game.phase == :arrived} aria-label="The bicycle now">
     <p class="reading">
       <b>"{words.speed(to_kmh(@now.speed))} "</b>
-      <span>{words.ground(@now)}</span>
+      <span>{words.ground(game.playback.ride.park, @now)}</span>
     </p>
     <Speedometer speed={@now.speed}/>
     <svg class="chart" viewBox="0 -26 240 52" role="img" aria-label="The steering follows the lean">

@@ -30,7 +30,8 @@ fn color_of(tab: BrowserTab, camera: Camera, place: Point) -> TestColor {
 
 test "a ride's track, and the mark at its end, stay through later rides" {
   tab = open_park()
-  (camera, first) = (shots.aiming(grandma), Ride(Push { heading: 30.0, speed: 11.0 }, grandma))
+  (camera, first) =
+    (shots.aiming(grandma), Ride(:green, Push { heading: 30.0, speed: 11.0 }, grandma))
   wait(1s)
   untouched = color_of(tab, camera, first.at(1.0).place)
   take_ride(tab, first.push)
@@ -43,7 +44,7 @@ test "a ride's track, and the mark at its end, stay through later rides" {
 
 test "a catch is marked in gold, and a ride into the hedge in blue" {
   (speed, mark) = each((13.0, caught_gold), (20.0, cushioned_blue))
-  ride = Ride(Push { heading: -12.0, speed }, grandma)
+  ride = Ride(:green, Push { heading: -12.0, speed }, grandma)
   tab = open_park()
   take_ride(tab, ride.push)
   tab.click("Next ride")
@@ -54,7 +55,7 @@ test "a catch is marked in gold, and a ride into the hedge in blue" {
 
 test "from above, the surfaces are painted where the bicycle feels them" {
   tab = open_park()
-  long = Ride(Push { heading: 5.0, speed: 20.0 }, grandma)
+  long = Ride(:green, Push { heading: 5.0, speed: 20.0 }, grandma)
   take_ride(tab, long.push)
   tab.click("From above")
   wait(4s)
@@ -102,7 +103,7 @@ test "a drag that's still going when she's let go doesn't steer her, or hide how
 
 test "the dots lie along the curve that she's going to take" {
   tab = open_park()
-  coming = Ride(Push { heading: 15.0, speed: 12.0, lean: 5.0 }, grandma)
+  coming = Ride(:green, Push { heading: 15.0, speed: 12.0, lean: 5.0 }, grandma)
   set_push(tab, coming.push)
   wait(1s)
 
@@ -173,7 +174,7 @@ test "the last relative isn't hidden behind the panel on a phone" {
   // An earlier catch has left its mark at her feet.
   mia = Goal { relative: :sister, side: :left }
   camera = fitted(tab, shots.aiming(mia), mia)
-  expect color_of(tab, camera, Ride(catching(mia), mia).end().front()) == caught_gold
+  expect color_of(tab, camera, Ride(:green, catching(mia), mia).end().front()) == caught_gold
   expect can_be_seen(tab, camera, mia.place())
 }
 
@@ -183,13 +184,13 @@ test "every relative and hedge can be seen while aiming, in both views and on an
   tab = open_park()
   tab.resize(width, height)
   canvas = tab.bounding_box(css("canvas"))
-  var afternoon = Afternoon()
+  var afternoon = Afternoon(:green)
 
   // The panel grows a line once she has learned, so this goes on for two rides more.
   for _ in 0..14 {
     tab.store(:local, "afternoon", json.encode(afternoon.saved()))
     goal = afternoon.goal()
-    ends = afternoon.rides.map(entry => entry.replay().end().front())
+    ends = afternoon.rides.map(entry => entry.replay(:green).end().front())
     from_above = shots.overhead(ends + [goal.hedge()], vec2(canvas.width, canvas.height))
     for shot in [shots.aiming(goal), from_above] {
       camera = fitted(tab, shot, goal)
@@ -242,8 +243,8 @@ test "from above, the report covers neither the child nor the hedge that stopped
   wait(4s)
 
   rides = [
-    Ride(catch_then_hedge[0], grandma),
-    Ride(catch_then_hedge[1], Goal { ..grandma, side: :right }),
+    Ride(:green, catch_then_hedge[0], grandma),
+    Ride(:green, catch_then_hedge[1], Goal { ..grandma, side: :right }),
   ]
   (settled, layout) = (Playback { ride: rides[1], seconds: 99.0 }, layout_of(tab))
   camera = shots.wanted(settled, rides.map(ride => ride.end().front()), layout, is_overhead: true)
@@ -264,7 +265,7 @@ fn settled_rides() -> List<Playback> {
         Push { heading: -40.0, speed: 20.0, lean: -6.0 },
         Push { heading: 40.0, speed: 20.0, lean: 6.0 },
       ] {
-        rides.push(Playback { ride: Ride(push, goal), seconds: 99.0 })
+        rides.push(Playback { ride: Ride(:green, push, goal), seconds: 99.0 })
       }
     }
   }
@@ -302,7 +303,11 @@ test "no panel covers her once any ride has settled, in either view and on any s
 test "from behind, she's painted clear of the report on the smallest screens" {
   set_time_limit(120s)
   tab = open_park()
-  settled = Playback { ride: Ride(Push { heading: -12.0, speed: 20.0 }, grandma), seconds: 99.0 }
+  settled = Playback {
+    ride: Ride(:green, Push { heading: -12.0, speed: 20.0 }, grandma),
+    seconds: 99.0,
+  }
+
   coat = on_ground(settled.bicycle().place.mix(settled.bicycle().front(), 0.28), above: 0.7)
   take_ride(tab, settled.ride.push)
   for (width, height) in [(320, 568), (568, 320)] {
@@ -322,7 +327,7 @@ test "at 320 by 568, the first screen shows the child, her bicycle and Grandma" 
   tab = open_park()
   tab.resize(320, 568)
   wait(3s)
-  (ready, layout) = (Playback(Ride(catch_then_hedge[0], grandma)), layout_of(tab))
+  (ready, layout) = (Playback(Ride(:green, catch_then_hedge[0], grandma)), layout_of(tab))
   camera = shots.wanted(ready, [], layout, is_aiming: true)
   pixel = Lens(camera, layout.size).see(on_ground(grandma.place(), above: 1.1))?.pixel
     else panic("it's in front")
@@ -345,7 +350,7 @@ test "the first screen shows everyone, however she's aimed, in either view and o
     for from_above in [false, true] {
       cameras = [-1.0, 0.0, 1.0].map(side => {
         push = Push { heading: 40.0 * side, speed: 13.0, lean: -6.0 * side }
-        ready = Playback(Ride(push, grandma))
+        ready = Playback(Ride(:green, push, grandma))
         camera = shots.wanted(ready, [], layout, is_aiming: true, is_overhead: from_above)
         expect are_clear(cast.cast(ready, 0.0), camera, layout)
         camera
