@@ -1,10 +1,10 @@
 // Paints on a canvas, in the park's own coordinates.
 import browser
 import math { tau }
-import ../rules/park { Point }
+import ../rules/park { Park, Point }
 import ../scene/camera { Lens, Spot }
 
-pub data Brush { pen: CanvasRenderingContext2D, lens: Lens }
+pub data Brush { pen: CanvasRenderingContext2D, lens: Lens, park: Park }
 
 // Fills whatever `add_shapes` adds, in one coat, so that a faint color is even where they overlap.
 pub fn Brush.fill(self, color: Str, add_shapes: fn()) {

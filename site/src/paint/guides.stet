@@ -17,7 +17,8 @@ const dot_count = 14
 pub fn paint_preview(brush: Brush, ride: Ride, clock: F64) {
   for dot in 0..dot_count {
     share = (F64(dot) + clock.floor_mod(1.0)) / F64(dot_count)
-    seen = brush.lens.see(on_ground(ride.at(share * previewed_seconds).place)) else continue
+    seen =
+      brush.lens.see(on_ground(brush.park, ride.at(share * previewed_seconds).place)) else continue
     radius = max(0.055 * seen.scale, 3.2) * (1.0 - share.powi(8))
     brush.fill(chalk, () => brush.add_disc(seen.pixel, radius * 1.45))
     brush.fill("#33302a", () => brush.add_disc(seen.pixel, radius * 0.8))
@@ -35,13 +36,13 @@ pub fn paint_slopes(brush: Brush, arrows: [List<Spot>]) {
 }
 
 pub fn paint_reach(brush: Brush, goal: Goal) {
-  ring = oval("rgb(255 250 238 / 0.3)", goal.place(), vec2(reach, reach))
+  ring = oval(brush.park, "rgb(255 250 238 / 0.3)", goal.place(), vec2(reach, reach))
   brush.fill(ring.color, () => brush.add_polygon(ring.corners))
   brush.stroke(chalk, 1.5, () => brush.add_line(ring.corners + [ring.corners[0]]))
 }
 
 pub fn paint_name(brush: Brush, goal: Goal) {
-  head = brush.lens.see(on_ground(goal.place(), above: 2.1))?.pixel else return
+  head = brush.lens.see(on_ground(brush.park, goal.place(), above: 2.1))?.pixel else return
   pen = brush.pen
   pen.font = "600 13px system-ui, sans-serif"
   pen.text_align = :center
@@ -59,7 +60,8 @@ pub fn paint_name(brush: Brush, goal: Goal) {
 
 // Picks the bicycle out when it's too far off to see well.
 pub fn paint_halo(brush: Brush, bicycle: Bicycle) {
-  seen = brush.lens.see(on_ground(bicycle.place.mix(bicycle.front(), 0.5), above: 0.5)) else return
+  seen = brush.lens.see(on_ground(brush.park, bicycle.place.mix(bicycle.front(), 0.5), above: 0.5))
+    else return
   strength = ((26.0 - seen.scale) / 12.0).clamp(0.0, 0.7)
   brush.fill("rgb(255 250 238 / {strength})", () => brush.add_disc(seen.pixel, 13.0))
 }

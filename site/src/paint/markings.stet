@@ -56,7 +56,8 @@ pub fn paint_hearts(brush: Brush, place: Point, seconds: F64) {
     age = (seconds - 0.3 * F64(heart)) / 2.2
     if not 0.0 < age < 1.0 { continue }
     drift = park.along(2.4 * F64(heart)) * (0.8 * age)
-    seen = brush.lens.see(on_ground(place + drift, above: 1.4 + 1.1 * age)) else continue
+    seen =
+      brush.lens.see(on_ground(brush.park, place + drift, above: 1.4 + 1.1 * age)) else continue
     brush.fill("#ef5a78", () => add_heart(brush, seen.pixel, 0.22 * seen.scale * (age * pi).sin()))
   }
 }

@@ -1,4 +1,5 @@
 // Paints one whole frame, from the back to the front.
+import ../rules/park { Park }
 import ../scene/camera { Spot }
 import ../scene/cast { cast }
 import ../scene/daylight { Daylight }
@@ -13,20 +14,22 @@ import ./guides
 import ./landscape
 import ./markings
 
-// The parts of the picture that never change.
+// The parts of the picture that never change, in one park.
 pub type Scenery {
+  pub readonly park: Park,
   shapes: List<Shape>,
   growths: List<Growth>,
   trees: List<Figure>,
   arrows: List<List<Spot>>,
 }
 
-pub fn Scenery.new() -> Scenery {
+pub fn Scenery.new(park: Park) -> Scenery {
   Scenery {
-    shapes: ground.shapes(),
-    growths: ground.growths(),
-    trees: plants.trees(),
-    arrows: ground.slope_arrows(),
+    park,
+    shapes: ground.shapes(park),
+    growths: ground.growths(park),
+    trees: plants.trees(park),
+    arrows: ground.slope_arrows(park),
   }
 }
 

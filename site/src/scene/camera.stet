@@ -1,6 +1,6 @@
 // The park is drawn in perspective. This works out where each spot in it goes on the canvas.
 import vectors { Vec3, vec2, vec3 }
-import ../rules/park { Park, Point }
+import ../rules/park { Park, Point, along, right_of }
 
 // A place in the park, with a height.
 pub type Spot = Vec3<F64>
@@ -11,8 +11,8 @@ const relief = 1.6
 // Nothing nearer to the eye than this is drawn.
 const nearest = 0.5
 
-pub fn on_ground(place: Point, above: F64 = 0.0) -> Spot {
-  vec3(place.x, place.y, Park.green.height_at(place) * relief + above)
+pub fn on_ground(park: Park, place: Point, above: F64 = 0.0) -> Spot {
+  vec3(place.x, place.y, park.height_at(place) * relief + above)
 }
 
 // A camera looks at its target along a heading, tipped down by its pitch. A zoom of under 1
@@ -46,8 +46,8 @@ pub type Lens {
 pub fn focal_length(size: Point) -> F64 { 1.15 * min(size.x, size.y) }
 
 pub fn Lens.new(camera: Camera, size: Point) -> Lens {
-  forward = Vec3.of(park.along(camera.heading) * camera.pitch.cos(), -camera.pitch.sin())
-  right = Vec3.of(park.right_of(camera.heading), 0.0)
+  forward = Vec3.of(along(camera.heading) * camera.pitch.cos(), -camera.pitch.sin())
+  right = Vec3.of(right_of(camera.heading), 0.0)
   eye = camera.target - forward * camera.distance
   Lens {
     camera,
@@ -109,12 +109,12 @@ pub fn Lens.outline(self, corners: [Spot]) -> List<Point> {
 pub fn Lens.horizon(self) -> F64 { @center.y - @focal_length * @camera.pitch.tan() }
 
 // The place that's drawn at a pixel. For a pixel in the sky, it's a distant place below that.
-pub fn Lens.place_at(self, pixel: Point) -> Point {
+pub fn Lens.place_at(self, park: Park, pixel: Point) -> Point {
   offset = (pixel - @center) / @focal_length
   step = (@forward + @right * offset.x + @down * offset.y) * 0.1
   var spot = @eye
   for _ in 0..3000 {
-    if spot.z <= on_ground(spot.xy()).z { break }
+    if spot.z <= on_ground(park, spot.xy()).z { break }
     spot += step
   }
 

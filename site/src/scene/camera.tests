@@ -28,6 +28,7 @@ test "the place at a pixel is the one that's drawn there, even down a bank" {
   }
 
   (lens, place) = (Lens(camera, vec2(600.0, 400.0)), vec2(-9.0, each(5.0, 50.0, 85.0)))
-  expect lens.see(on_ground(place)) is some(seen)
-    and (lens.place_at(seen.pixel) - place).length() < 0.2
+  park = each(Park.all)
+  expect lens.see(on_ground(park, place)) is some(seen)
+    and (lens.place_at(park, seen.pixel) - place).length() < 0.2
 }

@@ -17,15 +17,17 @@ pub fn cast(playback: Playback, clock: F64) -> List<Figure> {
 
 // The relative and the hedge.
 pub fn at_goal(playback: Playback, clock: F64) -> List<Figure> {
-  is_hit = playback.is_over() and playback.ride.outcome == :cushioned
-  hedge = plants.hedge(playback.ride.goal, if is_hit { playback.seconds_past_end() } else { none })
+  ride = playback.ride
+  is_hit = playback.is_over() and ride.outcome == :cushioned
+  hedge =
+    plants.hedge(ride.park, ride.goal, if is_hit { playback.seconds_past_end() } else { none })
   hedge + [relative(playback, clock)]
 }
 
 // When the bicycle falls, she hops clear of it.
 pub fn child(playback: Playback) -> List<Figure> {
-  bicycle = playback.bicycle()
-  if not has_fallen(playback) { return [cyclist(bicycle)] }
+  (park, bicycle) = (playback.ride.park, playback.bicycle())
+  if not has_fallen(playback) { return [cyclist(park, bicycle)] }
   pose = Pose {
     ..cheering.mix(at_ease, playback.seconds_past_end() - 0.4),
     stride: 0.4 * (hop(playback) * 2.0 * pi).sin(),
@@ -33,7 +35,10 @@ pub fn child(playback: Playback) -> List<Figure> {
 
   place = child_place(playback)
   turn = pi * ease(playback.seconds_past_end() - 0.6)
-  [cyclist(bicycle, has_rider: false), person(people.child, pose, place, bicycle.heading + turn)]
+  [
+    cyclist(park, bicycle, has_rider: false),
+    person(people.child, pose, park, place, bicycle.heading + turn),
+  ]
 }
 
 fn has_fallen(playback: Playback) -> Bool {
@@ -52,7 +57,7 @@ fn child_place(playback: Playback) -> Point {
 // Someone who has turned to watch her.
 fn watcher(look: Look, pose: Pose, place: Point, playback: Playback) -> Figure {
   toward = child_place(playback) - place
-  person(look, pose, place, toward.x.atan2(toward.y))
+  person(look, pose, playback.ride.park, place, toward.x.atan2(toward.y))
 }
 
 fn parent(playback: Playback) -> Figure {
@@ -71,6 +76,7 @@ fn parent(playback: Playback) -> Figure {
   person(
     people.parent,
     pose,
+    playback.ride.park,
     forward * (meters - 0.6) - right_of(released.heading) * 0.5,
     released.heading,
   )

@@ -1,4 +1,5 @@
 import ../rules/goal { Goal }
+import ../rules/park { Park }
 import ../rules/push { Push }
 import ../rules/ride { Ride }
 import ../rules/samples { any_push, catch_then_hedge, catching }
@@ -43,8 +44,9 @@ test "every relative watches her, from the run-up until after the end" (
   tilt: u8,
   goal: Goal,
 ) {
-  for push in [any_push(aim, pace, tilt), catching(goal)] {
-    ride = Ride(:green, push, goal)
+  park = each(Park.all)
+  for push in [any_push(aim, pace, tilt), catching(goal, park: park)] {
+    ride = Ride(park, push, goal)
     var playback = Playback { ..Playback(ride), is_finale: ride.outcome.is_safe }
     while playback.seconds_past_end() < 4.0 {
       for someone in family(playback, 0.0) + [relative(playback, 0.0)] {

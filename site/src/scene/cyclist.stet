@@ -2,7 +2,7 @@
 import math { tau }
 import vectors { Vec3, vec3 }
 import ../rules/bicycle { Bicycle, design }
-import ../rules/park { Point }
+import ../rules/park { Park, Point, along, right_of }
 import ./camera { Spot }
 import ./figure { Figure, Rod, ball, placed, rod }
 import ./people { child, skin }
@@ -22,7 +22,7 @@ const saddle: Spot = vec3(0.0, 0.18, 0.52)
 const headset: Spot = vec3(0.0, 0.63, 0.5)
 const stem: Spot = vec3(0.0, 0.6, 0.68)
 
-pub fn cyclist(bicycle: Bicycle, has_rider: Bool = true) -> Figure {
+pub fn cyclist(park: Park, bicycle: Bicycle, has_rider: Bool = true) -> Figure {
   (lean, steer) = (bicycle.angles.lean, bicycle.angles.steer)
 
   // At their true rate, the spokes would seem to flicker.
@@ -31,6 +31,7 @@ pub fn cyclist(bicycle: Bicycle, has_rider: Bool = true) -> Figure {
   if has_rider { model.extend(rider(steer)) }
   placed(
     model.map(part => part.moved(spot => leaned(spot, lean))),
+    park,
     bicycle.place,
     heading: bicycle.heading,
   )
@@ -38,7 +39,7 @@ pub fn cyclist(bicycle: Bicycle, has_rider: Bool = true) -> Figure {
 
 fn steered(spot: Spot, angle: F64) -> Spot {
   offset = spot - headset
-  headset + Vec3.of(park.right_of(angle) * offset.x + park.along(angle) * offset.y, offset.z)
+  headset + Vec3.of(right_of(angle) * offset.x + along(angle) * offset.y, offset.z)
 }
 
 fn leaned(spot: Spot, angle: F64) -> Spot {
@@ -81,7 +82,7 @@ fn grip(side: F64) -> Spot { stem + vec3(0.24 * side, -0.04, 0.03) }
 
 fn wheel(hub: Spot, spin: F64) -> List<Rod> {
   rim = List.filled_by(16, i => {
-    turn = park.along(spin + tau * F64(i) / 15.0) * (radius - 0.02)
+    turn = along(spin + tau * F64(i) / 15.0) * (radius - 0.02)
     hub + vec3(0.0, turn.x, turn.y)
   })
 

@@ -2,7 +2,7 @@ import vectors { vec2 }
 import ../rules/balance { Angles }
 
 fn rods_at(angles: Angles) -> List<Rod> {
-  cyclist(Bicycle { place: vec2(0.0, 0.0), heading: 0.0, speed: 3.0, angles }).rods
+  cyclist(:green, Bicycle { place: vec2(0.0, 0.0), heading: 0.0, speed: 3.0, angles }).rods
 }
 
 test "a lean to the right takes the pennant to the right" {

@@ -1,6 +1,6 @@
 // All that stands up in the park is built from rods with round ends. A ball is a rod of no length.
 import vectors { Vec3 }
-import ../rules/park { Point }
+import ../rules/park { Park, Point, along, right_of }
 import ./camera { Lens, Spot, on_ground }
 
 // A dot on a ball, such as an eye on a face, is `pinned_to` that ball's center.
@@ -22,8 +22,14 @@ pub fn Rod.moved(self, move: fn(Spot) -> Spot) -> Rod {
 }
 
 // Stands a model in the park. In the model, x is to its right, y is ahead of it and z is up.
-pub fn placed(model: [Rod], place: Point, heading: F64 = 0.0, scale: F64 = 1.0) -> Figure {
-  (base, right, ahead) = (on_ground(place), park.right_of(heading), park.along(heading))
+pub fn placed(
+  model: [Rod],
+  park: Park,
+  place: Point,
+  heading: F64 = 0.0,
+  scale: F64 = 1.0,
+) -> Figure {
+  (base, right, ahead) = (on_ground(park, place), right_of(heading), along(heading))
   var rods = List<Rod>(), radius = 0.0
   for part in model {
     standing = part.moved(spot => base + Vec3.of(right * spot.x + ahead * spot.y, spot.z) * scale)

@@ -2,7 +2,10 @@
 import math { tau }
 import random
 import vectors { vec2 }
-import ../rules/park { Bank, Mound, Park, Point, Surface, lawn_center, lawn_radii }
+import ../rules/park {
+  Bank, Mound, Park, Point, Surface, along, banks, is_on_lawn, lawn_center, lawn_radii, mounds,
+  patches_of, path_width, path_x,
+}
 import ./camera { Spot, on_ground }
 
 pub data Shape { color: Literal, corners: List<Spot> }
@@ -21,49 +24,50 @@ const sunlit: Literal = "rgb(255 250 190 / 0.055)"
 const shaded: Literal = "rgb(20 85 50 / 0.028)"
 
 // These are in the order to paint them in.
-pub fn shapes() -> List<Shape> {
-  var all: List<Shape> = [lawn()]
-  for x in -27..27 by 4 { all.push(mown_stripe(F64(x), F64(x + 2))) }
-  for patch in park.patches_of(:green) {
-    all.push(oval(color_of(patch.surface), patch.center, patch.radii))
+pub fn shapes(park: Park) -> List<Shape> {
+  var all: List<Shape> = [lawn(park)]
+  for x in -27..27 by 4 { all.push(mown_stripe(park, F64(x), F64(x + 2))) }
+  for patch in patches_of(park) {
+    all.push(oval(park, color_of(patch.surface), patch.center, patch.radii))
   }
 
-  all.push(path("#c9bd8b", park.path_width + 0.2))
-  all.push(path(color_of(:path), park.path_width))
+  all.push(path(park, "#c9bd8b", path_width + 0.2))
+  all.push(path(park, color_of(:path), path_width))
+  if park != :green { return all }
   for layer in 1..=7 {
     share = F64(layer) / 7.0
-    for bank in park.banks { all.push(bank_shade(bank, share)) }
-    for mound in park.mounds { all.extend(mound_shades(mound, share)) }
+    for bank in banks { all.push(bank_shade(bank, share)) }
+    for mound in mounds { all.extend(mound_shades(mound, share)) }
   }
 
   all
 }
 
-pub fn oval(color: Literal, center: Point, radii: Point) -> Shape {
+pub fn oval(park: Park, color: Literal, center: Point, radii: Point) -> Shape {
   Shape {
     color,
-    corners: List.filled_by(36, i => on_ground(center + park.along(tau * F64(i) / 36.0) * radii)),
+    corners: List.filled_by(36, i => on_ground(park, center + along(tau * F64(i) / 36.0) * radii)),
   }
 }
 
-fn lawn() -> Shape {
+fn lawn(park: Park) -> Shape {
   Shape {
     color: color_of(:lawn),
-    corners: List.filled_by(120, i => on_ground(round_lawn(F64(i) / 120.0, 0.0))),
+    corners: List.filled_by(120, i => on_ground(park, round_lawn(F64(i) / 120.0, 0.0))),
   }
 }
 
 // The place that's this share of the way round the lawn, and `margin` meters outside it.
 pub fn round_lawn(share: F64, margin: F64) -> Point {
-  outward = park.along(tau * share)
+  outward = along(tau * share)
   to_edge = (outward.x.powi(4) + outward.y.powi(4)).pow(-0.25)
   lawn_center + outward * to_edge * (lawn_radii + margin)
 }
 
-fn mown_stripe(left: F64, right: F64) -> Shape {
+fn mown_stripe(park: Park, left: F64, right: F64) -> Shape {
   out = between(lawn_edge(left, -1.0), lawn_edge(left, 1.0))
   back = between(lawn_edge(right, 1.0), lawn_edge(right, -1.0))
-  Shape { color: "#9cc96b", corners: (out + back).map(place => on_ground(place)) }
+  Shape { color: "#9cc96b", corners: (out + back).map(place => on_ground(park, place)) }
 }
 
 // `end` is 1 for the far edge, and -1 for the near one.
@@ -76,11 +80,11 @@ fn between(from: Point, to: Point) -> List<Point> {
   List.filled_by(41, i => from.mix(to, F64(i) / 40.0))
 }
 
-fn path(color: Literal, width: F64) -> Shape {
+fn path(park: Park, color: Literal, width: F64) -> Shape {
   start = lawn_center.y - lawn_radii.y
   ys = List.filled_by(109, i => start + 2.0 * lawn_radii.y * F64(i) / 108.0)
-  left = ys.map(y => on_ground(vec2(park.path_x(y) - width / 2.0, y)))
-  right = ys.map(y => on_ground(vec2(park.path_x(y) + width / 2.0, y)))
+  left = ys.map(y => on_ground(park, vec2(path_x(y) - width / 2.0, y)))
+  right = ys.map(y => on_ground(park, vec2(path_x(y) + width / 2.0, y)))
   Shape { color, corners: left + right.reversed() }
 }
 
@@ -89,7 +93,7 @@ fn bank_shade(bank: Bank, share: F64) -> Shape {
   middle = (bank.top + bank.bottom) / 2.0
   half = (bank.bottom - bank.top) * 0.46 * share.sqrt()
   places = across_lawn(middle - half) + across_lawn(middle + half).reversed()
-  Shape { color: shaded, corners: places.map(place => on_ground(place)) }
+  Shape { color: shaded, corners: places.map(place => on_ground(:green, place)) }
 }
 
 fn across_lawn(y: F64) -> List<Point> {
@@ -101,37 +105,37 @@ fn across_lawn(y: F64) -> List<Point> {
 fn mound_shades(mound: Mound, share: F64) -> List<Shape> {
   radii = vec2(0.5, 0.8) * (mound.radius * share.sqrt())
   [
-    oval(shaded, mound.center + vec2(mound.radius * 0.45, 0.0), radii),
-    oval(sunlit, mound.center - vec2(mound.radius * 0.25, 0.0), radii * vec2(1.3, 1.0)),
+    oval(:green, shaded, mound.center + vec2(mound.radius * 0.45, 0.0), radii),
+    oval(:green, sunlit, mound.center - vec2(mound.radius * 0.25, 0.0), radii * vec2(1.3, 1.0)),
   ]
 }
 
-pub fn growths() -> List<Growth> {
+pub fn growths(park: Park) -> List<Growth> {
   var rng = random.new(7)
   [
-    Growth { color: "#7fb255", height: 0.09, roots: scattered(edit rng, 9000, :lawn) },
-    Growth { color: "#568a40", height: 0.4, roots: tall_roots(edit rng) },
-    Growth { color: "#8db35a", height: 0.5, roots: tall_roots(edit rng) },
+    Growth { color: "#7fb255", height: 0.09, roots: scattered(edit rng, park, 9000, :lawn) },
+    Growth { color: "#568a40", height: 0.4, roots: tall_roots(edit rng, park) },
+    Growth { color: "#8db35a", height: 0.5, roots: tall_roots(edit rng, park) },
     Growth {
       color: "#fffdf2",
       height: 0.06,
       is_flower: true,
-      roots: scattered(edit rng, 1500, :lawn),
+      roots: scattered(edit rng, park, 1500, :lawn),
     },
     Growth {
       color: "#f9d648",
       height: 0.06,
       is_flower: true,
-      roots: scattered(edit rng, 600, :lawn),
+      roots: scattered(edit rng, park, 600, :lawn),
     },
   ]
 }
 
 // The patches that a ride may meet get more tufts than the meadow does.
-fn tall_roots(edit rng: random.Rng) -> List<Spot> {
-  var roots = scattered(edit rng, 2200, :long_grass, lawn_center, lawn_radii + 14.0)
-  for patch in park.patches_of(:green) {
-    roots.extend(scattered(edit rng, 70, :long_grass, patch.center, patch.radii))
+fn tall_roots(edit rng: random.Rng, park: Park) -> List<Spot> {
+  var roots = scattered(edit rng, park, 2200, :long_grass, lawn_center, lawn_radii + 14.0)
+  for patch in patches_of(park) {
+    roots.extend(scattered(edit rng, park, 70, :long_grass, patch.center, patch.radii))
   }
 
   roots
@@ -140,26 +144,27 @@ fn tall_roots(edit rng: random.Rng) -> List<Spot> {
 // Throws seeds over a box, and keeps those that land on the surface.
 fn scattered(
   edit rng: random.Rng,
+  park: Park,
   seeds: Size,
   surface: Surface,
   center: Point = lawn_center,
   radii: Point = lawn_radii + 5.0,
 ) -> List<Spot> {
   places = List.filled_by(seeds, _ => center + (vec2(rng.float(), rng.float()) * 2.0 - 1.0) * radii)
-  places.filter(place => Park.green.surface_at(place) == surface).map(place => on_ground(place))
+  places.filter(place => park.surface_at(place) == surface).map(place => on_ground(park, place))
 }
 
 // Arrowheads that point downhill, wherever the ground is steep enough to make up for the grass.
-pub fn slope_arrows() -> List<List<Spot>> {
+pub fn slope_arrows(park: Park) -> List<List<Spot>> {
   var arrows = List<List<Spot>>()
   for x in -27..=27 by 3 {
     for y in 0..96 by 3 {
       place = vec2(F64(x), F64(y))
-      slope = Park.green.slope_at(place)
-      if slope.length() < Surface.lawn.drag or not park.is_on_lawn(place) { continue }
+      slope = park.slope_at(place)
+      if slope.length() < Surface.lawn.drag or not is_on_lawn(place) { continue }
       (back, aside) = (slope * 4.5, slope.perpendicular() * 4.5)
       arrows.push(
-        [place + back - aside, place, place + back + aside].map(corner => on_ground(corner))
+        [place + back - aside, place, place + back + aside].map(corner => on_ground(park, corner))
       )
     }
   }

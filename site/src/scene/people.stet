@@ -1,7 +1,7 @@
 // The grown-ups.
 import vectors { vec3 }
 import ../rules/goal { Relative }
-import ../rules/park { Point }
+import ../rules/park { Park, Point, ease }
 import ./camera { Spot }
 import ./figure { Figure, Rod, ball, placed, rod }
 
@@ -54,9 +54,9 @@ fn mirrored(right_hand: Spot) -> Pose {
   Pose { left_hand: right_hand * vec3(-1.0, 1.0, 1.0), right_hand }
 }
 
-pub fn Pose.mix(self, other: Pose, share: F64) -> Pose { self + (other - self) * park.ease(share) }
+pub fn Pose.mix(self, other: Pose, share: F64) -> Pose { self + (other - self) * ease(share) }
 
-pub fn person(look: Look, pose: Pose, place: Point, heading: F64) -> Figure {
+pub fn person(look: Look, pose: Pose, park: Park, place: Point, heading: F64) -> Figure {
   hips = vec3(0.0, -0.12 * pose.stoop, 0.92 - 0.14 * pose.stoop)
   spine = vec3(0.0, (0.75 * pose.stoop).sin(), (0.75 * pose.stoop).cos())
   chest = hips + spine * 0.4
@@ -67,7 +67,7 @@ pub fn person(look: Look, pose: Pose, place: Point, heading: F64) -> Figure {
     model.extend(leg(look, hips + vec3(0.09 * side, 0.0, 0.0), pose.stride * side))
   }
 
-  placed(model, place, heading: heading, scale: look.scale)
+  placed(model, park, place, heading: heading, scale: look.scale)
 }
 
 fn head(look: Look, center: Spot) -> List<Rod> {

@@ -29,12 +29,15 @@ fn eyes_on_face(figure: Figure, lens: Lens) -> Int {
 
 // This looks down the park from four meters behind the start.
 fn wide_lens(pitch: F64) -> Lens {
-  target = on_ground(vec2(0.0, 0.0), above: 0.9)
+  target = on_ground(:green, vec2(0.0, 0.0), above: 0.9)
   Lens(Camera { target, heading: 0.0, pitch, distance: 4.0 }, vec2(1280.0, 720.0))
 }
 
 test "Grandma's eyes stay on her face when she's side on, at the edge of the picture" {
-  _ = eyes_on_face(person(look_of(:grandma), at_ease, vec2(-2.8, 0.0), -1.8), wide_lens(0.28))
+  _ = eyes_on_face(
+    person(look_of(:grandma), at_ease, :green, vec2(-2.8, 0.0), -1.8),
+    wide_lens(0.28),
+  )
 }
 
 test "everyone's eyes stay on their face, wherever they stand and whichever way they turn" {
@@ -43,7 +46,10 @@ test "everyone's eyes stay on their face, wherever they stand and whichever way 
   for x in -6..=6 {
     for degrees in 0..360 by 15 {
       for pose in [at_ease, holding] {
-        _ = eyes_on_face(person(look, pose, vec2(F64(x), 0.0), F64(degrees).to_radians()), lens)
+        _ = eyes_on_face(
+          person(look, pose, :green, vec2(F64(x), 0.0), F64(degrees).to_radians()),
+          lens,
+        )
       }
     }
   }
@@ -52,6 +58,6 @@ test "everyone's eyes stay on their face, wherever they stand and whichever way 
 test "someone who faces the camera shows both eyes, and someone with their back to it shows none" {
   (lens, x) = (wide_lens(0.28), F64(each(-6..7)))
   away = x.atan2(4.0)
-  expect eyes_on_face(person(parent, at_ease, vec2(x, 0.0), away + pi), lens) == 2
-  expect eyes_on_face(person(parent, at_ease, vec2(x, 0.0), away), lens) == 0
+  expect eyes_on_face(person(parent, at_ease, :green, vec2(x, 0.0), away + pi), lens) == 2
+  expect eyes_on_face(person(parent, at_ease, :green, vec2(x, 0.0), away), lens) == 0
 }

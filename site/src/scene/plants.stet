@@ -2,7 +2,7 @@
 import random
 import vectors { vec2, vec3 }
 import ../rules/goal { Goal, hedge_half_depth, hedge_half_length }
-import ../rules/park { Point }
+import ../rules/park { Park, Point }
 import ./figure { Figure, Rod, ball, placed, rod }
 import ./ground { round_lawn }
 
@@ -14,11 +14,12 @@ table Foliage | shade: Literal | body: Literal | light: Literal {
 }
 
 // They stand so deep in the long grass that no bicycle gets to them.
-pub fn trees() -> List<Figure> {
+pub fn trees(park: Park) -> List<Figure> {
   var rng = random.new(3)
   List.filled_by(70, i => {
     place = round_lawn(F64(i) / 70.0, 17.0 + 9.0 * rng.float())
     tree(
+      park,
       place,
       if i % 9 == 4 { :maple } else { Foliage.all[rng.below(3)] },
       0.8 + 0.6 * rng.float(),
@@ -26,7 +27,7 @@ pub fn trees() -> List<Figure> {
   })
 }
 
-fn tree(place: Point, leaves: Foliage, scale: F64) -> Figure {
+fn tree(park: Park, place: Point, leaves: Foliage, scale: F64) -> Figure {
   model = [
     rod(vec3(0.0, 0.0, 0.1), vec3(0.0, 0.0, 3.0), 0.55, "#6d5340"),
     ball(vec3(1.4, 0.6, 4.0), 4.0, leaves.shade),
@@ -34,16 +35,16 @@ fn tree(place: Point, leaves: Foliage, scale: F64) -> Figure {
     ball(vec3(0.2, 0.2, 5.7), 4.3, leaves.body),
     ball(vec3(-0.7, -0.8, 5.9), 2.7, leaves.light),
   ]
-  placed(model, place, scale: scale)
+  placed(model, park, place, scale: scale)
 }
 
 // It grows in pots, which is how it follows the family down the park. It shakes for a moment after
 // it's hit.
-pub fn hedge(goal: Goal, seconds_since_hit: F64?) -> List<Figure> {
+pub fn hedge(park: Park, goal: Goal, seconds_since_hit: F64?) -> List<Figure> {
   List.filled_by(9, i => {
     x = hedge_half_length * F64(i - 4) / 4.0
     sway = seconds_since_hit.map(t => 0.3 * (-2.5 * t).exp() * (t * (13.0 + x)).sin()) else 0.0
-    placed(bush(i, sway), goal.hedge() + vec2(x, 0.0))
+    placed(bush(i, sway), park, goal.hedge() + vec2(x, 0.0))
   })
 }
 

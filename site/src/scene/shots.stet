@@ -3,7 +3,7 @@ import math { pi }
 import page { Rect }
 import vectors { Vec3, vec2 }
 import ../rules/goal { Goal }
-import ../rules/park { Point }
+import ../rules/park { Park, Point, along, ease, right_of }
 import ./camera { Camera, Lens, focal_length, on_ground }
 import ./cast
 import ./figure { Figure, placed, rod }
@@ -14,12 +14,12 @@ import ./playback { Playback }
 const name_room = 32.0
 
 // Posts round wherever she and her parent may wait, so that the camera keeps still as she's aimed.
-const starting_place: Figure = placed(
-  [vec2(-2.4, -1.5), vec2(-0.5, -2.8), vec2(1.8, -1.5)].map(
-    post => rod(Vec3.of(post, 0.0), Vec3.of(post, 1.7), 0.2, "none")
-  ),
-  vec2(0.0, 0.0),
-)
+fn starting_place(park: Park) -> Figure {
+  posts = [vec2(-2.4, -1.5), vec2(-0.5, -2.8), vec2(1.8, -1.5)].map(
+    post => rod(on_ground(park, post), on_ground(park, post, above: 1.7), 0.2, "none")
+  )
+  placed(posts, park, vec2(0.0, 0.0))
+}
 
 // `ends` are where the afternoon's tracks end.
 pub fn wanted(
@@ -29,9 +29,9 @@ pub fn wanted(
   is_aiming: Bool = false,
   is_overhead: Bool = false,
 ) -> Camera {
-  goal = playback.ride.goal
+  (park, goal) = (playback.ride.park, playback.ride.goal)
   camera = if is_overhead {
-    overhead(ends + [goal.hedge(), playback.bicycle().place], layout.size)
+    overhead(park, ends + [goal.hedge(), playback.bicycle().place], layout.size)
   } else if is_aiming {
     aiming(goal)
   } else {
@@ -47,11 +47,11 @@ pub fn wanted(
 
   // While the player aims, the only low panel is the welcome card.
   if is_aiming and not layout.low_panels.is_empty() {
-    figures = cast.at_goal(playback, 0.0) + [starting_place]
+    figures = cast.at_goal(playback, 0.0) + [starting_place(park)]
     return framing.showing(figures, camera, layout, label_room: name_room)
   }
 
-  if shows_goal { clear_of(layout.top_panels, camera, goal, layout.size) } else { camera }
+  if shows_goal { clear_of(layout.top_panels, camera, park, goal, layout.size) } else { camera }
 }
 
 // From behind the parent. The farther the goal is, the higher this goes to show the ground between.
@@ -59,7 +59,7 @@ pub fn aiming(goal: Goal) -> Camera {
   meters = F64(goal.relative.meters)
   heading = goal.bearing().to_radians() / 2.0 - 0.06
   (height, back, pitch) = (2.2 + meters * 0.14, 8.2 + meters * 0.14, 0.23 + meters * 0.0017)
-  target = Vec3.of(park.along(heading) * (height / pitch.tan() - back), 0.0)
+  target = Vec3.of(along(heading) * (height / pitch.tan() - back), 0.0)
   Camera { target, heading, pitch, distance: height / pitch.sin() }
 }
 
@@ -71,11 +71,15 @@ pub fn following(playback: Playback) -> Camera {
 
   // It's measured from her own heading, which doesn't jump as she turns past half a circle.
   own = playback.ride.at(seconds).heading
-  heading = own + course.dot(park.right_of(own)).atan2(course.dot(park.along(own)))
-  arrived = park.ease((playback.seconds_past_end() + 1.0) / 2.0)
+  heading = own + course.dot(right_of(own)).atan2(course.dot(along(own)))
+  arrived = ease((playback.seconds_past_end() + 1.0) / 2.0)
   lead = 2.4 - 1.7 * arrived
   Camera {
-    target: on_ground(playback.bicycle().place + park.along(heading) * lead, above: 0.9),
+    target: on_ground(
+      playback.ride.park,
+      playback.bicycle().place + along(heading) * lead,
+      above: 0.9,
+    ),
     heading: heading - 0.3 - 0.75 * arrived,
     pitch: 0.28,
     distance: 6.4 - 0.4 * arrived,
@@ -83,7 +87,7 @@ pub fn following(playback: Playback) -> Camera {
 }
 
 // From high enough to see all these places, with the park along the screen's longer side.
-pub fn overhead(places: [Point], size: Point) -> Camera {
+pub fn overhead(park: Park, places: [Point], size: Point) -> Camera {
   var low = vec2(-6.0, -3.0), high = vec2(6.0, 0.0)
   for place in places { (low, high) = (low.min(place), high.max(place)) }
   span = high - low + 8.0
@@ -96,7 +100,7 @@ pub fn overhead(places: [Point], size: Point) -> Camera {
   pitch = 1.0
   to_near_edge = focal_length(size) * max(across / size.x, deep * pitch.sin() / size.y)
   Camera {
-    target: on_ground(low.mix(high, 0.5)),
+    target: on_ground(park, low.mix(high, 0.5)),
     heading,
     pitch,
     distance: to_near_edge + deep / 2.0 * pitch.cos(),
@@ -105,10 +109,17 @@ pub fn overhead(places: [Point], size: Point) -> Camera {
 
 // If the goal would be behind one of the panels at the top of the canvas, this zooms out until it's
 // below them.
-pub fn clear_of(panels: [Rect], take camera: Camera, goal: Goal, size: Point) -> Camera {
+pub fn clear_of(
+  panels: [Rect],
+  take camera: Camera,
+  park: Park,
+  goal: Goal,
+  size: Point,
+) -> Camera {
   lens = Lens(camera, size)
-  tops =
-    [goal.place(), goal.hedge()].filter_map(place => lens.see(on_ground(place, above: 2.1))?.pixel)
+  tops = [goal.place(), goal.hedge()].filter_map(
+    place => lens.see(on_ground(park, place, above: 2.1))?.pixel
+  )
   is_hidden = panels.any(
     panel => tops.any(
       top => -name_room < top.x - panel.x < panel.width + name_room

@@ -1,7 +1,8 @@
 // The marks that the tires leave. A push always makes the same ride, so they're worked out again
 // from the afternoon's record.
 import vectors { Vec3 }
-import ../rules/afternoon { Entry }
+import ../rules/afternoon { Afternoon, Entry }
+import ../rules/park { Park }
 import ../rules/ride { Ride }
 import ./camera { Spot, on_ground }
 
@@ -16,8 +17,12 @@ pub fn Track.new(ride: Ride, seconds: F64) -> Track {
   var moments =
     List.filled_by(ride.tick_at(seconds) / ticks_a_spot + 1, i => ride.moments[i * ticks_a_spot])
   moments.push(ride.at(seconds))
-  front = moments.map(moment => on_ground(moment.front()))
-  Track { rear: moments.map(moment => on_ground(moment.place)), front, rough: thinned(front) }
+  front = moments.map(moment => on_ground(ride.park, moment.front()))
+  Track {
+    rear: moments.map(moment => on_ground(ride.park, moment.place)),
+    front,
+    rough: thinned(front),
+  }
 }
 
 // Keeps a spot only where the line has bent by about three degrees since the last one kept.
@@ -47,18 +52,20 @@ pub fn ribbon(line: [Spot], width: F64) -> List<Spot> {
   left + right.reversed()
 }
 
-pub type Tracks { pub readonly laid: List<(Entry, Track)> }
+pub type Tracks { park: Park = :green, pub readonly laid: List<(Entry, Track)> }
 
 pub fn Tracks.new() -> Tracks { Tracks { laid: [] } }
 
 // Drops the tracks of rides that have gone, and lays a few that are missing. A long afternoon
 // takes several calls, so that the page doesn't freeze as it opens.
-pub fn Tracks.catch_up(edit self, rides: [Entry]) {
+pub fn Tracks.catch_up(edit self, afternoon: Afternoon) {
+  if afternoon.park != @park { self = Tracks { park: afternoon.park, laid: [] } }
+  rides = afternoon.rides
   var kept = 0
   while kept < min(@laid.size, rides.size) and @laid[kept].0 == rides[kept] { kept += 1 }
   @laid.truncate(kept)
   for entry in rides[kept..min(kept + rides_a_frame, rides.size)] {
-    ride = entry.replay(:green)
+    ride = entry.replay(@park)
     @laid.push((entry, Track(ride, ride.seconds())))
   }
 }

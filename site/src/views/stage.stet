@@ -39,7 +39,7 @@ pub view Stage(is_behind_dialog: Bool) {
 
   fn aim(event: PointerEvent) {
     if @aiming_pointer != event.id or game.phase != :aiming { return }
-    place = @lens?.place_at(vec2(event.x, event.y)) else return
+    place = @lens?.place_at(game.afternoon.park, vec2(event.x, event.y)) else return
     game.choose(game.push.with_heading(place.x.atan2(place.y).to_degrees()))
   }
 
@@ -57,7 +57,7 @@ pub view Stage(is_behind_dialog: Bool) {
 
 fn animate(canvas: HTMLCanvasElement) {
   pen = canvas.get_context("2d") else return
-  scenery = Scenery()
+  var scenery = Scenery(game.afternoon.park)
   var tracks = Tracks()
   var last_frame = await Window.next_frame()
   loop {
@@ -67,9 +67,16 @@ fn animate(canvas: HTMLCanvasElement) {
     seconds = min(now - last_frame, 250.0) / 1000.0
     last_frame = now
     game.pass_time(seconds)
-    tracks.catch_up(game.afternoon.rides)
+    park = game.afternoon.park
+    if scenery.park != park {
+      // The camera doesn't glide from one park to another, which could take it underground.
+      scenery = Scenery(park)
+      @lens = none
+    }
+
+    tracks.catch_up(game.afternoon)
     size = fit(canvas, pen)
-    brush = Brush { pen, lens: Lens(glide(wanted_camera(tracks, size), seconds), size) }
+    brush = Brush { pen, lens: Lens(glide(wanted_camera(tracks, size), seconds), size), park }
     picture.paint(
       brush,
       scenery,

@@ -20,7 +20,8 @@ const toppled_red = TestColor { r: 217, g: 72, b: 47, a: 255 }
 
 fn pixel_of(tab: BrowserTab, camera: Camera, place: Point) -> Point {
   box = tab.bounding_box(css("canvas"))
-  Lens(camera, vec2(box.width, box.height)).see(on_ground(place))?.pixel else panic("it's in front")
+  Lens(camera, vec2(box.width, box.height)).see(on_ground(:green, place))?.pixel
+    else panic("it's in front")
 }
 
 fn color_of(tab: BrowserTab, camera: Camera, place: Point) -> TestColor {
@@ -60,7 +61,8 @@ test "from above, the surfaces are painted where the bicycle feels them" {
   tab.click("From above")
   wait(4s)
   box = tab.bounding_box(css("canvas"))
-  camera = shots.overhead([long.end().front(), grandma.hedge()], vec2(box.width, box.height))
+  camera =
+    shots.overhead(:green, [long.end().front(), grandma.hedge()], vec2(box.width, box.height))
   expect color_of(tab, camera, long.end().front()) == toppled_red
 
   // This is the path's color, under one ride's worth of evening glow.
@@ -154,7 +156,7 @@ fn fitted(tab: BrowserTab, take camera: Camera, goal: Goal) -> Camera {
   canvas = tab.bounding_box(css("canvas"))
   panels = tab.bounding_boxes(css(".progress, .tools"))
     .map(box => page.Rect { x: box.x, y: box.y, width: box.width, height: box.height })
-  shots.clear_of(panels, camera, goal, vec2(canvas.width, canvas.height))
+  shots.clear_of(panels, camera, :green, goal, vec2(canvas.width, canvas.height))
 }
 
 // Whether a place is on the canvas, with nothing lying over it.
@@ -191,7 +193,7 @@ test "every relative and hedge can be seen while aiming, in both views and on an
     tab.store(:local, "afternoon", json.encode(afternoon.saved()))
     goal = afternoon.goal()
     ends = afternoon.rides.map(entry => entry.replay(:green).end().front())
-    from_above = shots.overhead(ends + [goal.hedge()], vec2(canvas.width, canvas.height))
+    from_above = shots.overhead(:green, ends + [goal.hedge()], vec2(canvas.width, canvas.height))
     for shot in [shots.aiming(goal), from_above] {
       camera = fitted(tab, shot, goal)
       expect can_be_seen(tab, camera, goal.place()) and can_be_seen(tab, camera, goal.hedge())
@@ -308,7 +310,7 @@ test "from behind, she's painted clear of the report on the smallest screens" {
     seconds: 99.0,
   }
 
-  coat = on_ground(settled.bicycle().place.mix(settled.bicycle().front(), 0.28), above: 0.7)
+  coat = on_ground(:green, settled.bicycle().place.mix(settled.bicycle().front(), 0.28), above: 0.7)
   take_ride(tab, settled.ride.push)
   for (width, height) in [(320, 568), (568, 320)] {
     tab.resize(width, height)
@@ -329,7 +331,7 @@ test "at 320 by 568, the first screen shows the child, her bicycle and Grandma" 
   wait(3s)
   (ready, layout) = (Playback(Ride(:green, catch_then_hedge[0], grandma)), layout_of(tab))
   camera = shots.wanted(ready, [], layout, is_aiming: true)
-  pixel = Lens(camera, layout.size).see(on_ground(grandma.place(), above: 1.1))?.pixel
+  pixel = Lens(camera, layout.size).see(on_ground(:green, grandma.place(), above: 1.1))?.pixel
     else panic("it's in front")
   expect tab.color_at(css("canvas"), pixel.x, pixel.y)
     == TestColor { r: 176, g: 88, b: 159, a: 255 }
