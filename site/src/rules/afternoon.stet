@@ -48,7 +48,7 @@ pub fn Saved.ridden_again(self, take known: Afternoon) -> Afternoon {
   claim result.rides.size == @rides.size
   claim every i in 0..@rides.size { identical(result.rides[i].push, @rides[i].push) }
 
-  var afternoon = if @begins_as(known) { known } else { Afternoon(known.park) }
+  var afternoon = if @goes_on_from(known.saved()) { known } else { Afternoon(known.park) }
   for i in afternoon.rides.size..@rides.size {
     // The prover can find these by itself, but it takes much longer.
     invariant afternoon.park == park and afternoon.rides.size == i
@@ -60,9 +60,13 @@ pub fn Saved.ridden_again(self, take known: Afternoon) -> Afternoon {
   afternoon
 }
 
-fn Saved.begins_as(self, known: Afternoon) -> Bool {
-  if known.rides.size > @rides.size { return false }
-  for i, entry in known.rides {
+// Whether this begins with all of the other's pushes.
+pub fn Saved.goes_on_from(self, other: Saved) -> Bool {
+  claim result == (other.rides.size <= @rides.size
+    and every i in 0..other.rides.size { identical(other.rides[i].push, @rides[i].push) })
+
+  if other.rides.size > @rides.size { return false }
+  for i, entry in other.rides {
     if not entry.push.is_exactly(@rides[i].push) { return false }
   }
 

@@ -1,0 +1,208 @@
+// Where the afternoons are kept in the browser. Each has a key of its own, so that saving or
+// spoiling one can't touch another, and one more key names the present afternoon. An afternoon
+// with no rides has nothing else to save, so it's gone once it's no longer the present one.
+import json
+import ./rules/afternoon { Saved }
+import ./rules/album { Id }
+import ./rules/park { Park }
+
+// Every key begins with this.
+pub const prefix = "afternoon"
+
+const present_key = "{prefix}.present"
+const aside = ".unread"
+
+// The first afternoon is where the first version kept it, and in the same form.
+pub fn key_of(id: Id) -> Text {
+  if id == album.first { prefix } else { "{prefix}/{id.park.name}/{id.begun}" }
+}
+
+fn id_at(key: Str) -> Id? {
+  if key == prefix { return album.first }
+  [_, park, begun] = key.split('/').list() else return none
+  id = Id { park: try Park.from_name(park), begun: try Size.of(try begun.to_int()) }
+  if key_of(id) == key { id } else { none }
+}
+
+fn is_for_afternoon(key: Str) -> Bool {
+  key == prefix or (key.starts_with("{prefix}/") and not key.ends_with(aside))
+}
+
+// What one tab knows of the storage, along with the changes that it couldn't save there.
+pub type Shelf {
+  pub readonly present: Id = album.first,
+  // This holds from a change that couldn't be saved until everything has been.
+  pub readonly has_failed: Bool = false,
+  // An afternoon couldn't be read, and no ride has been recorded here since.
+  pub readonly has_unreadable: Bool = false,
+  // The present afternoon stands in for one that couldn't be read.
+  pub readonly has_started_afresh: Bool = false,
+  afternoons: Map<Id, Saved> = Map(),
+  // What each key held when it was last read, so that only a changed one is decoded again.
+  texts: Map<Text, Text> = Map(),
+  spoiled: Set<Text> = Set(),
+  unsaved: Set<Id> = Set(),
+  is_present_unsaved: Bool = false,
+}
+
+pub fn Shelf.new() -> Shelf {
+  var shelf = Shelf {}
+  shelf.catch_up()
+  shelf
+}
+
+// The afternoons that have a ride, the latest begun first.
+pub fn Shelf.listed(self) -> List<Id> {
+  album.latest_first(@afternoons.keys().filter(id => not @afternoons[id].rides.is_empty()))
+}
+
+pub fn Shelf.saved(self, id: Id) -> Saved { @afternoons.get(id) else Saved { rides: [] } }
+
+// Takes in what other tabs have saved. This tab's unsaved changes stand, and so does its copy of an
+// afternoon whose text has been spoiled since it was read.
+pub fn Shelf.catch_up(edit self) {
+  var texts = Map<Text, Text>()
+  for key in Storage.keys(:local).filter(key => is_for_afternoon(key)) {
+    text = Storage.get(:local, key) else continue
+    if @texts.get(key) != text { @take_in(key, text) }
+    texts[key] = text
+  }
+
+  unsaved = @unsaved
+  @afternoons.retain((id, _) => unsaved.has(id) or texts.has(key_of(id)))
+  @spoiled.retain(key => texts.has(key))
+  @texts = texts
+  if not @is_present_unsaved { @find_present() }
+}
+
+fn Shelf.take_in(edit self, key: Str, text: Str) {
+  if id_at(key) is some(id) and json.try_decode<Saved>(text) is some(saved) {
+    _ = @spoiled.swap_remove(key)
+    if not @unsaved.has(id) { @afternoons[id] = saved }
+    return
+  }
+
+  @spoiled.add(key)
+  if @is_lost(key) {
+    @has_unreadable = true
+    _ = set_aside(key, text)
+  }
+}
+
+fn Shelf.is_lost(self, key: Str) -> Bool {
+  @spoiled.has(key) and not (id_at(key) is some(id) and @afternoons.has(id))
+}
+
+fn Shelf.find_present(edit self) {
+  latest = @listed().first() else album.first
+  key = Storage.get(:local, present_key) else key_of(latest)
+  @has_started_afresh = @is_lost(key)
+
+  // The clock is left out, so that every tab begins the same new afternoon.
+  @present = if @has_started_afresh { @new_id(:green, 0) } else { id_at(key) else latest }
+}
+
+fn Shelf.new_id(self, park: Park, now: Int) -> Id {
+  Id.after(@texts.keys().filter_map(key => id_at(key)) + @afternoons.keys(), park, now)
+}
+
+pub fn Shelf.begin(edit self, park: Park, now: Int) {
+  @catch_up()
+  @turn_to(@new_id(park, max(now, @present.begun + 1)))
+}
+
+// This does nothing if another tab has removed that afternoon.
+pub fn Shelf.go_on_with(edit self, id: Id) {
+  @catch_up()
+  if @afternoons.has(id) and id != @present { @turn_to(id) }
+}
+
+fn Shelf.turn_to(edit self, id: Id) {
+  (@present, @is_present_unsaved, @has_started_afresh) = (id, true, false)
+  @save()
+}
+
+// Saves the present afternoon, which has had another ride.
+pub fn Shelf.record(edit self, take saved: Saved) {
+  @afternoons[@present] = saved
+  @unsaved.add(@present)
+  for id, _ in @afternoons {
+    if @spoiled.has(key_of(id)) { @unsaved.add(id) }
+  }
+
+  @turn_to(@present)
+
+  // A spoiled text has stayed in its place until now, so that a reload would tell of it again.
+  @has_unreadable = false
+  if @is_present_unsaved { return }
+  for key in @spoiled {
+    if @is_lost(key) { _ = erase(key, Saved { rides: [] }) }
+  }
+}
+
+// Removes just the rides that the player has `seen`. So an afternoon stays if another tab has
+// ridden in it since, or has made it the present one.
+pub fn Shelf.remove(edit self, id: Id, seen: Saved) {
+  @catch_up()
+  if id == @present or not seen.goes_on_from(@saved(id)) { return }
+  is_refused = erase(key_of(id), seen) == :refused
+  _ = @afternoons.swap_remove(id)
+  @forget_change(id)
+  @save()
+  @catch_up()
+  if is_refused { @has_failed = true }
+}
+
+// Tries every change that hasn't been saved yet.
+fn Shelf.save(edit self) {
+  key = key_of(@present)
+  if @is_present_unsaved {
+    is_named = Storage.get(:local, present_key) == key or Storage.set(:local, present_key, key)
+    @is_present_unsaved = not is_named
+  }
+
+  for id in copy @unsaved {
+    if store(key_of(id), @saved(id)) { @forget_change(id) }
+  }
+
+  @has_failed = @is_present_unsaved or not @unsaved.is_empty()
+}
+
+// From now on this afternoon is whatever the storage says, which has to be read afresh.
+fn Shelf.forget_change(edit self, id: Id) {
+  _ = @unsaved.swap_remove(id)
+  _ = @texts.swap_remove(key_of(id))
+}
+
+fn store(key: Str, saved: Saved) -> Bool {
+  was = Storage.get(:local, key)
+  if was is some(text) and not gives_way(key, text, saved) { return false }
+  Storage.set_if_unchanged(:local, key, was, json.encode(saved))
+}
+
+type Erasure = gone | kept | refused
+
+fn erase(key: Str, seen: Saved) -> Erasure {
+  text = Storage.get(:local, key) else return :gone
+  if not gives_way(key, text, seen) { return :kept }
+  if Storage.set(:local, key, none) { :gone } else { :refused }
+}
+
+// A text may go if `saved` has all of its rides, or if it can't be read and has been set aside.
+fn gives_way(key: Str, text: Str, saved: Saved) -> Bool {
+  match json.try_decode<Saved>(text) {
+    some(there) => saved.goes_on_from(there)
+    none => set_aside(key, text)
+  }
+}
+
+// Keeps a copy of a text, under a key that no earlier one has taken.
+pub fn set_aside(key: Str, text: Str) -> Bool {
+  var place = "{key}{aside}"
+  while Storage.get(:local, place) is some(there) {
+    if there == text { return true }
+    place.add(aside)
+  }
+
+  Storage.set_if_unchanged(:local, place, none, text)
+}

@@ -1,0 +1,191 @@
+import page { FakeStorage }
+import ./rules/afternoon { Afternoon }
+import ./rules/push { Push }
+import ./rules/samples { saved_afternoon }
+
+// Each Shelf stands for a tab, and a new one for a reload. Rides are told apart by their headings.
+fn ride(edit shelf: Shelf, heading: Int) {
+  shelf.catch_up()
+  var afternoon = shelf.saved(shelf.present).ridden_again(Afternoon(shelf.present.park))
+  _ = afternoon.let_go(Push { heading: F64(heading), speed: 6.0 })
+  shelf.record(afternoon.saved())
+}
+
+fn line(shelf: Shelf, id: Id) -> Text {
+  "{id.park.name}:{shelf.saved(id).rides.map(entry => " {entry.push.heading}").join("")}"
+}
+
+fn lines(shelf: Shelf) -> List<Text> { shelf.listed().map(id => line(shelf, id)) }
+
+fn put(key: Str, text: Str) { expect Storage.set(:local, key, text) }
+
+// Rides once in each park, and leaves the Valley as the present one.
+fn three_afternoons() -> Shelf {
+  var shelf = Shelf()
+  ride(edit shelf, 1)
+  shelf.begin(:hillside, 100)
+  ride(edit shelf, 2)
+  shelf.begin(:valley, 200)
+  ride(edit shelf, 3)
+  shelf
+}
+
+test "the first version's afternoon is on the Green, and opening it writes nothing"
+    with Storage = FakeStorage() {
+  put("afternoon", saved_afternoon)
+  shelf = Shelf()
+  expect shelf.listed() == [shelf.present] and shelf.present.park == :green
+  expect shelf.saved(shelf.present).rides.size == 18 and Storage.keys(:local) == ["afternoon"]
+}
+
+test "the latest begun is first even if the clock goes back, and one with no rides is dropped"
+    with Storage = FakeStorage() {
+  var shelf = three_afternoons()
+  shelf.begin(:hillside, 300)
+  expect line(Shelf(), Shelf().present) == "hillside:"
+  shelf.begin(:green, 50)
+  ride(edit shelf, 4)
+  shelf.go_on_with(album.first)
+  ride(edit shelf, 5)
+  expect lines(Shelf()) == ["green: 4", "valley: 3", "hillside: 2", "green: 1 5"]
+  expect Shelf().present == album.first and Storage.keys(:local).size == 5
+}
+
+test "every change that couldn't be saved is saved with the next one that can be" {
+  var storage = FakeStorage()
+  storage.is_full = true
+  var shelf = with Storage = edit storage { three_afternoons() }
+  expect shelf.has_failed and lines(shelf) == ["valley: 3", "hillside: 2", "green: 1"]
+  storage.is_full = false
+  with Storage = edit storage {
+    shelf.go_on_with(album.first)
+    expect not shelf.has_failed and lines(Shelf()) == lines(shelf)
+  }
+}
+
+test "a tab that has parted neither saves over the other's rides nor removes them" {
+  var storage = FakeStorage(), one = Shelf {}, other = Shelf {}
+  storage.is_full = true
+  with Storage = edit storage { ride(edit one, 1) }
+  storage.is_full = false
+  with Storage = edit storage {
+    ride(edit other, 2)
+    one.begin(:valley, 100)
+    ride(edit one, 3)
+    expect one.has_failed and lines(one) == ["valley: 3", "green: 1"]
+    expect lines(Shelf()) == ["valley: 3", "green: 2"]
+    one.remove(album.first, one.saved(album.first))
+    expect not one.has_failed and lines(one) == ["valley: 3", "green: 2"]
+  }
+}
+
+test "an afternoon isn't removed if it's the present one, or has been ridden in since it was seen"
+    with Storage = FakeStorage() {
+  var one = three_afternoons(), other = Shelf()
+  seen = one.saved(album.first)
+  other.go_on_with(album.first)
+  one.remove(album.first, seen)
+  ride(edit other, 4)
+  other.begin(:green, 300)
+  one.remove(album.first, seen)
+  expect lines(Shelf()) == ["valley: 3", "hillside: 2", "green: 1 4"]
+
+  // Once it has gone, a tab that hasn't heard can't bring it back.
+  one.remove(album.first, one.saved(album.first))
+  other.go_on_with(album.first)
+  ride(edit other, 5)
+  expect lines(Shelf()) == ["green: 5", "valley: 3", "hillside: 2"]
+}
+
+test "an unreadable present afternoon gives way to one new one on the Green, in every tab"
+    with Storage = FakeStorage() {
+  key = key_of(three_afternoons().present)
+  put(key, "scribble")
+  var one = Shelf(), other = Shelf()
+  expect one.has_unreadable and one.has_started_afresh and other.has_unreadable
+  ride(edit one, 4)
+  ride(edit other, 5)
+  expect lines(Shelf()) == ["green: 4 5", "hillside: 2", "green: 1"] and not Shelf().has_unreadable
+  expect Storage.get(:local, "{key}.unread") == "scribble"
+}
+
+test "a text that's been set aside isn't replaced by a later one" with Storage = FakeStorage() {
+  for text in ["scribble", "blot"] {
+    put("afternoon", text)
+    var shelf = Shelf()
+    ride(edit shelf, 1)
+  }
+
+  expect Storage.get(:local, "afternoon.unread") == "scribble"
+  expect Storage.get(:local, "afternoon.unread.unread") == "blot"
+}
+
+test "an afternoon under a damaged key is set aside too" with Storage = FakeStorage() {
+  key = each("afternoon/beach/7", "afternoon/valley/07", "afternoon/valley/-1", "afternoon/green/0")
+  _ = three_afternoons()
+  put(key, saved_afternoon)
+  expect Shelf().has_unreadable and lines(Shelf()) == ["valley: 3", "hillside: 2", "green: 1"]
+  expect Storage.get(:local, "{key}.unread") == saved_afternoon
+}
+
+test "if the present afternoon's name is damaged, the latest is opened"
+    with Storage = FakeStorage() {
+  _ = three_afternoons()
+  put(present_key, "scribble")
+  expect line(Shelf(), Shelf().present) == "valley: 3"
+}
+
+type Step = ride | begin(Park) | go_on(u8) | remove(u8) | hear | reload | full | room | spoil(u8)
+
+// Whether the storage has this text's rides under its key, or has the text itself set aside.
+fn is_kept(key: Str, text: Str) -> Bool {
+  if json.try_decode<Saved>(text) is some(was) {
+    return json.try_decode<Saved>(Storage.get(:local, key) else "") is some(now)
+      and now.rides.starts_with(was.rides)
+  }
+
+  Storage.keys(:local).any(place => place.starts_with(key) and Storage.get(:local, place) == text)
+}
+
+fn take_step(edit tab: Shelf, step: Step, number: Int) {
+  keys = Storage.keys(:local).filter(key => key != present_key)
+  var kept = Map.of(keys, key => (key, Storage.get(:local, key) else ""))
+  ids = tab.listed() + [tab.present]
+  match step {
+    :ride => ride(edit tab, number)
+    :begin(park) => tab.begin(park, number / 8)
+    :go_on(pick) => tab.go_on_with(ids[Int(pick) % ids.size])
+    :remove(pick) => {
+      id = ids[Int(pick) % ids.size]
+      seen = tab.saved(id)
+      if json.try_decode<Saved>(kept.get(key_of(id)) else "") is some(was) {
+        if seen.rides.starts_with(was.rides) { _ = kept.swap_remove(key_of(id)) }
+      }
+
+      tab.remove(id, seen)
+    }
+    :hear | :full | :room => tab.catch_up()
+    :reload => tab = Shelf()
+    :spoil(pick) => {
+      _ = Storage.set(:local, key_of(ids[Int(pick) % ids.size]), "scribble {number}")
+      return
+    }
+  }
+
+  for key, text in kept { expect is_kept(key, text) }
+  if step == :ride and not tab.has_failed {
+    expect lines(Shelf()) == lines(tab) and Shelf().present == tab.present
+  }
+}
+
+test "whatever two tabs do, nothing stored is lost unasked, and a tab that's behind says so" (
+  steps: [(Bool, Step); 40],
+) {
+  var storage = FakeStorage(), tabs = [Shelf {}, Shelf {}]
+  for i, (is_first, step) in steps {
+    if step is :full | :room { storage.is_full = step == :full }
+    with Storage = edit storage {
+      take_step(edit tabs[if is_first { 0 } else { 1 }], step, i)
+    }
+  }
+}
