@@ -56,6 +56,11 @@ main {
 .cushioned { --mark: #2b7fc4 }
 .toppled { --mark: #d9482f }
 
+.park { color: var(--tint); font-weight: 600 }
+.green { --tint: #35702c; --wash: #e3f0d0 }
+.hillside { --tint: #96500f; --wash: #f6e8bd }
+.valley { --tint: #17666a; --wash: #d3ece2 }
+
 .report { position: absolute; bottom: 1rem; right: 1rem; width: min(21rem, 100% - 2rem); pointer-events: none }
 .report h2 { font-size: 1.5rem }
 
@@ -96,13 +101,19 @@ dialog h2 { font-size: 1.4rem }
 .help ul { padding-left: 1.2rem; list-style: disc }
 .help li + li { margin-top: 0.35rem }
 .help .shortcuts { display: grid; grid-template-columns: 1fr 1fr; column-gap: 2rem }
+.parks > button { display: grid; gap: 0.15rem; width: 100%; padding: 0.7rem 1rem; border-radius: var(--radius); background: var(--wash); text-align: left }
+.parks > button:hover { box-shadow: inset 0 0 0 2px var(--tint) }
+.parks b { font-family: var(--font-heading); font-size: 1.15rem }
 .diary { width: min(52rem, 100vw - 1.5rem); max-width: none }
 
 /* A phone, either way up. */
 @media (max-width: 820px), (max-height: 500px) {
   .panel { gap: 0.15rem; padding: 0.5rem 0.7rem; font-size: 0.8rem }
   .progress { top: 0.5rem; left: 0.5rem; max-width: calc(100% - 7.2rem) }
-  .progress h1, .report h2 { font-size: 1.05rem }
+  .progress hgroup { display: flex; flex-wrap: wrap; gap: 0 0.4rem; justify-content: space-between; align-items: baseline }
+  .progress h1 { font-size: 0.88rem }
+  .progress .park { font-size: 0.75rem }
+  .report h2 { font-size: 1.05rem }
   .goal, .tally { flex-wrap: wrap; gap: 0 0.5rem }
   .tally { padding-top: 0.2rem; font-size: 0.75rem }
   .tools { top: 0.5rem; right: 0.5rem; display: grid; grid-template-columns: auto auto }

@@ -1,5 +1,6 @@
 import widgets/dialog
 import ./game
+import ./shelf
 import ./sound
 import ./views/controls { Controls }
 import ./views/diary { Diary }
@@ -11,11 +12,8 @@ import ./views/progress { Progress, Report }
 import ./views/stage { Stage }
 import ./views/toolbar { Toolbar }
 
-// The afternoon is never cleared unless the player has agreed.
-claim before game.start_over() { dialog.confirm returned true }
-
 // Every save goes through one of these.
-claim never uses Storage.set except [game.let_go, game.start_over, sound.toggle]
+claim never uses Storage.set except [game.let_go, game.begin, shelf.set_aside, sound.toggle]
 
 view Page() {
   var shows_diary = false

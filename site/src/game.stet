@@ -1,10 +1,13 @@
-// The page's state: the afternoon so far, the next push, and the ride that's being shown.
+// The page's state: the afternoons so far, the next push, and the ride that's being shown.
 import storage
-import ./rules/afternoon { Afternoon, Saved }
+import ./rules/afternoon { Afternoon }
+import ./rules/album { Id }
 import ./rules/goal { Relative }
+import ./rules/park { Park }
 import ./rules/push { Push }
 import ./rules/ride { Ride }
 import ./scene/playback { Playback }
+import ./shelf { Shelf, key_prefix }
 import ./words
 
 pub type Phase = aiming | riding | arrived
@@ -12,21 +15,20 @@ pub type Phase = aiming | riding | arrived
 // This curves to Grandma, so that one press shows what the page is about.
 const first_push = Push { speed: 13.0, lean: -3.0 }
 
-live saved =
-  storage.slot("afternoon", Saved { rides: [] }, shows_notice: false, on.outside_change: catch_up())
+pub var shelf = Shelf()
+live other_tabs = storage.watch(key_prefix, on.outside_change: catch_up())
 
-// This holds from a save that fails until one that works.
-pub live is_unsaved = @saved.has_failed
+// What the present afternoon's saved pushes really came to.
+var record = @shelf.saved(@shelf.present).ridden_again(Afternoon(@shelf.present.park))
 
-// The page opened on a save that it couldn't read, and she hasn't been let go since.
-pub var has_started_afresh = @saved.is_unreadable
+tested claim @record.park == @shelf.present.park
 
-// What the saved pushes really came to.
-var record = @saved.value.ridden_again(Afternoon(:green))
+tested claim @record.rides.map(ride => ride.push)
+  == @shelf.saved(@shelf.present).rides.map(ride => ride.push)
 
-tested claim @record.rides.map(ride => ride.push) == @saved.value.rides.map(ride => ride.push)
+pub var push = last_push(@record)
 
-pub var push = @record.rides.last()?.push else first_push
+fn last_push(known: Afternoon) -> Push { known.rides.last()?.push else first_push }
 
 var playing: Playback? = none
 
@@ -54,7 +56,8 @@ pub live afternoon = if @phase == :riding { @before_ride } else { @record }
 tested claim @record.rides.starts_with(@afternoon.rides)
 
 tested claim if @playing is some(shown) {
-  @record.rides.any(ride => ride.push == shown.ride.push and ride.goal == shown.ride.goal)
+  shown.ride.park == @record.park
+    and @record.rides.any(ride => ride.push == shown.ride.push and ride.goal == shown.ride.goal)
 }
 
 tested claim if @playing is not none and Relative.all.any(one => @postscript.contains(one.title)) {
@@ -64,9 +67,25 @@ tested claim if @playing is not none and Relative.all.any(one => @postscript.con
 live ready = Playback(Ride(@record.park, @push, @record.goal()))
 pub live playback = @playing else @ready
 
-// Takes in what another tab has saved, which may have overtaken the ride that's being shown.
+// Takes in what another tab has saved.
 fn catch_up() {
-  latest = @saved.value.ridden_again(@record)
+  was = @shelf.present
+  @shelf.catch_up()
+  follow_shelf(was)
+}
+
+// The shelf may have turned from the afternoon that `was` the present one, or have overtaken the
+// ride that's being shown.
+fn follow_shelf(was: Id) {
+  (present, saved) = (@shelf.present, @shelf.saved(@shelf.present))
+  if present != was {
+    @record = saved.ridden_again(Afternoon(present.park))
+    @push = last_push(@record)
+    @playing = none
+    return
+  }
+
+  latest = saved.ridden_again(@record)
   if not latest.rides.starts_with(@record.rides) {
     @playing = none
   } else if latest.rides.size > @record.rides.size {
@@ -94,19 +113,14 @@ pub fn go_on() {
 }
 
 fn let_go() {
-  (chosen, known) = (@push, @record)
-  (before, ride, after) = @saved.change(it => {
-    // Another tab may have saved a ride that this one hasn't heard of yet.
-    found = it.ridden_again(known)
-    var latest = found
-    taken = latest.let_go(chosen)
-    it = latest.saved()
-    (found, taken, latest)
-  })
+  // Another tab may have saved something that this one hasn't heard of yet.
+  chosen = @push
+  catch_up()
+  @push = chosen
 
-  @has_started_afresh = false
-  @before_ride = before
-  @record = after
+  @before_ride = @record
+  ride = @record.let_go(chosen)
+  @shelf.record(@record.saved())
   @playing = Playback { ..Playback(ride), is_finale: @record.streak() == 2 }
   @postscript = words.next_step(@record)
 }
@@ -122,11 +136,10 @@ pub fn watch(number: Int) {
   @postscript = "That was a replay of ride {number}."
 }
 
-pub fn start_over() {
-  @record = Afternoon(:green)
-  @saved.set(@record.saved())
-  @push = first_push
-  @playing = none
+pub fn begin(park: Park) {
+  was = @shelf.present
+  @shelf.begin(park, Clock.now().ms())
+  follow_shelf(was)
 }
 
 pub fn pass_time(seconds: F64) {

@@ -1,8 +1,9 @@
 import json
 import test_tabs { BrowserTab, css, role, wait }
+import ./rules/afternoon { Saved }
 import ./rules/goal { Goal }
 import ./rules/samples { catching, feeble, saved_afternoon }
-import ./steps { open_park, take_ride, set_push, standing, tally }
+import ./steps { begin_in, open_park, park_of, take_ride, set_push, standing, tally }
 
 with test_tabs
 
@@ -28,24 +29,24 @@ test "two tabs that ride at the same time keep both rides" {
   expect tally(one) == "1 caught, 0 cushioned, 1 toppled" and tally(other) == tally(one)
 }
 
-test "a new afternoon in one tab clears the other, which doesn't bring the old rides back" {
+test "a new afternoon in one tab begins in the other, which doesn't bring the old rides into it" {
   set_time_limit(120s)
   (one, other) = (open_park(), open_park())
   take_ride(other, feeble)
-  for button in ["Diary", "New afternoon", "Clear the park"] { one.click(button) }
+  begin_in(one, "The Green")
   expect tally(other) == "0 caught, 0 cushioned, 0 toppled"
   take_ride(other, catching(Goal { relative: :grandma, side: :left }))
   expect tally(one) == "1 caught, 0 cushioned, 0 toppled" and tally(other) == tally(one)
 }
 
-test "a tab stops showing a ride once another has cleared it away" {
+test "a tab stops showing a ride once another has changed afternoons" {
   set_time_limit(120s)
   (one, other) = (open_park(), open_park())
   take_ride(other, catching(Goal { relative: :grandma, side: :left }))
   set_push(other, catching(Goal { relative: :grandma, side: :right }))
   other.click("Let go")
   if each(false, true) { other.click("Skip to the end") }
-  for button in ["Diary", "New afternoon", "Clear the park"] { one.click(button) }
+  begin_in(one, "The Green")
   expect tally(other) == "0 caught, 0 cushioned, 0 toppled"
   expect other.texts(css(".report h2")) == ["You get one push."]
 }
@@ -63,9 +64,14 @@ test "a ride that starts before the tab has heard of a new afternoon doesn't sho
   tab = open_park()
   take_ride(tab, feeble)
   tab.click("Next ride")
-  tab.store(:local, "afternoon", json.encode(Afternoon(:green).saved()), is_heard: false)
+  if each("emptied", "begun") == "emptied" {
+    tab.store(:local, "afternoon", json.encode(Afternoon(:green).saved()), is_heard: false)
+  } else {
+    tab.store(:local, "afternoon.present", "afternoon/valley/1", is_heard: false)
+  }
+
   tab.click("Let go")
-  expect tally(tab) == "0 caught, 0 cushioned, 0 toppled"
+  expect tally(tab) == "0 caught, 0 cushioned, 0 toppled" and tab.value("Speed") == "6"
 }
 
 test "an afternoon that the first version saved opens as it was, and is saved again unchanged" {
@@ -193,9 +199,7 @@ fn suffer(tab: BrowserTab, mishap: Mishap) {
       tab.set_storage_full(false)
       tab.store(:local, "afternoon", if mishap == :scribble { "scribble" } else { saved_afternoon })
     }
-    :new_afternoon => for button in ["Diary", "New afternoon", "Clear the park"] {
-      tab.click(button)
-    }
+    :new_afternoon => begin_in(tab, "The Hillside")
     :reload => tab.reload()
   }
 }
@@ -208,7 +212,8 @@ test "whatever follows a failed save, there's a notice after just the rides that
     suffer(tab, mishap)
     tab.type("Heading", "{30 + i}")
     for _ in 0..2 { tab.press("space") }
-    stored = json.try_decode<Saved>(tab.stored(:local, "afternoon") else "")
+    present = tab.stored(:local, "afternoon.present") else ""
+    stored = json.try_decode<Saved>(tab.stored(:local, present) else "")
     is_stored = stored?.rides.last()?.push.heading == some(F64(30 + i))
     expect says_unsaved(tab) == not is_stored
   }

@@ -7,25 +7,25 @@ import ./rules/album { Id }
 import ./rules/park { Park }
 
 // Every key begins with this.
-pub const prefix = "afternoon"
+pub const key_prefix = "afternoon"
 
-const present_key = "{prefix}.present"
+const present_key = "{key_prefix}.present"
 const aside = ".unread"
 
 // The first afternoon is where the first version kept it, and in the same form.
 pub fn key_of(id: Id) -> Text {
-  if id == album.first { prefix } else { "{prefix}/{id.park.name}/{id.begun}" }
+  if id == album.first { key_prefix } else { "{key_prefix}/{id.park.name}/{id.begun}" }
 }
 
 fn id_at(key: Str) -> Id? {
-  if key == prefix { return album.first }
+  if key == key_prefix { return album.first }
   [_, park, begun] = key.split('/').list() else return none
   id = Id { park: try Park.from_name(park), begun: try Size.of(try begun.to_int()) }
   if key_of(id) == key { id } else { none }
 }
 
 fn is_for_afternoon(key: Str) -> Bool {
-  key == prefix or (key.starts_with("{prefix}/") and not key.ends_with(aside))
+  key == key_prefix or (key.starts_with("{key_prefix}/") and not key.ends_with(aside))
 }
 
 // What one tab knows of the storage, along with the changes that it couldn't save there.

@@ -22,6 +22,15 @@ pub fn take_ride(tab: BrowserTab, push: Push) {
   tab.click("Skip to the end")
 }
 
+// `park` is as the page names it.
+pub fn begin_in(tab: BrowserTab, park: Str) {
+  for button in ["Diary", "New afternoon", park] { tab.click(button) }
+}
+
+pub fn park_of(tab: BrowserTab) -> Text { tab.texts(css(".progress .park")).join("") }
+
+pub fn readings(tab: BrowserTab) -> List<Text> { tab.texts(css(".slider b")) }
+
 pub fn tally(tab: BrowserTab) -> Text { tab.texts(css(".tally li")).join(", ") }
 
 pub fn standing(tab: BrowserTab) -> Text {

@@ -31,6 +31,18 @@ pub fn distance(meters: F64) -> Text { with_unit(meters.to_fixed(1), "m") }
 
 pub fn whole_distance(meters: Int) -> Text { with_unit("{meters}", "m") }
 
+pub table park_title(park: Park) -> Str {
+  :green    => "The Green"
+  :hillside => "The Hillside"
+  :valley   => "The Valley"
+}
+
+pub table about(park: Park) -> Str {
+  :green    => "A level start, and then two banks that give her speed back."
+  :hillside => "It all slopes down and to the right, so her rides bend that way."
+  :valley   => "Its sides swing her back toward the middle, where two sandpits wait."
+}
+
 pub fn ground(park: Park, bicycle: Bicycle) -> Text {
   surface = park.surface_at(bicycle.place).label
   rise = park.slope_at(bicycle.place).dot(along(bicycle.heading))

@@ -30,7 +30,7 @@ pub type Afternoon { pub readonly park: Park, pub readonly rides: List<Entry> }
 pub data Saved { rides: List<Entry> }
 
 pub Entry is Json
-pub Saved is Json
+pub Saved is Json { is_saved = true }
 
 pub fn Afternoon.saved(self) -> Saved {
   claim identical(result.rides, @rides)
@@ -62,8 +62,9 @@ pub fn Saved.ridden_again(self, take known: Afternoon) -> Afternoon {
 
 // Whether this begins with all of the other's pushes.
 pub fn Saved.goes_on_from(self, other: Saved) -> Bool {
-  claim result == (other.rides.size <= @rides.size
-    and every i in 0..other.rides.size { identical(other.rides[i].push, @rides[i].push) })
+  claim result
+    == (other.rides.size <= @rides.size
+      and every i in 0..other.rides.size { identical(other.rides[i].push, @rides[i].push) })
 
   if other.rides.size > @rides.size { return false }
   for i, entry in other.rides {

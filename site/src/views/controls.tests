@@ -1,9 +1,7 @@
-import test_tabs { BrowserTab, css, wait }
-import ../steps { open_park }
+import test_tabs { css, wait }
+import ../steps { open_park, readings }
 
 with test_tabs
-
-fn readings(tab: BrowserTab) -> List<Text> { tab.texts(css(".slider b")) }
 
 test "after a ride, the same key corrects the same slider" {
   set_time_limit(120s)

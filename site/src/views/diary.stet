@@ -7,6 +7,7 @@ import ../game
 import ../rules/afternoon { Entry }
 import ../rules/goal { Outcome, Relative }
 import ../words
+import ./parks { NewAfternoon }
 
 data Line {
   number: Int,
@@ -52,21 +53,6 @@ pub view Diary(on.close) {
     on.close()
   }
 
-  action start_over() {
-    skip if running
-
-    detail = "Every ride and track will be cleared, and you'll begin again with Grandma."
-    if await dialog.confirm(
-      "Start a new afternoon?",
-      detail: detail,
-      accept: "Clear the park",
-      is_destructive: true,
-    ) {
-      game.start_over()
-      await on.close()
-    }
-  }
-
   <dialog.Dialog class="diary" aria-label="The afternoon's rides" on.close={on.close()}>
     <h2>"The afternoon's rides"</h2>
     <data_table.Table
@@ -81,7 +67,7 @@ pub view Diary(on.close) {
     </data_table.Table>
     if @table.page_count > 1 { <data_table.Footer table={@table}/> }
     <footer class="row">
-      <button disabled={@rides.is_empty()} on.click={start_over()}>"New afternoon"</button>
+      <NewAfternoon on.begin={on.close()}/>
       <button class="primary end" autofocus on.click={on.close()}>"Back to the park"</button>
     </footer>
   </dialog.Dialog>

@@ -1,6 +1,5 @@
 import test_tabs { css }
 import ../rules/push { Push }
-import ../rules/samples { feeble }
 import ../steps { open_park, take_ride, tally }
 
 with test_tabs
@@ -34,19 +33,4 @@ test "a safe ride that's watched again ends the same way, and isn't counted agai
     == ["Cushioned", "That was a replay of ride 1."]
   expect tally(tab) == "0 caught, 1 cushioned, 0 toppled"
   expect tab.value("Heading") == "-12"
-}
-
-test "a new afternoon clears the rides only once that's confirmed" {
-  tab = open_park()
-  take_ride(tab, feeble)
-  tab.click("Diary")
-  tab.click("New afternoon")
-  tab.click("Cancel")
-  expect tab.count(css("tbody .outcome")) == 1
-  tab.click("New afternoon")
-  tab.click("Clear the park")
-  expect tab.is_visible("You get one push.") and tab.value("Speed") == "13"
-  tab.reload()
-  tab.click("Diary")
-  expect tab.is_visible("There are none yet. Give her a push.")
 }

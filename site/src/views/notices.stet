@@ -5,16 +5,22 @@ import ../sound
 
 pub view Notices() {
   <div class="notices">
-    if game.is_unsaved {
+    if game.shelf.has_failed {
       // The key has a screen reader say it again after each ride.
       <p class="alert warning" role="alert" key={game.afternoon.rides.size}>
         "The afternoon couldn't be saved. Its latest changes will be lost when you leave."
       </p>
-    } else if game.has_started_afresh {
+    }
+    if game.shelf.has_unreadable {
       <p class="alert warning" role="alert">
-        "The earlier afternoon couldn't be read, so this is a new one."
+        if game.shelf.has_started_afresh {
+          "The earlier afternoon couldn't be read, so this is a new one."
+        } else {
+          "An afternoon couldn't be read, and has been set aside."
+        }
       </p>
-    } else if sound.is_unsaved {
+    }
+    if sound.is_unsaved and not (game.shelf.has_failed or game.shelf.has_unreadable) {
       <p class="alert warning" role="alert">"Your choice of sound won't be remembered."</p>
     }
   </div>

@@ -8,7 +8,10 @@ pub view Progress() {
   live streak = game.afternoon.streak()
 
   <header class="panel progress">
-    <h1>"Letting Go of the Bicycle"</h1>
+    <hgroup>
+      <h1>"Letting Go of the Bicycle"</h1>
+      <p class="park {game.afternoon.park.name}">{words.park_title(game.afternoon.park)}</p>
+    </hgroup>
     <p class="goal">
       <b>"{@relative.title}, {words.whole_distance(@relative.meters)} away "</b>
       <small>"Goal {Int(@relative) + 1} of {Relative.all.size}"</small>

@@ -2,6 +2,7 @@ import json
 import test_tabs { BoundingBox, BrowserTab, TestColor, css, wait }
 import ../rules/afternoon { Afternoon }
 import ../rules/goal { Goal, Relative, Side }
+import ../rules/park { Park }
 import ../rules/push { Push }
 import ../rules/ride { Ride }
 import ../rules/samples { catch_then_hedge, catching, feeble, saved_afternoon }
@@ -9,7 +10,8 @@ import ../scene/camera { on_ground }
 import ../scene/cast
 import ../scene/figure { Figure }
 import ../scene/playback { Playback }
-import ../steps { open_park, screens, set_push, take_ride }
+import ../steps { begin_in, open_park, screens, set_push, take_ride }
+import ../words
 
 with test_tabs
 
@@ -128,14 +130,14 @@ test "no way out of a dialog aims her, if it's pressed twice, and the park can b
   (way_in, way_out) = each(
     ("How it works", "Back to the park"),
     ("Diary", "Back to the park"),
-    ("Diary", "Clear the park"),
+    ("Diary", "The Green"),
   )
 
   tab = open_park()
   tab.resize(700, 900)
   for _ in 0..3 { tab.press("space") }
   tab.click(way_in)
-  if way_out == "Clear the park" { tab.click("New afternoon") }
+  if way_out == "The Green" { tab.click("New afternoon") }
   (button, canvas) = (tab.bounding_box(way_out), tab.bounding_box(css("canvas")))
   if each("mouse", "finger") == "mouse" {
     tab.double_click(way_out)
@@ -341,6 +343,8 @@ test "at 320 by 568, the first screen shows the child, her bicycle and Grandma" 
 test "the first screen shows everyone, however she's aimed, in either view and on any screen" {
   set_time_limit(120s)
   tab = open_park()
+  park = each(Park.all)
+  if park != :green { begin_in(tab, words.park_title(park)) }
   if each("first visit", "with a notice") == "with a notice" {
     tab.store(:local, "afternoon", "scribble")
     tab.reload()
@@ -352,7 +356,7 @@ test "the first screen shows everyone, however she's aimed, in either view and o
     for from_above in [false, true] {
       cameras = [-1.0, 0.0, 1.0].map(side => {
         push = Push { heading: 40.0 * side, speed: 13.0, lean: -6.0 * side }
-        ready = Playback(Ride(:green, push, grandma))
+        ready = Playback(Ride(park, push, grandma))
         camera = shots.wanted(ready, [], layout, is_aiming: true, is_overhead: from_above)
         expect are_clear(cast.cast(ready, 0.0), camera, layout)
         camera
