@@ -6,6 +6,7 @@ import ../rules/goal { Goal, reach }
 import ../rules/ride { Ride }
 import ../scene/camera { Spot, on_ground }
 import ../scene/ground { oval }
+import ../scene/palette { Palette }
 import ./brush { Brush }
 
 const chalk: Literal = "#fffaee"
@@ -28,7 +29,7 @@ pub fn paint_preview(brush: Brush, ride: Ride, clock: F64) {
 // Arrows far beyond the camera's target are left out, since they'd only be clutter.
 pub fn paint_slopes(brush: Brush, arrows: [List<Spot>]) {
   farthest = 2.7 * brush.lens.camera.distance
-  brush.stroke("rgb(255 255 240 / 0.5)", 1.3, () => {
+  brush.stroke(Palette(brush.park).arrow, 1.3, () => {
     for arrow in arrows {
       if brush.lens.depth(arrow[0]) < farthest { brush.add_line(arrow) }
     }

@@ -2,24 +2,26 @@
 import browser
 import vectors { vec2 }
 import ../scene/camera { Sighting }
+import ../scene/contours { Band }
 import ../scene/daylight { Daylight }
 import ../scene/ground { Growth, Shape }
+import ../scene/palette { Palette }
 import ./brush { Brush }
 
 pub fn paint_distance(brush: Brush, daylight: Daylight) {
-  horizon = brush.lens.horizon().round()
-  brush.flood(ground.color_of(:long_grass))
+  (horizon, palette) = (brush.lens.horizon().round(), Palette(brush.park))
+  brush.flood(palette.long_grass)
   brush.wash(
     horizon,
     horizon + brush.lens.focal_length * 0.09,
-    "#a9c795",
-    ground.color_of(:long_grass),
+    palette.near_hills,
+    palette.long_grass,
   )
   if horizon <= 0.0 { return }
   brush.wash(0.0, horizon, daylight.high_sky(), daylight.low_sky())
   brush.fill("rgb(255 255 255 / 0.8)", () => for number in -9..9 { add_cloud(brush, F64(number)) })
-  brush.fill("#bdd6c6", () => add_hills(brush, 0.04, 5.0))
-  brush.fill("#a9c795", () => add_hills(brush, 0.018, 9.0))
+  brush.fill(palette.far_hills, () => add_hills(brush, 0.04, 5.0))
+  brush.fill(palette.near_hills, () => add_hills(brush, 0.018, 9.0))
 }
 
 fn add_cloud(brush: Brush, number: F64) {
@@ -47,6 +49,10 @@ fn add_hills(brush: Brush, height: F64, frequency: F64) {
   }
 
   brush.pen.line_to(lens.size.x, foot)
+}
+
+pub fn paint_band(brush: Brush, band: Band) {
+  brush.fill(band.color, () => for tile in band.tiles { brush.add_polygon(tile) })
 }
 
 pub fn paint_shape(brush: Brush, shape: Shape) {

@@ -7,32 +7,31 @@ import ../rules/park {
   patches_of, path_width, path_x,
 }
 import ./camera { Spot, on_ground }
+import ./palette { Palette }
 
 pub data Shape { color: Literal, corners: List<Spot> }
 
 // Tufts of one kind. Flowers are dots, and the rest are blades.
 pub data Growth { color: Literal, height: F64, is_flower: Bool = false, roots: List<Spot> }
 
-pub table color_of(surface: Surface) -> Literal {
-  :path       => "#e6d5b0"
-  :lawn       => "#93c263"
-  :long_grass => "#6b9c4c"
-  :sand       => "#f3d68c"
-}
-
 const sunlit: Literal = "rgb(255 250 190 / 0.055)"
 const shaded: Literal = "rgb(20 85 50 / 0.028)"
 
-// These are in the order to paint them in.
+// These are in the order to paint them in. The other parks' lawns are in contours.stet.
 pub fn shapes(park: Park) -> List<Shape> {
-  var all: List<Shape> = [lawn(park)]
-  for x in -27..27 by 4 { all.push(mown_stripe(park, F64(x), F64(x + 2))) }
-  for patch in patches_of(park) {
-    all.push(oval(park, color_of(patch.surface), patch.center, patch.radii))
+  palette = Palette(park)
+  var all = List<Shape>()
+  if park == :green {
+    all.push(lawn())
+    for x in -27..27 by 4 { all.push(mown_stripe(F64(x), F64(x + 2))) }
   }
 
-  all.push(path(park, "#c9bd8b", path_width + 0.2))
-  all.push(path(park, color_of(:path), path_width))
+  for patch in patches_of(park) {
+    all.push(oval(park, palette.color_of(patch.surface), patch.center, patch.radii))
+  }
+
+  all.push(path(park, palette.path_edge, path_width + 0.2))
+  all.push(path(park, palette.path, path_width))
   if park != :green { return all }
   for layer in 1..=7 {
     share = F64(layer) / 7.0
@@ -50,24 +49,24 @@ pub fn oval(park: Park, color: Literal, center: Point, radii: Point) -> Shape {
   }
 }
 
-fn lawn(park: Park) -> Shape {
+fn lawn() -> Shape {
   Shape {
-    color: color_of(:lawn),
-    corners: List.filled_by(120, i => on_ground(park, round_lawn(F64(i) / 120.0, 0.0))),
+    color: Palette(:green).lawn,
+    corners: List.filled_by(120, i => on_ground(:green, round_lawn(F64(i) / 120.0))),
   }
 }
 
 // The place that's this share of the way round the lawn, and `margin` meters outside it.
-pub fn round_lawn(share: F64, margin: F64) -> Point {
+pub fn round_lawn(share: F64, margin: Point = vec2(0.0, 0.0)) -> Point {
   outward = along(tau * share)
   to_edge = (outward.x.powi(4) + outward.y.powi(4)).pow(-0.25)
   lawn_center + outward * to_edge * (lawn_radii + margin)
 }
 
-fn mown_stripe(park: Park, left: F64, right: F64) -> Shape {
+fn mown_stripe(left: F64, right: F64) -> Shape {
   out = between(lawn_edge(left, -1.0), lawn_edge(left, 1.0))
   back = between(lawn_edge(right, 1.0), lawn_edge(right, -1.0))
-  Shape { color: "#9cc96b", corners: (out + back).map(place => on_ground(park, place)) }
+  Shape { color: "#9cc96b", corners: (out + back).map(place => on_ground(:green, place)) }
 }
 
 // `end` is 1 for the far edge, and -1 for the near one.
@@ -111,19 +110,20 @@ fn mound_shades(mound: Mound, share: F64) -> List<Shape> {
 }
 
 pub fn growths(park: Park) -> List<Growth> {
+  palette = Palette(park)
   var rng = random.new(7)
   [
-    Growth { color: "#7fb255", height: 0.09, roots: scattered(edit rng, park, 9000, :lawn) },
-    Growth { color: "#568a40", height: 0.4, roots: tall_roots(edit rng, park) },
-    Growth { color: "#8db35a", height: 0.5, roots: tall_roots(edit rng, park) },
+    Growth { color: palette.tuft, height: 0.09, roots: scattered(edit rng, park, 9000, :lawn) },
+    Growth { color: palette.dark_tuft, height: 0.4, roots: tall_roots(edit rng, park) },
+    Growth { color: palette.light_tuft, height: 0.5, roots: tall_roots(edit rng, park) },
     Growth {
-      color: "#fffdf2",
+      color: palette.flower,
       height: 0.06,
       is_flower: true,
       roots: scattered(edit rng, park, 1500, :lawn),
     },
     Growth {
-      color: "#f9d648",
+      color: palette.rare_flower,
       height: 0.06,
       is_flower: true,
       roots: scattered(edit rng, park, 600, :lawn),
@@ -161,8 +161,13 @@ pub fn slope_arrows(park: Park) -> List<List<Spot>> {
     for y in 0..96 by 3 {
       place = vec2(F64(x), F64(y))
       slope = park.slope_at(place)
-      if slope.length() < Surface.lawn.drag or not is_on_lawn(place) { continue }
-      (back, aside) = (slope * 4.5, slope.perpendicular() * 4.5)
+
+      // The Valley's floor is just steep enough, but for rounding.
+      if slope.length() < Surface.lawn.drag - 1e-9 or not is_on_lawn(place) { continue }
+
+      // The other parks' slopes are gentle, and would have arrows too small to read.
+      back = if park == :green { slope * 4.5 } else { slope * (2.0 + 0.3 / slope.length()) }
+      aside = back.perpendicular()
       arrows.push(
         [place + back - aside, place, place + back + aside].map(corner => on_ground(park, corner))
       )

@@ -20,14 +20,14 @@ const caught_gold = TestColor { r: 245, g: 179, b: 1, a: 255 }
 const cushioned_blue = TestColor { r: 43, g: 127, b: 196, a: 255 }
 const toppled_red = TestColor { r: 217, g: 72, b: 47, a: 255 }
 
-fn pixel_of(tab: BrowserTab, camera: Camera, place: Point) -> Point {
+fn pixel_of(tab: BrowserTab, camera: Camera, place: Point, park: Park = :green) -> Point {
   box = tab.bounding_box(css("canvas"))
-  Lens(camera, vec2(box.width, box.height)).see(on_ground(:green, place))?.pixel
+  Lens(camera, vec2(box.width, box.height)).see(on_ground(park, place))?.pixel
     else panic("it's in front")
 }
 
-fn color_of(tab: BrowserTab, camera: Camera, place: Point) -> TestColor {
-  pixel = pixel_of(tab, camera, place)
+fn color_of(tab: BrowserTab, camera: Camera, place: Point, park: Park = :green) -> TestColor {
+  pixel = pixel_of(tab, camera, place, park: park)
   tab.color_at(css("canvas"), pixel.x, pixel.y)
 }
 
@@ -366,5 +366,24 @@ test "the first screen shows everyone, however she's aimed, in either view and o
       expect cameras.all(camera => camera == cameras[0])
       expect cameras[0].zoom > if from_above { 0.25 } else { 0.5 }
     }
+  }
+}
+
+test "each park has its own colors, and the Valley's sandpits are painted where they're felt" {
+  set_time_limit(120s)
+  tab = open_park()
+  camera = shots.aiming(grandma)
+  begin_in(tab, "The Hillside")
+  wait(1s)
+  gold = color_of(tab, camera, vec2(5.0, 9.0), park: :hillside)
+  expect gold.r > gold.g > gold.b + 60
+
+  begin_in(tab, "The Valley")
+  wait(1s)
+  cool = color_of(tab, camera, vec2(8.0, 9.0), park: :valley)
+  expect cool.g > cool.b > cool.r
+  for x in [-4.6, -1.4, 3.6, 6.6] {
+    sand = color_of(tab, camera, vec2(x, 8.8), park: :valley)
+    expect sand == TestColor { r: 243, g: 214, b: 140, a: 255 }
   }
 }

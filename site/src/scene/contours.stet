@@ -1,0 +1,60 @@
+// The ground of the Hillside and the Valley, which slope all over. Their lawns are mown along the
+// contours, in bands that get darker downhill.
+import math { pi }
+import vectors { vec2 }
+import ../rules/park { Park, Point, lawn_center, lawn_radii }
+import ./camera { Spot, on_ground }
+import ./palette { Palette }
+import ./plants { tree_margin }
+
+// The tiles are narrow, since one wide shape would be cut off straight across the Valley, above
+// the camera.
+pub data Band { color: Text, tiles: List<List<Spot>> }
+
+const columns = 32
+
+// The ground falls this many meters across each band.
+const fall = 0.125
+
+// These are in the order to paint them in. The Green has none.
+pub fn bands(park: Park) -> List<Band> {
+  if park == :green { return [] }
+  palette = Palette(park)
+
+  // This reaches past the trees, which would otherwise stand in the sky on high ground.
+  meadow = tiles(park, lawn_radii + tree_margin(park) + 13.0, 99.0, -99.0)
+  var all: List<Band> = [
+    Band { color: palette.long_grass, tiles: meadow },
+    Band { color: palette.lawn, tiles: tiles(park, lawn_radii, 99.0, -99.0) },
+  ]
+  for number in -28..20 {
+    foot = F64(number) * fall
+    light = (foot + 0.9) * 0.09 + if number % 2 == 0 { 0.05 } else { -0.05 }
+    color = if light > 0.0 { "rgb(255 255 215 / {light})" } else { "rgb(25 60 30 / {-light})" }
+    all.push(Band { color, tiles: tiles(park, lawn_radii, foot + fall, foot) })
+  }
+
+  all.filter(band => not band.tiles.is_empty())
+}
+
+// Covers what lies between two heights, in a box that has the lawn's shape and these radii.
+fn tiles(park: Park, radii: Point, top: F64, foot: F64) -> List<List<Spot>> {
+  edges = List.filled_by(columns + 1, i => {
+    // They're closer together at the sides, where the outline turns.
+    across = -(pi * F64(i) / F64(columns)).cos()
+    (x, reach) = (radii.x * across, radii.y * (1.0 - across.powi(4)).pow(0.25))
+    [top, foot].map(height => {
+      y = contour_y(park, x, height).clamp(lawn_center.y - reach, lawn_center.y + reach)
+      on_ground(park, vec2(x, y))
+    })
+  })
+
+  List
+    .filled_by(columns, i => edges[i] + edges[i + 1].reversed())
+    .filter(tile => tile[0] != tile[1] or tile[2] != tile[3])
+}
+
+// How far down the park the ground has this height. Both parks fall evenly in that direction.
+fn contour_y(park: Park, x: F64, height: F64) -> F64 {
+  (height - park.height_at(vec2(x, 0.0))) / park.slope_at(vec2(x, 0.0)).y
+}
