@@ -104,7 +104,8 @@ dialog h2 { font-size: 1.4rem }
 .parks > button { display: grid; gap: 0.15rem; width: 100%; padding: 0.7rem 1rem; border-radius: var(--radius); background: var(--wash); text-align: left }
 .parks > button:hover { box-shadow: inset 0 0 0 2px var(--tint) }
 .parks b { font-family: var(--font-heading); font-size: 1.15rem }
-.diary { width: min(52rem, 100vw - 1.5rem); max-width: none }
+.diary, .album { width: min(52rem, 100vw - 1.5rem); max-width: none }
+.counts { display: flex; flex-wrap: wrap; gap: 0 0.8rem; white-space: nowrap }
 
 /* A phone, either way up. */
 @media (max-width: 820px), (max-height: 500px) {
@@ -127,6 +128,8 @@ dialog h2 { font-size: 1.4rem }
 
 @media (max-height: 500px) {
   .chart, .gauges small { display: none }
+  .tools { grid-template-columns: auto auto auto }
+  .progress { max-width: calc(100% - 10.3rem) }
 }
 
 /* An upright phone. */
@@ -144,5 +147,6 @@ dialog h2 { font-size: 1.4rem }
 /* The narrowest phones. One column of buttons lets the panel be shorter, which leaves more park. */
 @media (max-width: 350px) and (min-height: 560px) {
   .progress { max-width: calc(100% - 4.1rem) }
-  .tools { grid-template-columns: auto; gap: 0.2rem }
+  .tools { grid-template-columns: auto; gap: 0.1rem }
+  .tools button { height: 2.25rem }
 }

@@ -2,6 +2,7 @@ import widgets/dialog
 import ./game
 import ./shelf
 import ./sound
+import ./views/album { Album }
 import ./views/controls { Controls }
 import ./views/diary { Diary }
 import ./views/gauges { Gauges }
@@ -13,23 +14,25 @@ import ./views/stage { Stage }
 import ./views/toolbar { Toolbar }
 
 // Every save goes through one of these.
-claim never uses Storage.set except [game.let_go, game.begin, shelf.set_aside, sound.toggle]
+claim never uses Storage.set except [game.let_go, game.begin, game.go_on_with, shelf.set_aside, sound.toggle]
 
 view Page() {
   var shows_diary = false
+  var shows_album = false
   var shows_help = false
 
   <main class="light" on.keydown={keys.press(event)}>
     <div class="stage">
-      <Stage is_behind_dialog={@shows_diary or @shows_help}/>
+      <Stage is_behind_dialog={@shows_diary or @shows_album or @shows_help}/>
       <Progress/>
-      <Toolbar on.open_diary={@shows_diary = true} on.open_help={@shows_help = true}/>
+      <Toolbar on.open_diary={@shows_diary = true} on.open_album={@shows_album = true} on.open_help={@shows_help = true}/>
       if game.phase != :aiming { <Gauges/> }
       <Report/>
     </div>
     <Notices/>
     <Controls/>
     if @shows_diary { <Diary on.close={@shows_diary = false}/> }
+    if @shows_album { <Album on.close={@shows_album = false}/> }
     if @shows_help { <Help on.close={@shows_help = false}/> }
     <dialog.ConfirmDialog/>
   </main>

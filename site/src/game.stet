@@ -1,7 +1,7 @@
 // The page's state: the afternoons so far, the next push, and the ride that's being shown.
 import storage
-import ./rules/afternoon { Afternoon }
-import ./rules/album { Id }
+import ./rules/afternoon { Afternoon, Saved }
+import ./rules/album { Id, Leaf }
 import ./rules/goal { Relative }
 import ./rules/park { Park }
 import ./rules/push { Push }
@@ -15,6 +15,9 @@ pub type Phase = aiming | riding | arrived
 // This curves to Grandma, so that one press shows what the page is about.
 const first_push = Push { speed: 13.0, lean: -3.0 }
 
+// A step of riding another afternoon again takes up to about a frame.
+const rides_a_step = 8
+
 pub var shelf = Shelf()
 live other_tabs = storage.watch(key_prefix, on.outside_change: catch_up())
 
@@ -25,6 +28,9 @@ tested claim @record.park == @shelf.present.park
 
 tested claim @record.rides.map(ride => ride.push)
   == @shelf.saved(@shelf.present).rides.map(ride => ride.push)
+
+// The other afternoons, as far as they've been ridden again. That's put off until they're wanted.
+var others = Map<Id, Afternoon>()
 
 pub var push = last_push(@record)
 
@@ -64,6 +70,21 @@ tested claim if @playing is not none and Relative.all.any(one => @postscript.con
   @postscript == words.next_step(@record)
 }
 
+pub live leaves = @shelf.listed().map(id => Leaf { id, afternoon: as_shown(id) })
+
+fn as_shown(id: Id) -> Afternoon? {
+  if id == @shelf.present { return @afternoon }
+  (known, saved) = (try @others.get(id), @shelf.saved(id))
+  if known.rides.size == saved.rides.size and saved.goes_on_from(known.saved()) { known } else { none }
+}
+
+// Brings another afternoon a step nearer to being shown.
+pub fn ride_some_again(id: Id) {
+  (known, rides) = (@others.get(id) else Afternoon(id.park), @shelf.saved(id).rides)
+  start = Saved { rides: rides[..min(known.rides.size + rides_a_step, rides.size)] }
+  @others[id] = start.ridden_again(known)
+}
+
 live ready = Playback(Ride(@record.park, @push, @record.goal()))
 pub live playback = @playing else @ready
 
@@ -79,7 +100,8 @@ fn catch_up() {
 fn follow_shelf(was: Id) {
   (present, saved) = (@shelf.present, @shelf.saved(@shelf.present))
   if present != was {
-    @record = saved.ridden_again(Afternoon(present.park))
+    @others[was] = @record
+    @record = saved.ridden_again(@others.swap_remove(present) else Afternoon(present.park))
     @push = last_push(@record)
     @playing = none
     return
@@ -139,6 +161,12 @@ pub fn watch(number: Int) {
 pub fn begin(park: Park) {
   was = @shelf.present
   @shelf.begin(park, Clock.now().ms())
+  follow_shelf(was)
+}
+
+pub fn go_on_with(id: Id) {
+  was = @shelf.present
+  @shelf.go_on_with(id)
   follow_shelf(was)
 }
 

@@ -1,5 +1,5 @@
 // Steps that the page tests share.
-import test_tabs { BrowserTab, css, open_blank_tab }
+import test_tabs { BrowserTab, becomes_true, css, open_blank_tab }
 import ./rules/push { Push }
 
 // Few frames are drawn, since a test's browser paints them slowly.
@@ -25,6 +25,21 @@ pub fn take_ride(tab: BrowserTab, push: Push) {
 // `park` is as the page names it.
 pub fn begin_in(tab: BrowserTab, park: Str) {
   for button in ["Diary", "New afternoon", park] { tab.click(button) }
+}
+
+// Opens the Album, reads its rows once they've all been counted, and closes it.
+pub fn album_rows(tab: BrowserTab) -> List<Text> {
+  tab.click("Album")
+  expect becomes_true(5s, () => not tab.has_text(css(".album"), "Counting…"))
+  rows = tab.texts(css(".album tbody tr:has(.park) td:not(:last-child)")).chunks(3)
+    .map(cells => cells.join(" | "))
+  tab.click("Back to the park")
+  rows
+}
+
+// The earliest is 1.
+pub fn go_on_with(tab: BrowserTab, number: Int) {
+  for button in ["Album", "Go on with afternoon {number}"] { tab.click(button) }
 }
 
 pub fn park_of(tab: BrowserTab) -> Text { tab.texts(css(".progress .park")).join("") }

@@ -80,6 +80,14 @@ fn why_not_caught(ride: Ride) -> Text {
   "She passed {distance(offset.length())} to the {hand} of {name}."
 }
 
+// How far an afternoon has got.
+pub fn progress(afternoon: Afternoon) -> Text {
+  match afternoon.rides_to_learn() {
+    some(rides) => "Learned in {rides} rides"
+    none => "Riding to {afternoon.goal().relative.title}"
+  }
+}
+
 // What the latest ride has led to.
 pub fn next_step(afternoon: Afternoon) -> Text {
   last = afternoon.rides.last() else return ""

@@ -1,4 +1,5 @@
 // How afternoons are told apart, and put in order.
+import ./afternoon { Afternoon }
 import ./park { Park }
 
 // An afternoon is known by its park and by when it was begun, which is in milliseconds since 1970.
@@ -22,3 +23,6 @@ pub fn latest_first(ids: [Id]) -> List<Id> {
 
   ids.sorted_by(id => (-id.begun, Int(id.park)))
 }
+
+// One afternoon's place in the Album. `afternoon` is none until its pushes have been ridden again.
+pub data Leaf { id: Id, afternoon: Afternoon? }

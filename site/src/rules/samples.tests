@@ -1,4 +1,5 @@
 // Pushes that the tests share, and a saved afternoon.
+import ./afternoon { Afternoon }
 import ./goal { Goal, Relative, Side }
 import ./park { Park }
 import ./push { Push }
@@ -71,6 +72,17 @@ table catching_in_valley(relative: Relative, side: Side) -> Push {
   :uncle   | :right => Push { heading: -11.0, speed: 13.0, lean: 3.0 }
   :sister  | :left  => Push { heading: 21.0, speed: 19.0 }
   :sister  | :right => Push { heading: -26.0, speed: 19.0 }
+}
+
+// After these pushes, she's caught every time until she has learned.
+pub fn learned(park: Park, start: [Push] = []) -> Afternoon {
+  var afternoon = Afternoon(park)
+  for push in start { _ = afternoon.let_go(push) }
+  while afternoon.rides_to_learn() is none {
+    _ = afternoon.let_go(catching(afternoon.goal(), park: park))
+  }
+
+  afternoon
 }
 
 // This is as the page's first version saved it. It has every goal, every ending and every patch of
