@@ -78,11 +78,31 @@ fn as_shown(id: Id) -> Afternoon? {
   if known.rides.size == saved.rides.size and saved.goes_on_from(known.saved()) { known } else { none }
 }
 
-// Brings another afternoon a step nearer to being shown.
-pub fn ride_some_again(id: Id) {
-  (known, rides) = (@others.get(id) else Afternoon(id.park), @shelf.saved(id).rides)
-  start = Saved { rides: rides[..min(known.rides.size + rides_a_step, rides.size)] }
-  @others[id] = start.ridden_again(known)
+pub live best_ones = Park.all.filter_map(park => album.best(@leaves, park))
+
+live is_learning_ride = (@playing?.is_finale else false) and @record.rides_to_learn() == @record.rides.size
+pub live is_new_best = @is_learning_ride and @best_ones.has(@shelf.present)
+
+// The report needs the park's other afternoons, to say whether this is the best of them.
+task ride_rivals {
+  run while @is_learning_ride and next_to_ride([@record.park]) is not none
+
+  await ride_again([@record.park])
+}
+
+pub fn next_to_ride(parks: [Park]) -> Id? {
+  @leaves.first_where(leaf => leaf.afternoon is none and parks.has(leaf.id.park))?.id
+}
+
+// Rides these parks' other afternoons again, in steps, since all at once would freeze the page.
+pub fn ride_again(parks: [Park]) {
+  loop {
+    await sleep(1ms)
+    id = next_to_ride(parks) else return
+    (known, rides) = (@others.get(id) else Afternoon(id.park), @shelf.saved(id).rides)
+    start = Saved { rides: rides[..min(known.rides.size + rides_a_step, rides.size)] }
+    @others[id] = start.ridden_again(known)
+  }
 }
 
 live ready = Playback(Ride(@record.park, @push, @record.goal()))

@@ -1,6 +1,11 @@
 // Steps that the page tests share.
+import json
 import test_tabs { BrowserTab, becomes_true, css, open_blank_tab }
+import ./rules/afternoon { Afternoon }
+import ./rules/album { Id }
 import ./rules/push { Push }
+import ./rules/samples { all_but_last }
+import ./shelf { key_of }
 
 // Few frames are drawn, since a test's browser paints them slowly.
 pub fn open_park() -> BrowserTab {
@@ -40,6 +45,19 @@ pub fn album_rows(tab: BrowserTab) -> List<Text> {
 // The earliest is 1.
 pub fn go_on_with(tab: BrowserTab, number: Int) {
   for button in ["Album", "Go on with afternoon {number}"] { tab.click(button) }
+}
+
+// Saves an afternoon as another tab would, and makes it the present one.
+pub fn store_afternoon(tab: BrowserTab, begun: Int, afternoon: Afternoon) {
+  key = key_of(Id { park: afternoon.park, begun })
+  tab.store(:local, key, json.encode(afternoon.saved()))
+  tab.store(:local, "afternoon.present", key)
+}
+
+// Stores all but the last of an afternoon's rides, and then takes that one.
+pub fn finish(tab: BrowserTab, begun: Int, afternoon: Afternoon) {
+  store_afternoon(tab, begun, all_but_last(afternoon))
+  take_ride(tab, afternoon.rides[afternoon.rides.size - 1].push)
 }
 
 pub fn park_of(tab: BrowserTab) -> Text { tab.texts(css(".progress .park")).join("") }

@@ -1,4 +1,4 @@
-// How afternoons are told apart, and put in order.
+// How afternoons are told apart and put in order, and which is each park's best.
 import ./afternoon { Afternoon }
 import ./park { Park }
 
@@ -26,3 +26,51 @@ pub fn latest_first(ids: [Id]) -> List<Id> {
 
 // One afternoon's place in the Album. `afternoon` is none until its pushes have been ridden again.
 pub data Leaf { id: Id, afternoon: Afternoon? }
+
+// This is none if she hasn't learned in this park, or if one of its afternoons is still to be
+// ridden.
+pub fn best(leaves: [Leaf], park: Park) -> Id? {
+  spec is_settled = every leaf in leaves { leaf.id.park != park or leaf.afternoon is not none }
+  claim (result is not none) == (is_settled and any leaf in leaves { has_learned_in(leaf, park) })
+  claim if result is some(id) {
+    any winner in leaves {
+      winner.id == id
+        and has_learned_in(winner, park)
+        and every other in leaves { other.id.park != park or not beats(other, winner) }
+    }
+  }
+
+  var leader: (Id, Rank)? = none
+  for leaf in leaves {
+    if leaf.id.park != park { continue }
+    afternoon = try leaf.afternoon
+    rides = afternoon.rides_to_learn() else continue
+    rank = (rides, -afternoon.rides[..rides].count(ride => ride.outcome == :caught), leaf.id.begun)
+    if leader is some((_, lowest)) and lowest <= rank { continue }
+    leader = (leaf.id, rank)
+  }
+
+  leader?.0
+}
+
+// The lowest is the best.
+type Rank = (Int, Int, Int)
+
+spec fn has_learned_in(leaf: Leaf, park: Park) -> Bool {
+  leaf.id.park == park
+    and leaf.afternoon is some(afternoon)
+    and afternoon.rides_to_learn() is not none
+}
+
+// She learned in fewer rides, or else with more catches among them, or else began earlier.
+spec fn beats(one: Leaf, other: Leaf) -> Bool {
+  ours = one.afternoon else return false
+  rides = ours.rides_to_learn() else return false
+  theirs = other.afternoon else return true
+  their_rides = theirs.rides_to_learn() else return true
+  catches = ours.rides[..rides].count(ride => ride.outcome == :caught)
+  their_catches = theirs.rides[..their_rides].count(ride => ride.outcome == :caught)
+  if rides != their_rides { return rides < their_rides }
+  if catches != their_catches { return catches > their_catches }
+  one.id.begun < other.id.begun
+}

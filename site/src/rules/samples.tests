@@ -1,5 +1,5 @@
 // Pushes that the tests share, and a saved afternoon.
-import ./afternoon { Afternoon }
+import ./afternoon { Afternoon, Saved }
 import ./goal { Goal, Relative, Side }
 import ./park { Park }
 import ./push { Push }
@@ -83,6 +83,10 @@ pub fn learned(park: Park, start: [Push] = []) -> Afternoon {
   }
 
   afternoon
+}
+
+pub fn all_but_last(afternoon: Afternoon) -> Afternoon {
+  Saved { rides: afternoon.rides[..afternoon.rides.size - 1] }.ridden_again(afternoon)
 }
 
 // This is as the page's first version saved it. It has every goal, every ending and every patch of

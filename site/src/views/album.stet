@@ -5,6 +5,7 @@ import widgets/dialog
 import ../game
 import ../rules/album { Leaf }
 import ../rules/goal { Outcome }
+import ../rules/park { Park }
 import ../shelf { key_of }
 import ../words
 import ./parks { NewAfternoon }
@@ -25,16 +26,10 @@ pub view Album(on.close) {
   ]
   live table = data_table.table(@lines, line => line.key, @columns)
 
-  // Riding every afternoon again at once would freeze the page.
   task fill_in {
-    run while game.leaves.any(leaf => leaf.afternoon is none)
+    run while game.next_to_ride(Park.all) is not none
 
-    loop {
-      await sleep(1ms)
-      if game.leaves.first_where(leaf => leaf.afternoon is none)?.id is some(id) {
-        game.ride_some_again(id)
-      }
-    }
+    await game.ride_again(Park.all)
   }
 
   fn go_on(leaf: Leaf) {
@@ -44,6 +39,9 @@ pub view Album(on.close) {
 
   <dialog.Dialog class="album" aria-label="The Album" on.close={on.close()}>
     <h2>"The Album"</h2>
+    <p class="muted">
+      "A park's best afternoon is the one in which she learned in the fewest rides."
+    </p>
     <data_table.Table
       table={@table}
       label="Afternoons"
@@ -73,6 +71,7 @@ view Cell(leaf: Leaf, number: Int, field: Str, on.go_on) {
   match field {
     "park" => <div class="row">
       <b class="park {leaf.id.park.name}">{words.park_title(leaf.id.park)}</b>
+      if game.best_ones.has(leaf.id) { <span class="badge success">"Best"</span> }
       if leaf.id == game.shelf.present { <span class="badge primary">"Present"</span> }
     </div>
     "rides" => if leaf.afternoon is some(afternoon) {

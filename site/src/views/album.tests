@@ -1,9 +1,9 @@
 import test_tabs { BrowserTab, css, role, wait }
 import ../rules/push { Push }
-import ../rules/samples { feeble, saved_afternoon }
+import ../rules/samples { all_but_last, feeble, learned, saved_afternoon }
 import ../steps {
-  album_rows, begin_in, go_on_with, open_park, park_of, readings, set_push, standing, take_ride,
-  tally,
+  album_rows, begin_in, finish, store_afternoon, go_on_with, open_park, park_of, readings, set_push,
+  standing, take_ride, tally,
 }
 
 with test_tabs
@@ -37,7 +37,9 @@ test "the first version's afternoon is in the Album, and one that's left with no
   tab.store(:local, "afternoon", saved_afternoon)
   tab.reload()
   expect park_of(tab) == "The Green" and tally(tab) == "11 caught, 1 cushioned, 6 toppled"
-  alone: List<Text> = ["The Green Present | 11 caught 1 cushioned 6 toppled | Learned in 18 rides"]
+  alone: List<Text> = [
+    "The Green Best Present | 11 caught 1 cushioned 6 toppled | Learned in 18 rides",
+  ]
   expect album_rows(tab) == alone
   begin_in(tab, "The Hillside")
   go_on_with(tab, 1)
@@ -189,4 +191,62 @@ test "an afternoon that can't be read is set aside, and the others are kept" {
     "The Valley Present | 1 caught 0 cushioned 2 toppled | Riding to Grandma",
     "The Green | 2 caught 0 cushioned 0 toppled | Riding to Grandpa",
   ]
+}
+
+fn says_best(tab: BrowserTab) -> Bool {
+  wait(250ms)
+  tab.has_text(css(".report"), "She can ride! It's this park's best afternoon.")
+}
+
+fn marks(tab: BrowserTab) -> List<Text> { album_rows(tab).map(row => row.cut_text(" | ").0) }
+
+// On the Hillside she learns in 13 rides, in 12 with 11 catches, and twice in 12 with 12.
+fn learn_four_times(tab: BrowserTab) -> List<Bool> {
+  starts: List<List<Push>> = [[feeble], [Push { heading: -12.0, speed: 20.0 }], [], []]
+  List.filled_by(4, i => {
+    finish(tab, i + 1, learned(:hillside, start: starts[i]))
+    says_best(tab)
+  })
+}
+
+test "the report tells of a new best, which the Album marks, and later rides don't change it" {
+  set_time_limit(180s)
+  tab = open_park()
+  expect learn_four_times(tab) == [true, true, true, false]
+  go_on_with(tab, 3)
+  take_ride(tab, feeble)
+  expect album_rows(tab) == [
+    "The Hillside | 12 caught 0 cushioned 0 toppled | Learned in 12 rides",
+    "The Hillside Best Present | 12 caught 0 cushioned 1 toppled | Learned in 12 rides",
+    "The Hillside | 11 caught 1 cushioned 0 toppled | Learned in 12 rides",
+    "The Hillside | 12 caught 0 cushioned 1 toppled | Learned in 13 rides",
+  ]
+}
+
+test "the report weighs afternoons that this visit hasn't opened, and only in the same park" {
+  set_time_limit(120s)
+  (rival, is_best) = each((learned(:valley), false), (learned(:green), true))
+  tab = open_park()
+  store_afternoon(tab, 1, rival)
+  begin_in(tab, "The Hillside")
+  tab.reload()
+  finish(tab, 2, learned(:valley))
+  expect says_best(tab) == is_best
+}
+
+test "a best isn't given away during its ride, or told of again after a replay or a later catch" {
+  set_time_limit(180s)
+  (tab, afternoon) = (open_park(), learned(:valley))
+  store_afternoon(tab, 1, learned(:valley, start: [feeble]))
+  store_afternoon(tab, 2, all_but_last(afternoon))
+  set_push(tab, afternoon.rides[11].push)
+  tab.click("Let go")
+  expect marks(tab) == ["The Valley Present", "The Valley Best"]
+  tab.click("Skip to the end")
+  expect says_best(tab) and marks(tab) == ["The Valley Best Present", "The Valley"]
+
+  for button in ["Diary", "Watch ride 12 again", "Skip to the end"] { tab.click(button) }
+  expect not tab.has_text(css(".report"), "best")
+  take_ride(tab, afternoon.rides[10].push)
+  expect tab.has_text(css(".report"), "She can ride!") and not says_best(tab)
 }

@@ -39,7 +39,10 @@ pub view Report() {
       <section class="panel">
         <h2 class="outcome {@ride.outcome.name}">{@ride.outcome.label}</h2>
         <p>{words.story(@ride)}</p>
-        <p class="muted">{game.postscript}</p>
+        <p class="muted">
+          {game.postscript}
+          if game.is_new_best { <b>" It's this park's best afternoon."</b> }
+        </p>
       </section>
     } else if game.phase == :aiming and game.afternoon.rides.is_empty() {
       <section class="panel">
