@@ -101,10 +101,12 @@ dialog h2 { font-size: 1.4rem }
 .help ul { padding-left: 1.2rem; list-style: disc }
 .help li + li { margin-top: 0.35rem }
 .help .shortcuts { display: grid; grid-template-columns: 1fr 1fr; column-gap: 2rem }
-.parks > button { display: grid; gap: 0.15rem; width: 100%; padding: 0.7rem 1rem; border-radius: var(--radius); background: var(--wash); text-align: left }
+.parks > button { display: grid; gap: 0.15rem; width: 100%; margin-right: 0; padding: 0.7rem 1rem; border-radius: var(--radius); background: var(--wash); text-align: left }
 .parks > button:hover { box-shadow: inset 0 0 0 2px var(--tint) }
 .parks b { font-family: var(--font-heading); font-size: 1.15rem }
-.diary, .album { width: min(52rem, 100vw - 1.5rem); max-width: none }
+.diary { width: min(52rem, 100vw - 1.5rem); max-width: none }
+.album { width: min(58rem, 100vw - 1.5rem); max-width: none }
+.choices { display: flex; gap: 0.25rem }
 .counts { display: flex; flex-wrap: wrap; gap: 0 0.8rem; white-space: nowrap }
 
 /* A phone, either way up. */

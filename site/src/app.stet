@@ -13,8 +13,18 @@ import ./views/progress { Progress, Report }
 import ./views/stage { Stage }
 import ./views/toolbar { Toolbar }
 
+// An afternoon is never removed unless the player has agreed.
+claim before shelf.Shelf.remove(_, _, _) { dialog.confirm returned true }
+
 // Every save goes through one of these.
-claim never uses Storage.set except [game.let_go, game.begin, game.go_on_with, shelf.set_aside, sound.toggle]
+claim never uses Storage.set except [
+  game.let_go,
+  game.begin,
+  game.go_on_with,
+  game.remove,
+  shelf.set_aside,
+  sound.toggle,
+]
 
 view Page() {
   var shows_diary = false
@@ -25,7 +35,11 @@ view Page() {
     <div class="stage">
       <Stage is_behind_dialog={@shows_diary or @shows_album or @shows_help}/>
       <Progress/>
-      <Toolbar on.open_diary={@shows_diary = true} on.open_album={@shows_album = true} on.open_help={@shows_help = true}/>
+      <Toolbar
+        on.open_diary={@shows_diary = true}
+        on.open_album={@shows_album = true}
+        on.open_help={@shows_help = true}
+      />
       if game.phase != :aiming { <Gauges/> }
       <Report/>
     </div>

@@ -75,12 +75,18 @@ pub live leaves = @shelf.listed().map(id => Leaf { id, afternoon: as_shown(id) }
 fn as_shown(id: Id) -> Afternoon? {
   if id == @shelf.present { return @afternoon }
   (known, saved) = (try @others.get(id), @shelf.saved(id))
-  if known.rides.size == saved.rides.size and saved.goes_on_from(known.saved()) { known } else { none }
+  if known.rides.size == saved.rides.size and saved.goes_on_from(known.saved()) {
+    known
+  } else {
+    none
+  }
 }
 
 pub live best_ones = Park.all.filter_map(park => album.best(@leaves, park))
 
-live is_learning_ride = (@playing?.is_finale else false) and @record.rides_to_learn() == @record.rides.size
+live is_learning_ride =
+  (@playing?.is_finale else false) and @record.rides_to_learn() == @record.rides.size
+
 pub live is_new_best = @is_learning_ride and @best_ones.has(@shelf.present)
 
 // The report needs the park's other afternoons, to say whether this is the best of them.
@@ -187,6 +193,14 @@ pub fn begin(park: Park) {
 pub fn go_on_with(id: Id) {
   was = @shelf.present
   @shelf.go_on_with(id)
+  follow_shelf(was)
+}
+
+// `seen` is the afternoon as it was when the player was asked.
+pub fn remove(id: Id, seen: Saved) {
+  was = @shelf.present
+  @shelf.remove(id, seen)
+  _ = @others.swap_remove(id)
   follow_shelf(was)
 }
 

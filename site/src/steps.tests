@@ -36,7 +36,8 @@ pub fn begin_in(tab: BrowserTab, park: Str) {
 pub fn album_rows(tab: BrowserTab) -> List<Text> {
   tab.click("Album")
   expect becomes_true(5s, () => not tab.has_text(css(".album"), "Counting…"))
-  rows = tab.texts(css(".album tbody tr:has(.park) td:not(:last-child)")).chunks(3)
+  rows = tab.texts(css(".album tbody tr:has(.park) td:not(:last-child)"))
+    .chunks(3)
     .map(cells => cells.join(" | "))
   tab.click("Back to the park")
   rows

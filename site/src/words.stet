@@ -83,7 +83,7 @@ fn why_not_caught(ride: Ride) -> Text {
 // How far an afternoon has got.
 pub fn progress(afternoon: Afternoon) -> Text {
   match afternoon.rides_to_learn() {
-    some(rides) => "Learned in {rides} rides"
+    some(rides) => "Learned in {with_unit("{rides}", "rides")}"
     none => "Riding to {afternoon.goal().relative.title}"
   }
 }

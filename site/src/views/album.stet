@@ -1,5 +1,6 @@
-// Every afternoon that has a ride, any of which the player can go on with.
+// Every afternoon that has a ride, for the player to go on with or remove.
 import fields
+import icons { Icon }
 import extra/data_table { actions_column, column }
 import widgets/dialog
 import ../game
@@ -37,6 +38,21 @@ pub view Album(on.close) {
     on.close()
   }
 
+  action remove(leaf: Leaf) {
+    skip if running
+
+    seen = game.shelf.saved(leaf.id)
+    rides = seen.rides.size.with_noun("ride", "rides")
+    if await dialog.confirm(
+      "Remove this afternoon?",
+      detail: "{words.park_title(leaf.id.park)}, with {rides}. It can't be brought back.",
+      accept: "Remove",
+      is_destructive: true,
+    ) {
+      game.remove(leaf.id, seen)
+    }
+  }
+
   <dialog.Dialog class="album" aria-label="The Album" on.close={on.close()}>
     <h2>"The Album"</h2>
     <p class="muted">
@@ -55,6 +71,7 @@ pub view Album(on.close) {
           number={game.leaves.size - line.position}
           field={field}
           on.go_on={go_on(leaf)}
+          on.remove={remove(leaf)}
         />
       }
     </data_table.Table>
@@ -67,7 +84,7 @@ pub view Album(on.close) {
 }
 
 // The earliest afternoon's `number` is 1.
-view Cell(leaf: Leaf, number: Int, field: Str, on.go_on) {
+view Cell(leaf: Leaf, number: Int, field: Str, on.go_on, on.remove) {
   match field {
     "park" => <div class="row">
       <b class="park {leaf.id.park.name}">{words.park_title(leaf.id.park)}</b>
@@ -84,8 +101,34 @@ view Cell(leaf: Leaf, number: Int, field: Str, on.go_on) {
       <span class="muted">"Counting…"</span>
     }
     "progress" => if leaf.afternoon is some(afternoon) { {words.progress(afternoon)} }
-    else => <button class="small" aria-label="Go on with afternoon {number}" on.click={on.go_on()}>
+    else => <Buttons
+      number={number}
+      can_remove={leaf.id != game.shelf.present}
+      on.go_on={on.go_on()}
+      on.remove={on.remove()}
+    />
+  }
+}
+
+// The second half of a double click, on the Album's button or on an answer, may land on one of
+// these.
+view Buttons(number: Int, can_remove: Bool, on.go_on, on.remove) {
+  <div class="choices">
+    <button
+      class="small"
+      aria-label="Go on with afternoon {number}"
+      on.click={if event.click_count <= 1 { on.go_on() }}
+    >
       "Go on"
     </button>
-  }
+    if can_remove {
+      <button
+        class="icon ghost small"
+        aria-label="Remove afternoon {number}"
+        on.click={if event.click_count <= 1 { on.remove() }}
+      >
+        <Icon name={icons.trash}/>
+      </button>
+    }
+  </div>
 }

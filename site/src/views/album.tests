@@ -2,8 +2,8 @@ import test_tabs { BrowserTab, css, role, wait }
 import ../rules/push { Push }
 import ../rules/samples { all_but_last, feeble, learned, saved_afternoon }
 import ../steps {
-  album_rows, begin_in, finish, store_afternoon, go_on_with, open_park, park_of, readings, set_push,
-  standing, take_ride, tally,
+  album_rows, begin_in, finish, store_afternoon, go_on_with, open_park, park_of, readings, screens,
+  set_push, standing, take_ride, tally,
 }
 
 with test_tabs
@@ -249,4 +249,59 @@ test "a best isn't given away during its ride, or told of again after a replay o
   expect not tab.has_text(css(".report"), "best")
   take_ride(tab, afternoon.rides[10].push)
   expect tab.has_text(css(".report"), "She can ride!") and not says_best(tab)
+}
+
+test "an afternoon is removed only after a yes, and the present one can't be" {
+  set_time_limit(180s)
+  tab = open_park()
+  _ = learn_four_times(tab)
+  go_on_with(tab, 1)
+  before = album_rows(tab)
+  for button in ["Album", "Remove afternoon 3", "Cancel", "Back to the park"] { tab.click(button) }
+  expect album_rows(tab) == before
+
+  for button in ["Album", "Remove afternoon 3"] { tab.click(button) }
+  expect tab.is_visible("The Hillside, with 12 rides. It can't be brought back.")
+  tab.click("Remove")
+  expect tab.is_visible("Remove afternoon 2") and not tab.is_visible("Remove afternoon 1")
+  expect tab.count(css(".album:focus-within")) == 1
+  tab.click("Back to the park")
+  after: List<Text> = [
+    "The Hillside Best | 12 caught 0 cushioned 0 toppled | Learned in 12 rides",
+    "The Hillside | 11 caught 1 cushioned 0 toppled | Learned in 12 rides",
+    "The Hillside Present | 12 caught 0 cushioned 1 toppled | Learned in 13 rides",
+  ]
+  expect album_rows(tab) == after
+  tab.reload()
+  expect album_rows(tab) == after
+}
+
+test "a yes doesn't remove an afternoon that another tab has gone on with meanwhile" {
+  set_time_limit(180s)
+  (one, other) = (open_park(), open_park())
+  take_ride(one, feeble)
+  begin_in(one, "The Valley")
+  for button in ["Album", "Remove afternoon 1"] { one.click(button) }
+  go_on_with(other, 1)
+  take_ride(other, feeble)
+  if each("stays", "leaves") == "leaves" { begin_in(other, "The Hillside") }
+  one.click("Remove")
+  expect album_rows(other)[0].contains("0 caught 0 cushioned 2 toppled")
+}
+
+test "the Album and the choice of parks fit on every screen" {
+  set_time_limit(180s)
+  tab = open_park()
+  store_afternoon(tab, 1, all_but_last(learned(:valley)))
+  store_afternoon(tab, 2, learned(:hillside))
+  tab.click("Album")
+  wait(250ms)
+  for (width, height) in screens {
+    tab.resize(width, height)
+    expect not tab.overflows_horizontally(css(".album, .album :has(> table), .album td"))
+  }
+
+  tab.click("New afternoon")
+  tab.resize(320, 568)
+  expect not tab.overflows_horizontally(css(".parks"))
 }
