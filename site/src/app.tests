@@ -1,8 +1,8 @@
 import test_tabs { BrowserTab, css, role, wait }
 import ./rules/goal { Goal, Relative, Side }
 import ./rules/push { Push }
-import ./rules/samples { catch_then_hedge, catching, feeble }
-import ./steps { open_park, screens, take_ride, set_push, standing, tally }
+import ./rules/samples { catch_then_hedge, catching, feeble, all_but_last, learned }
+import ./steps { open_park, screens, take_ride, set_push, standing, store_afternoon, tally }
 
 with test_tabs
 
@@ -167,9 +167,24 @@ test "nowhere on the page can a line break between a number and its unit" {
     expect_units_held(tab)
   }
 
-  for button in ["Diary", "How it works"] {
+  for button in ["Diary", "Album", "How it works"] {
     tab.click(button)
     expect_units_held(tab)
     tab.press("escape")
+  }
+}
+
+test "the longest report, of a best afternoon that ended in the hedge, overlaps nothing" {
+  set_time_limit(120s)
+  tab = open_park()
+  store_afternoon(tab, 1, all_but_last(learned(:hillside)))
+  tab.set_storage_full(true)
+  take_ride(tab, Push { heading: each(-3.0, -1.0), speed: 20.0 })
+  expect tab.has_text(css(".report"), "Cushioned")
+    and tab.has_text(css(".report"), "best afternoon")
+  for (width, height) in screens + [(821, 600)] {
+    tab.resize(width, height)
+    boxes = tab.bounding_boxes(css(".panel, .tools, .controls, .notices"))
+    for i, box in boxes { expect not boxes[..i].any(other => other.overlaps(box)) }
   }
 }

@@ -15,8 +15,8 @@ pub type Phase = aiming | riding | arrived
 // This curves to Grandma, so that one press shows what the page is about.
 const first_push = Push { speed: 13.0, lean: -3.0 }
 
-// A step of riding another afternoon again takes up to about a frame.
-const rides_a_step = 8
+// Riding this many again takes up to about two frames.
+const rides_a_step = 20
 
 pub var shelf = Shelf()
 live other_tabs = storage.watch(key_prefix, on.outside_change: catch_up())

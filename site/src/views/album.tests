@@ -1,4 +1,6 @@
+import json
 import test_tabs { BrowserTab, css, role, wait }
+import ../rules/afternoon { Afternoon }
 import ../rules/push { Push }
 import ../rules/samples { all_but_last, feeble, learned, saved_afternoon }
 import ../steps {
@@ -304,4 +306,27 @@ test "the Album and the choice of parks fit on every screen" {
   tab.click("New afternoon")
   tab.resize(320, 568)
   expect not tab.overflows_horizontally(css(".parks"))
+}
+
+test "fifty long afternoons aren't ridden until the Album is opened, and then only bit by bit" {
+  set_time_limit(180s)
+  tab = open_park()
+  var long = learned(:valley)
+  for _ in 12..40 { _ = long.let_go(feeble) }
+  for begun in 1..=50 {
+    tab.store(:local, "afternoon/valley/{begun}", json.encode(long.saved()), is_heard: false)
+  }
+
+  store_afternoon(tab, 51, Afternoon(:green))
+  tab.reload()
+  wait(1s)
+  tab.click("Album")
+  expect tab.count(css("td", text: "Counting…")) > 20
+  wait(1s)
+  expect tab.count(css("td", text: "12 caught 0 cushioned 28 toppled")) == 25
+  expect tab.count(css(".album .badge")) == 0
+  tab.click("Next page")
+  expect tab.texts(css(".album td:first-child")).last() == "The Valley Best"
+  tab.click("Go on with afternoon 1")
+  expect tally(tab) == "12 caught, 0 cushioned, 28 toppled"
 }

@@ -1,16 +1,15 @@
-import json
 import test_tabs { BoundingBox, BrowserTab, TestColor, css, wait }
 import ../rules/afternoon { Afternoon }
 import ../rules/goal { Goal, Relative, Side }
 import ../rules/park { Park }
 import ../rules/push { Push }
 import ../rules/ride { Ride }
-import ../rules/samples { catch_then_hedge, catching, feeble, saved_afternoon }
+import ../rules/samples { catch_then_hedge, catching, feeble, learned, saved_afternoon }
 import ../scene/camera { on_ground }
 import ../scene/cast
 import ../scene/figure { Figure }
 import ../scene/playback { Playback }
-import ../steps { begin_in, open_park, screens, set_push, take_ride }
+import ../steps { begin_in, open_park, screens, set_push, store_afternoon, take_ride }
 import ../words
 
 with test_tabs
@@ -154,16 +153,16 @@ test "no way out of a dialog aims her, if it's pressed twice, and the park can b
   expect tab.value("Heading") == "-40"
 }
 
-fn fitted(tab: BrowserTab, take camera: Camera, goal: Goal) -> Camera {
+fn fitted(tab: BrowserTab, take camera: Camera, goal: Goal, park: Park = :green) -> Camera {
   canvas = tab.bounding_box(css("canvas"))
   panels = tab.bounding_boxes(css(".progress, .tools"))
     .map(box => page.Rect { x: box.x, y: box.y, width: box.width, height: box.height })
-  shots.clear_of(panels, camera, :green, goal, vec2(canvas.width, canvas.height))
+  shots.clear_of(panels, camera, park, goal, vec2(canvas.width, canvas.height))
 }
 
 // Whether a place is on the canvas, with nothing lying over it.
-fn can_be_seen(tab: BrowserTab, camera: Camera, place: Point) -> Bool {
-  pixel = pixel_of(tab, camera, place)
+fn can_be_seen(tab: BrowserTab, camera: Camera, place: Point, park: Park = :green) -> Bool {
+  pixel = pixel_of(tab, camera, place, park: park)
   dot = BoundingBox { x: pixel.x, y: pixel.y, width: 1.0, height: 1.0 }
   dot.overlaps(tab.bounding_box(css("canvas")))
     and not tab.bounding_boxes(css(".panel, .tools")).any(box => box.overlaps(dot))
@@ -188,20 +187,23 @@ test "every relative and hedge can be seen while aiming, in both views and on an
   tab = open_park()
   tab.resize(width, height)
   canvas = tab.bounding_box(css("canvas"))
-  var afternoon = Afternoon(:green)
+  park = each(Park.all)
+  var afternoon = Afternoon(park)
 
   // The panel grows a line once she has learned, so this goes on for two rides more.
   for _ in 0..14 {
-    tab.store(:local, "afternoon", json.encode(afternoon.saved()))
+    store_afternoon(tab, 1, afternoon)
     goal = afternoon.goal()
-    ends = afternoon.rides.map(entry => entry.replay(:green).end().front())
-    from_above = shots.overhead(:green, ends + [goal.hedge()], vec2(canvas.width, canvas.height))
+    ends = afternoon.rides.map(entry => entry.replay(park).end().front())
+    from_above = shots.overhead(park, ends + [goal.hedge()], vec2(canvas.width, canvas.height))
     for shot in [shots.aiming(goal), from_above] {
-      camera = fitted(tab, shot, goal)
-      expect can_be_seen(tab, camera, goal.place()) and can_be_seen(tab, camera, goal.hedge())
+      camera = fitted(tab, shot, goal, park: park)
+      for place in [goal.place(), goal.hedge()] {
+        expect can_be_seen(tab, camera, place, park: park)
+      }
     }
 
-    _ = afternoon.let_go(catching(goal))
+    _ = afternoon.let_go(catching(goal, park: park))
   }
 }
 
@@ -257,19 +259,19 @@ test "from above, the report covers neither the child nor the hedge that stopped
 }
 
 // To each goal: a catch, a fall at the start, a dash at the relative, and the widest curves.
-fn settled_rides() -> List<Playback> {
+fn settled_rides(park: Park) -> List<Playback> {
   var rides = List<Playback>()
   for relative in Relative.all {
     for side in Side.all {
       goal = Goal { relative, side }
       for push in [
-        catching(goal),
+        catching(goal, park: park),
         feeble,
         Push { heading: goal.bearing(), speed: 20.0 },
         Push { heading: -40.0, speed: 20.0, lean: -6.0 },
         Push { heading: 40.0, speed: 20.0, lean: 6.0 },
       ] {
-        rides.push(Playback { ride: Ride(:green, push, goal), seconds: 99.0 })
+        rides.push(Playback { ride: Ride(park, push, goal), seconds: 99.0 })
       }
     }
   }
@@ -282,13 +284,12 @@ test "no panel covers her once any ride has settled, in either view and on any s
   tab = open_park()
 
   // A finished afternoon, a long report and a notice leave the least room.
-  if each("roomy", "crowded") == "crowded" {
-    tab.store(:local, "afternoon", saved_afternoon)
-    tab.set_storage_full(true)
-  }
+  (park, is_crowded) = (each(Park.all), each(false, true))
+  store_afternoon(tab, 1, if is_crowded { learned(park) } else { Afternoon(park) })
+  tab.set_storage_full(is_crowded)
 
   take_ride(tab, Push { heading: -12.0, speed: 20.0 })
-  rides = settled_rides()
+  rides = settled_rides(park)
   all_ends = rides.map(settled => settled.ride.end().front())
   for (width, height) in screens {
     tab.resize(width, height)
