@@ -15,16 +15,19 @@ import ./views/toolbar { Toolbar }
 
 // An afternoon is never removed unless the player has agreed.
 claim before shelf.Shelf.remove(_, _, _) { dialog.confirm returned true }
+claim never uses shelf.erase except [shelf.Shelf.remove, shelf.Shelf.record]
 
 // Every save goes through one of these.
 claim never uses Storage.set except [
-  game.let_go,
-  game.begin,
-  game.go_on_with,
-  game.remove,
+  shelf.store,
+  shelf.erase,
   shelf.set_aside,
+  shelf.name_present,
   sound.toggle,
 ]
+
+// The shelf saves only for one of these.
+claim never uses shelf.Shelf.save except [game.let_go, game.begin, game.go_on_with, game.remove]
 
 view Page() {
   var shows_diary = false

@@ -124,6 +124,9 @@ fn Shelf.turn_to(edit self, id: Id) {
 
 // Saves the present afternoon, which has had another ride.
 pub fn Shelf.record(edit self, take saved: Saved) {
+  // Nobody has been asked, so no ride that can be read is removed.
+  claim before erase(_, seen) { seen.rides.is_empty() }
+
   @afternoons[@present] = saved
   @unsaved.add(@present)
   for id, _ in @afternoons {
@@ -155,12 +158,7 @@ pub fn Shelf.remove(edit self, id: Id, seen: Saved) {
 
 // Tries every change that hasn't been saved yet.
 fn Shelf.save(edit self) {
-  key = key_of(@present)
-  if @is_present_unsaved {
-    is_named = Storage.get(:local, present_key) == key or Storage.set(:local, present_key, key)
-    @is_present_unsaved = not is_named
-  }
-
+  if @is_present_unsaved { @is_present_unsaved = not name_present(key_of(@present)) }
   for id in copy @unsaved {
     if store(key_of(id), @saved(id)) { @forget_change(id) }
   }
@@ -174,7 +172,22 @@ fn Shelf.forget_change(edit self, id: Id) {
   _ = @texts.swap_remove(key_of(id))
 }
 
+fn name_present(key: Str) -> Bool {
+  Storage.get(:local, present_key) == key or Storage.set(:local, present_key, key)
+}
+
 fn store(key: Str, saved: Saved) -> Bool {
+  // A text is replaced only by one that begins with all of its pushes, or once it's been set aside.
+  claim before Storage.set_if_unchanged(_, written, replaced, value) {
+    if replaced is some(text) {
+      written == key
+        and value == json.encode(saved)
+        and (has_pushes(saved, text) or set_aside(key, text) returned true)
+    }
+  }
+
+  claim if result { Storage.set_if_unchanged returned true }
+
   was = Storage.get(:local, key)
   if was is some(text) and not gives_way(key, text, saved) { return false }
   Storage.set_if_unchanged(:local, key, was, json.encode(saved))
@@ -183,9 +196,25 @@ fn store(key: Str, saved: Saved) -> Bool {
 type Erasure = gone | kept | refused
 
 fn erase(key: Str, seen: Saved) -> Erasure {
+  // No ride goes but those that were seen, unless the text has been set aside.
+  claim before Storage.set(_, erased, _) {
+    erased == key
+      and any Storage.get(_, asked) returned found {
+        asked == key
+          and found is some(text)
+          and (has_pushes(seen, text) or set_aside(key, text) returned true)
+      }
+  }
+
   text = Storage.get(:local, key) else return :gone
   if not gives_way(key, text, seen) { return :kept }
   if Storage.set(:local, key, none) { :gone } else { :refused }
+}
+
+spec fn has_pushes(saved: Saved, text: Str) -> Bool {
+  json.try_decode<Saved>(text) is some(there)
+    and there.rides.size <= saved.rides.size
+    and every i in 0..there.rides.size { identical(there.rides[i].push, saved.rides[i].push) }
 }
 
 // A text may go if `saved` has all of its rides, or if it can't be read and has been set aside.
@@ -197,7 +226,15 @@ fn gives_way(key: Str, text: Str, saved: Saved) -> Bool {
 }
 
 // Keeps a copy of a text, under a key that no earlier one has taken.
-pub fn set_aside(key: Str, text: Str) -> Bool {
+fn set_aside(key: Str, text: Str) -> Bool {
+  claim before Storage.set_if_unchanged(_, _, replaced, value) {
+    replaced is none and value == text
+  }
+
+  claim if result {
+    Storage.set_if_unchanged returned true or any Storage.get(_, _) returned found { found == text }
+  }
+
   var place = "{key}{aside}"
   while Storage.get(:local, place) is some(there) {
     if there == text { return true }

@@ -40,21 +40,35 @@ pub fn best(leaves: [Leaf], park: Park) -> Id? {
     }
   }
 
-  var leader: (Id, Rank)? = none
-  for leaf in leaves {
+  var leader: Int? = none
+  for at, leaf in leaves {
+    invariant every i in 0..at { leaves[i].id.park != park or leaves[i].afternoon is not none }
+    invariant match leader {
+      none => every i in 0..at { not has_learned_in(leaves[i], park) }
+      some(ahead) => 0 <= ahead < at and has_learned_in(leaves[ahead], park) and every i in 0..at {
+        leaves[i].id.park != park or not beats(leaves[i], leaves[ahead])
+      }
+    }
+
     if leaf.id.park != park { continue }
-    afternoon = try leaf.afternoon
-    rides = afternoon.rides_to_learn() else continue
-    rank = (rides, -afternoon.rides[..rides].count(ride => ride.outcome == :caught), leaf.id.begun)
-    if leader is some((_, lowest)) and lowest <= rank { continue }
-    leader = (leaf.id, rank)
+    if leaf.afternoon is none { return none }
+    rank = leaf.rank() else continue
+    if leader is some(ahead) and leaves[ahead].rank() is some(lowest) and lowest <= rank {
+      continue
+    }
+
+    leader = at
   }
 
-  leader?.0
+  leaves[try leader].id
 }
 
-// The lowest is the best.
-type Rank = (Int, Int, Int)
+// The lowest is the best. An afternoon has none until she has learned.
+fn Leaf.rank(self) -> (Int, Int, Int)? {
+  afternoon = try @afternoon
+  rides = try afternoon.rides_to_learn()
+  (rides, -afternoon.rides[..rides].count(ride => ride.outcome == :caught), @id.begun)
+}
 
 spec fn has_learned_in(leaf: Leaf, park: Park) -> Bool {
   leaf.id.park == park
