@@ -97,6 +97,14 @@ test "an afternoon isn't removed if it's the present one, or has been ridden in 
   expect lines(Shelf()) == ["green: 5", "valley: 3", "hillside: 2"]
 }
 
+test "a removal that the browser refuses is told of, and leaves the afternoon listed"
+    with Storage = FakeStorage() {
+  var shelf = three_afternoons()
+  Storage.set.answer_next(false)
+  shelf.remove(album.first, shelf.saved(album.first))
+  expect shelf.has_failed and lines(shelf) == ["valley: 3", "hillside: 2", "green: 1"]
+}
+
 test "an unreadable present afternoon gives way to one new one on the Green, in every tab"
     with Storage = FakeStorage() {
   key = key_of(three_afternoons().present)

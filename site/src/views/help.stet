@@ -28,6 +28,10 @@ pub view Help(on.close) {
         " A relative can catch her at up to {words.whole_speed(to_kmh(catching_speed))}. The hedge is soft at any speed."
       </li>
       <li><b>"Two safe rides in a row"</b>" move the goal farther away."</li>
+      <li>
+        <b>"Try another park"</b>
+        " with a new afternoon. The Album keeps the earlier ones, and marks each park's best."
+      </li>
     </ul>
     <shortcuts.Sheet commands={keys.commands}/>
     <footer class="row">

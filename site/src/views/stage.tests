@@ -9,7 +9,7 @@ import ../scene/camera { on_ground }
 import ../scene/cast
 import ../scene/figure { Figure }
 import ../scene/playback { Playback }
-import ../steps { begin_in, open_park, screens, set_push, store_afternoon, take_ride }
+import ../steps { begin_in, go_on_with, open_park, screens, set_push, store_afternoon, take_ride }
 import ../words
 
 with test_tabs
@@ -387,4 +387,21 @@ test "each park has its own colors, and the Valley's sandpits are painted where 
     sand = color_of(tab, camera, vec2(x, 8.8), park: :valley)
     expect sand == TestColor { r: 243, g: 214, b: 140, a: 255 }
   }
+}
+
+test "an afternoon comes back with its own tracks, and no other's" {
+  set_time_limit(120s)
+  tab = open_park()
+  falls = [-30.0, 30.0, 15.0].map(heading => Ride(:hillside, Push { heading, speed: 7.0 }, grandma))
+  for rides in [falls[..2], falls[2..]] {
+    begin_in(tab, "The Hillside")
+    for ride in rides { take_ride(tab, ride.push) }
+  }
+
+  go_on_with(tab, 1)
+  wait(4s)
+  camera = shots.aiming(grandma)
+  expect falls.map(
+    ride => color_of(tab, camera, ride.end().front(), park: :hillside) == toppled_red
+  ) == [true, true, false]
 }
