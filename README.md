@@ -5,7 +5,10 @@ speed lasts. Six relatives wait in turn, from 15 to 88 meters away, each with a 
 
 Choose a heading, a speed and a lean, and press **Let go**. You can also drag on the park to aim,
 or use the arrows, A, D and Space. **From above** shows the afternoon's tire tracks, and the
-**Diary** lists every ride and can play one again. The afternoon is kept in your browser.
+**Diary** lists every ride and can play one again.
+
+A **New afternoon** can be on the Green, on the Hillside or in the Valley. The **Album** keeps every
+afternoon in your browser, to go on with or remove, and marks each park's best.
 
     stet run --watch    # serves the page, and prints its address
     stet test           # needs Node 22.15 or later, and Chromium
@@ -76,13 +79,21 @@ Decided here, where the brief is silent:
 - Changing afternoons in any tab ends the ride that another is showing, and sets its controls too.
 - She's down once she leans 0.6 radians, the front wheel turns 1.1, or she slows to 0.3 m/s.
 - Only the pushes of a saved afternoon are believed. Their goals, endings and lengths are found by
-  riding them again. A save that can't be read, or has a push beyond the controls, is set aside.
+  riding them again. One that has a push beyond the controls counts as unreadable.
+- So the Album says "Counting…" of an afternoon until it's been ridden again, and a park's best is
+  neither marked nor reported until all of that park's have been.
+- A tab that's open when an afternoon's save is spoiled keeps its own copy, says nothing, and saves
+  that copy at the next ride. The spoiled text is still set aside.
+- A yes removes only the rides that the player was asked about. If another tab has meanwhile ridden
+  in that afternoon, or made it the present one, it stays in the Album.
+- Going on with the present afternoon only closes the Album.
 - Any click or tap during a ride counts as moving the focus, even one on **Skip to the end**.
 - A notice about saving can't be dismissed. There's also one if the sound's switch can't be saved.
 
 ## Limits
 
-- Rides needn't outlast a killed browser, which can lose the last minute's.
+- Rides needn't outlast a killed browser, which can lose the last minute's. A browser has no lock on
+  its storage, so of two rides in one afternoon that start within milliseconds, one may be lost.
 - If one tab's save fails and another tab then saves, the two have parted, and aren't merged. The
   first goes on with its own rides, and says that they couldn't be saved, even once there's room.
   Reloading it drops them for the other's. That's only so for the afternoon that both rode in: the
@@ -99,20 +110,21 @@ likeness. The run-up, the people and the coming to rest are animation.
 ## What's proved
 
 - A ride starts as it was pushed, and each moment follows from the one before by one function of
-  the bicycle and the park. Two rides from one push go the same way while they both last, whatever
-  their goals. Turning a push into meters and radians is only tested, and so is that this function
-  behaves like a bicycle. The compiler keeps it from calling a goal's functions, though not from
-  using the same numbers.
+  the bicycle and the park. Two rides from one push in one park go the same way while they both
+  last, whatever their goals. Turning a push into meters and radians is only tested, and so are each
+  park's ground and that this function behaves like a bicycle. The compiler keeps it from calling a
+  goal's functions, though not from using the same numbers.
 - A ride ends at the first moment that she's down, in the hedge, or in reach and slow enough, and
   gets the matching outcome. One still going after 90 seconds counts as toppled.
 - Those are decided by exactly these limits: the three for "down" above, 1.2 m and 14 km/h for a
   catch, and half a meter from the hedge's 4.4 m middle line. Where the relative, the hedge and the
   front wheel are is only tested.
 - Letting go adds one entry to the afternoon, with that ride's outcome. None of the afternoon's
-  methods changes an earlier one. The three counts add up to the number of rides.
-- Every entry has the ending and the length of its replay, and the goal that the earlier ones
-  earned, whatever the save said. Reading a save keeps all of its pushes, and in an unchanged park
-  gives back just the afternoon that was saved. The trip through JSON and storage is only tested.
+  methods changes an earlier one, or its park. The three counts add up to the number of rides.
+- Every entry has the ending and the length of its replay in the afternoon's park, and the goal that
+  the earlier ones earned, whatever the save said. Reading a save keeps all of its pushes, and in an
+  unchanged park gives back just the afternoon that was saved. The trip through JSON and storage is
+  only tested, and so is that the page hands each afternoon its own park and rides.
 - The goal starts at the nearest relative. It moves away just when a ride and the one before it
   were both safe and to the same relative, unless that's the last. As she rides it never comes
   nearer or skips anyone. It changes sides after each safe ride, and a fall leaves it where it was.
@@ -121,25 +133,37 @@ likeness. The run-up, the people and the coming to rest are animation.
   only at the last. Before that, the goal moves away just when a safe ride follows a streak of one.
 - She has learned at the first two safe rides in a row to the last relative, and later rides don't
   change that. Each goal behind her took two safe rides, and learning took at least twelve.
-- The page calls `start_over` only after a yes in the dialog. Only that, letting go and the sound's
-  switch save anything, and starting a replay doesn't. What they save is only tested. These rest on
-  Stet's experimental model of a page.
+- Of the afternoons that it's given, the one that's picked as a park's best is one in which she
+  learned there, and no other beats it on rides, then catches, then when it was begun. One is picked
+  whenever there is one, once the park's afternoons have all been counted.
+- A saved afternoon is written over only by one that begins with all of its pushes, or once its text
+  has been set aside. Setting a text aside never writes over anything.
+- A saved ride is erased only after a yes in a dialog, or along with a text that's been set aside.
+  A removal erases no pushes but those that it's given. That these are the ones that the player was
+  asked about, and that the present afternoon is refused, is only tested.
+- Only letting go, changing afternoons, removing one, setting one aside and the sound's switch save
+  anything, and starting a replay doesn't. This and the yes rest on Stet's experimental model of a
+  page.
 
 ## What's only tested
 
 - The model's matrices and range of stable speeds, against the paper's benchmark bicycle.
 - That the wheel steers into a fall, slow bicycles wobble, slopes restore speed and grass drains it.
-- That every relative can be reached on both sides, and that sampled rides end within a minute and
-  short of the trees.
+- That in each park every relative can be reached on both sides, and sampled rides end within a
+  minute and keep clear of the trees.
 - That an afternoon which the first version saved still rides to the same goals, endings and lengths.
-  That's what stops a later version from changing a saved ride, and it covers only those 18.
+  That's what stops a later version from changing a saved ride. It covers only those 18, and some 15
+  rides each on the Hillside and in the Valley, whose lengths are checked to a tenth of a meter.
+- That whatever two tabs do, with full storage and spoiled saves, nothing stored is lost unasked,
+  and that a tab with no notice has after each ride just what a reload would show.
+- The Album: its order, counts and marks, what it hides during a ride, and going on and removing.
 - That the page's afternoon has the pushes that are saved, that it shows no other rides and reports
   no stale goal, and that the family gathers just when the page says that she can ride. These are
   tested after every event of every page test.
 - That what's said of a miss is true of her track, that the camera follows her smoothly, and that
   no panel hides the goal while the player is aiming.
-- That no panel covers her after a ride, for 60 rides on ten screens from 320 by 568 to 1280 by 800,
-  and that none covers anyone on the first screen.
+- That no panel covers her after a ride, for 60 rides in each park on ten screens from 320 by 568 to
+  1280 by 800, and that none covers anyone on the first screen.
 - That a held key doesn't dismiss a report, and a double press out of a dialog doesn't aim her.
 - That a slider gets the focus back after a ride, and doesn't take it from anything else.
 - That there's a notice after just the rides that aren't stored, and that it covers nothing.
@@ -154,11 +178,20 @@ A push's range is checked at run time, as it's chosen or read from a save.
 The sound's switch is tested, but nobody has listened to its notes. Every track is repainted in
 each frame, so with 500 rides a frame takes half as long again on a browser with no GPU. Riding a
 save again adds up to about 2 ms a ride to opening the page, or a second for 500 of the longest.
+That's only for the present afternoon, and going on with another takes as long. Timed by hand, 50
+others of 40 long rides added under 0.05 s to opening the page. Their Album opened at once, never
+held the page for 0.1 s, and took 3.6 s to count its first 25 rows.
 
 ## The code
 
-In site/src, rules/ has the bicycle, the park and the afternoon, with their claims. scene/ works
-out what to draw, paint/ puts it on the canvas, views/ has the markup, and game.stet has the state.
+In site/src, rules/ has the bicycle, the parks, the afternoon and the Album, with their claims.
+scene/ works out what to draw, paint/ puts it on the canvas, views/ has the markup, game.stet has
+the state, and shelf.stet saves it.
+
+Each afternoon is stored under `afternoon/PARK/BEGUN`, but for the first, which is under `afternoon`
+as it always was. `afternoon.present` names the present one, and a text that's set aside has
+`.unread` added to its key. A slot would have put every afternoon in one text, for one bad byte to
+spoil. `storage.records` loads after the page has opened, and lets the later of two tabs' saves win.
 
 The page uses Stet's look, icons, dialog, shortcuts and data table. It leaves out extra/zoomable,
 since the camera frames the park by itself and a drag is for aiming. It leaves out toasts, since a
