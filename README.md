@@ -53,7 +53,7 @@ From the owner, on the parks and the Album:
 - Each park has its own colors and trees, and slopes that show in both views. Trees stand clear of
   the rides. The goal's panel names the park.
 - A new afternoon can be begun in any park at any time, with Grandma and the opening push, and
-  clears nothing. A first visit is on the Green, and so is an afternoon from before there were parks.
+  clears nothing. A first visit is on the Green, as is an afternoon from before there were parks.
 - The Album lists every afternoon that has a ride, the latest begun first, and marks the present
   one. It doesn't give away the end of a ride that's being shown.
 - An afternoon comes back with its own goal, streak, tracks, Diary and last push. Changing

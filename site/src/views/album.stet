@@ -101,34 +101,19 @@ view Cell(leaf: Leaf, number: Int, field: Str, on.go_on, on.remove) {
       <span class="muted">"Counting…"</span>
     }
     "progress" => if leaf.afternoon is some(afternoon) { {words.progress(afternoon)} }
-    else => <Buttons
-      number={number}
-      can_remove={leaf.id != game.shelf.present}
-      on.go_on={on.go_on()}
-      on.remove={on.remove()}
-    />
-  }
-}
-
-// The second half of a double click, on the Album's button or on an answer, may land on one of
-// these.
-view Buttons(number: Int, can_remove: Bool, on.go_on, on.remove) {
-  <div class="choices">
-    <button
-      class="small"
-      aria-label="Go on with afternoon {number}"
-      on.click={if event.click_count <= 1 { on.go_on() }}
-    >
-      "Go on"
-    </button>
-    if can_remove {
-      <button
-        class="icon ghost small"
-        aria-label="Remove afternoon {number}"
-        on.click={if event.click_count <= 1 { on.remove() }}
-      >
-        <Icon name={icons.trash}/>
+    else => <div class="choices">
+      <button class="small" aria-label="Go on with afternoon {number}" on.click={on.go_on()}>
+        "Go on"
       </button>
-    }
-  </div>
+      if leaf.id != game.shelf.present {
+        <button
+          class="icon ghost small"
+          aria-label="Remove afternoon {number}"
+          on.click={on.remove()}
+        >
+          <Icon name={icons.trash}/>
+        </button>
+      }
+    </div>
+  }
 }

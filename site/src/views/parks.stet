@@ -18,13 +18,12 @@ pub view NewAfternoon(on.begin) {
     <dialog.Dialog class="parks" aria-label="Choose a park" on.close={@is_choosing = false}>
       <h2>"Where shall she ride?"</h2>
       <p class="muted">"She begins again with Grandma. Her other afternoons stay in the Album."</p>
-      // The second half of a double click on the button above would choose whichever is under it.
       for park in Park.all {
         <button
           class="plain {park.name}"
           aria-label={words.park_title(park)}
           aria-describedby="about-{park.name}"
-          on.click={if event.click_count <= 1 { begin(park) }}
+          on.click={begin(park)}
         >
           <b class="park">{words.park_title(park)}</b>
           <span id="about-{park.name}">{words.about(park)}</span>
