@@ -60,17 +60,29 @@ From the owner, on the parks and the Album:
   afternoons ends a ride that's being shown, which stays recorded. One with no rides is dropped.
 - Any afternoon but the present one can be removed, after a yes.
 - A park's best afternoon is the one in which she learned in the fewest rides, then with the most
-  catches among those rides, then the earliest begun. The Album marks it, and the report says so
-  when she learns.
+  catches among those rides, then the earliest begun. The Album marks it, and says that catches
+  break a tie. When she learns in it, the report says that it's the best.
 - A reload opens the present afternoon. Tabs share it, and the Album.
 - Fifty other afternoons of 40 rides add at most half a second to opening the page, and opening
   their Album doesn't freeze it.
 
+From the owner, on catching:
+
+- Aunt Rosa and Uncle Ben can hold a bicycle that's doing up to 18 km/h, and the others up to 14.
+  She's caught at the first moment that she's up, within 1.2 m and no faster than that. Nobody
+  catches her from farther away, or above their own limit, and a faster bicycle is dodged.
+- The limit that the page shows or states for a ride is the one that decided it. That goes for the
+  gauge's "too fast to catch", whose labels don't overlap, and for a report that she was too fast.
+- **How it works** gives both limits, and says who has the higher one.
+- Tufts of long grass show as far as she can ride.
+
 Decided here, where the brief is silent:
 
 - Caught and cushioned are both safe. A safe ride counts toward one goal only.
-- A relative catches her within 1.2 m, at up to 14 km/h, and dodges a faster bicycle. The hedge
-  takes any speed. Only the present goal's relative and hedge are in the park.
+- The hedge takes any speed. Only the present goal's relative and hedge are in the park.
+- A saved ride never changes, so one from before Aunt Rosa and Uncle Ben could hold 18 km/h keeps
+  the limit of 14, and its replay's gauge and report say 14. A new ride has the new limits, even in
+  an old afternoon. So each ride is saved with the edition of the rules that it was let go under.
 - The same push always makes the same ride. So the goal changes sides after each safe ride, at the
   same distance, and stays put after a fall.
 - A ride is recorded as it starts, so a reload can't undo a fall. A replay isn't recorded.
@@ -78,8 +90,9 @@ Decided here, where the brief is silent:
 - A fall is said to have passed a relative only if she got as far from the start as they are.
 - Changing afternoons in any tab ends the ride that another is showing, and sets its controls too.
 - She's down once she leans 0.6 radians, the front wheel turns 1.1, or she slows to 0.3 m/s.
-- Only the pushes of a saved afternoon are believed. Their goals, endings and lengths are found by
-  riding them again. One that has a push beyond the controls counts as unreadable.
+- Only the pushes of a saved afternoon, and their editions, are believed. Their goals, endings and
+  lengths are found by riding them again. One that has a push beyond the controls, or an unknown
+  edition, counts as unreadable.
 - So the Album says "Counting…" of an afternoon until it's been ridden again, and a park's best is
   neither marked nor reported until all of that park's have been.
 - A tab that's open when an afternoon's save is spoiled keeps its own copy, says nothing, and saves
