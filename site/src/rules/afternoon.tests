@@ -1,4 +1,4 @@
-import ./samples { catching, feeble, saved_afternoon }
+import ./samples { catching, feeble, saved_afternoon, saved_hillside }
 
 // Plays a ride for each letter, where c is caught and t is toppled.
 fn played(letters: Str) -> Afternoon {
@@ -58,9 +58,9 @@ test "the goal agrees with a plain counter" (rides: [Bool; 20]) {
 // If this fails, the park, the bicycle or a goal has changed. Players' saved rides would then end
 // differently when they're read, which can set their goal back.
 test "the pushes of an old afternoon still make the rides that were saved" {
-  var again = Afternoon(:green)
-  for entry in json.decode<Saved>(saved_afternoon).rides { _ = again.let_go(entry.push) }
-  expect json.encode(again.saved()) == saved_afternoon.replace("\n", "")
+  (park, text) = each((Park.green, saved_afternoon), (Park.hillside, saved_hillside))
+  again = json.decode<Saved>(text).ridden_again(Afternoon(park))
+  expect json.encode(again.saved()) == text.replace("\n", "")
 }
 
 test "a saved afternoon reads back as it was" (pushes: [Push; 3]) {

@@ -92,3 +92,8 @@ pub fn all_but_last(afternoon: Afternoon) -> Afternoon {
 // This is as the page's first version saved it. It has every goal, every ending and every patch of
 // sand or long grass, and she learns on its last ride, the 18th.
 pub const saved_afternoon: Str = embed "saved_afternoon.json"
+
+// This is an afternoon on the Hillside, saved when nobody could hold more than 14 km/h. Ride 5 was
+// too fast for Aunt Rosa and ride 9 for Uncle Ben, though both were under 18. It ends with one safe
+// ride to Ben, who has crossed to the right.
+pub const saved_hillside: Str = embed "saved_hillside.json"
