@@ -26,8 +26,8 @@ var record = @shelf.saved(@shelf.present).ridden_again(Afternoon(@shelf.present.
 
 tested claim @record.park == @shelf.present.park
 
-tested claim @record.rides.map(ride => ride.push)
-  == @shelf.saved(@shelf.present).rides.map(ride => ride.push)
+tested claim @record.rides.map(ride => (ride.push, ride.edition))
+  == @shelf.saved(@shelf.present).rides.map(ride => (ride.push, ride.edition))
 
 // The other afternoons, as far as they've been ridden again. That's put off until they're wanted.
 var others = Map<Id, Afternoon>()
@@ -63,7 +63,10 @@ tested claim @record.rides.starts_with(@afternoon.rides)
 
 tested claim if @playing is some(shown) {
   shown.ride.park == @record.park
-    and @record.rides.any(ride => ride.push == shown.ride.push and ride.goal == shown.ride.goal)
+    and @record.rides.any(
+      ride => (ride.push, ride.goal, ride.edition)
+        == (shown.ride.push, shown.ride.goal, shown.ride.edition)
+    )
 }
 
 tested claim if @playing is not none and Relative.all.any(one => @postscript.contains(one.title)) {

@@ -2,7 +2,7 @@
 // spoiling one can't touch another, and one more key names the present afternoon. An afternoon
 // with no rides has nothing else to save, so it's gone once it's no longer the present one.
 import json
-import ./rules/afternoon { Saved }
+import ./rules/afternoon { Saved, start_alike }
 import ./rules/album { Id }
 import ./rules/park { Park }
 
@@ -214,7 +214,7 @@ fn erase(key: Str, seen: Saved) -> Erasure {
 spec fn has_pushes(saved: Saved, text: Str) -> Bool {
   json.try_decode<Saved>(text) is some(there)
     and there.rides.size <= saved.rides.size
-    and every i in 0..there.rides.size { identical(there.rides[i].push, saved.rides[i].push) }
+    and every i in 0..there.rides.size { start_alike(there.rides[i], saved.rides[i]) }
 }
 
 // A text may go if `saved` has all of its rides, or if it can't be read and has been set aside.

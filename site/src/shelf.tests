@@ -79,6 +79,19 @@ test "a tab that has parted neither saves over the other's rides nor removes the
   }
 }
 
+test "a ride from an older version's tab isn't saved over by the same push under the new limits" {
+  var storage = FakeStorage(), shelf = Shelf {}, older = Afternoon(:green)
+  storage.is_full = true
+  with Storage = edit storage { ride(edit shelf, 1) }
+  storage.is_full = false
+  with Storage = edit storage {
+    _ = older.let_go(Push { heading: 1.0, speed: 6.0 }, edition: :original)
+    put("afternoon", json.encode(older.saved()))
+    ride(edit shelf, 2)
+    expect shelf.has_failed and Shelf().saved(album.first) == older.saved()
+  }
+}
+
 test "an afternoon isn't removed if it's the present one, or has been ridden in since it was seen"
     with Storage = FakeStorage() {
   var one = three_afternoons(), other = Shelf()

@@ -1,7 +1,6 @@
 // What the page says about a push and a ride.
 import ./rules/afternoon { Afternoon }
 import ./rules/bicycle { Bicycle }
-import ./rules/goal { catching_speed }
 import ./rules/park { Park, along }
 import ./rules/push { to_kmh }
 import ./rules/ride { Ride }
@@ -72,7 +71,8 @@ fn why_not_caught(ride: Ride) -> Text {
   }
 
   if ride.goal.is_in_reach(nearest) {
-    return "She was too fast for {name}, who can hold up to {whole_speed(to_kmh(catching_speed))}."
+    limit = whole_speed(to_kmh(ride.catching_speed()))
+    return "She was too fast for {name}, who can hold up to {limit}."
   }
 
   offset = nearest.front() - place

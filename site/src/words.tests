@@ -1,5 +1,5 @@
 import vectors { vec2 }
-import ./rules/goal { Goal }
+import ./rules/goal { Edition, Goal }
 import ./rules/push { Push }
 import ./rules/samples { any_push }
 
@@ -49,8 +49,14 @@ test "a fall after two meters isn't said to have passed someone who's 88 meters 
     == "She hopped clear after 2.1\u{a0}m. She ran out of speed 87.5\u{a0}m from Big sister Mia."
 }
 
-test "whatever is said of a miss is true of her track" (aim: u8, pace: u8, tilt: u8, goal: Goal) {
-  ride = Ride(each(Park.all), any_push(aim, pace, tilt), goal)
+test "whatever is said of a miss is true of her track" (
+  aim: u8,
+  pace: u8,
+  tilt: u8,
+  goal: Goal,
+  edition: Edition,
+) {
+  ride = Ride(each(Park.all), any_push(aim, pace, tilt), goal, edition: edition)
   if ride.outcome == :caught { return }
   (said, name, place) = (why_not_caught(ride), goal.relative.title, goal.place())
 
@@ -63,9 +69,10 @@ test "whatever is said of a miss is true of her track" (aim: u8, pace: u8, tilt:
     gap = track.map(front => (front - place).length()).min() else panic("a ride has a moment")
     expect said == "She passed {distance(gap)} to the {hand} of {name}."
   } else if said.starts_with("She was too fast") {
-    expect ride.moments.any(
-      moment => (moment.front() - place).length() <= 1.2 and moment.speed > 14.0 / 3.6
-    )
+    kmh = if edition != :original and goal.relative is :aunt | :uncle { 18 } else { 14 }
+    in_reach = ride.moments.filter(moment => (moment.front() - place).length() <= 1.2)
+    expect not in_reach.is_empty() and in_reach.all(moment => moment.speed > F64(kmh) / 3.6)
+    expect said == "She was too fast for {name}, who can hold up to {kmh}\u{a0}km/h."
   } else {
     expect ride.outcome == :toppled
     expect said

@@ -1,14 +1,30 @@
 // The record of an afternoon. Only its park and its rides are kept. Where the goal stands and how
 // the family is doing are both read from them, so they can't disagree.
 import json { Json }
-import ./goal { Goal, Outcome, Relative }
+import ./goal { Edition, Goal, Outcome, Relative, latest_edition }
 import ./park { Park }
 import ./push { Push }
 import ./ride { Ride }
 
-pub data Entry { push: Push, goal: Goal, outcome: Outcome, meters: F64 }
+// A ride that was saved before there were editions names none.
+pub data Entry {
+  push: Push,
+  goal: Goal,
+  outcome: Outcome,
+  meters: F64,
+  edition: Edition = :original,
+}
 
-pub fn Entry.replay(self, park: Park) -> Ride { Ride(park, @push, @goal) }
+pub fn Entry.replay(self, park: Park) -> Ride {
+  claim result.edition == @edition
+
+  Ride(park, @push, @goal, edition: @edition)
+}
+
+// Whether two rides were let go alike: with the same push, and under the same rules.
+pub spec fn start_alike(one: Entry, other: Entry) -> Bool {
+  identical(one.push, other.push) and one.edition == other.edition
+}
 
 pub type Afternoon { pub readonly park: Park, pub readonly rides: List<Entry> }
   // Each ride aimed for the goal that those before it had earned.
@@ -29,7 +45,7 @@ pub type Afternoon { pub readonly park: Park, pub readonly rides: List<Entry> }
 // has changed.
 pub data Saved { rides: List<Entry> }
 
-pub Entry is Json
+pub Entry is Json { omits_defaults = true }
 pub Saved is Json { is_saved = true }
 
 pub fn Afternoon.saved(self) -> Saved {
@@ -38,37 +54,40 @@ pub fn Afternoon.saved(self) -> Saved {
   Saved { rides: @rides }
 }
 
-// Only the saved pushes are believed, and the rest is found by riding them again. That takes time,
-// so this goes on from what's already `known` of the afternoon, if it began the same way.
+// Only the saved pushes and their editions are believed, and the rest is found by riding them
+// again. That takes time, so this goes on from what's already `known` of the afternoon, if it began
+// the same way.
 pub fn Saved.ridden_again(self, take known: Afternoon) -> Afternoon {
   spec park = (old known).park
   claim result.park == park
 
-  // No push is lost, added or changed.
+  // No push is lost, added, changed or put under other rules.
   claim result.rides.size == @rides.size
-  claim every i in 0..@rides.size { identical(result.rides[i].push, @rides[i].push) }
+  claim every i in 0..@rides.size { start_alike(result.rides[i], @rides[i]) }
 
   var afternoon = if @goes_on_from(known.saved()) { known } else { Afternoon(known.park) }
   for i in afternoon.rides.size..@rides.size {
     // The prover can find these by itself, but it takes much longer.
     invariant afternoon.park == park and afternoon.rides.size == i
-    invariant every done in 0..i { identical(afternoon.rides[done].push, @rides[done].push) }
+    invariant every done in 0..i { start_alike(afternoon.rides[done], @rides[done]) }
 
-    _ = afternoon.let_go(@rides[i].push)
+    _ = afternoon.let_go(@rides[i].push, edition: @rides[i].edition)
   }
 
   afternoon
 }
 
-// Whether this begins with all of the other's pushes.
+// Whether this begins with all of the other's pushes, each under the same edition.
 pub fn Saved.goes_on_from(self, other: Saved) -> Bool {
   claim result
     == (other.rides.size <= @rides.size
-      and every i in 0..other.rides.size { identical(other.rides[i].push, @rides[i].push) })
+      and every i in 0..other.rides.size { start_alike(other.rides[i], @rides[i]) })
 
   if other.rides.size > @rides.size { return false }
   for i, entry in other.rides {
-    if not entry.push.is_exactly(@rides[i].push) { return false }
+    if not entry.push.is_exactly(@rides[i].push) or entry.edition != @rides[i].edition {
+      return false
+    }
   }
 
   true
@@ -84,11 +103,11 @@ pub proof fn comes_back_unchanged(afternoon: Afternoon, known: Afternoon) {
   pushes_decide(found, afternoon, afternoon.rides.size)
 }
 
-// An afternoon follows from its park and its pushes.
+// An afternoon follows from its park, its pushes and their editions.
 proof fn pushes_decide(one: Afternoon, other: Afternoon, count: Int) {
   require one.park == other.park
   require 0 <= count <= min(one.rides.size, other.rides.size)
-  require every i in 0..count { identical(one.rides[i].push, other.rides[i].push) }
+  require every i in 0..count { start_alike(one.rides[i], other.rides[i]) }
   claim identical(one.rides[..count], other.rides[..count])
 
   if count > 0 { pushes_decide(one, other, count - 1) }
@@ -102,15 +121,16 @@ pub fn Afternoon.new(park: Park) -> Afternoon {
   Afternoon { park, rides: [] }
 }
 
-// Rides to the present goal, and records how that went.
-pub fn Afternoon.let_go(edit self, push: Push) -> Ride {
+// Rides to the present goal, and records how that went. Only a saved ride has an older edition.
+pub fn Afternoon.let_go(edit self, push: Push, edition: Edition = latest_edition) -> Ride {
   claim result.park == @park and identical(result.push, push) and result.goal == old @goal()
+  claim result.edition == edition
 
   // The ride is recorded once, under its own outcome, and the earlier ones are left alone.
   spec before = old @rides
   claim @rides.size == before.size + 1 and identical(@rides[..before.size], before[..])
   claim @rides[before.size].outcome == result.outcome
-  claim identical(@rides[before.size].push, push)
+  claim identical(@rides[before.size].push, push) and @rides[before.size].edition == edition
   claim every outcome: Outcome {
     @count(outcome) == (old self).count(outcome) + (if outcome == result.outcome { 1 } else { 0 })
   }
@@ -144,8 +164,15 @@ pub fn Afternoon.let_go(edit self, push: Push) -> Ride {
     none => if @streak() == 2 { some(@rides.size) } else { none }
   }
 
-  ride = Ride(@park, push, @goal())
-  @rides.push(Entry { push, goal: ride.goal, outcome: ride.outcome, meters: ride.meters() })
+  ride = Ride(@park, push, @goal(), edition: edition)
+  @rides.push(Entry {
+    push,
+    goal: ride.goal,
+    outcome: ride.outcome,
+    meters: ride.meters(),
+    edition,
+  })
+
   ride
 }
 

@@ -1,4 +1,5 @@
-import ./samples { catching, feeble, saved_afternoon, saved_hillside }
+import ./push { to_kmh }
+import ./samples { after_catches, catching, feeble, saved_afternoon, saved_hillside }
 
 // Plays a ride for each letter, where c is caught and t is toppled.
 fn played(letters: Str) -> Afternoon {
@@ -79,7 +80,7 @@ test "a saved ride's goal, ending and length are put right, wherever it is" (wro
   honest = played("tcct")
   var saved = honest.saved()
   edit entry = saved.rides[each(0..4)]
-  entry = Entry { ..wrong, push: entry.push, meters: 999.0 }
+  entry = Entry { ..wrong, push: entry.push, edition: entry.edition, meters: 999.0 }
   expect saved.ridden_again(Afternoon(:green)).rides == honest.rides
 }
 
@@ -105,7 +106,11 @@ test "twelve catches teach her in each new park, and each is as long as it has a
   )
 
   var afternoon = Afternoon(park)
-  for _ in 0..12 { _ = afternoon.let_go(catching(afternoon.goal(), park: park)) }
+  edition = each(Edition.all)
+  for _ in 0..12 {
+    _ = afternoon.let_go(catching(afternoon.goal(), park: park), edition: edition)
+  }
+
   expect afternoon.count(:caught) == 12 and afternoon.rides_to_learn() == 12
   expect afternoon.rides.map(ride => ride.meters.to_fixed(1)).join(" ") == lengths
   expect afternoon.saved().ridden_again(Afternoon(park)) == afternoon
@@ -123,4 +128,55 @@ test "the same two pushes make different rides in each park" {
   _ = afternoon.let_go(Push { heading: 22.0, speed: 14.0 })
   expect afternoon.rides.map(ride => "{ride.outcome.name} {ride.meters.to_fixed(1)}").join(", ")
     == endings
+}
+
+fn speeds_in_reach(ride: Ride) -> List<F64> {
+  ride.moments.filter(moment => ride.goal.is_in_reach(moment)).map(moment => to_kmh(moment.speed))
+}
+
+test "Aunt Rosa catches her as soon as she slows to 18 km/h, and not if she stays just over it" {
+  var afternoon = after_catches(:hillside, 4)
+  slowing = afternoon.let_go(Push { heading: -14.0, speed: 20.0 })
+  expect speeds_in_reach(slowing)[0].to_fixed(2) == "18.03"
+  expect slowing.outcome == :caught and slowing.meters().to_fixed(1) == "34.7"
+  expect to_kmh(slowing.end().speed).to_fixed(1) == "18.0"
+
+  fast = afternoon.let_go(Push { heading: 6.0, speed: 14.0 })
+  expect speeds_in_reach(fast).min()?.to_fixed(2) == "18.08"
+  expect fast.outcome == :cushioned and fast.meters().to_fixed(1) == "38.4"
+}
+
+test "Uncle Ben dodges 18.2 km/h, and his catch at 17.6 counts like any other" {
+  var afternoon = after_catches(:valley, 9)
+  fast = afternoon.let_go(Push { heading: 16.0, speed: 19.0 })
+  expect speeds_in_reach(fast)[0].to_fixed(1) == "18.2"
+  expect fast.outcome == :toppled and fast.meters().to_fixed(1) == "110.2"
+  expect afternoon.streak() == 0
+
+  held = afternoon.let_go(Push { heading: 16.0, speed: 18.0 })
+  expect held.outcome == :caught and held.meters().to_fixed(1) == "63.2"
+  expect to_kmh(held.end().speed).to_fixed(1) == "17.6"
+  expect afternoon.streak() == 1
+}
+
+test "a new ride in an old afternoon has the higher limit, and is saved so beside the old ones" {
+  var afternoon = json.decode<Saved>(saved_hillside).ridden_again(Afternoon(:hillside))
+  expect afternoon.let_go(Push { heading: -1.0, speed: 16.0 }).outcome == :caught
+  text = json.encode(afternoon.saved())
+  expect text.starts_with(saved_hillside.replace("\n", "").replace("]}", ","))
+  expect text.ends_with(`,"edition":"strong_arms"}]}`)
+  expect json.decode<Saved>(text).ridden_again(Afternoon(:hillside)) == afternoon
+  expect json.try_decode<Saved>(text.replace("strong_arms", "long_arms")) is none
+}
+
+test "what's known of the same pushes under another edition isn't taken for the save" {
+  both = Edition.all.map(edition => {
+    var afternoon = after_catches(:green, 4)
+    _ = afternoon.let_go(Push { heading: -12.0, speed: 20.0 }, edition: edition)
+    afternoon
+  })
+
+  expect both.map(afternoon => afternoon.rides[4].outcome) == [:cushioned, :caught]
+  (saved, known) = (each(both), each(both))
+  expect saved.saved().ridden_again(known) == saved
 }

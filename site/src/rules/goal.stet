@@ -25,10 +25,17 @@ pub table Outcome | label: Str  | is_safe: Bool {
   toppled         | "Toppled"   | false
 }
 
+// The rules that a ride is let go under. A saved ride never changes, so a new rule needs a new
+// edition, and the old ones stay as they are.
+pub type Edition = original | strong_arms
+
+pub const latest_edition = Edition.strong_arms
+
 pub Relative is Json
 pub Side is Json
 pub Goal is Json
 pub Outcome is Json
+pub Edition is Json
 
 // The diary's table sorts by these.
 pub Relative is fields.Fields
@@ -38,7 +45,19 @@ pub const reach = 1.2
 
 // A relative can hold a bicycle that's doing up to this many meters a second, and dodges a faster
 // one. A hedge takes any speed.
-pub const catching_speed = 14.0 / 3.6
+pub table catching_speed(relative: Relative, edition: Edition) -> F64 {
+  :aunt or :uncle | :strong_arms => 18.0 / 3.6
+  _               | _            => 14.0 / 3.6
+}
+
+// The same limits, written out again for the claims.
+pub spec fn can_hold(relative: Relative, edition: Edition, speed: F64) -> Bool {
+  if edition != :original and (relative == :aunt or relative == :uncle) {
+    speed <= 18.0 / 3.6
+  } else {
+    speed <= 14.0 / 3.6
+  }
+}
 
 // A hedge runs across the park, and has round ends.
 pub const hedge_half_length = 2.2
@@ -58,18 +77,21 @@ pub fn Goal.hedge(self) -> Point {
 
 // How a ride ends if the bicycle has come to this, or none if it rolls on. Here and below, a claim
 // writes its limits out, so that a slip in a constant doesn't change the claim with it.
-pub fn Goal.ending(self, bicycle: Bicycle) -> Outcome? {
+pub fn Goal.ending(self, bicycle: Bicycle, edition: Edition) -> Outcome? {
   // A bicycle that's down is never called safe, and one that's up is never called toppled.
   claim (result == some(Outcome.toppled)) == not bicycle.is_up()
   claim (result == some(Outcome.caught))
-    == (bicycle.is_up() and @is_in_reach(bicycle) and bicycle.speed <= 14.0 / 3.6)
+    == (bicycle.is_up() and @is_in_reach(bicycle) and can_hold(@relative, edition, bicycle.speed))
   claim if result == some(Outcome.cushioned) { @is_in_hedge(bicycle) }
 
   // She never rolls on through the hedge.
   claim if @is_in_hedge(bicycle) { result is not none }
 
   if not bicycle.is_up() { return :toppled }
-  if @is_in_reach(bicycle) and bicycle.speed <= catching_speed { return :caught }
+  if @is_in_reach(bicycle) and bicycle.speed <= catching_speed(@relative, edition) {
+    return :caught
+  }
+
   if @is_in_hedge(bicycle) { return :cushioned }
   none
 }

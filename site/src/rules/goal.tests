@@ -39,39 +39,47 @@ test "every relative stands as far off as the table says" {
 
 test "a relative catches a bicycle that's near, gentle and still up" {
   here = grandma.place()
-  expect grandma.ending(arriving(here + vec2(1.1, 0.0), 3.8)) == some(Outcome.caught)
-  expect grandma.ending(arriving(here + vec2(1.3, 0.0), 3.8)) is none
-  expect grandma.ending(arriving(here, 4.0)) is none
-  expect grandma.ending(arriving(here, 2.0, lean: 0.7)) == some(Outcome.toppled)
+  expect grandma.ending(arriving(here + vec2(1.1, 0.0), 3.8), latest_edition)
+    == some(Outcome.caught)
+  expect grandma.ending(arriving(here + vec2(1.3, 0.0), 3.8), latest_edition) is none
+  expect grandma.ending(arriving(here, 4.0), latest_edition) is none
+  expect grandma.ending(arriving(here, 2.0, lean: 0.7), latest_edition) == some(Outcome.toppled)
 }
 
 test "every relative reaches 1.2 meters, in every direction" {
   goal = Goal { relative: each(Relative.all), side: each(Side.all) }
   for degrees in 0..360 by 45 {
     away = park.along(F64(degrees).to_radians())
-    expect goal.ending(arriving(goal.place() + away * 1.199999, 3.0)) == some(Outcome.caught)
-    expect goal.ending(arriving(goal.place() + away * 1.200001, 3.0)) is none
+    expect goal.ending(arriving(goal.place() + away * 1.199999, 3.0), latest_edition)
+      == some(Outcome.caught)
+    expect goal.ending(arriving(goal.place() + away * 1.200001, 3.0), latest_edition) is none
   }
 }
 
-test "a relative catches her at 14 km/h, and no faster" {
-  expect grandma.ending(arriving(grandma.place(), from_kmh(14.0))) == some(Outcome.caught)
-  expect grandma.ending(arriving(grandma.place(), from_kmh(14.000001))) is none
+test "each relative catches her at their own limit and no faster, and that used to be 14 km/h" {
+  goal = Goal { relative: each(Relative.all), side: each(Side.all) }
+  (edition, limits) =
+    each((latest_edition, [14.0, 14.0, 18.0, 14.0, 18.0, 14.0]), (Edition.original, [14.0; 6]))
+
+  kmh = limits[Int(goal.relative)]
+  expect goal.ending(arriving(goal.place(), from_kmh(kmh)), edition) == some(Outcome.caught)
+  expect goal.ending(arriving(goal.place(), from_kmh(kmh + 0.000001)), edition) is none
 }
 
 test "a bicycle that's down in any way has toppled, even in Grandma's arms or the hedge" {
   here = each(grandma.place(), grandma.hedge())
   folded = Bicycle { ..arriving(here, 2.0), angles: Angles { steer: 1.1 } }
   for down in [arriving(here, 2.0, lean: 0.6), folded, arriving(here, 0.3)] {
-    expect grandma.ending(down) == some(Outcome.toppled)
+    expect grandma.ending(down, latest_edition) == some(Outcome.toppled)
   }
 }
 
 test "a hedge takes any speed, along its whole length" {
   (here, end) = (grandma.hedge(), each(-1.0, 1.0))
-  expect grandma.ending(arriving(here + vec2(2.2 * end, -0.45), 7.0)) == some(Outcome.cushioned)
-  expect grandma.ending(arriving(here + vec2(2.8 * end, 0.0), 7.0)) is none
-  expect grandma.ending(arriving(here + vec2(0.0, -0.55), 7.0)) is none
+  expect grandma.ending(arriving(here + vec2(2.2 * end, -0.45), 7.0), latest_edition)
+    == some(Outcome.cushioned)
+  expect grandma.ending(arriving(here + vec2(2.8 * end, 0.0), 7.0), latest_edition) is none
+  expect grandma.ending(arriving(here + vec2(0.0, -0.55), 7.0), latest_edition) is none
 }
 
 test "a hedge is a meter deep, and its ends are round" {
@@ -79,7 +87,8 @@ test "a hedge is a meter deep, and its ends are round" {
   center = grandma.hedge() + vec2(2.2 * end, 0.0)
   for degrees in 0..=180 by 45 {
     away = park.along(F64(degrees).to_radians() * end)
-    expect grandma.ending(arriving(center + away * 0.499999, 7.0)) == some(Outcome.cushioned)
-    expect grandma.ending(arriving(center + away * 0.500001, 7.0)) is none
+    expect grandma.ending(arriving(center + away * 0.499999, 7.0), latest_edition)
+      == some(Outcome.cushioned)
+    expect grandma.ending(arriving(center + away * 0.500001, 7.0), latest_edition) is none
   }
 }

@@ -2,7 +2,7 @@
 // page only plays it back.
 import math
 import ./bicycle { Bicycle, ticks_a_second }
-import ./goal { Goal, Outcome }
+import ./goal { Edition, Goal, Outcome, can_hold, catching_speed, latest_edition }
 import ./park { Park }
 import ./push { Push }
 
@@ -14,6 +14,7 @@ pub type Ride {
   pub readonly park: Park,
   pub readonly push: Push,
   pub readonly goal: Goal,
+  pub readonly edition: Edition,
   pub readonly moments: List<Bicycle>,
   pub readonly outcome: Outcome,
 }
@@ -22,33 +23,46 @@ pub type Ride {
   claim @moments.size >= 1 and identical(@moments[0], Bicycle.released(@push))
   claim every i in 1..@moments.size { identical(@moments[i], @moments[i - 1].rolled(@park)) }
   // The first thing that ends the ride is its outcome.
-  claim every i in 0..@moments.size - 1 { @goal.ending(@moments[i]) is none }
-  claim @outcome == (@goal.ending(@moments[@moments.size - 1]) else Outcome.toppled)
+  claim every i in 0..@moments.size - 1 { @goal.ending(@moments[i], @edition) is none }
+  claim @outcome == (@goal.ending(@moments[@moments.size - 1], @edition) else Outcome.toppled)
   // Nothing else cuts it short until 90 seconds have passed, and it never lasts longer.
-  claim @goal.ending(@moments[@moments.size - 1]) is not none or @moments.size - 1 == 90 * 100
+  claim @goal.ending(@moments[@moments.size - 1], @edition) is not none
+    or @moments.size - 1 == 90 * 100
   claim @moments.size - 1 <= 90 * 100 and ticks_a_second == 100.0
 
-pub fn Ride.new(park: Park, push: Push, goal: Goal) -> Ride {
+pub fn Ride.new(park: Park, push: Push, goal: Goal, edition: Edition = latest_edition) -> Ride {
   claim result.park == park and identical(result.push, push) and result.goal == goal
+  claim result.edition == edition
   claim terminates
 
   var bicycle = Bicycle.released(push)
   var moments: List<Bicycle> = [bicycle]
-  while goal.ending(bicycle) is none and moments.size <= most_ticks {
+  while goal.ending(bicycle, edition) is none and moments.size <= most_ticks {
     // The prover can find these by itself, but it takes much longer.
     invariant 1 <= moments.size <= most_ticks + 1 and identical(moments[moments.size - 1], bicycle)
     invariant identical(moments[0], Bicycle.released(push))
     invariant every i in 1..moments.size { identical(moments[i], moments[i - 1].rolled(park)) }
-    invariant every i in 0..moments.size - 1 { goal.ending(moments[i]) is none }
+    invariant every i in 0..moments.size - 1 { goal.ending(moments[i], edition) is none }
 
     bicycle = bicycle.rolled(park)
     moments.push(bicycle)
   }
 
-  Ride { park, push, goal, moments, outcome: goal.ending(bicycle) else :toppled }
+  Ride { park, push, goal, edition, moments, outcome: goal.ending(bicycle, edition) else :toppled }
 }
 
 pub fn Ride.end(self) -> Bicycle { @moments[@moments.size - 1] }
+
+// The limit that decided this ride, which is the one for the page to show.
+pub fn Ride.catching_speed(self) -> F64 {
+  // She's caught at the first moment that she's up, in reach and no faster than this.
+  claim every i, moment in @moments {
+    (moment.is_up() and @goal.is_in_reach(moment) and moment.speed <= result)
+      == (@outcome == :caught and i == @moments.size - 1)
+  }
+
+  catching_speed(@goal.relative, @edition)
+}
 
 pub fn Ride.seconds(self) -> F64 { F64(@moments.size - 1) / ticks_a_second }
 
@@ -73,6 +87,13 @@ pub fn Ride.at(self, seconds: F64) -> Bicycle {
   next = @moments.get(tick + 1) else return @end()
   share = max(seconds * ticks_a_second - F64(tick), 0.0)
   @moments[tick] + (next - @moments[tick]) * share
+}
+
+// Nobody catches her from more than 1.2 meters away, or above their own limit.
+pub proof fn no_catch_is_too_far_or_too_fast(ride: Ride) {
+  require ride.outcome == :caught
+  claim (ride.end().front() - ride.goal.place()).length() <= 1.2
+  claim can_hold(ride.goal.relative, ride.edition, ride.end().speed)
 }
 
 // No goal draws the bicycle toward itself. Two rides from one push in one park go the same way for

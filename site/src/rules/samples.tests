@@ -85,6 +85,16 @@ pub fn learned(park: Park, start: [Push] = []) -> Afternoon {
   afternoon
 }
 
+// An afternoon of this many rides, all of them catches.
+pub fn after_catches(park: Park, count: Int) -> Afternoon {
+  var afternoon = Afternoon(park)
+  for _ in 0..count {
+    expect afternoon.let_go(catching(afternoon.goal(), park: park)).outcome == :caught
+  }
+
+  afternoon
+}
+
 pub fn all_but_last(afternoon: Afternoon) -> Afternoon {
   Saved { rides: afternoon.rides[..afternoon.rides.size - 1] }.ridden_again(afternoon)
 }

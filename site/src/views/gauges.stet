@@ -2,7 +2,6 @@
 import ../game
 import ../rules/balance { Angles }
 import ../rules/bicycle { steady_speed }
-import ../rules/goal { catching_speed }
 import ../rules/push { to_kmh }
 import ../words
 
@@ -23,7 +22,7 @@ pub view Gauges() {
       <b>"{words.speed(to_kmh(@now.speed))} "</b>
       <span>{words.ground(game.playback.ride.park, @now)}</span>
     </p>
-    <Speedometer speed={@now.speed}/>
+    <Speedometer speed={@now.speed} catching_speed={game.playback.ride.catching_speed()}/>
     <svg class="chart" viewBox="0 -26 240 52" role="img" aria-label="The steering follows the lean">
       <line x2="240"/>
       <polyline class="lean" points={chart_line(@recent, angles => angles.lean)}/>
@@ -39,7 +38,7 @@ pub view Gauges() {
   </section>
 }
 
-view Speedometer(speed: F64) {
+view Speedometer(speed: F64, catching_speed: F64) {
   (steady, catching) = (across(steady_speed), across(catching_speed))
 
   <svg class="speedometer" viewBox="0 0 240 26" aria-hidden="true">

@@ -2,7 +2,7 @@
 import widgets/dialog
 import widgets/shortcuts
 import ../rules/bicycle { steady_speed }
-import ../rules/goal { catching_speed }
+import ../rules/goal { Relative, catching_speed, latest_edition }
 import ../rules/push { to_kmh }
 import ../words
 import ./keys
@@ -25,7 +25,8 @@ pub view Help(on.close) {
       </li>
       <li>
         <b>"Arrive gently."</b>
-        " A relative can catch her at up to {words.whole_speed(to_kmh(catching_speed))}. The hedge is soft at any speed."
+        " Aunt Rosa and Uncle Ben can catch her at up to {limit_of(:aunt)}, and the others at up to "
+        "{limit_of(:grandma)}. The hedge is soft at any speed."
       </li>
       <li><b>"Two safe rides in a row"</b>" move the goal farther away."</li>
       <li>
@@ -38,4 +39,8 @@ pub view Help(on.close) {
       <button class="primary end" on.click={on.close()}>"Back to the park"</button>
     </footer>
   </dialog.Dialog>
+}
+
+fn limit_of(relative: Relative) -> Text {
+  words.whole_speed(to_kmh(catching_speed(relative, latest_edition)))
 }
