@@ -1,8 +1,13 @@
 import test_tabs { BrowserTab, css, role, wait }
 import ./rules/goal { Goal, Relative, Side }
 import ./rules/push { Push }
-import ./rules/samples { catch_then_hedge, catching, feeble, all_but_last, learned }
-import ./steps { open_park, screens, take_ride, set_push, standing, store_afternoon, tally }
+import ./rules/samples {
+  after_catches, catch_then_hedge, catching, feeble, all_but_last, learned, saved_hillside,
+}
+import ./steps {
+  album_rows, gauge_limit, open_park, screens, take_ride, set_push, standing, store_afternoon,
+  story, tally, watch_again,
+}
 
 with test_tabs
 
@@ -187,4 +192,80 @@ test "the longest report, of a best afternoon that ended in the hedge, overlaps 
     boxes = tab.bounding_boxes(css(".panel, .tools, .controls, .notices"))
     for i, box in boxes { expect not boxes[..i].any(other => other.overlaps(box)) }
   }
+}
+
+fn too_fast(meters: Str, name: Str, kmh: Int) -> Text {
+  "The hedge stopped her after {meters} m. She was too fast for {name}, who can hold up to {kmh} km/h."
+}
+
+test "Grandma and Grandpa still hold only 14 km/h" {
+  set_time_limit(120s)
+  tab = open_park()
+  take_ride(tab, Push { heading: -12.0, speed: 20.0 })
+  expect story(tab) == too_fast("17.3", "Grandma", 14)
+  take_ride(tab, Push { heading: 22.0, speed: 14.0 })
+  expect story(tab).starts_with("Grandma caught her")
+  take_ride(tab, Push { heading: -7.0, speed: 20.0 })
+  expect story(tab) == too_fast("27.3", "Grandpa", 14)
+}
+
+test "Aunt Rosa holds 18 km/h, and the gauge and the report give the limit of the ride that's shown" {
+  set_time_limit(180s)
+  tab = open_park()
+  for entry in after_catches(:green, 4).rides {
+    take_ride(tab, entry.push)
+    expect gauge_limit(tab) == 14.0
+  }
+
+  take_ride(tab, Push { heading: -12.0, speed: 20.0 })
+  expect story(tab) == "Aunt Rosa caught her after 34.1 m, at 17.3 km/h."
+    and gauge_limit(tab) == 18.0
+  take_ride(tab, Push { heading: 10.0, speed: 18.0 })
+  expect story(tab) == too_fast("38.3", "Aunt Rosa", 18) and gauge_limit(tab) == 18.0
+  expect standing(tab).starts_with("Cousin Theo")
+  take_ride(tab, Push { heading: -8.0, speed: 18.0 })
+  expect story(tab) == too_fast("55.4", "Cousin Theo", 14) and gauge_limit(tab) == 14.0
+  watch_again(tab, 5)
+  expect gauge_limit(tab) == 18.0
+}
+
+test "Uncle Ben's faster catches bring Big sister Mia, and outlast a reload" {
+  set_time_limit(180s)
+  tab = open_park()
+  store_afternoon(tab, 1, after_catches(:hillside, 8))
+  take_ride(tab, Push { heading: -25.0, speed: 20.0 })
+  expect story(tab) == "Uncle Ben caught her after 63.0 m, at 14.8 km/h."
+  take_ride(tab, Push { heading: -1.0, speed: 16.0 })
+  expect story(tab) == "Uncle Ben caught her after 62.5 m, at 17.1 km/h."
+  take_ride(tab, Push { heading: -34.0, speed: 19.0 })
+  expect story(tab).starts_with("Big sister Mia caught her")
+  take_ride(tab, Push { heading: -10.0, speed: 16.0 })
+  expect story(tab) == too_fast("92.6", "Big sister Mia", 14)
+
+  tab.reload()
+  expect album_rows(tab)
+    == ["The Hillside Best Present | 11 caught 1 cushioned 0 toppled | Learned in 12 rides"]
+  watch_again(tab, 9)
+  expect story(tab) == "Uncle Ben caught her after 63.0 m, at 14.8 km/h."
+}
+
+test "an old save's rides keep the limit of 14 km/h, beside a new one that has 18" {
+  set_time_limit(180s)
+  tab = open_park()
+  tab.store(:local, "afternoon/hillside/1", saved_hillside)
+  tab.reload()
+  expect tally(tab) == "7 caught, 2 cushioned, 2 toppled"
+  take_ride(tab, Push { heading: -1.0, speed: 16.0 })
+  tab.reload()
+  expect tally(tab) == "8 caught, 2 cushioned, 2 toppled"
+
+  watch_again(tab, 5)
+  expect story(tab) == too_fast("38.1", "Aunt Rosa", 14) and gauge_limit(tab) == 14.0
+  watch_again(tab, 9)
+  expect story(tab)
+    == "She hopped clear after 109.9 m. She was too fast for Uncle Ben, who can hold up to 14 km/h."
+  expect gauge_limit(tab) == 14.0
+  watch_again(tab, 12)
+  expect story(tab) == "Uncle Ben caught her after 62.5 m, at 17.1 km/h."
+    and gauge_limit(tab) == 18.0
 }

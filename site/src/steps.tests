@@ -61,6 +61,20 @@ pub fn finish(tab: BrowserTab, begun: Int, afternoon: Afternoon) {
   take_ride(tab, afternoon.rides[afternoon.rides.size - 1].push)
 }
 
+// Plays a ride again from the Diary, to its end. The first is 1.
+pub fn watch_again(tab: BrowserTab, number: Int) {
+  for button in ["Diary", "Watch ride {number} again", "Skip to the end"] { tab.click(button) }
+}
+
+// What the report says of how the ride ended.
+pub fn story(tab: BrowserTab) -> Text { tab.texts(css(".report p:not(.muted)")).join("") }
+
+// The km/h at which the gauge's "too fast to catch" begins, on a scale that ends at 30.
+pub fn gauge_limit(tab: BrowserTab) -> F64? {
+  width = try tab.attribute(css(".speedometer rect:nth-of-type(2)"), "width")?.to_float()
+  width * 30.0 / 240.0
+}
+
 pub fn park_of(tab: BrowserTab) -> Text { tab.texts(css(".progress .park")).join("") }
 
 pub fn readings(tab: BrowserTab) -> List<Text> { tab.texts(css(".slider b")) }

@@ -146,6 +146,12 @@ test "Aunt Rosa catches her as soon as she slows to 18 km/h, and not if she stay
   expect fast.outcome == :cushioned and fast.meters().to_fixed(1) == "38.4"
 }
 
+test "Aunt Rosa dodges 18.4 km/h" {
+  var afternoon = after_catches(:green, 5)
+  fast = afternoon.let_go(Push { heading: 10.0, speed: 18.0 })
+  expect speeds_in_reach(fast)[0].to_fixed(1) == "18.4" and fast.outcome == :cushioned
+}
+
 test "Uncle Ben dodges 18.2 km/h, and his catch at 17.6 counts like any other" {
   var afternoon = after_catches(:valley, 9)
   fast = afternoon.let_go(Push { heading: 16.0, speed: 19.0 })
