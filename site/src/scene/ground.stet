@@ -63,6 +63,13 @@ pub fn round_lawn(share: F64, margin: Point = vec2(0.0, 0.0)) -> Point {
   lawn_center + outward * to_edge * (lawn_radii + margin)
 }
 
+// How deep in the long grass the trees begin, to the sides and at the ends. No bicycle gets so far.
+pub table tree_margin(park: Park) -> Point {
+  :green    => vec2(17.0, 17.0)
+  :hillside => vec2(27.0, 29.0)
+  :valley   => vec2(7.0, 31.0)
+}
+
 fn mown_stripe(left: F64, right: F64) -> Shape {
   out = between(lawn_edge(left, -1.0), lawn_edge(left, 1.0))
   back = between(lawn_edge(right, 1.0), lawn_edge(right, -1.0))
@@ -111,11 +118,19 @@ fn mound_shades(mound: Mound, share: F64) -> List<Shape> {
 
 pub fn growths(park: Park) -> List<Growth> {
   palette = Palette(park)
-  var rng = random.new(7)
+  var rng = random.new(7), far_rng = random.new(8)
   [
     Growth { color: palette.tuft, height: 0.09, roots: scattered(edit rng, park, 9000, :lawn) },
-    Growth { color: palette.dark_tuft, height: 0.4, roots: tall_roots(edit rng, park) },
-    Growth { color: palette.light_tuft, height: 0.5, roots: tall_roots(edit rng, park) },
+    Growth {
+      color: palette.dark_tuft,
+      height: 0.4,
+      roots: tall_roots(edit rng, park) + far_roots(edit far_rng, park),
+    },
+    Growth {
+      color: palette.light_tuft,
+      height: 0.5,
+      roots: tall_roots(edit rng, park) + far_roots(edit far_rng, park),
+    },
     Growth {
       color: palette.flower,
       height: 0.06,
@@ -131,14 +146,32 @@ pub fn growths(park: Park) -> List<Growth> {
   ]
 }
 
+// The meadow is a box of long grass round the lawn.
+const meadow_radii: Point = lawn_radii + 14.0
+const meadow_seeds = 2200
+
 // The patches that a ride may meet get more tufts than the meadow does.
 fn tall_roots(edit rng: random.Rng, park: Park) -> List<Spot> {
-  var roots = scattered(edit rng, park, 2200, :long_grass, lawn_center, lawn_radii + 14.0)
+  var roots = scattered(edit rng, park, meadow_seeds, :long_grass, lawn_center, meadow_radii)
   for patch in patches_of(park) {
     roots.extend(scattered(edit rng, park, 70, :long_grass, patch.center, patch.radii))
   }
 
   roots
+}
+
+// The longest rides leave the meadow, so ahead of the start its tufts go on, just as thickly, until
+// they're in among the trees. The corners are cut off, since no ground is painted under them.
+fn far_roots(edit rng: random.Rng, park: Park) -> List<Spot> {
+  radii = lawn_radii + tree_margin(park) + 8.0
+  scale = radii / meadow_radii
+  seeds = (F64(meadow_seeds) * scale.x * scale.y).to_int() else panic("it's a few thousand")
+  scattered(edit rng, park, seeds, :long_grass, lawn_center, radii).filter(root => {
+    offset = (root.xy() - lawn_center).abs()
+    is_in_meadow = offset.x <= meadow_radii.x and offset.y <= meadow_radii.y
+    is_in_corner = (offset.x / radii.x).powi(4) + (offset.y / radii.y).powi(4) > 1.0
+    root.y > 0.0 and not is_in_meadow and not is_in_corner
+  })
 }
 
 // Throws seeds over a box, and keeps those that land on the surface.

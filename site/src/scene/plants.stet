@@ -3,9 +3,9 @@ import math { tau }
 import random
 import vectors { Vec3, vec2, vec3 }
 import ../rules/goal { Goal, hedge_half_depth, hedge_half_length }
-import ../rules/park { Park, Point, along }
+import ../rules/park { Park, along }
 import ./figure { Figure, Rod, ball, placed, rod }
-import ./ground { round_lawn }
+import ./ground { round_lawn, tree_margin }
 
 table Foliage | shade: Literal | body: Literal | light: Literal {
   oak         | "#3c7146"      | "#4d8650"     | "#69a05a"
@@ -16,13 +16,6 @@ table Foliage | shade: Literal | body: Literal | light: Literal {
   amber       | "#bf6f2a"      | "#e08f30"     | "#f2b04c"
   spruce      | "#1f4f4c"      | "#2a625a"     | "#3f7d70"
   cherry      | "#d98fb0"      | "#eeaec8"     | "#fbd5df"
-}
-
-// How deep in the long grass the trees begin, to the sides and at the ends. No bicycle gets so far.
-pub table tree_margin(park: Park) -> Point {
-  :green    => vec2(17.0, 17.0)
-  :hillside => vec2(27.0, 29.0)
-  :valley   => vec2(7.0, 31.0)
 }
 
 pub fn trees(park: Park) -> List<Figure> {

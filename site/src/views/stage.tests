@@ -1,4 +1,5 @@
 import test_tabs { BoundingBox, BrowserTab, TestColor, css, wait }
+import vectors { vec3 }
 import ../rules/afternoon { Afternoon }
 import ../rules/goal { Goal, Relative, Side }
 import ../rules/park { Park }
@@ -8,6 +9,7 @@ import ../rules/samples { catch_then_hedge, catching, feeble, learned, saved_aft
 import ../scene/camera { on_ground }
 import ../scene/cast
 import ../scene/figure { Figure }
+import ../scene/ground
 import ../scene/playback { Playback }
 import ../steps { begin_in, go_on_with, open_park, screens, set_push, store_afternoon, take_ride }
 import ../words
@@ -404,4 +406,26 @@ test "an afternoon comes back with its own tracks, and no other's" {
   expect falls.map(
     ride => color_of(tab, camera, ride.end().front(), park: :hillside) == toppled_red
   ) == [true, true, false]
+}
+
+test "tufts are painted beyond the end of the longest rides" {
+  set_time_limit(120s)
+  park = each(Park.hillside, Park.valley)
+  ride = Ride(park, Push { speed: 20.0 }, grandma)
+  tab = open_park()
+  begin_in(tab, words.park_title(park))
+  take_ride(tab, ride.push)
+  wait(4s)
+
+  // The light tufts have far more green in them than the bare ground beside her does.
+  (layout, end) = (layout_of(tab), ride.end().place)
+  camera = shots.wanted(Playback { ride, seconds: 99.0 }, [], layout)
+  bare = color_of(tab, camera, end + vec2(0.8, 0.0), park: park)
+  sight = Lens(camera, layout.size)
+  painted = ground.growths(park)[2].roots
+    .filter(root => root.y > end.y and (root.xy() - end).length() < 8.0)
+    .filter_map(root => sight.see(root + vec3(0.0, 0.0, 0.06)))
+    .filter(seen => sight.frames(seen, -0.1))
+    .count(seen => tab.color_at(css("canvas"), seen.pixel.x, seen.pixel.y).g > bare.g + 20)
+  expect painted >= 3
 }
