@@ -56,7 +56,8 @@ pub view Album(on.close) {
   <dialog.Dialog class="album" aria-label="The Album" on.close={on.close()}>
     <h2>"The Album"</h2>
     <p class="muted">
-      "A park's best afternoon is the one in which she learned in the fewest rides."
+      "A park's best afternoon is the one in which she learned in the fewest rides. "
+      "Catches break a tie."
     </p>
     <data_table.Table
       table={@table}

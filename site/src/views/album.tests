@@ -330,3 +330,11 @@ test "fifty long afternoons aren't ridden until the Album is opened, and then on
   tab.click("Go on with afternoon 1")
   expect tally(tab) == "12 caught, 0 cushioned, 28 toppled"
 }
+
+test "the Album says how a park's best afternoon is chosen" {
+  tab = open_park()
+  tab.click("Album")
+  expect tab.is_visible(
+    "A park's best afternoon is the one in which she learned in the fewest rides. Catches break a tie."
+  )
+}
