@@ -111,6 +111,9 @@ Decided here, where the brief is silent:
   first goes on with its own rides, and says that they couldn't be saved, even once there's room.
   Reloading it drops them for the other's. That's only so for the afternoon that both rode in: the
   first tab's other afternoons are saved as usual, and nothing it does wipes what the other saved.
+- A page from before the 18 km/h limit knows nothing of editions. If one is left open in a tab, or
+  is put back on the site, it rides every push at 14 km/h, and its next ride saves that afternoon
+  so. A faster catch in it is then lost, and the goals after it may change.
 
 ## The bicycle
 
@@ -129,15 +132,20 @@ likeness. The run-up, the people and the coming to rest are animation.
   goal's functions, though not from using the same numbers.
 - A ride ends at the first moment that she's down, in the hedge, or in reach and slow enough, and
   gets the matching outcome. One still going after 90 seconds counts as toppled.
-- Those are decided by exactly these limits: the three for "down" above, 1.2 m and 14 km/h for a
-  catch, and half a meter from the hedge's 4.4 m middle line. Where the relative, the hedge and the
-  front wheel are is only tested.
+- Those are decided by exactly these limits: the three for "down" above, 1.2 m for a catch, and half
+  a meter from the hedge's 4.4 m middle line. A catch is at up to 18 km/h for Aunt Rosa and Uncle
+  Ben, and 14 for the others, or for anyone in a ride of the original edition. Nobody catches her
+  from farther away, or faster. Where the relative, the hedge and the front wheel are is only tested.
+- The limit that a ride gives the page fits how it went: she's caught at the first moment that she's
+  up, in reach and no faster than that, and at no other. That it's just 14 or 18, that the gauge and
+  the report show it, and that a new ride gets the latest edition, is only tested.
 - Letting go adds one entry to the afternoon, with that ride's outcome. None of the afternoon's
   methods changes an earlier one, or its park. The three counts add up to the number of rides.
-- Every entry has the ending and the length of its replay in the afternoon's park, and the goal that
-  the earlier ones earned, whatever the save said. Reading a save keeps all of its pushes, and in an
-  unchanged park gives back just the afternoon that was saved. The trip through JSON and storage is
-  only tested, and so is that the page hands each afternoon its own park and rides.
+- Every entry has the ending and the length of its replay, in the afternoon's park and under its own
+  edition, and the goal that the earlier ones earned, whatever the save said. Reading a save keeps
+  all of its pushes and their editions, and in an unchanged park gives back just the afternoon that
+  was saved. The trip through JSON and storage is only tested, as is that a ride which names no
+  edition has the original one, and that the page hands each afternoon its own park and rides.
 - The goal starts at the nearest relative. It moves away just when a ride and the one before it
   were both safe and to the same relative, unless that's the last. As she rides it never comes
   nearer or skips anyone. It changes sides after each safe ride, and a fall leaves it where it was.
@@ -149,8 +157,8 @@ likeness. The run-up, the people and the coming to rest are animation.
 - Of the afternoons that it's given, the one that's picked as a park's best is one in which she
   learned there, and no other beats it on rides, then catches, then when it was begun. One is picked
   whenever there is one, once the park's afternoons have all been counted.
-- A saved afternoon is written over only by one that begins with all of its pushes, or once its text
-  has been set aside. Setting a text aside never writes over anything.
+- A saved afternoon is written over only by one that begins with all of its pushes, under the same
+  editions, or once its text has been set aside. Setting a text aside never writes over anything.
 - A saved ride is erased only after a yes in a dialog, or along with a text that's been set aside.
   A removal erases no pushes but those that it's given. That these are the ones that the player was
   asked about, and that the present afternoon is refused, is only tested.
@@ -164,9 +172,12 @@ likeness. The run-up, the people and the coming to rest are animation.
 - That the wheel steers into a fall, slow bicycles wobble, slopes restore speed and grass drains it.
 - That in each park every relative can be reached on both sides, and sampled rides end within a
   minute and keep clear of the trees.
-- That an afternoon which the first version saved still rides to the same goals, endings and lengths.
-  That's what stops a later version from changing a saved ride. It covers only those 18, and some 15
-  rides each on the Hillside and in the Valley, whose lengths are checked to a tenth of a meter.
+- That two afternoons which earlier versions saved still ride to the same goals, endings and lengths.
+  That's what stops a later version from changing a saved ride. It covers only those 29 rides, of
+  which some were too fast for Aunt Rosa or Uncle Ben and now wouldn't be, and some 30 more under the
+  present limits, whose lengths are checked to a tenth of a meter.
+- That there are tufts all round her where the hardest pushes end beyond the lawn, and that the
+  gauge's labels are apart at both limits.
 - That whatever two tabs do, with full storage and spoiled saves, nothing stored is lost unasked,
   and that a tab with no notice has after each ride just what a reload would show.
 - The Album: its order, counts and marks, what it hides during a ride, and going on and removing.
