@@ -125,46 +125,58 @@ likeness. The run-up, the people and the coming to rest are animation.
 
 ## What's proved
 
-- A ride starts as it was pushed, and each moment follows from the one before by one function of
-  the bicycle and the park. Two rides from one push in one park go the same way while they both
-  last, whatever their goals. Turning a push into meters and radians is only tested, and so are each
-  park's ground and that this function behaves like a bicycle. The compiler keeps it from calling a
-  goal's functions, though not from using the same numbers.
-- A ride ends at the first moment that she's down, in the hedge, or in reach and slow enough, and
-  gets the matching outcome. One still going after 90 seconds counts as toppled.
-- Those are decided by exactly these limits: the three for "down" above, 1.2 m for a catch, and half
-  a meter from the hedge's 4.4 m middle line. A catch is at up to 18 km/h for Aunt Rosa and Uncle
-  Ben, and 14 for the others, or for anyone in a ride of the original edition. Nobody catches her
-  from farther away, or faster. Where the relative, the hedge and the front wheel are is only tested.
-- The limit that a ride gives the page fits how it went: she's caught at the first moment that she's
-  up, in reach and no faster than that, and at no other. That it's just 14 or 18, that the gauge and
-  the report show it, and that a new ride gets the latest edition, is only tested.
-- Letting go adds one entry to the afternoon, with that ride's outcome. None of the afternoon's
-  methods changes an earlier one, or its park. The three counts add up to the number of rides.
-- Every entry has the ending and the length of its replay, in the afternoon's park and under its own
-  edition, and the goal that the earlier ones earned, whatever the save said. Reading a save keeps
-  all of its pushes and their editions, and in an unchanged park gives back just the afternoon that
-  was saved. The trip through JSON and storage is only tested, as is that a ride which names no
-  edition has the original one, and that the page hands each afternoon its own park and rides.
-- The goal starts at the nearest relative. It moves away just when a ride and the one before it
-  were both safe and to the same relative, unless that's the last. As she rides it never comes
-  nearer or skips anyone. It changes sides after each safe ride, and a fall leaves it where it was.
-  That "left" and "right" lie on those sides of the park is only tested.
-- The streak counts the safe rides in a row to the present relative, up to two, which it reaches
-  only at the last. Before that, the goal moves away just when a safe ride follows a streak of one.
+The proofs are of the rules, in this version of the page. That the page gives the rules the right
+push, park and afternoons, and shows their answers, is only tested.
+
+A ride:
+
+- Nothing steers her. She starts as she was pushed, and each moment follows from the one before and
+  the park. So one push in one park always takes the same path, whatever the goal, until the ride
+  ends. The compiler keeps the bicycle's code from asking where a goal is, though not from using the
+  same numbers.
+- A ride ends at the first moment that she's down (toppled), in reach and slow enough (caught), or
+  in the hedge (cushioned). One still going after 90 seconds counts as toppled.
+- "Down" is just the three limits given above. "In reach" is within 1.2 m of the relative, and "in
+  the hedge" is within half a meter of its 4.4 m middle line.
+- "Slow enough" is up to 18 km/h for Aunt Rosa and Uncle Ben, and 14 for the others. In a ride from
+  before the higher limit, it's 14 for everyone. Nobody catches her from farther away, or faster.
+- The limit that a ride gives the gauge and the report never contradicts whether or when she was
+  caught. That it's exactly 14 or 18, and that a new ride gets the new limits, is only tested.
+- The measuring is only tested: turning a push into meters and radians, each park's ground, where
+  the relative, the hedge and the front wheel are, which side is left, and a ride's length. So is
+  that the model behaves like a bicycle.
+
+An afternoon:
+
+- Letting go records one ride, with its own ending, and changes neither the earlier rides nor the
+  park. The three counts add up to the number of rides.
+- Each recorded ride has the goal that the earlier ones earned, and the same ending and length as
+  its replay, whatever the save said.
+- The goal starts at the nearest relative. It moves on just when two rides in a row to that relative
+  are safe, unless that's the last one. It never comes nearer or skips anyone. It changes sides
+  after each safe ride, and stays put after a fall.
+- The streak counts the safe rides in a row to the present relative. It starts again when the goal
+  moves on, so it only reaches two at the last.
 - She has learned at the first two safe rides in a row to the last relative, and later rides don't
   change that. Each goal behind her took two safe rides, and learning took at least twelve.
-- Of the afternoons that it's given, the one that's picked as a park's best is one in which she
-  learned there, and no other beats it on rides, then catches, then when it was begun. One is picked
-  whenever there is one, once the park's afternoons have all been counted.
-- A saved afternoon is written over only by one that begins with all of its pushes, under the same
-  editions, or once its text has been set aside. Setting a text aside never writes over anything.
-- A saved ride is erased only after a yes in a dialog, or along with a text that's been set aside.
-  A removal erases no pushes but those that it's given. That these are the ones that the player was
-  asked about, and that the present afternoon is refused, is only tested.
-- Only letting go, changing afternoons, removing one, setting one aside and the sound's switch save
-  anything, and starting a replay doesn't. This and the yes rest on Stet's experimental model of a
-  page.
+- Once a park's afternoons have been counted, it has a best one if she has learned in any. She
+  learned in that one, and no other beats it on rides, then catches, then when it was begun.
+
+Saving:
+
+- Riding a save again keeps all of its pushes and their editions, and gives back just the afternoon
+  that was saved. That a later version still does is only tested. So is the trip through JSON and
+  storage, and that a ride saved with no edition keeps the old limits.
+- Saving an afternoon replaces only a save whose pushes and editions it begins with, or one that's
+  been set aside. A save that's set aside never takes the place of anything else.
+- An afternoon is erased only after a yes in a dialog, or once it's been set aside. Removing one
+  erases no pushes but those on the list that it's given. That the player was asked about that list,
+  and that the present afternoon can't be removed, is only tested.
+- Starting a replay saves nothing. This and the yes rest on Stet's experimental model of a page.
+- It isn't proved that no ride is lost. It's only tested that each ride gets saved, that only an
+  unreadable save is set aside, that a copy of it is really kept, and that nothing else on the page
+  writes over an afternoon. An older version's tab, or two tabs that save at once, can still change
+  or lose rides (see Limits).
 
 ## What's only tested
 
