@@ -61,3 +61,53 @@ None is in the program. README.md now calls these parts only tested.
 - A readable afternoon is set aside and written over.
 - Hearing from another tab saves the present afternoon.
 - Every ride's length is doubled.
+
+## 2027-01-08, a second review, of 7062cdf
+
+The code is the same as above, so I looked elsewhere, and didn't try those bugs again.
+
+In Chromium I tried double presses into and out of dialogs, by mouse and by finger; a slider that's
+held as she's let go; a drag to a heading of −0; aiming from above among far tracks; every sort of
+the Diary; removing the last row of the Album's last page; the sound's switch; 22 window sizes,
+large text, dark mode and high contrast; and a killed browser. Three tabs took 350 random turns at
+riding, replaying, beginning, going on, removing and reloading. After each turn, the storage had
+just the pushes that it should, and every tab that wasn't showing a ride agreed with it.
+
+Through a native build, I rode every other push that the controls offer in each park, taking the
+twelve goals in turn, and checked the 831,005 reports of a miss. None gave the wrong side, or said
+"too fast" of a bicycle that wasn't.
+
+### Bugs
+
+**1. A double tap out of a dialog moves the slider that's under it.** It changes the next push, and
+no saved ride. It depends on the screen's size: I saw it on six upright phone screens from 320 by
+568 to 412 by 780, by finger at 1024 by 600, and by mouse only at 844 by 390.
+
+- Input: on a touch screen of 390 by 700, tap the middle of each of these buttons twice, about
+  0.15 s apart.
+  - (a) On a first visit, open **How it works**, and scroll down to **Back to the park**.
+  - (b) On the Green, ride (−12, 13, 0), (22, 14, 0) and (−7, 14, 0). Open the **Diary**, and tap
+    **Back to the park**.
+  - (c) Have four afternoons on the Green, of which the earliest has one ride, (−12, 13, 0). Open
+    the **Album**, and scroll down to that afternoon's **Go on**.
+- Right answer: what one tap does, which leaves the push alone, or in (c) brings back that
+  afternoon's last push. README.md says that "a double press out of a dialog doesn't aim her", and
+  it doesn't when the park or **Let go** is under the button.
+- What it did:
+  - (a) The lean went from 3.0° left to 6.0° right. **Let go** then toppled her after 23.2 m, where
+    the opening push is caught. That fall stays in the afternoon, and counts against its being best.
+  - (b) The speed went from 14 to 20 km/h, and the ride's report was dismissed.
+  - (c) The heading went from 12.0° left to 40.0° right.
+
+### For the owner to decide
+
+- **A killed browser loses rides, with no notice.** README.md names this under Limits. I made six
+  catches, six seconds apart, and killed Chromium six seconds after the last. It reopened with one.
+- **On a small phone that's held sideways, Let go is off the screen.** At 640 by 360 and 568 by 320
+  the player has to scroll to it. At 640 by 360, a swipe up the middle of the park didn't scroll,
+  and turned the heading 16° left. At 568 by 320, scrolling to the button puts the goal's panel out
+  of sight, and the child's and Grandma's heads too once she's caught.
+- **In a dark high-contrast theme, the gauge is hard to read.** With forced colors,
+  "wobbly", "steady" and "too fast to catch" are dark gray on black.
+- **On a touch screen of 821 to 860 pixels across, From above overlaps the goal's panel.** At 834 by
+  1112 it's by 35 pixels once Big sister Mia is the goal. It hid no words there.
