@@ -1,12 +1,15 @@
+import json
 import test_tabs { BrowserTab, css, role, wait }
+import ./rules/afternoon { Saved }
 import ./rules/goal { Goal, Relative, Side }
 import ./rules/push { Push }
 import ./rules/samples {
-  after_catches, catch_then_hedge, catching, feeble, all_but_last, learned, saved_hillside,
+  after_catches, after_older_ride, catch_then_hedge, catching, feeble, all_but_last, learned,
+  saved_hillside,
 }
 import ./steps {
-  album_rows, gauge_limit, open_park, screens, take_ride, set_push, standing, store_afternoon,
-  story, tally, watch_again,
+  album_rows, begin_in, gauge_limit, open_park, screens, take_ride, set_push, standing,
+  store_afternoon, story, tally, watch_again,
 }
 
 with test_tabs
@@ -268,4 +271,47 @@ test "an old save's rides keep the limit of 14 km/h, beside a new one that has 1
   watch_again(tab, 12)
   expect story(tab) == "Uncle Ben caught her after 62.5 m, at 17.1 km/h."
     and gauge_limit(tab) == 18.0
+}
+
+// The present afternoon has to be on the Hillside.
+fn ride_in_older_tab(tab: BrowserTab, push: Push, is_heard: Bool = true) {
+  key = tab.stored(:local, "afternoon.present") else panic("one has been begun")
+  saved = json.decode<Saved>(tab.stored(:local, key) else panic("it has a ride"))
+  tab.store(:local, key, json.encode(after_older_ride(saved, :hillside, push)), is_heard: is_heard)
+}
+
+test "a ride in an older version's tab undoes no catch, whether or not this page was open" {
+  set_time_limit(180s)
+  tab = open_park()
+  begin_in(tab, "The Hillside")
+  for entry in after_catches(:hillside, 8).rides { take_ride(tab, entry.push) }
+  for (heading, speed) in [(-25.0, 20.0), (-1.0, 16.0), (-34.0, 19.0), (-10.0, 16.0)] {
+    take_ride(tab, Push { heading, speed })
+  }
+
+  was_open = each(true, false)
+  ride_in_older_tab(tab, feeble, is_heard: was_open)
+  for reloads in [not was_open, true] {
+    if reloads { tab.reload() }
+    expect album_rows(tab)
+      == ["The Hillside Best Present | 11 caught 1 cushioned 1 toppled | Learned in 12 rides"]
+    watch_again(tab, 9)
+    expect story(tab) == "Uncle Ben caught her after 63.0 m, at 14.8 km/h."
+    watch_again(tab, 13)
+    expect story(tab).starts_with("She hopped clear after 4.5 m.")
+  }
+}
+
+test "an older tab's push is the next ride, to the goal that she really had, and at 14 km/h" {
+  set_time_limit(180s)
+  tab = open_park()
+  begin_in(tab, "The Hillside")
+  for entry in after_catches(:hillside, 4).rides { take_ride(tab, entry.push) }
+  take_ride(tab, Push { heading: -14.0, speed: 20.0 })
+  ride_in_older_tab(tab, Push { heading: 6.0, speed: 13.0 })
+  watch_again(tab, 5)
+  expect story(tab) == "Aunt Rosa caught her after 34.7 m, at 18.0 km/h."
+  watch_again(tab, 6)
+  expect story(tab) == too_fast("38.5", "Aunt Rosa", 14)
+  expect standing(tab).starts_with("Cousin Theo")
 }

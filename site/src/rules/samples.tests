@@ -99,6 +99,17 @@ pub fn all_but_last(afternoon: Afternoon) -> Afternoon {
   Saved { rides: afternoon.rides[..afternoon.rides.size - 1] }.ridden_again(afternoon)
 }
 
+// What a tab from before there were editions saves over this when it takes one more ride. It reads
+// only the pushes, so it rides them all at 14 km/h, and names no edition.
+pub fn after_older_ride(saved: Saved, park: Park, push: Push) -> Saved {
+  var afternoon = Afternoon(park)
+  for one in saved.rides.map(ride => ride.push) + [push] {
+    _ = afternoon.let_go(one, edition: :original)
+  }
+
+  afternoon.saved()
+}
+
 // This is as the page's first version saved it. It has every goal, every ending and every patch of
 // sand or long grass, and she learns on its last ride, the 18th.
 pub const saved_afternoon: Str = embed "saved_afternoon.json"
