@@ -1,7 +1,7 @@
 import page { FakeStorage }
 import ./rules/afternoon { Afternoon }
 import ./rules/push { Push }
-import ./rules/samples { saved_afternoon }
+import ./rules/samples { after_older_ride, saved_afternoon }
 
 // Each Shelf stands for a tab, and a new one for a reload. Rides are told apart by their headings.
 fn ride(edit shelf: Shelf, heading: Int) {
@@ -168,31 +168,35 @@ fn is_kept(key: Str, text: Str) -> Bool {
   Storage.keys(:local).any(place => place.starts_with(key) and Storage.get(:local, place) == text)
 }
 
-fn take_step(edit tab: Shelf, step: Step, number: Int) {
-  keys = Storage.keys(:local).filter(key => key != present_key)
-  var kept = Map.of(keys, key => (key, Storage.get(:local, key) else ""))
+fn picked(tab: Shelf, pick: u8) -> Id {
   ids = tab.listed() + [tab.present]
+  ids[Int(pick) % ids.size]
+}
+
+fn act(edit tab: Shelf, step: Step, number: Int) {
   match step {
     :ride => ride(edit tab, number)
     :begin(park) => tab.begin(park, number / 8)
-    :go_on(pick) => tab.go_on_with(ids[Int(pick) % ids.size])
-    :remove(pick) => {
-      id = ids[Int(pick) % ids.size]
-      seen = tab.saved(id)
-      if json.try_decode<Saved>(kept.get(key_of(id)) else "") is some(was) {
-        if seen.rides.starts_with(was.rides) { _ = kept.swap_remove(key_of(id)) }
-      }
-
-      tab.remove(id, seen)
-    }
+    :go_on(pick) => tab.go_on_with(picked(tab, pick))
+    :remove(pick) => tab.remove(picked(tab, pick), tab.saved(picked(tab, pick)))
     :hear | :full | :room => tab.catch_up()
     :reload => tab = Shelf()
-    :spoil(pick) => {
-      _ = Storage.set(:local, key_of(ids[Int(pick) % ids.size]), "scribble {number}")
-      return
+    :spoil(pick) => _ = Storage.set(:local, key_of(picked(tab, pick)), "scribble {number}")
+  }
+}
+
+fn take_step(edit tab: Shelf, step: Step, number: Int) {
+  keys = Storage.keys(:local).filter(key => key != present_key)
+  var kept = Map.of(keys, key => (key, Storage.get(:local, key) else ""))
+  if step is :remove(pick) {
+    id = picked(tab, pick)
+    if json.try_decode<Saved>(kept.get(key_of(id)) else "") is some(was) {
+      if tab.saved(id).rides.starts_with(was.rides) { _ = kept.swap_remove(key_of(id)) }
     }
   }
 
+  act(edit tab, step, number)
+  if step is :spoil(_) { return }
   for key, text in kept { expect is_kept(key, text) }
   if step == :ride and not tab.has_failed {
     expect lines(Shelf()) == lines(tab) and Shelf().present == tab.present
@@ -207,6 +211,35 @@ test "whatever two tabs do, nothing stored is lost unasked, and a tab that's beh
     if step is :full | :room { storage.is_full = step == :full }
     with Storage = edit storage {
       take_step(edit tabs[if is_first { 0 } else { 1 }], step, i)
+    }
+  }
+}
+
+// A tab from before there were editions rides in this afternoon, unless its save is spoiled.
+fn ride_in_older_tab(id: Id, push: Push) {
+  stored = json.try_decode<Saved>(Storage.get(:local, key_of(id)) else `{"rides":[]}`) else return
+  _ = Storage.set(:local, key_of(id), json.encode(after_older_ride(stored, id.park, push)))
+}
+
+// The older tab's rides are told from the others by their speed.
+test "whatever two tabs and an older one do, each ride keeps the rules that it was let go under" (
+  turns: [(Bool, Step, Bool); 40],
+) {
+  var storage = FakeStorage(), tabs = [Shelf {}, Shelf {}]
+  for i, (is_first, step, older_rides_next) in turns {
+    if step is :full | :room { storage.is_full = step == :full }
+    edit tab = tabs[if is_first { 0 } else { 1 }]
+    with Storage = edit storage {
+      act(edit tab, step, i)
+      if older_rides_next { ride_in_older_tab(tab.present, Push { speed: 7.0 }) }
+    }
+
+    // A reload is tried on a copy of the storage, so that it can't put anything right.
+    reloaded = with Storage = copy storage { Shelf() }
+    for shelf in [tab, reloaded] {
+      for entry in shelf.listed().flat_map(id => shelf.saved(id).rides) {
+        expect entry.edition == if entry.push.speed == 7.0 { :original } else { :strong_arms }
+      }
     }
   }
 }
