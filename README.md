@@ -74,6 +74,9 @@ From the owner, on catching:
 - The limit that the page shows or states for a ride is the one that decided it. That goes for the
   gauge's "too fast to catch", whose labels don't overlap, and for a report that she was too fast.
 - **How it works** gives both limits, and says who has the higher one.
+- Every ride that this version saves keeps its goal, ending and length, whatever a tab from before
+  the 18 km/h limit then rides. That tab's push counts as the next ride, toward the goal that the
+  afternoon really had, with the limit of 14 km/h.
 - Tufts of long grass show as far as she can ride.
 
 Decided here, where the brief is silent:
@@ -111,9 +114,10 @@ Decided here, where the brief is silent:
   first goes on with its own rides, and says that they couldn't be saved, even once there's room.
   Reloading it drops them for the other's. That's only so for the afternoon that both rode in: the
   first tab's other afternoons are saved as usual, and nothing it does wipes what the other saved.
-- A page from before the 18 km/h limit knows nothing of editions. If one is left open in a tab, or
-  is put back on the site, it rides every push at 14 km/h, and its next ride saves that afternoon
-  so. A faster catch in it is then lost, and the goals after it may change.
+- A tab from before the 18 km/h limit shows every ride as if the limit were 14, so its counts, goals
+  and endings may differ from this version's. It can still undo a faster catch that the previous
+  version saved, if it rides in that afternoon before this version has been opened. So it can too
+  if something else has spoiled the afternoon's starts (see The code).
 
 ## The bicycle
 
@@ -167,6 +171,9 @@ Saving:
 - Riding a save again keeps all of its pushes and their editions, and gives back just the afternoon
   that was saved. That a later version still does is only tested. So is the trip through JSON and
   storage, and that a ride saved with no edition keeps the old limits.
+- If an older tab saves the same pushes with no editions, and adds its own, the afternoon's starts
+  bring back every earlier ride just as it was, and the added ones have the old limits. That the
+  right starts are stored with each ride, and read with it, is only tested.
 - Saving an afternoon replaces only a save whose pushes and editions it begins with, or one that's
   been set aside. A save that's set aside never takes the place of anything else.
 - An afternoon is erased only after a yes in a dialog, or once it's been set aside. Removing one
@@ -175,8 +182,7 @@ Saving:
 - Starting a replay saves nothing. This and the yes rest on Stet's experimental model of a page.
 - It isn't proved that no ride is lost. It's only tested that each ride gets saved, that only an
   unreadable save is set aside, that a copy of it is really kept, and that nothing else on the page
-  writes over an afternoon. An older version's tab, or two tabs that save at once, can still change
-  or lose rides (see Limits).
+  writes over an afternoon. Two tabs that save at once can still lose a ride (see Limits).
 
 ## What's only tested
 
@@ -192,6 +198,8 @@ Saving:
   gauge's labels are apart at both limits.
 - That whatever two tabs do, with full storage and spoiled saves, nothing stored is lost unasked,
   and that a tab with no notice has after each ride just what a reload would show.
+- That whatever an older tab rides meanwhile, each ride keeps its edition. The tests stand in for
+  that tab with a few lines that save as it does.
 - The Album: its order, counts and marks, what it hides during a ride, and going on and removing.
 - That the page's afternoon has the pushes that are saved, that it shows no other rides and reports
   no stale goal, and that the family gathers just when the page says that she can ride. These are
@@ -228,6 +236,9 @@ Each afternoon is stored under `afternoon/PARK/BEGUN`, but for the first, which 
 as it always was. `afternoon.present` names the present one, and a text that's set aside has
 `.unread` added to its key. A slot would have put every afternoon in one text, for one bad byte to
 spoil. `storage.records` loads after the page has opened, and lets the later of two tabs' saves win.
+
+An afternoon's *starts*, which are its pushes and their editions, are stored again with `starts/`
+before its key. An older tab drops the editions when it saves, and never touches that key.
 
 The page uses Stet's look, icons, dialog, shortcuts and data table. It leaves out extra/zoomable,
 since the camera frames the park by itself and a drag is for aiming. It leaves out toasts, since a

@@ -23,6 +23,7 @@ claim never uses Storage.set except [
   shelf.erase,
   shelf.set_aside,
   shelf.name_present,
+  shelf.note_starts,
   sound.toggle,
 ]
 

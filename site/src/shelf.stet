@@ -2,11 +2,11 @@
 // spoiling one can't touch another, and one more key names the present afternoon. An afternoon
 // with no rides has nothing else to save, so it's gone once it's no longer the present one.
 import json
-import ./rules/afternoon { Saved, start_alike }
+import ./rules/afternoon { Saved, Starts, start_alike }
 import ./rules/album { Id }
 import ./rules/park { Park }
 
-// Every key begins with this.
+// Every key that another tab needs to hear of begins with this.
 pub const key_prefix = "afternoon"
 
 const present_key = "{key_prefix}.present"
@@ -16,6 +16,9 @@ const aside = ".unread"
 pub fn key_of(id: Id) -> Text {
   if id == album.first { key_prefix } else { "{key_prefix}/{id.park.name}/{id.begun}" }
 }
+
+// An older version's tab takes no notice of this key.
+fn starts_key(key: Str) -> Text { "starts/{key}" }
 
 fn id_at(key: Str) -> Id? {
   if key == key_prefix { return album.first }
@@ -76,7 +79,16 @@ pub fn Shelf.catch_up(edit self) {
 }
 
 fn Shelf.take_in(edit self, key: Str, text: Str) {
-  if id_at(key) is some(id) and json.try_decode<Saved>(text) is some(saved) {
+  if id_at(key) is some(id) and json.try_decode<Saved>(text) is some(stored) {
+    noted = noted_starts(key)
+    saved = stored.with_editions(noted)
+
+    // One earlier version named editions, and didn't note them.
+    if stored.rides.any(ride => ride.edition != :original)
+        and not noted.rides.starts_with(saved.starts().rides) {
+      _ = note_starts(key, json.encode(saved.starts()))
+    }
+
     _ = @spoiled.swap_remove(key)
     if not @unsaved.has(id) { @afternoons[id] = saved }
     return
@@ -148,12 +160,13 @@ pub fn Shelf.record(edit self, take saved: Saved) {
 pub fn Shelf.remove(edit self, id: Id, seen: Saved) {
   @catch_up()
   if id == @present or not seen.goes_on_from(@saved(id)) { return }
-  is_refused = erase(key_of(id), seen) == :refused
+  erasure = erase(key_of(id), seen)
+  if erasure == :gone { _ = note_starts(key_of(id), none) }
   _ = @afternoons.swap_remove(id)
   @forget_change(id)
   @save()
   @catch_up()
-  if is_refused { @has_failed = true }
+  if erasure == :refused { @has_failed = true }
 }
 
 // Tries every change that hasn't been saved yet.
@@ -182,15 +195,34 @@ fn store(key: Str, saved: Saved) -> Bool {
     if replaced is some(text) {
       written == key
         and value == json.encode(saved)
-        and (has_pushes(saved, text) or set_aside(key, text) returned true)
+        and (set_aside(key, text) returned true or any noted_starts(whose) returned noted {
+          whose == key and has_pushes(saved, text, noted)
+        })
     }
   }
 
-  claim if result { Storage.set_if_unchanged returned true }
+  claim if result {
+    Storage.set_if_unchanged returned true and note_starts(key, _) returned true
+  }
 
   was = Storage.get(:local, key)
   if was is some(text) and not gives_way(key, text, saved) { return false }
-  Storage.set_if_unchanged(:local, key, was, json.encode(saved))
+
+  // The starts go first, so that no ride is ever stored without them.
+  starts_before = Storage.get(:local, starts_key(key))
+  if not note_starts(key, json.encode(saved.starts())) { return false }
+  if Storage.set_if_unchanged(:local, key, was, json.encode(saved)) { return true }
+
+  // An older tab's ride could be taken for the one that wasn't stored.
+  _ = note_starts(key, starts_before)
+  false
+}
+
+fn note_starts(key: Str, text: Str?) -> Bool { Storage.set(:local, starts_key(key), text) }
+
+// There are none for an afternoon that only older versions have seen.
+fn noted_starts(key: Str) -> Starts {
+  json.try_decode<Starts>(Storage.get(:local, starts_key(key)) else "") else Starts { rides: [] }
 }
 
 type Erasure = gone | kept | refused
@@ -202,7 +234,9 @@ fn erase(key: Str, seen: Saved) -> Erasure {
       and any Storage.get(_, asked) returned found {
         asked == key
           and found is some(text)
-          and (has_pushes(seen, text) or set_aside(key, text) returned true)
+          and (set_aside(key, text) returned true or any noted_starts(whose) returned noted {
+            whose == key and has_pushes(seen, text, noted)
+          })
       }
   }
 
@@ -211,16 +245,16 @@ fn erase(key: Str, seen: Saved) -> Erasure {
   if Storage.set(:local, key, none) { :gone } else { :refused }
 }
 
-spec fn has_pushes(saved: Saved, text: Str) -> Bool {
-  json.try_decode<Saved>(text) is some(there)
-    and there.rides.size <= saved.rides.size
+spec fn has_pushes(saved: Saved, text: Str, noted: Starts) -> Bool {
+  there = json.try_decode<Saved>(text)?.with_editions(noted) else return false
+  there.rides.size <= saved.rides.size
     and every i in 0..there.rides.size { start_alike(there.rides[i], saved.rides[i]) }
 }
 
 // A text may go if `saved` has all of its rides, or if it can't be read and has been set aside.
 fn gives_way(key: Str, text: Str, saved: Saved) -> Bool {
   match json.try_decode<Saved>(text) {
-    some(there) => saved.goes_on_from(there)
+    some(there) => saved.goes_on_from(there.with_editions(noted_starts(key)))
     none => set_aside(key, text)
   }
 }

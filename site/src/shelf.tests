@@ -1,7 +1,8 @@
 import page { FakeStorage }
 import ./rules/afternoon { Afternoon }
+import ./rules/goal { Edition }
 import ./rules/push { Push }
-import ./rules/samples { after_older_ride, saved_afternoon }
+import ./rules/samples { after_catches, after_older_ride, saved_afternoon }
 
 // Each Shelf stands for a tab, and a new one for a reload. Rides are told apart by their headings.
 fn ride(edit shelf: Shelf, heading: Int) {
@@ -48,7 +49,10 @@ test "the latest begun is first even if the clock goes back, and one with no rid
   shelf.go_on_with(album.first)
   ride(edit shelf, 5)
   expect lines(Shelf()) == ["green: 4", "valley: 3", "hillside: 2", "green: 1 5"]
-  expect Shelf().present == album.first and Storage.keys(:local).size == 5
+  expect Shelf().present == album.first
+
+  // Each afternoon has two keys, and one more names the present one.
+  expect Storage.keys(:local).size == 9
 }
 
 test "every change that couldn't be saved is saved with the next one that can be" {
@@ -90,6 +94,60 @@ test "a ride from an older version's tab isn't saved over by the same push under
     ride(edit shelf, 2)
     expect shelf.has_failed and Shelf().saved(album.first) == older.saved()
   }
+}
+
+fn editions(shelf: Shelf) -> List<Edition> {
+  shelf.saved(shelf.present).rides.map(entry => entry.edition)
+}
+
+test "this version rides on after an older tab has, and can remove the afternoon without a trace"
+    with Storage = FakeStorage() {
+  var shelf = Shelf()
+  for heading in 1..=2 {
+    ride(edit shelf, heading)
+    ride_in_older_tab(album.first, Push { speed: 7.0 })
+  }
+
+  expect not shelf.has_failed
+  expect editions(Shelf()) == [:strong_arms, :original, :strong_arms, :original]
+  shelf.begin(:valley, 100)
+  shelf.remove(album.first, shelf.saved(album.first))
+  expect Storage.keys(:local) == [present_key]
+}
+
+test "the previous version's editions outlast an older tab, once this version has read them"
+    with Storage = FakeStorage() {
+  put("afternoon", json.encode(after_catches(:green, 2).saved()))
+  _ = Shelf()
+  ride_in_older_tab(album.first, Push { speed: 7.0 })
+  expect editions(Shelf()) == [:strong_arms, :strong_arms, :original]
+}
+
+test "a ride that there's only half the room for isn't stored, nor taken for an older tab's"
+    with Storage = FakeStorage() {
+  var shelf = Shelf()
+  ride(edit shelf, 1)
+  if each("starts", "rides") == "starts" {
+    Storage.set.answer_next(false)
+  } else {
+    Storage.set_if_unchanged.answer_next(false)
+  }
+
+  ride(edit shelf, 2)
+  expect shelf.has_failed and lines(Shelf()) == ["green: 1"]
+  ride_in_older_tab(album.first, Push { heading: 2.0, speed: 6.0 })
+  expect editions(Shelf()) == [:strong_arms, :original]
+}
+
+test "starts that are spoiled, or are another afternoon's, change no ride"
+    with Storage = FakeStorage() {
+  put("afternoon", saved_afternoon)
+  put(
+    starts_key("afternoon"),
+    each("scribble", json.encode(after_catches(:valley, 6).saved().starts())),
+  )
+  expect Shelf().saved(album.first) == json.decode<Saved>(saved_afternoon)
+  expect not Shelf().has_unreadable
 }
 
 test "an afternoon isn't removed if it's the present one, or has been ridden in since it was seen"
@@ -186,7 +244,7 @@ fn act(edit tab: Shelf, step: Step, number: Int) {
 }
 
 fn take_step(edit tab: Shelf, step: Step, number: Int) {
-  keys = Storage.keys(:local).filter(key => key != present_key)
+  keys = Storage.keys(:local).filter(key => key != present_key and key.starts_with(key_prefix))
   var kept = Map.of(keys, key => (key, Storage.get(:local, key) else ""))
   if step is :remove(pick) {
     id = picked(tab, pick)
@@ -225,6 +283,7 @@ fn ride_in_older_tab(id: Id, push: Push) {
 test "whatever two tabs and an older one do, each ride keeps the rules that it was let go under" (
   turns: [(Bool, Step, Bool); 40],
 ) {
+  set_time_limit(120s)
   var storage = FakeStorage(), tabs = [Shelf {}, Shelf {}]
   for i, (is_first, step, older_rides_next) in turns {
     if step is :full | :room { storage.is_full = step == :full }

@@ -54,6 +54,39 @@ pub fn Afternoon.saved(self) -> Saved {
   Saved { rides: @rides }
 }
 
+// How each ride was let go. A page from before there were editions leaves them out when it saves an
+// afternoon, so these are kept as well, where it doesn't look.
+pub data Starts { rides: List<Start> }
+pub data Start { push: Push, edition: Edition }
+
+pub Start is Json
+pub Starts is Json { is_saved = true }
+
+pub fn Saved.starts(self) -> Starts {
+  Starts { rides: @rides.map(ride => Start { push: ride.push, edition: ride.edition }) }
+}
+
+// Gives a ride that names no edition the one that was noted for it, as far as the pushes agree.
+pub fn Saved.with_editions(self, noted: Starts) -> Saved {
+  claim result.rides.size == @rides.size
+  claim every i in 0..@rides.size {
+    spec is_noted = i < noted.rides.size
+      and every j in 0..=i { identical(@rides[j].push, noted.rides[j].push) }
+
+    identical(result.rides[i].push, @rides[i].push)
+      and result.rides[i].edition
+        == if is_noted and @rides[i].edition == :original { noted.rides[i].edition } else { @rides[i].edition }
+  }
+
+  var rides = @rides
+  for i in 0..min(rides.size, noted.rides.size) {
+    if not rides[i].push.is_exactly(noted.rides[i].push) { break }
+    if rides[i].edition == :original { rides[i].edition = noted.rides[i].edition }
+  }
+
+  Saved { rides }
+}
+
 // Only the saved pushes and their editions are believed, and the rest is found by riding them
 // again. That takes time, so this goes on from what's already `known` of the afternoon, if it began
 // the same way.
@@ -101,6 +134,22 @@ pub proof fn comes_back_unchanged(afternoon: Afternoon, known: Afternoon) {
   claim identical(found.rides, afternoon.rides)
 
   pushes_decide(found, afternoon, afternoon.rides.size)
+}
+
+// An older tab saves the same pushes again with no editions, and adds its own. Every earlier ride
+// still comes back just as it was, and the added ones have the old limits.
+pub proof fn outlasts_older_tab(afternoon: Afternoon, rewritten: Saved, known: Afternoon) {
+  spec count = afternoon.rides.size
+  require known.park == afternoon.park and count <= rewritten.rides.size
+  require every i in 0..count { identical(rewritten.rides[i].push, afternoon.rides[i].push) }
+  require every ride in rewritten.rides { ride.edition == :original }
+
+  spec found = rewritten.with_editions(afternoon.saved().starts()).ridden_again(known)
+  claim found.rides.size == rewritten.rides.size
+  claim identical(found.rides[..count], afternoon.rides[..])
+  claim every i in count..found.rides.size { start_alike(found.rides[i], rewritten.rides[i]) }
+
+  pushes_decide(found, afternoon, count)
 }
 
 // An afternoon follows from its park, its pushes and their editions.
