@@ -188,6 +188,45 @@ test "an unreadable present afternoon gives way to one new one on the Green, in 
   expect Storage.get(:local, "{key}.unread") == "scribble"
 }
 
+test "a spoiled afternoon stays removed, though another tab has failed to save its copy" {
+  var storage = FakeStorage(), one = Shelf {}, other = Shelf {}
+  with Storage = edit storage {
+    (one, other) = (three_afternoons(), Shelf())
+    put("afternoon", "scribble")
+  }
+
+  storage.is_full = true
+  with Storage = edit storage { ride(edit one, 4) }
+  storage.is_full = false
+  with Storage = edit storage {
+    other.remove(album.first, other.saved(album.first))
+    ride(edit one, 5)
+    expect lines(Shelf()) == ["valley: 3 4 5", "hillside: 2"] and not one.has_failed
+  }
+}
+
+test "a spoiled afternoon that there's no room to set aside isn't removed, and the player is told" {
+  var storage = FakeStorage()
+  var shelf = with Storage = edit storage { three_afternoons() }
+  with Storage = edit storage { put("afternoon", "scribble") }
+  storage.is_full = true
+  with Storage = edit storage { shelf.remove(album.first, shelf.saved(album.first)) }
+  expect shelf.has_failed and lines(shelf) == ["valley: 3", "hillside: 2", "green: 1"]
+}
+
+test "a tab keeps its copy of a spoiled afternoon when another saves a shorter one"
+    with Storage = FakeStorage() {
+  var one = three_afternoons(), behind = Shelf()
+  ride(edit one, 4)
+  key = key_of(one.present)
+  one.begin(:green, 300)
+  put(key, "scribble")
+  one.catch_up()
+  ride(edit behind, 5)
+  ride(edit one, 6)
+  expect lines(Shelf()) == ["green: 5 6", "valley: 3 4", "hillside: 2", "green: 1"]
+}
+
 test "a text that's been set aside isn't replaced by a later one" with Storage = FakeStorage() {
   for text in ["scribble", "blot"] {
     put("afternoon", text)

@@ -2,7 +2,7 @@ import json
 import test_tabs { BrowserTab, css, role, wait }
 import ../rules/afternoon { Afternoon }
 import ../rules/push { Push }
-import ../rules/samples { all_but_last, feeble, learned, saved_afternoon }
+import ../rules/samples { after_catches, all_but_last, feeble, learned, saved_afternoon }
 import ../steps {
   album_rows, begin_in, finish, store_afternoon, go_on_with, open_park, park_of, readings, screens,
   set_push, standing, take_ride, tally,
@@ -193,6 +193,57 @@ test "an afternoon that can't be read is set aside, and the others are kept" {
     "The Valley Present | 1 caught 0 cushioned 2 toppled | Riding to Grandma",
     "The Green | 2 caught 0 cushioned 0 toppled | Riding to Grandpa",
   ]
+}
+
+// A small window is quicker to paint.
+fn open_small_park() -> BrowserTab {
+  tab = open_park()
+  tab.resize(390, 700)
+  tab
+}
+
+// Makes four catches in the Valley, and gives the key that they're saved under.
+fn catch_four_in_valley(tab: BrowserTab) -> Text {
+  finish(tab, 1, after_catches(:valley, 4))
+  tab.stored(:local, "afternoon.present") else panic("it was begun")
+}
+
+fn cut_short(tab: BrowserTab, key: Str) {
+  tab.store(:local, key, (tab.stored(:local, key) else panic("it was saved")).first_bytes(100))
+}
+
+test "a tab keeps its good copy of a spoiled afternoon, and saves it, though another rides first" {
+  set_time_limit(180s)
+  one = open_small_park()
+  cut_short(one, catch_four_in_valley(one))
+  other = open_small_park()
+  expect other.is_visible("The earlier afternoon couldn't be read, so this is a new one.")
+  take_ride(other, opening)
+  valley = "The Valley | 4 caught 0 cushioned 0 toppled | Riding to Aunt Rosa"
+  expect park_of(one) == "The Green" and album_rows(one).last() == valley
+
+  take_ride(one, feeble)
+  for tab in [one, other] {
+    tab.reload()
+    expect tab.texts(role(:alert)).is_empty()
+    expect album_rows(tab)
+      == ["The Green Present | 1 caught 0 cushioned 1 toppled | Riding to Grandma", valley]
+  }
+}
+
+test "a spoiled afternoon that's removed in one tab isn't brought back by another's good copy" {
+  set_time_limit(180s)
+  (one, other) = (open_small_park(), open_small_park())
+  key = catch_four_in_valley(one)
+  begin_in(one, "The Green")
+  cut_short(one, key)
+  for button in ["Album", "Remove afternoon 1", "Remove"] { other.click(button) }
+  take_ride(one, opening)
+  for tab in [one, other] {
+    tab.reload()
+    expect album_rows(tab)
+      == ["The Green Present | 1 caught 0 cushioned 0 toppled | Riding to Grandma"]
+  }
 }
 
 fn says_best(tab: BrowserTab) -> Bool {
