@@ -15,7 +15,7 @@ import ./views/toolbar { Toolbar }
 
 // An afternoon is never removed unless the player has agreed.
 claim before shelf.Shelf.remove(_, _, _) { dialog.confirm returned true }
-claim never uses shelf.erase except [shelf.Shelf.remove, shelf.Shelf.record]
+claim never uses shelf.erase except [shelf.Shelf.remove]
 
 // Every save goes through one of these.
 claim never uses Storage.set except [

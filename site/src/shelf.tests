@@ -341,3 +341,45 @@ test "whatever two tabs and an older one do, each ride keeps the rules that it w
     }
   }
 }
+
+fn headings(shelf: Shelf, id: Id) -> List<F64> {
+  shelf.saved(id).rides.map(entry => entry.push.heading)
+}
+
+test "whatever three tabs do, an afternoon leaves an Album only after a yes, and then stays away" (
+  turns: [(u8, Step); 40],
+) {
+  set_time_limit(120s)
+  var storage = FakeStorage(), removed = Set<Id>(), asked_about = List<F64>()
+  var tabs = with Storage = edit storage { [three_afternoons(), Shelf(), Shelf()] }
+  for i, (which, step) in turns {
+    if step is :full | :room { storage.is_full = step == :full }
+    edit tab = tabs[Int(which) % 3]
+    before = copy tab
+    with Storage = edit storage {
+      // Only a text that's there can be spoiled.
+      if step is :spoil(pick) and Storage.get(:local, key_of(picked(tab, pick))) is none {
+        continue
+      }
+
+      act(edit tab, step, i - 40)
+    }
+
+    for id in before.listed().filter(id => not tab.listed().has(id)) {
+      if step is :remove(pick) and picked(before, pick) == id {
+        removed.add(id)
+        asked_about.extend(headings(before, id))
+      }
+
+      expect removed.has(id) or step == :reload
+    }
+
+    // It's only back if another tab had a ride in it that the player wasn't asked about.
+    reloaded = with Storage = copy storage { Shelf() }
+    for id in reloaded.listed() {
+      expect headings(reloaded, id).any(heading => not asked_about.has(heading))
+    }
+
+    if step == :ride and not tab.has_failed { expect lines(reloaded) == lines(tab) }
+  }
+}
