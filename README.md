@@ -45,7 +45,10 @@ From the owner, on the parks and the Album:
 
 - A ride counts only toward its own afternoon, and always replays in its own park, with the same
   goal, ending and length. An afternoon never changes parks.
-- No saved afternoon with a ride in it is lost, unless the player agrees to remove it.
+- No afternoon with a ride in it is lost, beyond the Limits below, unless the player agrees to
+  remove it. One that the player has agreed to remove, in any tab, stays removed.
+- A tab that's open when an afternoon's save is spoiled keeps its own copy in its Album, whatever
+  other tabs ride, and saves it by its own next ride, whichever afternoon is then the present one.
 - Every rule here holds in all three parks. They share the lawn, path, bumps, long grass, relatives
   and hedges, and only the Green has mounds, banks and patches of long grass. With x to the right of
   the start and y down the park, the Hillside's height is −0.025x − 0.025y meters. The Valley's is
@@ -98,10 +101,12 @@ Decided here, where the brief is silent:
   edition, counts as unreadable.
 - So the Album says "Counting…" of an afternoon until it's been ridden again, and a park's best is
   neither marked nor reported until all of that park's have been.
-- A tab that's open when an afternoon's save is spoiled keeps its own copy, says nothing, and saves
-  that copy at the next ride. The spoiled text is still set aside.
+- A tab that has a good copy of a spoiled afternoon says nothing, and saves that copy along with its
+  next change. The spoiled text is still set aside. If there's no room for that, the afternoon can't
+  be removed either, and the page says that it couldn't save.
 - A yes removes only the rides that the player was asked about. If another tab has meanwhile ridden
-  in that afternoon, or made it the present one, it stays in the Album.
+  in that afternoon, or made it the present one, it stays in the Album. So it comes back if another
+  tab has a ride in it that couldn't be saved until after the yes.
 - Going on with the present afternoon only closes the Album.
 - Any click or tap during a ride counts as moving the focus, even one on **Skip to the end**.
 - A notice about saving can't be dismissed. There's also one if the sound's switch can't be saved.
@@ -114,6 +119,10 @@ Decided here, where the brief is silent:
   first goes on with its own rides, and says that they couldn't be saved, even once there's room.
   Reloading it drops them for the other's. That's only so for the afternoon that both rode in: the
   first tab's other afternoons are saved as usual, and nothing it does wipes what the other saved.
+- A good copy of a spoiled afternoon is only in its tab until that saves it, so closing or reloading
+  the tab first loses it. So does a ride in an earlier version's tab that has no copy of its own,
+  since that erases the spoiled text just as a removal does. And a tab that sleeps while an
+  afternoon is removed, and its key is used again and then spoiled, takes its old copy for a good one.
 - A tab from before the 18 km/h limit shows every ride as if the limit were 14, so its counts, goals
   and endings may differ from this version's. It can still undo a faster catch that the previous
   version saved, if it rides in that afternoon before this version has been opened. So it can too
@@ -176,9 +185,9 @@ Saving:
   right starts are stored with each ride, and read with it, is only tested.
 - Saving an afternoon replaces only a save whose pushes and editions it begins with, or one that's
   been set aside. A save that's set aside never takes the place of anything else.
-- An afternoon is erased only after a yes in a dialog, or once it's been set aside. Removing one
-  erases no pushes but those on the list that it's given. That the player was asked about that list,
-  and that the present afternoon can't be removed, is only tested.
+- An afternoon is erased only after a yes in a dialog. Removing one erases no pushes but those on
+  the list that it's given, or a text that's been set aside. That the player was asked about that
+  list, and that the present afternoon can't be removed, is only tested.
 - Starting a replay saves nothing. This and the yes rest on Stet's experimental model of a page.
 - It isn't proved that no ride is lost. It's only tested that each ride gets saved, that only an
   unreadable save is set aside, that a copy of it is really kept, and that nothing else on the page
@@ -198,6 +207,8 @@ Saving:
   gauge's labels are apart at both limits.
 - That whatever two tabs do, with full storage and spoiled saves, nothing stored is lost unasked,
   and that a tab with no notice has after each ride just what a reload would show.
+- That whatever three tabs do, an afternoon leaves a tab's Album only after a yes or a reload, and
+  that one which was removed comes back only with a ride that the player wasn't asked about.
 - That whatever an older tab rides meanwhile, each ride keeps its edition. The tests stand in for
   that tab with a few lines that save as it does.
 - The Album: its order, counts and marks, what it hides during a ride, and going on and removing.
@@ -239,6 +250,9 @@ spoil. `storage.records` loads after the page has opened, and lets the later of 
 
 An afternoon's *starts*, which are its pushes and their editions, are stored again with `starts/`
 before its key. An older tab drops the editions when it saves, and never touches that key.
+
+A key that has gone means that its afternoon was removed. So once the player has been told of a
+spoiled text, the words "set aside" take its place, until some tab saves a good copy there.
 
 The page uses Stet's look, icons, dialog, shortcuts and data table. It leaves out extra/zoomable,
 since the camera frames the park by itself and a drag is for aiming. It leaves out toasts, since a

@@ -22,6 +22,7 @@ claim never uses Storage.set except [
   shelf.store,
   shelf.erase,
   shelf.set_aside,
+  shelf.leave_placeholder,
   shelf.name_present,
   shelf.note_starts,
   sound.toggle,

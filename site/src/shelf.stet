@@ -12,6 +12,10 @@ pub const key_prefix = "afternoon"
 const present_key = "{key_prefix}.present"
 const aside = ".unread"
 
+// This takes a spoiled text's place once the player has been told. The key has to stay, or a tab
+// that has a good copy would think that the afternoon had been removed.
+const placeholder = "set aside"
+
 // The first afternoon is where the first version kept it, and in the same form.
 pub fn key_of(id: Id) -> Text {
   if id == album.first { key_prefix } else { "{key_prefix}/{id.park.name}/{id.begun}" }
@@ -43,6 +47,8 @@ pub type Shelf {
   afternoons: Map<Id, Saved> = Map(),
   // What each key held when it was last read, so that only a changed one is decoded again.
   texts: Map<Text, Text> = Map(),
+  // The keys whose texts have been spoiled. This tab saves any copy that it has of those, unless
+  // the key goes first.
   spoiled: Set<Text> = Set(),
   unsaved: Set<Id> = Set(),
   is_present_unsaved: Bool = false,
@@ -89,13 +95,19 @@ fn Shelf.take_in(edit self, key: Str, text: Str) {
       _ = note_starts(key, json.encode(saved.starts()))
     }
 
+    // A tab that was behind may have saved a shorter copy over the spoiled text.
+    ours = @saved(id)
+    if @spoiled.has(key) and ours.rides.size > saved.rides.size and ours.goes_on_from(saved) {
+      return
+    }
+
     _ = @spoiled.swap_remove(key)
     if not @unsaved.has(id) { @afternoons[id] = saved }
     return
   }
 
   @spoiled.add(key)
-  if @is_lost(key) {
+  if @is_lost(key) and text != placeholder {
     @has_unreadable = true
     _ = set_aside(key, text)
   }
@@ -136,22 +148,15 @@ fn Shelf.turn_to(edit self, id: Id) {
 
 // Saves the present afternoon, which has had another ride.
 pub fn Shelf.record(edit self, take saved: Saved) {
-  // Nobody has been asked, so no ride that can be read is removed.
-  claim before erase(_, seen) { seen.rides.is_empty() }
-
   @afternoons[@present] = saved
   @unsaved.add(@present)
-  for id, _ in @afternoons {
-    if @spoiled.has(key_of(id)) { @unsaved.add(id) }
-  }
-
   @turn_to(@present)
 
   // A spoiled text has stayed in its place until now, so that a reload would tell of it again.
   @has_unreadable = false
   if @is_present_unsaved { return }
   for key in @spoiled {
-    if @is_lost(key) { _ = erase(key, Saved { rides: [] }) }
+    if @is_lost(key) { leave_placeholder(key) }
   }
 }
 
@@ -159,24 +164,28 @@ pub fn Shelf.record(edit self, take saved: Saved) {
 // ridden in it since, or has made it the present one.
 pub fn Shelf.remove(edit self, id: Id, seen: Saved) {
   @catch_up()
-  if id == @present or not seen.goes_on_from(@saved(id)) { return }
+  if id == @present or not @afternoons.has(id) or not seen.goes_on_from(@saved(id)) { return }
   erasure = erase(key_of(id), seen)
+  if erasure == :refused {
+    @has_failed = true
+    return
+  }
+
   if erasure == :gone { _ = note_starts(key_of(id), none) }
   _ = @afternoons.swap_remove(id)
   @forget_change(id)
   @save()
   @catch_up()
-  if erasure == :refused { @has_failed = true }
 }
 
-// Tries every change that hasn't been saved yet.
+// Tries every change that hasn't been saved yet, and every good copy of a spoiled afternoon.
 fn Shelf.save(edit self) {
   if @is_present_unsaved { @is_present_unsaved = not name_present(key_of(@present)) }
-  for id in copy @unsaved {
-    if store(key_of(id), @saved(id)) { @forget_change(id) }
+  @has_failed = @is_present_unsaved
+  for id in @afternoons.keys() {
+    if not (@unsaved.has(id) or @spoiled.has(key_of(id))) { continue }
+    if store(key_of(id), @saved(id)) { @forget_change(id) } else { @has_failed = true }
   }
-
-  @has_failed = @is_present_unsaved or not @unsaved.is_empty()
 }
 
 // From now on this afternoon is whatever the storage says, which has to be read afresh.
@@ -225,6 +234,23 @@ fn noted_starts(key: Str) -> Starts {
   json.try_decode<Starts>(Storage.get(:local, starts_key(key)) else "") else Starts { rides: [] }
 }
 
+fn leave_placeholder(key: Str) {
+  // Nobody has been asked, so a text is replaced only if it has no rides, or has been set aside.
+  claim before Storage.set_if_unchanged(_, written, replaced, _) {
+    if replaced is some(text) {
+      written == key and match json.try_decode<Saved>(text) {
+        some(there) => there.rides.is_empty()
+        none => set_aside(key, text) returned true
+      }
+    }
+  }
+
+  text = Storage.get(:local, key) else return
+  if text != placeholder and gives_way(key, text, Saved { rides: [] }) {
+    _ = Storage.set_if_unchanged(:local, key, text, placeholder)
+  }
+}
+
 type Erasure = gone | kept | refused
 
 fn erase(key: Str, seen: Saved) -> Erasure {
@@ -241,7 +267,10 @@ fn erase(key: Str, seen: Saved) -> Erasure {
   }
 
   text = Storage.get(:local, key) else return :gone
-  if not gives_way(key, text, seen) { return :kept }
+  if not gives_way(key, text, seen) {
+    return if json.try_decode<Saved>(text) is none { :refused } else { :kept }
+  }
+
   if Storage.set(:local, key, none) { :gone } else { :refused }
 }
 

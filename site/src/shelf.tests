@@ -214,6 +214,15 @@ test "a spoiled afternoon that there's no room to set aside isn't removed, and t
   expect shelf.has_failed and lines(shelf) == ["valley: 3", "hillside: 2", "green: 1"]
 }
 
+test "a tab that has never read a spoiled afternoon can't remove it" with Storage = FakeStorage() {
+  var one = three_afternoons()
+  put("afternoon", "scribble")
+  var other = Shelf()
+  other.remove(album.first, other.saved(album.first))
+  ride(edit one, 4)
+  expect lines(Shelf()) == ["valley: 3 4", "hillside: 2", "green: 1"]
+}
+
 test "a tab keeps its copy of a spoiled afternoon when another saves a shorter one"
     with Storage = FakeStorage() {
   var one = three_afternoons(), behind = Shelf()
@@ -350,16 +359,20 @@ test "whatever three tabs do, an afternoon leaves an Album only after a yes, and
   turns: [(u8, Step); 40],
 ) {
   set_time_limit(120s)
-  var storage = FakeStorage(), removed = Set<Id>(), asked_about = List<F64>()
+  var storage = FakeStorage(), removed = Set<Id>(), asked_about = Map<Id, List<F64>>()
   var tabs = with Storage = edit storage { [three_afternoons(), Shelf(), Shelf()] }
   for i, (which, step) in turns {
     if step is :full | :room { storage.is_full = step == :full }
     edit tab = tabs[Int(which) % 3]
     before = copy tab
     with Storage = edit storage {
-      // Only a text that's there can be spoiled.
-      if step is :spoil(pick) and Storage.get(:local, key_of(picked(tab, pick))) is none {
-        continue
+      if step is :spoil(pick) {
+        // Only a text that's there can be spoiled.
+        if Storage.get(:local, key_of(picked(tab, pick))) is none { continue }
+
+        // If it's under a removed afternoon's key, a tab that has missed the removal can't tell its
+        // copy from a good one, and keeps it.
+        _ = asked_about.swap_remove(picked(tab, pick))
       }
 
       act(edit tab, step, i - 40)
@@ -368,7 +381,7 @@ test "whatever three tabs do, an afternoon leaves an Album only after a yes, and
     for id in before.listed().filter(id => not tab.listed().has(id)) {
       if step is :remove(pick) and picked(before, pick) == id {
         removed.add(id)
-        asked_about.extend(headings(before, id))
+        asked_about[id] = headings(before, id)
       }
 
       expect removed.has(id) or step == :reload
@@ -376,8 +389,8 @@ test "whatever three tabs do, an afternoon leaves an Album only after a yes, and
 
     // It's only back if another tab had a ride in it that the player wasn't asked about.
     reloaded = with Storage = copy storage { Shelf() }
-    for id in reloaded.listed() {
-      expect headings(reloaded, id).any(heading => not asked_about.has(heading))
+    for id, asked in asked_about {
+      expect not reloaded.listed().has(id) or headings(reloaded, id).any(one => not asked.has(one))
     }
 
     if step == :ride and not tab.has_failed { expect lines(reloaded) == lines(tab) }
