@@ -15,6 +15,15 @@ pub fn open_park() -> BrowserTab {
   tab
 }
 
+pub fn open_on_phone(width: Int, height: Int) -> BrowserTab {
+  tab = open_blank_tab()
+  tab.add_touch_screen()
+  tab.resize(width, height)
+  tab.visit("/")
+  tab.set_frame_rate(4)
+  tab
+}
+
 pub fn set_push(tab: BrowserTab, push: Push) {
   tab.type("Heading", "{push.heading}")
   tab.type("Speed", "{push.speed}")

@@ -4,7 +4,7 @@ import ../rules/afternoon { Afternoon }
 import ../rules/push { Push }
 import ../rules/samples { after_catches, all_but_last, feeble, learned, saved_afternoon }
 import ../steps {
-  album_rows, begin_in, finish, store_afternoon, go_on_with, open_park, park_of, readings, screens,
+  album_rows, begin_in, finish, store_afternoon, go_on_with, open_on_phone, open_park, park_of, readings, screens,
   set_push, standing, take_ride, tally,
 }
 
@@ -195,13 +195,6 @@ test "an afternoon that can't be read is set aside, and the others are kept" {
   ]
 }
 
-// A small window is quicker to paint.
-fn open_small_park() -> BrowserTab {
-  tab = open_park()
-  tab.resize(390, 700)
-  tab
-}
-
 // Makes four catches in the Valley, and gives the key that they're saved under.
 fn catch_four_in_valley(tab: BrowserTab) -> Text {
   finish(tab, 1, after_catches(:valley, 4))
@@ -214,9 +207,9 @@ fn cut_short(tab: BrowserTab, key: Str) {
 
 test "a tab keeps its good copy of a spoiled afternoon, and saves it, though another rides first" {
   set_time_limit(180s)
-  one = open_small_park()
+  one = open_on_phone(390, 700)
   cut_short(one, catch_four_in_valley(one))
-  other = open_small_park()
+  other = open_on_phone(390, 700)
   expect other.is_visible("The earlier afternoon couldn't be read, so this is a new one.")
   take_ride(other, opening)
   valley = "The Valley | 4 caught 0 cushioned 0 toppled | Riding to Aunt Rosa"
@@ -233,7 +226,7 @@ test "a tab keeps its good copy of a spoiled afternoon, and saves it, though ano
 
 test "a spoiled afternoon that's removed in one tab isn't brought back by another's good copy" {
   set_time_limit(180s)
-  (one, other) = (open_small_park(), open_small_park())
+  (one, other) = (open_on_phone(390, 700), open_on_phone(390, 700))
   key = catch_four_in_valley(one)
   begin_in(one, "The Green")
   cut_short(one, key)

@@ -1,5 +1,10 @@
-import test_tabs { css, wait }
-import ../steps { open_park, readings }
+import test_tabs { BrowserTab, css, wait }
+import vectors { vec2 }
+import ../rules/afternoon { Afternoon }
+import ../rules/park { Point }
+import ../rules/push { Push }
+import ../rules/samples { after_catches }
+import ../steps { open_on_phone, open_park, readings, store_afternoon, story, take_ride, tally }
 
 with test_tabs
 
@@ -79,4 +84,69 @@ test "a slider that was left before the ride doesn't take the focus after it" {
   tab.press_in("Lean", "tab")
   for _ in 0..2 { tab.press("space") }
   expect tab.is_focused("Next ride")
+}
+
+// Scrolls the target into view first.
+fn middle_of(tab: BrowserTab, target: Str) -> Point {
+  tab.hover(target)
+  box = tab.bounding_box(target)
+  vec2(box.x + box.width / 2.0, box.y + box.height / 2.0)
+}
+
+type Pointer = finger | mouse
+
+// Presses whatever is at this place in the window.
+fn press_at(tab: BrowserTab, pointer: Pointer, place: Point) {
+  top = ["dialog:not(.album, .diary, .help)", "dialog", "main"]
+      .map(selector => css(selector))
+      .first_where(target => tab.count(target) > 0)
+    else panic("there's a page")
+  corner = tab.bounding_box(top)
+  (x, y) = (place.x - corner.x, place.y - corner.y)
+  if pointer == :finger {
+    tab.finger_down(top, x, y)
+    tab.finger_up()
+  } else {
+    tab.point_at(top, x, y)
+    tab.pointer_down()
+    tab.pointer_up()
+  }
+}
+
+fn double_tap(tab: BrowserTab, target: Str) {
+  place = middle_of(tab, target)
+  press_at(tab, :finger, place)
+  wait(150ms)
+  press_at(tab, :finger, place)
+}
+
+test "a double tap on Back to the park moves no slider, and a tap a second later does" {
+  set_time_limit(180s)
+  tab = open_on_phone(390, 700)
+  tab.tap("How it works")
+  double_tap(tab, "Back to the park")
+  expect readings(tab) == ["straight", "13.0 km/h", "3.0° left"]
+  wait(1s)
+  tab.tap("Let go")
+  tab.click("Skip to the end")
+  expect story(tab).starts_with("Grandma caught her after 13.2 m")
+
+  for heading in [22.0, -7.0] { take_ride(tab, Push { heading, speed: 14.0 }) }
+  tab.tap("Diary")
+  double_tap(tab, "Back to the park")
+  expect readings(tab)[1] == "14.0 km/h" and tab.texts(css(".report h2")) == ["Caught"]
+  wait(1s)
+  tab.tap("Speed")
+  expect readings(tab)[1] == "13.0 km/h"
+}
+
+test "a double tap on Go on brings back that afternoon's last push" {
+  set_time_limit(180s)
+  tab = open_on_phone(390, 700)
+  for begun in 1..=4 { store_afternoon(tab, begun, after_catches(:green, begun)) }
+  tab.tap("Album")
+  wait(1s)
+  double_tap(tab, "Go on with afternoon 1")
+  expect readings(tab) == ["12.0° left", "13.0 km/h", "upright"]
+  expect tally(tab) == "1 caught, 0 cushioned, 0 toppled"
 }
