@@ -150,3 +150,70 @@ test "a double tap on Go on brings back that afternoon's last push" {
   expect readings(tab) == ["12.0° left", "13.0 km/h", "upright"]
   expect tally(tab) == "1 caught, 0 cushioned, 0 toppled"
 }
+
+// All that a press could change.
+fn state_of(tab: BrowserTab) -> (Text, List<Text>, List<Text>) {
+  (tab.screen(), tab.texts(css(":focus")), tab.texts(css(".slider:focus-within")))
+}
+
+// The last of each closes a dialog.
+const ways_out: List<List<Text>> = [
+  ["How it works", "Back to the park"],
+  ["Diary", "Back to the park"],
+  ["Album", "Back to the park"],
+  ["Diary", "New afternoon", "Cancel"],
+  ["Album", "Remove afternoon 1", "Cancel"],
+  ["Album", "Remove afternoon 1", "Remove"],
+  ["Diary", "Watch ride 1 again"],
+  ["Diary", "New afternoon", "The Valley"],
+  ["Album", "Go on with afternoon 1"],
+]
+
+test "the second half of a double press out of any dialog does nothing, by finger or by mouse" {
+  set_time_limit(300s)
+  (pointer, (width, height)) = (each(Pointer.all), each((390, 700), (640, 360)))
+  tab = if pointer == :finger { open_on_phone(width, height) } else { open_park() }
+  tab.resize(width, height)
+  for begun in 1..=2 { store_afternoon(tab, begun, after_catches(:green, 1)) }
+  take_ride(tab, Push { heading: 22.0, speed: 14.0 })
+  for way in ways_out {
+    for button in way[..way.size - 1] { tab.press_in(button, "enter") }
+    place = middle_of(tab, way[way.size - 1])
+    press_at(tab, pointer, place)
+    if way[1] == "Watch ride 1 again" { tab.fire_event("Skip to the end", "click") }
+    wait(150ms)
+    after_one = state_of(tab)
+    press_at(tab, pointer, place)
+    expect state_of(tab) == after_one
+    if tab.count(css("dialog")) > 0 { tab.press("escape") }
+    wait(1s)
+  }
+}
+
+test "a double press outside a dialog only closes it, whatever it's on, and keys work at once" {
+  set_time_limit(300s)
+  pointer = each(Pointer.all)
+  tab = if pointer == :finger { open_on_phone(700, 900) } else { open_park() }
+  tab.resize(700, 900)
+  take_ride(tab, Push { heading: 22.0, speed: 14.0 })
+  for under in ["Heading", "Speed", "Lean", "Next ride", "From above", "Sound"] {
+    place = middle_of(tab, under)
+    tab.press_in("Diary", "enter")
+    press_at(tab, pointer, place)
+    expect tab.count(css("dialog")) == 0
+    after_one = state_of(tab)
+    wait(400ms)
+    press_at(tab, pointer, place)
+    expect state_of(tab) == after_one
+    wait(1s)
+  }
+
+  place = middle_of(tab, "Lean")
+  tab.press_in("Diary", "enter")
+  press_at(tab, pointer, place)
+  tab.press("up")
+  tab.press_in("Lean", "right")
+  expect readings(tab) == ["22.0° right", "14.5 km/h", "0.1° right"]
+  tab.press("space")
+  expect tab.is_visible("Skip to the end")
+}
