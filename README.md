@@ -38,6 +38,8 @@ From the owner:
   others are kept. If it was the present one, a new one begins on the Green.
 - Once the view has settled after a ride, no panel covers the child, in either view.
 - The first screen shows the child, her bicycle and Grandma, clear of every panel.
+- A double press out of a dialog does just what one press does, on any screen, by finger or mouse. A
+  press one second later works as usual, and keys work at once.
 - A number and its unit stay on one line.
 - Relatives turn to watch her, and everyone's eyes stay on their face.
 
@@ -108,6 +110,8 @@ Decided here, where the brief is silent:
   in that afternoon, or made it the present one, it stays in the Album. So it comes back if another
   tab has a ride in it that couldn't be saved until after the yes.
 - Going on with the present afternoon only closes the Album.
+- For half a second after a press closes a dialog, another press does nothing, unless it's on a
+  button more than 100 pixels away.
 - Any click or tap during a ride counts as moving the focus, even one on **Skip to the end**.
 - A notice about saving can't be dismissed. There's also one if the sound's switch can't be saved.
 
@@ -219,7 +223,8 @@ Saving:
   no panel hides the goal while the player is aiming.
 - That no panel covers her after a ride, for 60 rides in each park on ten screens from 320 by 568 to
   1280 by 800, and that none covers anyone on the first screen.
-- That a held key doesn't dismiss a report, and a double press out of a dialog doesn't aim her.
+- That a held key doesn't dismiss a report.
+- That the second half of a double press out of a dialog changes nothing, by finger or by mouse.
 - That a slider gets the focus back after a ride, and doesn't take it from anything else.
 - That there's a notice after just the rides that aren't stored, and that it covers nothing.
 - That the page tells of a save that it couldn't read, and of no other.

@@ -9,6 +9,7 @@ import ./views/gauges { Gauges }
 import ./views/help { Help }
 import ./views/keys
 import ./views/notices { Notices }
+import ./views/presses
 import ./views/progress { Progress, Report }
 import ./views/stage { Stage }
 import ./views/toolbar { Toolbar }
@@ -36,9 +37,9 @@ view Page() {
   var shows_album = false
   var shows_help = false
 
-  <main class="light" on.keydown={keys.press(event)}>
+  <main class="light" on.mount={presses.guard()} on.keydown={keys.press(event)}>
     <div class="stage">
-      <Stage is_behind_dialog={@shows_diary or @shows_album or @shows_help}/>
+      <Stage/>
       <Progress/>
       <Toolbar
         on.open_diary={@shows_diary = true}

@@ -75,7 +75,11 @@ pub fn Saved.with_editions(self, noted: Starts) -> Saved {
 
     identical(result.rides[i].push, @rides[i].push)
       and result.rides[i].edition
-        == if is_noted and @rides[i].edition == :original { noted.rides[i].edition } else { @rides[i].edition }
+        == if is_noted and @rides[i].edition == :original {
+          noted.rides[i].edition
+        } else {
+          @rides[i].edition
+        }
   }
 
   var rides = @rides
@@ -140,6 +144,7 @@ pub proof fn comes_back_unchanged(afternoon: Afternoon, known: Afternoon) {
 // still comes back just as it was, and the added ones have the old limits.
 pub proof fn outlasts_older_tab(afternoon: Afternoon, rewritten: Saved, known: Afternoon) {
   spec count = afternoon.rides.size
+
   require known.park == afternoon.park and count <= rewritten.rides.size
   require every i in 0..count { identical(rewritten.rides[i].push, afternoon.rides[i].push) }
   require every ride in rewritten.rides { ride.edition == :original }

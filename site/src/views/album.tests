@@ -4,8 +4,8 @@ import ../rules/afternoon { Afternoon }
 import ../rules/push { Push }
 import ../rules/samples { after_catches, all_but_last, feeble, learned, saved_afternoon }
 import ../steps {
-  album_rows, begin_in, finish, store_afternoon, go_on_with, open_on_phone, open_park, park_of, readings, screens,
-  set_push, standing, take_ride, tally,
+  album_rows, begin_in, finish, store_afternoon, go_on_with, open_on_phone, open_park, park_of,
+  readings, screens, set_push, standing, take_ride, tally,
 }
 
 with test_tabs

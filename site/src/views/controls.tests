@@ -1,6 +1,5 @@
 import test_tabs { BrowserTab, css, wait }
 import vectors { vec2 }
-import ../rules/afternoon { Afternoon }
 import ../rules/park { Point }
 import ../rules/push { Push }
 import ../rules/samples { after_catches }
@@ -171,7 +170,7 @@ const ways_out: List<List<Text>> = [
 
 test "the second half of a double press out of any dialog does nothing, by finger or by mouse" {
   set_time_limit(300s)
-  (pointer, (width, height)) = (each(Pointer.all), each((390, 700), (640, 360)))
+  (pointer, (width, height)) = (each(Pointer.all), each((390, 700), (844, 390)))
   tab = if pointer == :finger { open_on_phone(width, height) } else { open_park() }
   tab.resize(width, height)
   for begun in 1..=2 { store_afternoon(tab, begun, after_catches(:green, 1)) }
@@ -216,4 +215,21 @@ test "a double press outside a dialog only closes it, whatever it's on, and keys
   expect readings(tab) == ["22.0° right", "14.5 km/h", "0.1° right"]
   tab.press("space")
   expect tab.is_visible("Skip to the end")
+}
+
+test "a tap works at once if a key has closed the dialog, or if it's on a button somewhere else" {
+  set_time_limit(120s)
+  tab = open_on_phone(390, 700)
+  tab.tap("How it works")
+  tab.finger_down(css(".help"), 100.0, 300.0)
+  tab.finger_move(css(".help"), 100.0, 100.0)
+  tab.finger_up()
+  tab.press("escape")
+  tab.tap("Lean")
+  expect readings(tab)[2] == "upright"
+
+  tab.tap("Diary")
+  tab.tap("Back to the park")
+  tab.tap("Album")
+  expect tab.count(css(".album")) == 1
 }

@@ -19,20 +19,11 @@ pub var is_overhead = prefers_stillness()
 
 pub fn switch_view() { @is_overhead = not @is_overhead }
 
-pub view Stage(is_behind_dialog: Bool) {
+pub view Stage() {
   var aiming_pointer: Int? = none
-  var takes_presses = true
-
-  // If a double click closes a dialog, its second half lands on the park, and mustn't aim her.
-  task wait_out_dialog {
-    restart on is_behind_dialog
-
-    if not is_behind_dialog { await sleep(500ms) }
-    @takes_presses = not is_behind_dialog
-  }
 
   fn press(event: PointerEvent) {
-    if not @takes_presses or event.button != 0 or game.phase != :aiming { return }
+    if event.button != 0 or game.phase != :aiming { return }
     @aiming_pointer = event.id
     aim(event)
   }
