@@ -11,7 +11,9 @@ import ../scene/cast
 import ../scene/figure { Figure }
 import ../scene/ground
 import ../scene/playback { Playback }
-import ../steps { begin_in, go_on_with, open_park, screens, set_push, store_afternoon, take_ride }
+import ../steps {
+  begin_in, go_on_with, open_on_phone, open_park, screens, set_push, store_afternoon, take_ride,
+}
 import ../words
 
 with test_tabs
@@ -341,6 +343,37 @@ test "at 320 by 568, the first screen shows the child, her bicycle and Grandma" 
   expect tab.color_at(css("canvas"), pixel.x, pixel.y)
     == TestColor { r: 176, g: 88, b: 159, a: 255 }
   expect are_clear(cast.cast(ready, 0.0), camera, layout)
+}
+
+// The goal's panel, the sliders with their words, and the main button are all in the window.
+fn expect_controls_whole(tab: BrowserTab, width: Int, height: Int) {
+  for box in tab.bounding_boxes(css(".panel, .controls, .slider > *, .go")) {
+    expect 0.0 <= box.x and box.x + box.width <= F64(width)
+    expect 0.0 <= box.y and box.y + box.height <= F64(height)
+  }
+
+  boxes = tab.bounding_boxes(css(".panel, .tools, .slider > *, .go"))
+  for i, box in boxes { expect not boxes[..i].any(other => other.overlaps(box)) }
+  expect not tab.overflows_horizontally(css("html, .progress, .slider, .slider b, .go"))
+}
+
+test "on a small phone held sideways, the controls show whole, and no panel covers anyone" {
+  set_time_limit(180s)
+  (width, height) = each((568, 320), (640, 360), (740, 320))
+  tab = open_on_phone(width, height)
+  expect_controls_whole(tab, width, height)
+  (ready, first) = (Playback(Ride(:green, catch_then_hedge[0], grandma)), layout_of(tab))
+  expect are_clear(cast.cast(ready, 0.0), shots.wanted(ready, [], first, is_aiming: true), first)
+
+  for button in ["Let go", "Skip to the end"] {
+    tab.tap(button)
+    wait(1s)
+  }
+
+  expect tab.texts(css(".report h2, .go")) == ["Caught", "Next ride"]
+  expect_controls_whole(tab, width, height)
+  (settled, after) = (Playback { ..ready, seconds: 99.0 }, layout_of(tab))
+  expect are_clear(cast.child(settled), shots.wanted(settled, [], after), after)
 }
 
 test "the first screen shows everyone, however she's aimed, in either view and on any screen" {
