@@ -5,7 +5,9 @@ import ../rules/goal { Goal, Relative, Side }
 import ../rules/park { Park }
 import ../rules/push { Push }
 import ../rules/ride { Ride }
-import ../rules/samples { catch_then_hedge, catching, feeble, learned, saved_afternoon }
+import ../rules/samples {
+  catch_then_hedge, catching, feeble, all_but_last, learned, saved_afternoon,
+}
 import ../scene/camera { on_ground }
 import ../scene/cast
 import ../scene/figure { Figure }
@@ -374,6 +376,53 @@ test "on a small phone held sideways, the controls show whole, and no panel cove
   expect_controls_whole(tab, width, height)
   (settled, after) = (Playback { ..ready, seconds: 99.0 }, layout_of(tab))
   expect are_clear(cast.child(settled), shots.wanted(settled, [], after), after)
+}
+
+// These lie on both sides of each size at which the layout changes.
+fn sideways_screens() -> List<(Int, Int)> {
+  [568, 640, 641, 740, 820, 821, 1024].flat_map(
+    width => [320, 360, 439, 500, 501].map(height => (width, height))
+  )
+}
+
+type Scene = first_visit | widest_readings | longest_report
+
+test "on any screen held sideways, the controls show whole with nothing to scroll, and so does she" {
+  set_time_limit(180s)
+  tab = if each("touch", "mouse") == "touch" { open_on_phone(568, 320) } else { open_park() }
+  scene = each(Scene.all)
+  match scene {
+    :first_visit => {}
+    :widest_readings => {
+      store_afternoon(tab, 1, learned(:hillside))
+      set_push(tab, Push { heading: 40.0, speed: 20.0, lean: 6.0 })
+      tab.click("Let go")
+    }
+    :longest_report => {
+      store_afternoon(tab, 1, all_but_last(learned(:hillside)))
+      take_ride(tab, Push { heading: -3.0, speed: 20.0 })
+      expect tab.has_text(css(".report"), "best afternoon")
+    }
+  }
+
+  ready = Playback(Ride(:green, catch_then_hedge[0], grandma))
+  rides = if scene == :longest_report { settled_rides(:hillside) } else { [] }
+  for (width, height) in sideways_screens() {
+    tab.resize(width, height)
+    expect_controls_whole(tab, width, height)
+    layout = layout_of(tab)
+    for from_above in [false, true] {
+      if scene == :first_visit {
+        camera = shots.wanted(ready, [], layout, is_aiming: true, is_overhead: from_above)
+        expect are_clear(cast.cast(ready, 0.0), camera, layout)
+      }
+
+      for settled in rides {
+        camera = shots.wanted(settled, [], layout, is_overhead: from_above)
+        expect are_clear(cast.child(settled), camera, layout) and (from_above or camera.zoom > 0.4)
+      }
+    }
+  }
 }
 
 test "the first screen shows everyone, however she's aimed, in either view and on any screen" {
