@@ -28,7 +28,7 @@ fn begin_press(event: browser.PointerEvent) {
     and not first.dialog.is_connected
     and ((place_of(event) - first.place).length() <= slop
       or event.target?.as<Element>()?.closest("button") is none)
-  if @is_dropping { event.stop_propagation() }
+  if @is_dropping { event.stop_propagation() } else { @first_half = none }
 }
 
 fn end_press(click: browser.PointerEvent) {
