@@ -38,6 +38,8 @@ From the owner:
   others are kept. If it was the present one, a new one begins on the Green.
 - Once the view has settled after a ride, no panel covers the child, in either view.
 - The first screen shows the child, her bicycle and Grandma, clear of every panel.
+- On any screen held sideways that's at least 568 by 320, when there's no notice, the goal's panel,
+  the sliders with their readings and the main button all show whole without scrolling.
 - A double press out of a dialog does just what one press does, on any screen, by finger or mouse. A
   press one second later works as usual, and keys work at once.
 - A number and its unit stay on one line.
@@ -223,6 +225,8 @@ Saving:
   no panel hides the goal while the player is aiming.
 - That no panel covers her after a ride, for 60 rides in each park on ten screens from 320 by 568 to
   1280 by 800, and that none covers anyone on the first screen.
+- That the controls show whole on 42 sideways screens from 568 by 320, by touch and with a mouse,
+  and that no panel covers her there either.
 - That a held key doesn't dismiss a report.
 - That the second half of a double press out of a dialog changes nothing, by finger or by mouse.
 - That a slider gets the focus back after a ride, and doesn't take it from anything else.

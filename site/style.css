@@ -128,18 +128,42 @@ dialog h2 { font-size: 1.4rem }
   .controls { column-gap: 1rem; padding: 0.6rem 1rem }
 }
 
-@media (max-height: 500px) {
+@media (height <= 500px), (width > 820px) and (height <= 540px) {
   .chart, .gauges small { display: none }
+}
+
+@media (max-height: 500px) {
   .tools { grid-template-columns: auto auto auto }
   .progress { max-width: calc(100% - 10.3rem) }
 }
 
-/* An upright phone. */
 @media (max-width: 640px) {
+  .gauges.stopped, .help .shortcuts { display: none }
+}
+
+/* A small screen held sideways. The controls have one row, which fits under the park at 568 by 320. */
+@media (width >= 568px) and (height <= 500px), (640px < width <= 820px) and (orientation: landscape) {
+  .controls {
+    grid-template-columns: repeat(3, minmax(0, 17rem)) 10em;
+    column-gap: 1em;
+    padding: 0.35rem 0.75em;
+    font-size: min(1em, 2.2vw);
+  }
+  .slider { row-gap: 0; font-size: inherit }
+  .go { height: 2.75rem; font-size: 1.1em }
+}
+
+/* On the shortest of those, one row of buttons leaves room for a long report. */
+@media (width >= 568px) and (height < 360px) {
+  .tools { grid-template-columns: repeat(5, auto) }
+  .progress { max-width: calc(100% - 16.6rem) }
+}
+
+/* An upright phone. */
+@media (width < 568px), (width <= 640px) and (height > 500px) {
   .gauges, .report { width: calc(100% - 1rem) }
   .gauges { grid-template-columns: 3fr 2fr; column-gap: 0.75rem }
   .gauges small { grid-column: 1 / -1 }
-  .gauges.stopped, .help .shortcuts { display: none }
   .chart { grid-area: 1 / 2 / 3; align-self: center }
   .controls { grid-template-columns: minmax(0, 1fr) }
   .slider { grid-template-columns: 4rem minmax(0, 1fr) 5.5rem }

@@ -170,7 +170,7 @@ const ways_out: List<List<Text>> = [
 
 test "the second half of a double press out of any dialog does nothing, by finger or by mouse" {
   set_time_limit(300s)
-  (pointer, (width, height)) = (each(Pointer.all), each((390, 700), (844, 390)))
+  (pointer, (width, height)) = (each(Pointer.all), each((390, 700), (640, 360), (844, 390)))
   tab = if pointer == :finger { open_on_phone(width, height) } else { open_park() }
   tab.resize(width, height)
   for begun in 1..=2 { store_afternoon(tab, begun, after_catches(:green, 1)) }

@@ -354,8 +354,18 @@ fn expect_controls_whole(tab: BrowserTab, width: Int, height: Int) {
     expect 0.0 <= box.y and box.y + box.height <= F64(height)
   }
 
-  boxes = tab.bounding_boxes(css(".panel, .tools, .slider > *, .go"))
-  for i, box in boxes { expect not boxes[..i].any(other => other.overlaps(box)) }
+  // The owner accepts that the buttons may overlap the goal's panel at about 834 across.
+  corners: List<Text> = if 820 < width <= 860 and height > 500 {
+    [".progress", ".tools"]
+  } else {
+    [".progress, .tools"]
+  }
+
+  for corner in corners {
+    boxes = tab.bounding_boxes(css("{corner}, .panel:not(.progress), .slider > *, .go"))
+    for i, box in boxes { expect not boxes[..i].any(other => other.overlaps(box)) }
+  }
+
   expect not tab.overflows_horizontally(css("html, .progress, .slider, .slider b, .go"))
 }
 
@@ -381,7 +391,7 @@ test "on a small phone held sideways, the controls show whole, and no panel cove
 // These lie on both sides of each size at which the layout changes.
 fn sideways_screens() -> List<(Int, Int)> {
   [568, 640, 641, 740, 820, 821, 1024].flat_map(
-    width => [320, 360, 439, 500, 501].map(height => (width, height))
+    width => [320, 360, 439, 500, 501, 541].map(height => (width, height))
   )
 }
 
