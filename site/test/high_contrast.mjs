@@ -45,57 +45,105 @@ async function send(method, params, sessionId) {
   return result
 }
 
-// Opens the page with nothing saved. The answer runs a function in it.
-async function openPark(theme) {
-  const { browserContextId } = await send("Target.createBrowserContext")
-  const { targetId } = await send("Target.createTarget", { url: "about:blank", browserContextId })
+async function openPark() {
+  const { targetId } = await send("Target.createTarget", { url: "about:blank" })
   const { sessionId } = await send("Target.attachToTarget", { targetId, flatten: true })
-  const features = [{ name: "forced-colors", value: "active" }, { name: "prefers-color-scheme", value: theme }]
-  await send("Emulation.setEmulatedMedia", { features }, sessionId)
   const screen = { width: 1024, height: 700, deviceScaleFactor: 1, mobile: false }
   await send("Emulation.setDeviceMetricsOverride", screen, sessionId)
   await send("Page.navigate", { url: `http://127.0.0.1:${PORT}/` }, sessionId)
-  return async code => {
-    const call = { expression: `(${code})()`, returnByValue: true }
-    const { result, exceptionDetails } = await send("Runtime.evaluate", call, sessionId)
-    assert.equal(exceptionDetails?.exception.description, undefined)
-    return result.value
+  return {
+    // Runs a function in the page, and gives its answer.
+    async run(code) {
+      const call = { expression: `(${code})()`, returnByValue: true }
+      const { result, exceptionDetails } = await send("Runtime.evaluate", call, sessionId)
+      assert.equal(exceptionDetails?.exception.description, undefined)
+      return result.value
+    },
+
+    async waitFor(code) {
+      while (!await this.run(code)) await sleep(50)
+    },
+
+    // This waits for the colors to finish fading.
+    async setTheme(forced, scheme) {
+      const features = [{ name: "forced-colors", value: forced }, { name: "prefers-color-scheme", value: scheme }]
+      await send("Emulation.setEmulatedMedia", { features }, sessionId)
+      await this.waitFor(() => document.getAnimations().length === 0)
+    },
   }
 }
 
-async function rideOpeningPush(inPage) {
-  while (!await inPage(() => document.querySelector(".go") !== null)) await sleep(50)
-  for (let presses = 0; presses < 2; presses++) await inPage(() => document.querySelector(".go").click())
-
-  // The streak's circle fades in.
-  while (!await inPage(() => document.querySelector(".made")?.getAnimations().length === 0)) await sleep(50)
+// This and the next two run in the page.
+function labelFaults() {
+  const wanted = getComputedStyle(document.querySelector(".reading span")).color
+  const labels = [...document.querySelectorAll(".speedometer text")]
+  if (labels.length !== 3) return ["the gauge hasn't three labels"]
+  return labels
+    .filter(label => getComputedStyle(label).fill !== wanted)
+    .map(label => `"${label.textContent}" is ${getComputedStyle(label).fill}, and not ${wanted}`)
 }
 
-// Each of these runs in the page, and gives a list of what's wrong.
-const checks = [
-  function labelsAreAsClearAsTheGroundsName() {
-    const wanted = getComputedStyle(document.querySelector(".reading span")).color
-    const labels = [...document.querySelectorAll(".speedometer text")]
-    if (labels.length !== 3) return ["the gauge hasn't three labels"]
-    return labels
-      .filter(label => getComputedStyle(label).fill !== wanted)
-      .map(label => `"${label.textContent}" is ${getComputedStyle(label).fill}, and not ${wanted}`)
-  },
+function streakFaults() {
+  const ink = getComputedStyle(document.querySelector(".streak")).color
+  const filled = [...document.querySelectorAll(".streak i")]
+    .map(circle => getComputedStyle(circle).backgroundColor === ink)
+  return filled.join() === "true,false" ? [] : [`the streak's circles are filled: ${filled}`]
+}
 
-  function onlyTheFirstCircleIsFilled() {
-    const ink = getComputedStyle(document.querySelector(".streak")).color
-    const filled = [...document.querySelectorAll(".streak i")]
-      .map(circle => getComputedStyle(circle).backgroundColor === ink)
-    return filled.join() === "true,false" ? [] : [`the streak's circles are filled: ${filled}`]
-  },
-]
+// The color of every word, dot and bar in the panels, and of the panel behind it.
+function paints() {
+  return [...document.querySelectorAll(".panel *")].flatMap(element => {
+    const [style, before] = [getComputedStyle(element), getComputedStyle(element, "::before")]
+    const behind = getComputedStyle(element.closest(".panel")).backgroundColor
+    const name = `${element.localName} "${element.textContent}"`
+    const isDrawn = element instanceof SVGElement
+    const found = []
+    if ([...element.childNodes].some(node => node instanceof Text && node.data.trim())) {
+      found.push({ name, isWord: true, color: isDrawn ? style.fill : style.color, behind })
+    } else if (element.children.length === 0) {
+      const drawn = style.stroke === "none" || element.matches("circle") ? style.fill : style.stroke
+      found.push({ name, color: isDrawn ? drawn : style.backgroundColor, behind })
+    }
+
+    if (before.content === '""') found.push({ name: `the dot of ${name}`, color: before.backgroundColor, behind })
+    return found
+  })
+}
+
+// As WCAG measures it, from 1 to 21.
+function contrast({ color, behind }) {
+  const [front, back] = [color, behind].map(text => text.match(/[\d.]+/g).map(Number))
+  if (front[3] === 0) return 1
+  const [one, other] = [front, back].map(channels => {
+    const [red, green, blue] = channels.map(byte => byte <= 10 ? byte / 3295 : ((byte + 14) / 269) ** 2.4)
+    return 0.2126 * red + 0.7152 * green + 0.0722 * blue + 0.05
+  })
+  return Math.max(one, other) / Math.min(one, other)
+}
+
+// A word has to stand out well, and a mark as well as it usually does, or else clearly.
+function faintPaints(usual, forced) {
+  assert.equal(forced.length, usual.length)
+  return forced
+    .filter((paint, i) => contrast(paint) < (paint.isWord ? 7 : Math.min(contrast(usual[i]), 3)))
+    .map(paint => `${paint.name} is ${paint.color} on ${paint.behind}`)
+}
 
 try {
+  const page = await openPark()
+  await page.waitFor(() => document.querySelector(".go") !== null)
+  for (const _ of ["Let go", "Skip to the end"]) await page.run(() => document.querySelector(".go").click())
+  await page.waitFor(() => document.querySelector(".made") !== null)
+  await page.setTheme("none", "light")
+  const usual = await page.run(paints)
+
   const faults = []
-  for (const theme of ["dark", "light"]) {
-    const inPage = await openPark(theme)
-    await rideOpeningPush(inPage)
-    for (const check of checks) faults.push(...(await inPage(check)).map(fault => `${theme}: ${fault}`))
+  for (const scheme of ["dark", "light"]) {
+    await page.setTheme("active", scheme)
+    const faint = faintPaints(usual, await page.run(paints))
+    for (const fault of [...await page.run(labelFaults), ...await page.run(streakFaults), ...faint]) {
+      faults.push(`${scheme}: ${fault}`)
+    }
   }
 
   for (const fault of faults) console.error(fault)
