@@ -11,7 +11,7 @@ A **New afternoon** can be on the Green, on the Hillside or in the Valley. The *
 afternoon in your browser, to go on with or remove, and marks each park's best.
 
     stet run --watch    # serves the page, and prints its address
-    stet test           # needs Node 22.15 or later, and Chromium
+    stet test           # needs Node 22.15 or later, and Chromium; --scripts tries high contrast too
     stet prove
     stet release        # writes the site to site/dist
 
@@ -42,6 +42,8 @@ From the owner:
   the sliders with their readings and the main button all show whole without scrolling.
 - A double press out of a dialog does just what one press does, on any screen, by finger or mouse. A
   press one second later works as usual, and keys work at once.
+- In a dark or a light high-contrast theme, the gauge's labels are as clear as the panel's other
+  words, and a filled circle in the streak looks filled.
 - A number and its unit stay on one line.
 - Relatives turn to watch her, and everyone's eyes stay on their face.
 
@@ -227,6 +229,7 @@ Saving:
   1280 by 800, and that none covers anyone on the first screen.
 - That the controls show whole on 42 sideways screens from 568 by 320, by touch and with a mouse,
   and that no panel covers her there either.
+- That the panels' words and marks stand out in high-contrast themes, as Chromium emulates them.
 - That a held key doesn't dismiss a report.
 - That the second half of a double press out of a dialog changes nothing, by finger or by mouse.
 - That a slider gets the focus back after a ride, and doesn't take it from anything else.

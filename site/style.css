@@ -176,3 +176,11 @@ dialog h2 { font-size: 1.4rem }
   .tools { grid-template-columns: auto; gap: 0.1rem }
   .tools button { height: 2.25rem }
 }
+
+/* A high-contrast theme takes away backgrounds, and leaves an SVG's own colors as they are. */
+@media (forced-colors: active) {
+  .speedometer { fill: CanvasText }
+  .speedometer circle { stroke: Canvas }
+  .streak .made { background: CanvasText }
+  .outcome::before { forced-color-adjust: none }
+}
