@@ -9,14 +9,15 @@ import { tmpdir } from "node:os"
 import { join } from "node:path"
 import { setTimeout as sleep } from "node:timers/promises"
 
-const { SITE, PORT, CHROME_PATH = "chromium" } = process.env
+const { SITE, CHROME_PATH = "chromium" } = process.env
 
 const server = createServer((request, response) => {
   const file = join(SITE, request.url === "/" ? "index.html" : request.url)
   if (!existsSync(file)) return response.writeHead(404).end()
   response.setHeader("content-type", file.endsWith(".js") ? "text/javascript" : "text/html")
   response.end(readFileSync(file))
-}).listen(PORT, "127.0.0.1")
+}).listen(0, "127.0.0.1")
+await once(server, "listening")
 
 const profile = mkdtempSync(join(tmpdir(), "high-contrast-"))
 const chromium = spawn(
@@ -50,7 +51,7 @@ async function openPark() {
   const { sessionId } = await send("Target.attachToTarget", { targetId, flatten: true })
   const screen = { width: 1024, height: 700, deviceScaleFactor: 1, mobile: false }
   await send("Emulation.setDeviceMetricsOverride", screen, sessionId)
-  await send("Page.navigate", { url: `http://127.0.0.1:${PORT}/` }, sessionId)
+  await send("Page.navigate", { url: `http://127.0.0.1:${server.address().port}/` }, sessionId)
   return {
     // Runs a function in the page, and gives its answer.
     async run(code) {
