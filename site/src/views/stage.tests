@@ -188,8 +188,9 @@ test "the last relative isn't hidden behind the panel on a phone" {
 }
 
 test "every relative and hedge can be seen while aiming, in both views and on any screen" {
-  set_time_limit(180s)
-  (width, height) = each((320, 568), (360, 640), (390, 664), (568, 320), (844, 390), (1024, 600))
+  set_time_limit(300s)
+  (width, height) =
+    each((320, 568), (360, 640), (390, 664), (568, 320), (740, 320), (844, 390), (1024, 600))
   tab = open_park()
   tab.resize(width, height)
   canvas = tab.bounding_box(css("canvas"))
