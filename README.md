@@ -86,7 +86,7 @@ From the owner, on catching:
 - Every ride that this version saves keeps its goal, ending and length, whatever a tab from before
   the 18 km/h limit then rides. That tab's push counts as the next ride, toward the goal that the
   afternoon really had, with the limit of 14 km/h.
-- Tufts of long grass show as far as she can ride.
+- Tufts of long grass show as far as she can ride, unless the view is too far out (see Limits).
 
 Decided here, where the brief is silent:
 
@@ -129,12 +129,15 @@ Decided here, where the brief is silent:
   first tab's other afternoons are saved as usual, and nothing it does wipes what the other saved.
 - A good copy of a spoiled afternoon is only in its tab until that saves it, so closing or reloading
   the tab first loses it. So does a ride in an earlier version's tab that has no copy of its own,
-  since that erases the spoiled text just as a removal does. And a tab that sleeps while an
-  afternoon is removed, and its key is used again and then spoiled, takes its old copy for a good one.
+  since that erases the spoiled text just as a removal does. If a removed afternoon's key is used
+  again and then spoiled, a tab that has slept through all that takes its old copy for a good one.
 - A tab from before the 18 km/h limit shows every ride as if the limit were 14, so its counts, goals
-  and endings may differ from this version's. It can still undo a faster catch that the previous
-  version saved, if it rides in that afternoon before this version has been opened. So it can too
-  if something else has spoiled the afternoon's starts (see The code).
+  and endings may differ from this version's. It can still undo a faster catch in two cases: if the
+  previous version saved it and this one hasn't been opened since, or if something else has spoiled
+  the afternoon's starts (see The code).
+- From above, tufts needn't show when the view is too far out for them.
+- **From above** can overlap the goal's panel on touch screens about 834 wide. At 320 by 568, a long
+  report can hide the Sound button's icon while there's a notice.
 
 ## The bicycle
 
@@ -196,6 +199,7 @@ Saving:
 - An afternoon is erased only after a yes in a dialog. Removing one erases no pushes but those on
   the list that it's given, or a text that's been set aside. That the player was asked about that
   list, and that the present afternoon can't be removed, is only tested.
+- The words that take a spoiled text's place replace no ride that can be read.
 - Starting a replay saves nothing. This and the yes rest on Stet's experimental model of a page.
 - It isn't proved that no ride is lost. It's only tested that each ride gets saved, that only an
   unreadable save is set aside, that a copy of it is really kept, and that nothing else on the page
@@ -207,10 +211,10 @@ Saving:
 - That the wheel steers into a fall, slow bicycles wobble, slopes restore speed and grass drains it.
 - That in each park every relative can be reached on both sides, and sampled rides end within a
   minute and keep clear of the trees.
-- That two afternoons which earlier versions saved still ride to the same goals, endings and lengths.
-  That's what stops a later version from changing a saved ride. It covers only those 29 rides, of
-  which some were too fast for Aunt Rosa or Uncle Ben and now wouldn't be, and some 30 more under the
-  present limits, whose lengths are checked to a tenth of a meter.
+- That two afternoons which earlier versions saved still ride to the same goals, endings and
+  lengths. That's what stops a later version from changing a saved ride. It covers only those 29
+  rides, of which some were too fast for Aunt Rosa or Uncle Ben and now wouldn't be, and some 30
+  more under the present limits, whose lengths are checked to a tenth of a meter.
 - That there are tufts all round her where the hardest pushes end beyond the lawn, and that the
   gauge's labels are apart at both limits.
 - That whatever two tabs do, with full storage and spoiled saves, nothing stored is lost unasked,
@@ -225,8 +229,8 @@ Saving:
   tested after every event of every page test.
 - That what's said of a miss is true of her track, that the camera follows her smoothly, and that
   no panel hides the goal while the player is aiming.
-- That no panel covers her after a ride, for 60 rides in each park on ten screens from 320 by 568 to
-  1280 by 800, and that none covers anyone on the first screen.
+- That no panel covers her after a ride, for 60 rides in each park on twelve screens from 320 by 568
+  to 1280 by 800, and that none covers anyone on the first screen.
 - That the controls show whole on 42 sideways screens from 568 by 320, by touch and with a mouse,
   and that no panel covers her there either.
 - That the panels' words and marks stand out in high-contrast themes, as Chromium emulates them.
