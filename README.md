@@ -17,107 +17,134 @@ afternoon in your browser, to go on with or remove, and marks each park's best.
 
 It's written in Stet, whose pages are experimental. It has only been tried in Chromium.
 
+## Afternoons and versions
+
+An *afternoon* is a run of rides in one park, with its own goal, streak and tracks. The one that's
+being played is the *present* afternoon.
+
+Each ride is saved with its *edition*, which names the rules that it was let go under. There are
+two. In the original edition every relative can hold a bicycle that's doing 14 km/h, and in today's
+Aunt Rosa and Uncle Ben can hold 18.
+
+A player may have saves from before today's page, or a tab that's been open since then. This file,
+the code and the tests use four names for those:
+
+- *An earlier version* is any page that saved differently from today's.
+- *The first version* is the earliest of them. It had only the Green, and kept only one afternoon.
+- *The previous version* is the latest of them. It brought the 18 km/h limit and saved each ride's
+  edition, but kept no second copy of the editions.
+- *An older tab* is a tab that's still running any version from before the 18 km/h limit. It knows
+  nothing of editions, so it drops them whenever it saves.
+
 ## The rules
 
-From the brief:
+The first three are from the brief, which is SPEC.md.
 
-- Nothing steers the bicycle after release except its own motion and the ground.
-- The goal moves farther away only after two safe rides in a row.
-- Every ride is recorded as exactly one of caught, cushioned or toppled.
+1. Nothing steers the bicycle after release except its own motion and the ground.
+2. The goal moves farther away only after two safe rides in a row.
+3. Every ride is recorded as exactly one of caught, cushioned or toppled.
 
-From the owner:
+Every rule holds in all three parks, apart from the exceptions under Limits.
 
-- A saved ride never changes. No later version may alter its goal, its ending or its length. Any
-  new park or rule must come beside the old one, and apply to new rides only.
-- No key or control changes the push, or steers her, during a ride.
-- A slider that had the focus when she was let go has it when the ride ends or is skipped, unless
-  the player has since moved the focus or opened a dialog.
-- The player is told whenever a change couldn't be saved. The notice covers no control, and goes
-  once everything is saved.
-- An afternoon that can't be read is set aside, the page says so until she's next let go, and the
-  others are kept. If it was the present one, a new one begins on the Green.
-- Once the view has settled after a ride, no panel covers the child, in either view.
-- The first screen shows the child, her bicycle and Grandma, clear of every panel.
-- On any screen held sideways that's at least 568 by 320, when there's no notice, the goal's panel,
-  the sliders with their readings and the main button all show whole without scrolling.
-- A double press out of a dialog does just what one press does, on any screen, by finger or mouse. A
-  press one second later works as usual, and keys work at once.
-- In a dark or a light high-contrast theme, the gauge's labels are as clear as the panel's other
-  words, and a filled circle in the streak looks filled.
-- A number and its unit stay on one line.
+### A ride
+
+- The same push always makes the same ride. No key or control changes the push during one.
+- She's caught at the first moment that she's up, within 1.2 m of the relative and slow enough. That
+  is up to 18 km/h for Aunt Rosa and Uncle Ben, and up to 14 for the others. Nobody catches her from
+  farther away, and a faster bicycle is dodged.
+- The hedge cushions her at any speed.
+- She topples once she leans 0.6 radians, the front wheel turns 1.1, or she slows to 0.3 m/s.
+- A ride is recorded as it starts, so a reload can't undo a fall. A replay isn't recorded.
+
+### The goal
+
+- Only the present goal's relative and hedge are in the park.
+- Caught and cushioned are both safe. A safe ride counts toward one goal only, in its own afternoon.
+- The goal changes sides after each safe ride, at the same distance, so that the same push won't do
+  twice. It stays put after a fall.
+- After two in a row to the last relative she has learned, and you can go on riding to that goal.
+
+### The parks
+
+- The three parks share the lawn, path, bumps, long grass, relatives and hedges. Only the Green has
+  mounds, banks and patches of long grass.
+- With x to the right of the start and y down the park, the Hillside's height is −0.025x − 0.025y
+  meters. The Valley's is 0.003x² − 0.03y, and it has sandpits of radius 2 m at (−3, 9) and (5, 9).
+- Each park has its own colors and trees, and slopes that show in both views. Trees stand clear of
+  the rides, and tufts of long grass show as far as she can ride.
 - Relatives turn to watch her, and everyone's eyes stay on their face.
 
-From the owner, on the parks and the Album:
+### Afternoons and the Album
 
-- A ride counts only toward its own afternoon, and always replays in its own park, with the same
-  goal, ending and length. An afternoon never changes parks.
-- No afternoon with a ride in it is lost, beyond the Limits below, unless the player agrees to
-  remove it. One that the player has agreed to remove, in any tab, stays removed.
-- A tab that's open when an afternoon's save is spoiled keeps its own copy in its Album, whatever
-  other tabs ride, and saves it by its own next ride, whichever afternoon is then the present one.
-- Every rule here holds in all three parks. They share the lawn, path, bumps, long grass, relatives
-  and hedges, and only the Green has mounds, banks and patches of long grass. With x to the right of
-  the start and y down the park, the Hillside's height is −0.025x − 0.025y meters. The Valley's is
-  0.003x² − 0.03y, and it has sandpits of radius 2 m at (−3, 9) and (5, 9).
-- Each park has its own colors and trees, and slopes that show in both views. Trees stand clear of
-  the rides. The goal's panel names the park.
+- A first visit is on the Green, as is the first version's afternoon. An afternoon never changes
+  parks.
 - A new afternoon can be begun in any park at any time, with Grandma and the opening push, and
-  clears nothing. A first visit is on the Green, as is an afternoon from before there were parks.
+  clears nothing. One that's left with no rides is dropped.
 - The Album lists every afternoon that has a ride, the latest begun first, and marks the present
   one. It doesn't give away the end of a ride that's being shown.
-- An afternoon comes back with its own goal, streak, tracks, Diary and last push. Changing
-  afternoons ends a ride that's being shown, which stays recorded. One with no rides is dropped.
-- Any afternoon but the present one can be removed, after a yes.
+- An afternoon comes back with its own goal, streak, tracks, Diary and last push. Going on with the
+  present one only closes the Album.
+- Tabs share the Album and the present afternoon, which is the one that a reload opens. Changing
+  afternoons in any tab sets the controls in all of them, and ends any ride that's being shown. That
+  ride stays recorded.
 - A park's best afternoon is the one in which she learned in the fewest rides, then with the most
   catches among those rides, then the earliest begun. The Album marks it, and says that catches
   break a tie. When she learns in it, the report says that it's the best.
-- A reload opens the present afternoon. Tabs share it, and the Album.
+- The Album says "Counting…" of an afternoon until its pushes have been ridden again, and a park's
+  best is neither marked nor reported until all of that park's have been.
+- Any afternoon but the present one can be removed, after a yes, and then stays removed in every
+  tab. A yes removes only the rides that the player was asked about. So if another tab has meanwhile
+  ridden in that afternoon, or made it the present one, it stays in the Album.
 - Fifty other afternoons of 40 rides add at most half a second to opening the page, and opening
   their Album doesn't freeze it.
 
-From the owner, on catching:
+### Saving
 
-- Aunt Rosa and Uncle Ben can hold a bicycle that's doing up to 18 km/h, and the others up to 14.
-  She's caught at the first moment that she's up, within 1.2 m and no faster than that. Nobody
-  catches her from farther away, or above their own limit, and a faster bicycle is dodged.
-- The limit that the page shows or states for a ride is the one that decided it. That goes for the
-  gauge's "too fast to catch", whose labels don't overlap, and for a report that she was too fast.
-- **How it works** gives both limits, and says who has the higher one.
-- Every ride that this version saves keeps its goal, ending and length, whatever a tab from before
-  the 18 km/h limit then rides. That tab's push counts as the next ride, toward the goal that the
-  afternoon really had, with the limit of 14 km/h.
-- Tufts of long grass show as far as she can ride, unless the view is too far out (see Limits).
-
-Decided here, where the brief is silent:
-
-- Caught and cushioned are both safe. A safe ride counts toward one goal only.
-- The hedge takes any speed. Only the present goal's relative and hedge are in the park.
-- A saved ride never changes, so one from before Aunt Rosa and Uncle Ben could hold 18 km/h keeps
-  the limit of 14, and its replay's gauge and report say 14. A new ride has the new limits, even in
-  an old afternoon. So each ride is saved with the edition of the rules that it was let go under.
-- The same push always makes the same ride. So the goal changes sides after each safe ride, at the
-  same distance, and stays put after a fall.
-- A ride is recorded as it starts, so a reload can't undo a fall. A replay isn't recorded.
-- After two in a row to the last relative she has learned, and you can go on riding to that goal.
-- A fall is said to have passed a relative only if she got as far from the start as they are.
-- Changing afternoons in any tab ends the ride that another is showing, and sets its controls too.
-- She's down once she leans 0.6 radians, the front wheel turns 1.1, or she slows to 0.3 m/s.
+- No afternoon with a ride in it is lost, unless the player agrees to remove it.
+- A saved ride never changes. It always replays in its own park and under its own edition, and no
+  later version may alter its goal, its ending or its length. So any new park or rule must come
+  beside the old one, and apply to new rides only. A new ride has today's edition, even in an old
+  afternoon.
+- A ride in an older tab changes no ride that today's page has saved. That tab's push counts as the
+  next ride, toward the goal that the afternoon really had, with the limit of 14 km/h.
 - Only the pushes of a saved afternoon, and their editions, are believed. Their goals, endings and
-  lengths are found by riding them again. One that has a push beyond the controls, or an unknown
-  edition, counts as unreadable.
-- So the Album says "Counting…" of an afternoon until it's been ridden again, and a park's best is
-  neither marked nor reported until all of that park's have been.
-- A tab that has a good copy of a spoiled afternoon says nothing, and saves that copy along with its
-  next change. The spoiled text is still set aside. If there's no room for that, the afternoon can't
-  be removed either, and the page says that it couldn't save.
-- A yes removes only the rides that the player was asked about. If another tab has meanwhile ridden
-  in that afternoon, or made it the present one, it stays in the Album. So it comes back if another
-  tab has a ride in it that couldn't be saved until after the yes.
-- Going on with the present afternoon only closes the Album.
-- For half a second after a press closes a dialog, another press does nothing, unless it's on a
-  button more than 100 pixels away.
-- Any click or tap during a ride counts as moving the focus, even one on **Skip to the end**.
-- A notice about saving can't be dismissed. There's also one if the sound's switch can't be saved.
+  lengths are found by riding them again.
+- The player is told whenever a change couldn't be saved, including the sound's switch. The notice
+  covers no control, can't be dismissed, and goes once everything is saved.
+- A save is *spoiled* if it can't be read, which includes one that has a push beyond the controls or
+  an unknown edition. It's set aside, the page says so until she's next let go, and the other
+  afternoons are kept. If it was the present one, a new one begins on the Green.
+- A tab that's open when a save is spoiled says nothing, and keeps its good copy in its Album,
+  whatever other tabs ride. It saves that copy with its next change, whichever afternoon is then the
+  present one, and the spoiled text is still set aside. If there's no room for that, the afternoon
+  can't be removed either, and the page says that it couldn't save.
+
+### What the page says
+
+- The goal's panel names the park.
+- The limit that the page shows or states for a ride or its replay is the one that decided it. That
+  goes for the gauge's "too fast to catch", and for a report that she was too fast.
+- **How it works** gives both limits, and says who has the higher one.
+- A fall is said to have passed a relative only if she got as far from the start as they are.
+- A number and its unit stay on one line.
+
+### The layout
+
+- The first screen shows the child, her bicycle and Grandma, clear of every panel. Once the view has
+  settled after a ride, no panel covers the child, in either view.
+- On any screen held sideways that's at least 568 by 320, when there's no notice, the goal's panel,
+  the sliders with their readings and the main button all show whole without scrolling.
+- The gauge's labels don't overlap. In a dark or a light high-contrast theme they're as clear as the
+  panel's other words, and a filled circle in the streak looks filled.
+
+### Presses and the focus
+
+- A double press out of a dialog does just what one press does, on any screen, by finger or mouse.
+  For half a second after a press closes a dialog, another does nothing, unless it's on a button
+  more than 100 pixels away. A press one second later works as usual, and keys work at once.
+- A slider that had the focus when she was let go has it when the ride ends or is skipped, unless
+  the player has since moved the focus or opened a dialog. Any click or tap during a ride counts as
+  moving the focus, even one on **Skip to the end**.
 
 ## Limits
 
@@ -127,17 +154,21 @@ Decided here, where the brief is silent:
   first goes on with its own rides, and says that they couldn't be saved, even once there's room.
   Reloading it drops them for the other's. That's only so for the afternoon that both rode in: the
   first tab's other afternoons are saved as usual, and nothing it does wipes what the other saved.
+- A removed afternoon comes back if another tab has a ride in it that couldn't be saved until after
+  the yes.
 - A good copy of a spoiled afternoon is only in its tab until that saves it, so closing or reloading
   the tab first loses it. So does a ride in an earlier version's tab that has no copy of its own,
-  since that erases the spoiled text just as a removal does. If a removed afternoon's key is used
-  again and then spoiled, a tab that has slept through all that takes its old copy for a good one.
-- A tab from before the 18 km/h limit shows every ride as if the limit were 14, so its counts, goals
-  and endings may differ from this version's. It can still undo a faster catch in two cases: if the
-  previous version saved it and this one hasn't been opened since, or if something else has spoiled
-  the afternoon's starts (see The code).
+  since that erases the spoiled text just as a removal does.
+- If a removed afternoon's key is used again and then spoiled, a tab that has slept through all that
+  takes its old copy for a good one.
+- An older tab shows every ride as if the limit were 14, so its counts, goals and endings may differ
+  from those of today's page. It can still undo a faster catch in two cases: if the previous version
+  saved it and today's page hasn't been opened since, or if something else has spoiled the second
+  copy of the afternoon's editions (its *starts*, under The code).
 - From above, tufts needn't show when the view is too far out for them.
 - **From above** can overlap the goal's panel on touch screens about 834 wide. At 320 by 568, a long
   report can hide the Sound button's icon while there's a notice.
+- With forced colors, the words "leans" and "steers" lose the colors that match the chart's lines.
 
 ## The bicycle
 
