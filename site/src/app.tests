@@ -4,8 +4,8 @@ import ./rules/afternoon { Saved }
 import ./rules/goal { Goal, Relative, Side }
 import ./rules/push { Push }
 import ./rules/samples {
-  after_catches, after_older_ride, catch_then_hedge, catching, feeble, all_but_last, learned,
-  saved_hillside,
+  after_catches, after_older_ride, all_but_last, catch_then_hedge, catching, dash_at_grandma,
+  feeble, grandma, learned, saved_hillside,
 }
 import ./steps {
   album_rows, begin_in, gauge_limit, open_park, screens, take_ride, set_push, standing,
@@ -45,14 +45,14 @@ test "the sliders say what's been chosen" {
 test "the goal moves away after two safe rides in a row, and not after two with a fall between" {
   set_time_limit(120s)
   tab = open_park()
-  take_ride(tab, catching(Goal { relative: :grandma, side: :left }))
+  take_ride(tab, catching(grandma))
   expect tab.is_visible("That's one safe ride. Grandma crosses the park for the second.")
   take_ride(tab, feeble)
   expect standing(tab) == "Grandma, 15 m away | Goal 1 of 6 | 0 of 2 safe rides in a row"
   take_ride(tab, catching(Goal { relative: :grandma, side: :right }))
   expect standing(tab) == "Grandma, 15 m away | Goal 1 of 6 | 1 of 2 safe rides in a row"
   expect tab.count(css(".streak .made")) == 1
-  take_ride(tab, Push { heading: -12.0, speed: 20.0 })
+  take_ride(tab, dash_at_grandma)
   expect tab.is_visible("Two in a row! Now Grandpa is waiting, 25\u{a0}m away.")
   expect standing(tab) == "Grandpa, 25 m away | Goal 2 of 6 | 0 of 2 safe rides in a row"
   expect tally(tab) == "2 caught, 1 cushioned, 1 toppled"
@@ -136,11 +136,7 @@ test "no notice of a failed save covers a control or a panel, or pushes one over
   set_time_limit(120s)
   tab = open_park()
   tab.set_storage_full(true)
-  if each("ride", "sound") == "ride" {
-    take_ride(tab, Push { heading: -12.0, speed: 20.0 })
-  } else {
-    tab.click("Sound")
-  }
+  if each("ride", "sound") == "ride" { take_ride(tab, dash_at_grandma) } else { tab.click("Sound") }
 
   for (width, height) in screens {
     tab.resize(width, height)
@@ -204,7 +200,7 @@ fn too_fast(meters: Str, name: Str, kmh: Int) -> Text {
 test "Grandma and Grandpa still hold only 14 km/h" {
   set_time_limit(120s)
   tab = open_park()
-  take_ride(tab, Push { heading: -12.0, speed: 20.0 })
+  take_ride(tab, dash_at_grandma)
   expect story(tab) == too_fast("17.3", "Grandma", 14)
   take_ride(tab, Push { heading: 22.0, speed: 14.0 })
   expect story(tab).starts_with("Grandma caught her")
@@ -220,7 +216,7 @@ test "Aunt Rosa holds 18 km/h, and the gauge and the report give the limit of th
     expect gauge_limit(tab) == 14.0
   }
 
-  take_ride(tab, Push { heading: -12.0, speed: 20.0 })
+  take_ride(tab, dash_at_grandma)
   expect story(tab) == "Aunt Rosa caught her after 34.1 m, at 17.3 km/h."
     and gauge_limit(tab) == 18.0
   take_ride(tab, Push { heading: 10.0, speed: 18.0 })

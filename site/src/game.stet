@@ -4,16 +4,13 @@ import ./rules/afternoon { Afternoon, Saved }
 import ./rules/album { Id, Leaf }
 import ./rules/goal { Relative }
 import ./rules/park { Park }
-import ./rules/push { Push }
+import ./rules/push { Push, opening_push }
 import ./rules/ride { Ride }
 import ./scene/playback { Playback }
 import ./shelf { Shelf, key_prefix }
 import ./words
 
 pub type Phase = aiming | riding | arrived
-
-// This curves to Grandma, so that one press shows what the page is about.
-const first_push = Push { speed: 13.0, lean: -3.0 }
 
 // Riding this many again takes up to about two frames.
 const rides_a_step = 20
@@ -34,7 +31,7 @@ var others = Map<Id, Afternoon>()
 
 pub var push = last_push(@record)
 
-fn last_push(known: Afternoon) -> Push { known.rides.last()?.push else first_push }
+fn last_push(known: Afternoon) -> Push { known.rides.last()?.push else opening_push }
 
 var playing: Playback? = none
 

@@ -2,14 +2,14 @@ import json
 import test_tabs { BrowserTab, css, role, wait }
 import ./rules/afternoon { Saved }
 import ./rules/goal { Goal }
-import ./rules/samples { catching, feeble, saved_afternoon }
-import ./steps { begin_in, open_park, park_of, take_ride, set_push, standing, tally }
+import ./rules/samples { catching, feeble, grandma, saved_afternoon }
+import ./steps { begin_in, open_park, take_ride, set_push, standing, tally }
 
 with test_tabs
 
 test "a ride that's cut short by a reload is still recorded, once" {
   tab = open_park()
-  take_ride(tab, catching(Goal { relative: :grandma, side: :left }))
+  take_ride(tab, catching(grandma))
   set_push(tab, feeble)
   tab.click("Let go")
   tab.reload()
@@ -35,14 +35,14 @@ test "a new afternoon in one tab begins in the other, which doesn't bring the ol
   take_ride(other, feeble)
   begin_in(one, "The Green")
   expect tally(other) == "0 caught, 0 cushioned, 0 toppled"
-  take_ride(other, catching(Goal { relative: :grandma, side: :left }))
+  take_ride(other, catching(grandma))
   expect tally(one) == "1 caught, 0 cushioned, 0 toppled" and tally(other) == tally(one)
 }
 
 test "a tab stops showing a ride once another has changed afternoons" {
   set_time_limit(120s)
   (one, other) = (open_park(), open_park())
-  take_ride(other, catching(Goal { relative: :grandma, side: :left }))
+  take_ride(other, catching(grandma))
   set_push(other, catching(Goal { relative: :grandma, side: :right }))
   other.click("Let go")
   if each(false, true) { other.click("Skip to the end") }
@@ -54,7 +54,7 @@ test "a tab stops showing a ride once another has changed afternoons" {
 test "a report doesn't say where the goal is once another tab has moved it" {
   set_time_limit(120s)
   (one, other) = (open_park(), open_park())
-  take_ride(one, catching(Goal { relative: :grandma, side: :left }))
+  take_ride(one, catching(grandma))
   take_ride(other, catching(Goal { relative: :grandma, side: :right }))
   expect one.texts(css(".report h2, .report .muted"))
     == ["Caught", "The afternoon has gone on in another tab."]
@@ -124,7 +124,7 @@ test "a save that can't be read is set aside, and the next visit starts afresh" 
   expect tally(tab) == "0 caught, 0 cushioned, 1 toppled"
   tab.reload()
   expect tally(tab) == "0 caught, 0 cushioned, 0 toppled"
-  take_ride(tab, catching(Goal { relative: :grandma, side: :left }))
+  take_ride(tab, catching(grandma))
   expect tally(tab) == "1 caught, 0 cushioned, 0 toppled"
   expect tab.stored(:local, "afternoon.unread") == "scribble"
 }
@@ -132,7 +132,7 @@ test "a save that can't be read is set aside, and the next visit starts afresh" 
 test "the afternoon goes on when nothing more can be saved" {
   tab = open_park()
   tab.set_storage_full(true)
-  take_ride(tab, catching(Goal { relative: :grandma, side: :left }))
+  take_ride(tab, catching(grandma))
   take_ride(tab, catching(Goal { relative: :grandma, side: :right }))
   expect standing(tab) == "Grandpa, 25 m away | Goal 2 of 6 | 0 of 2 safe rides in a row"
 }
@@ -180,7 +180,7 @@ test "a tab that has parted from another says that its next ride isn't saved eit
   set_time_limit(120s)
   (one, other) = (open_park(), open_park())
   one.set_storage_full(true)
-  take_ride(one, first_push)
+  take_ride(one, opening_push)
   one.set_storage_full(false)
   take_ride(other, feeble)
   take_ride(one, Push { heading: 10.0, speed: 7.0 })
@@ -224,7 +224,7 @@ const starts_afresh = "The earlier afternoon couldn't be read, so this is a new 
 test "a save with an unknown name is said to be unreadable, until the next ride starts" {
   set_time_limit(120s)
   tab = open_park()
-  take_ride(tab, first_push)
+  take_ride(tab, opening_push)
   spoiled =
     (tab.stored(:local, "afternoon") else panic("the ride was saved")).replace("grandma", "granny")
   tab.store(:local, "afternoon", spoiled)

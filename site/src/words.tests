@@ -1,11 +1,9 @@
 import vectors { vec2 }
 import ./rules/goal { Edition, Goal }
 import ./rules/push { Push }
-import ./rules/samples { any_push }
+import ./rules/samples { any_push, dash_at_grandma, grandma }
 
-fn excuse(push: Push) -> Text {
-  why_not_caught(Ride(:green, push, Goal { relative: :grandma, side: :left }))
-}
+fn excuse(push: Push) -> Text { why_not_caught(Ride(:green, push, grandma)) }
 
 // A straight line that's 12 degrees off passes 15 sin 12° = 3.1 meters from her.
 test "a miss says which side it was on, and by how much" {
@@ -16,8 +14,7 @@ test "a miss says which side it was on, and by how much" {
 }
 
 test "a push on the right line is called too hard or too soft" {
-  expect excuse(Push { heading: -12.0, speed: 20.0 })
-    == "She was too fast for Grandma, who can hold up to 14\u{a0}km/h."
+  expect excuse(dash_at_grandma) == "She was too fast for Grandma, who can hold up to 14\u{a0}km/h."
   expect excuse(Push { heading: -12.0, speed: 6.0 }).starts_with("She ran out of speed ")
 }
 

@@ -1,5 +1,7 @@
-import ./push { to_kmh }
-import ./samples { after_catches, catching, feeble, saved_afternoon, saved_hillside }
+import ./push { opening_push, to_kmh }
+import ./samples {
+  after_catches, catching, dash_at_grandma, feeble, saved_afternoon, saved_hillside,
+}
 
 // Plays a ride for each letter, where c is caught and t is toppled.
 fn played(letters: Str) -> Afternoon {
@@ -35,7 +37,7 @@ test "a safe ride isn't counted toward two goals" {
 
 test "a ride into the hedge is a safe one" {
   var afternoon = Afternoon(:green)
-  expect afternoon.let_go(Push { heading: -12.0, speed: 20.0 }).outcome == :cushioned
+  expect afternoon.let_go(dash_at_grandma).outcome == :cushioned
   expect afternoon.let_go(catching(afternoon.goal())).outcome == :caught
   expect afternoon.goal().relative == :grandpa
 }
@@ -124,7 +126,7 @@ test "the same two pushes make different rides in each park" {
   )
 
   var afternoon = Afternoon(park)
-  _ = afternoon.let_go(Push { speed: 13.0, lean: -3.0 })
+  _ = afternoon.let_go(opening_push)
   _ = afternoon.let_go(Push { heading: 22.0, speed: 14.0 })
   expect afternoon.rides.map(ride => "{ride.outcome.name} {ride.meters.to_fixed(1)}").join(", ")
     == endings
@@ -178,7 +180,7 @@ test "a new ride in an old afternoon has the higher limit, and is saved so besid
 test "what's known of the same pushes under another edition isn't taken for the save" {
   both = Edition.all.map(edition => {
     var afternoon = after_catches(:green, 4)
-    _ = afternoon.let_go(Push { heading: -12.0, speed: 20.0 }, edition: edition)
+    _ = afternoon.let_go(dash_at_grandma, edition: edition)
     afternoon
   })
 

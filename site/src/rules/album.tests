@@ -1,7 +1,4 @@
-import ./push { Push }
-import ./samples { all_but_last, catching, feeble, learned }
-
-const into_hedge = Push { heading: -12.0, speed: 20.0 }
+import ./samples { all_but_last, catching, dash_at_grandma, feeble, learned }
 
 // These were begun in the order given. The answer is the best one's position.
 fn best_of(afternoons: [Afternoon], park: Park = :hillside) -> Int? {
@@ -16,7 +13,7 @@ fn best_of(afternoons: [Afternoon], park: Park = :hillside) -> Int? {
 
 test "the best is the quickest, then the one with the most catches, then the earliest" {
   (slow, quick) = (learned(:hillside, start: [feeble]), learned(:hillside))
-  cushioned = learned(:hillside, start: [into_hedge])
+  cushioned = learned(:hillside, start: [dash_at_grandma])
   expect best_of([slow]) == 0
   expect best_of([slow, cushioned]) == 1
   expect best_of([slow, cushioned, quick]) == 2

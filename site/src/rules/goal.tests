@@ -1,7 +1,6 @@
 import ./balance { Angles }
 import ./push { from_kmh }
-
-const grandma = Goal { relative: :grandma, side: :left }
+import ./samples { grandma }
 
 fn arriving(front: Point, speed: F64, lean: F64 = 0.0) -> Bicycle {
   Bicycle { place: front - vec2(0.0, 0.7), heading: 0.0, speed, angles: Angles { lean } }

@@ -14,6 +14,9 @@ pub type Lean = F64 where -deepest_lean <= it <= deepest_lean
 pub data Push { heading: Heading = 0.0, speed: Speed, lean: Lean = 0.0 }
 pub Push is Json
 
+// On the Green this curves to Grandma, so that one press shows what the page is about.
+pub const opening_push: Push = Push { speed: 13.0, lean: -3.0 }
+
 // Unlike `==`, this tells 0.0 from -0.0, so it's enough to prove that two pushes make one ride.
 pub fn Push.is_exactly(self, other: Push) -> Bool {
   claim result == identical(self, other)

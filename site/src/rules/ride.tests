@@ -1,7 +1,5 @@
 import ./goal { Relative, Side }
-import ./samples { any_push, catching, feeble }
-
-const grandma = Goal { relative: :grandma, side: :left }
+import ./samples { any_push, catching, dash_at_grandma, feeble, grandma }
 
 test "every relative can be reached on both sides, but not by the same push" {
   (relative, side) = (each(Relative.all), each(Side.all))
@@ -14,7 +12,7 @@ test "every relative can be reached on both sides, but not by the same push" {
 }
 
 test "a push that's too hard goes past Grandma into the hedge, and a feeble one topples" {
-  expect Ride(:green, Push { heading: -12.0, speed: 20.0 }, grandma).outcome == :cushioned
+  expect Ride(:green, dash_at_grandma, grandma).outcome == :cushioned
   expect Ride(:green, feeble, grandma).outcome == :toppled
 }
 
@@ -33,7 +31,7 @@ test "each way of going down is enough to end a ride" {
 }
 
 test "a straight ride is as long as the line to its end" {
-  ride = Ride(:green, Push { heading: -12.0, speed: 20.0 }, grandma)
+  ride = Ride(:green, dash_at_grandma, grandma)
   expect ride.meters().is_near(ride.end().place.length(), 0.01)
 }
 

@@ -1,16 +1,20 @@
-// Pushes that the tests share, and a saved afternoon.
+// The goals, pushes and afternoons that the tests share.
 import ./afternoon { Afternoon, Saved }
 import ./goal { Goal, Relative, Side }
 import ./park { Park }
-import ./push { Push }
+import ./push { Push, opening_push }
 
+// The goal that every afternoon begins with.
+pub const grandma: Goal = Goal { relative: :grandma, side: :left }
+
+// She topples within a few meters.
 pub const feeble: Push = Push { speed: 6.0 }
 
+// This goes straight at that goal, too fast for Grandma to hold, and on into her hedge.
+pub const dash_at_grandma: Push = Push { heading: -12.0, speed: 20.0 }
+
 // The opening push, and then one that goes past Grandma, on the right, and into the hedge.
-pub const catch_then_hedge: List<Push> = [
-  Push { speed: 13.0, lean: -3.0 },
-  Push { heading: 22.0, speed: 20.0 },
-]
+pub const catch_then_hedge: List<Push> = [opening_push, Push { heading: 22.0, speed: 20.0 }]
 
 // Spreads three bytes over all that the controls allow.
 pub fn any_push(heading: u8, speed: u8, lean: u8) -> Push {

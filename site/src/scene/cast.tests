@@ -1,8 +1,7 @@
 import ../rules/goal { Goal }
 import ../rules/park { Park }
-import ../rules/push { Push }
 import ../rules/ride { Ride }
-import ../rules/samples { any_push, catch_then_hedge, catching }
+import ../rules/samples { any_push, catch_then_hedge, catching, dash_at_grandma, grandma }
 
 test "the family gathers only once the finale is over" {
   goal = Goal { relative: :sister, side: :left }
@@ -14,8 +13,7 @@ test "the family gathers only once the finale is over" {
 }
 
 test "a relative steps clear of a bicycle that's too fast to catch" {
-  ride =
-    Ride(:green, Push { heading: -12.0, speed: 20.0 }, Goal { relative: :grandma, side: :left })
+  ride = Ride(:green, dash_at_grandma, grandma)
   for tenths in 0..40 {
     playback = Playback { ride, seconds: F64(tenths) / 10.0 }
     expect (relative(playback, 0.0).base.xy() - playback.bicycle().front()).length() > 0.9

@@ -1,8 +1,6 @@
-import ../rules/goal { Goal }
 import ../rules/push { Push }
 import ../rules/ride { Ride }
-
-const grandma = Goal { relative: :grandma, side: :left }
+import ../rules/samples { grandma }
 
 test "every arrow points downhill" {
   arrows = slope_arrows(each(Park.all))

@@ -1,5 +1,6 @@
 import ../rules/push { Push }
 import ../rules/ride { Ride }
+import ../rules/samples { grandma }
 
 test "the hardest pushes keep well clear of every tree" {
   park = each(Park.all)
@@ -21,6 +22,6 @@ test "the longest rides that a search found keep clear of the trees too" {
     (Park.valley, Push { heading: 6.0, speed: 20.0 }),
   )
 
-  end = Ride(park, push, Goal { relative: :grandma, side: :left }).end().place
+  end = Ride(park, push, grandma).end().place
   expect end.y > 110.0 and trees(park).all(tree => (tree.base.xy() - end).length() > 2.0)
 }

@@ -1,10 +1,8 @@
 import ../rules/goal { Goal }
 import ../rules/push { Push }
-import ../rules/samples { catching }
+import ../rules/samples { catching, grandma }
 
-fn sample() -> Ride {
-  Ride(:green, Push { speed: 14.4, lean: 2.0 }, Goal { relative: :grandma, side: :left })
-}
+fn sample() -> Ride { Ride(:green, Push { speed: 14.4, lean: 2.0 }, grandma) }
 
 test "the run-up starts at rest two meters back, and ends in the push" {
   start = Playback(sample())

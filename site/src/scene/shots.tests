@@ -2,7 +2,7 @@ import vectors { vec2 }
 import ../rules/goal { Relative, Side }
 import ../rules/push { Push }
 import ../rules/ride { Ride }
-import ../rules/samples { any_push }
+import ../rules/samples { any_push, grandma }
 import ./camera { Lens }
 
 test "the start, the relative and the hedge are all in view while aiming, on any screen" {
@@ -26,7 +26,7 @@ test "from above, the start and the farthest tracks are in view, on any screen" 
 
 test "the camera doesn't whirl round when she curves back toward the start" {
   push = Push { heading: -35.0, speed: 20.0, lean: -5.8 }
-  ride = Ride(:green, push, Goal { relative: :grandma, side: :left })
+  ride = Ride(:green, push, grandma)
   before = following(Playback { ride, seconds: 9.5 })
   after = following(Playback { ride, seconds: 9.75 })
   expect (after.heading - before.heading).abs() < 0.5

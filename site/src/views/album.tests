@@ -1,8 +1,10 @@
 import json
 import test_tabs { BrowserTab, css, role, wait }
 import ../rules/afternoon { Afternoon }
-import ../rules/push { Push }
-import ../rules/samples { after_catches, all_but_last, feeble, learned, saved_afternoon }
+import ../rules/push { Push, opening_push }
+import ../rules/samples {
+  after_catches, all_but_last, dash_at_grandma, feeble, learned, saved_afternoon,
+}
 import ../steps {
   album_rows, begin_in, finish, store_afternoon, go_on_with, open_on_phone, open_park, park_of,
   readings, screens, set_push, standing, take_ride, tally,
@@ -10,7 +12,6 @@ import ../steps {
 
 with test_tabs
 
-const opening = Push { speed: 13.0, lean: -3.0 }
 const to_the_right = Push { heading: 22.0, speed: 14.0 }
 
 fn story(tab: BrowserTab) -> Text {
@@ -53,7 +54,7 @@ fn tour(tab: BrowserTab) -> List<Text> {
   var stories = List<Text>()
   for park in ["The Green", "The Hillside", "The Valley"] {
     begin_in(tab, park)
-    for push in [opening, to_the_right] {
+    for push in [opening_push, to_the_right] {
       take_ride(tab, push)
       stories.push(story(tab).cut_text(". ").0)
     }
@@ -92,9 +93,9 @@ test "each afternoon keeps its own rides, and replays them in its own park" {
 test "a ride that's being shown isn't given away, and stays where it began" {
   set_time_limit(120s)
   tab = open_park()
-  take_ride(tab, opening)
+  take_ride(tab, opening_push)
   begin_in(tab, "The Hillside")
-  take_ride(tab, opening)
+  take_ride(tab, opening_push)
   expect standing(tab) == "Grandma, 15 m away | Goal 1 of 6 | 1 of 2 safe rides in a row"
   set_push(tab, feeble)
   tab.click("Let go")
@@ -136,7 +137,7 @@ test "the Album believes only an afternoon's pushes, and keeps up with another t
 test "tabs share the Album and the present afternoon" {
   set_time_limit(120s)
   (one, other) = (open_park(), open_park())
-  take_ride(one, opening)
+  take_ride(one, opening_push)
   begin_in(other, "The Valley")
   take_ride(other, Push { heading: -12.0, speed: 13.0 })
   expect story(other).starts_with("Toppled: She hopped clear after 11.0 m.")
@@ -153,12 +154,12 @@ test "a new afternoon in a tab that has parted doesn't wipe what the other saved
   set_time_limit(120s)
   (one, other) = (open_park(), open_park())
   one.set_storage_full(true)
-  take_ride(one, opening)
+  take_ride(one, opening_push)
   expect one.has_text(role(:alert), "couldn't be saved")
   one.set_storage_full(false)
   take_ride(other, feeble)
   begin_in(one, "The Valley")
-  take_ride(one, opening)
+  take_ride(one, opening_push)
 
   // Its ride on the Green still isn't saved.
   expect one.has_text(role(:alert), "couldn't be saved")
@@ -211,7 +212,7 @@ test "a tab keeps its good copy of a spoiled afternoon, and saves it, though ano
   cut_short(one, catch_four_in_valley(one))
   other = open_on_phone(390, 700)
   expect other.is_visible("The earlier afternoon couldn't be read, so this is a new one.")
-  take_ride(other, opening)
+  take_ride(other, opening_push)
   valley = "The Valley | 4 caught 0 cushioned 0 toppled | Riding to Aunt Rosa"
   expect park_of(one) == "The Green" and album_rows(one).last() == valley
 
@@ -231,7 +232,7 @@ test "a spoiled afternoon that's removed in one tab isn't brought back by anothe
   begin_in(one, "The Green")
   cut_short(one, key)
   for button in ["Album", "Remove afternoon 1", "Remove"] { other.click(button) }
-  take_ride(one, opening)
+  take_ride(one, opening_push)
   for tab in [one, other] {
     tab.reload()
     expect album_rows(tab)
@@ -248,7 +249,7 @@ fn marks(tab: BrowserTab) -> List<Text> { album_rows(tab).map(row => row.cut_tex
 
 // On the Hillside she learns in 13 rides, in 12 with 11 catches, and twice in 12 with 12.
 fn learn_four_times(tab: BrowserTab) -> List<Bool> {
-  starts: List<List<Push>> = [[feeble], [Push { heading: -12.0, speed: 20.0 }], [], []]
+  starts: List<List<Push>> = [[feeble], [dash_at_grandma], [], []]
   List.filled_by(4, i => {
     finish(tab, i + 1, learned(:hillside, start: starts[i]))
     says_best(tab)

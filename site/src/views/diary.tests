@@ -1,14 +1,13 @@
 import test_tabs { css }
 import ../rules/push { Push }
+import ../rules/samples { dash_at_grandma }
 import ../steps { open_park, take_ride, tally }
 
 with test_tabs
 
-const into_hedge = Push { heading: -12.0, speed: 20.0 }
-
 test "the diary lists each ride that has ended, the latest first" {
   tab = open_park()
-  take_ride(tab, into_hedge)
+  take_ride(tab, dash_at_grandma)
   take_ride(tab, Push { heading: 20.0, speed: 14.0, lean: 0.5 })
   tab.click("Next ride")
   tab.click("Let go")
@@ -24,7 +23,7 @@ test "the diary lists each ride that has ended, the latest first" {
 
 test "a safe ride that's watched again ends the same way, and isn't counted again" {
   tab = open_park()
-  take_ride(tab, into_hedge)
+  take_ride(tab, dash_at_grandma)
   tab.type("Heading", "5")
   tab.click("Diary")
   tab.click("Watch ride 1 again")

@@ -1,6 +1,5 @@
 import test_tabs { css, role }
-import ../rules/push { Push }
-import ../rules/samples { feeble }
+import ../rules/samples { dash_at_grandma, feeble }
 import ../steps { begin_in, open_park, park_of, readings, standing, take_ride, tally }
 
 with test_tabs
@@ -21,7 +20,7 @@ test "the three parks are offered before any ride, each with a sentence" {
 test "a new afternoon begins with Grandma and the opening push, once a park has been chosen" {
   set_time_limit(120s)
   tab = open_park()
-  take_ride(tab, Push { heading: -12.0, speed: 20.0 })
+  take_ride(tab, dash_at_grandma)
   for button in ["Diary", "New afternoon", "Cancel"] { tab.click(button) }
   expect tab.count(css("tbody .outcome")) == 1
   for button in ["New afternoon", "The Green"] { tab.click(button) }

@@ -3,10 +3,11 @@ import vectors { vec3 }
 import ../rules/afternoon { Afternoon }
 import ../rules/goal { Goal, Relative, Side }
 import ../rules/park { Park }
-import ../rules/push { Push }
+import ../rules/push { Push, opening_push }
 import ../rules/ride { Ride }
 import ../rules/samples {
-  catch_then_hedge, catching, feeble, all_but_last, learned, saved_afternoon,
+  all_but_last, catch_then_hedge, catching, dash_at_grandma, feeble, grandma, learned,
+  saved_afternoon,
 }
 import ../scene/camera { on_ground }
 import ../scene/cast
@@ -20,7 +21,6 @@ import ../words
 
 with test_tabs
 
-const grandma = Goal { relative: :grandma, side: :left }
 const caught_gold = TestColor { r: 245, g: 179, b: 1, a: 255 }
 const cushioned_blue = TestColor { r: 43, g: 127, b: 196, a: 255 }
 const toppled_red = TestColor { r: 217, g: 72, b: 47, a: 255 }
@@ -256,7 +256,7 @@ test "from above, the report covers neither the child nor the hedge that stopped
   wait(4s)
 
   rides = [
-    Ride(:green, catch_then_hedge[0], grandma),
+    Ride(:green, opening_push, grandma),
     Ride(:green, catch_then_hedge[1], Goal { ..grandma, side: :right }),
   ]
   (settled, layout) = (Playback { ride: rides[1], seconds: 99.0 }, layout_of(tab))
@@ -295,7 +295,7 @@ test "no panel covers her once any ride has settled, in either view and on any s
   store_afternoon(tab, 1, if is_crowded { learned(park) } else { Afternoon(park) })
   tab.set_storage_full(is_crowded)
 
-  take_ride(tab, Push { heading: -12.0, speed: 20.0 })
+  take_ride(tab, dash_at_grandma)
   rides = settled_rides(park)
   all_ends = rides.map(settled => settled.ride.end().front())
   for (width, height) in screens {
@@ -315,10 +315,7 @@ test "no panel covers her once any ride has settled, in either view and on any s
 test "from behind, she's painted clear of the report on the smallest screens" {
   set_time_limit(120s)
   tab = open_park()
-  settled = Playback {
-    ride: Ride(:green, Push { heading: -12.0, speed: 20.0 }, grandma),
-    seconds: 99.0,
-  }
+  settled = Playback { ride: Ride(:green, dash_at_grandma, grandma), seconds: 99.0 }
 
   coat = on_ground(:green, settled.bicycle().place.mix(settled.bicycle().front(), 0.28), above: 0.7)
   take_ride(tab, settled.ride.push)
@@ -339,7 +336,7 @@ test "at 320 by 568, the first screen shows the child, her bicycle and Grandma" 
   tab = open_park()
   tab.resize(320, 568)
   wait(3s)
-  (ready, layout) = (Playback(Ride(:green, catch_then_hedge[0], grandma)), layout_of(tab))
+  (ready, layout) = (Playback(Ride(:green, opening_push, grandma)), layout_of(tab))
   camera = shots.wanted(ready, [], layout, is_aiming: true)
   pixel = Lens(camera, layout.size).see(on_ground(:green, grandma.place(), above: 1.1))?.pixel
     else panic("it's in front")
@@ -375,7 +372,7 @@ test "on a small phone held sideways, the controls show whole, and no panel cove
   (width, height) = each((568, 320), (640, 360), (740, 320))
   tab = open_on_phone(width, height)
   expect_controls_whole(tab, width, height)
-  (ready, first) = (Playback(Ride(:green, catch_then_hedge[0], grandma)), layout_of(tab))
+  (ready, first) = (Playback(Ride(:green, opening_push, grandma)), layout_of(tab))
   expect are_clear(cast.cast(ready, 0.0), shots.wanted(ready, [], first, is_aiming: true), first)
 
   for button in ["Let go", "Skip to the end"] {
@@ -416,7 +413,7 @@ test "on any screen held sideways, the controls show whole with nothing to scrol
     }
   }
 
-  ready = Playback(Ride(:green, catch_then_hedge[0], grandma))
+  ready = Playback(Ride(:green, opening_push, grandma))
   rides = if scene == :longest_report { settled_rides(:hillside) } else { [] }
   for (width, height) in sideways_screens() {
     tab.resize(width, height)
