@@ -1,5 +1,6 @@
 import json
 import test_tabs { BrowserTab, css, role, wait }
+import ./measures { expect_apart, screens }
 import ./rules/afternoon { Saved }
 import ./rules/goal { Goal, Relative, Side }
 import ./rules/push { Push }
@@ -8,8 +9,8 @@ import ./rules/samples {
   feeble, grandma, learned, saved_hillside,
 }
 import ./steps {
-  album_rows, begin_in, gauge_limit, open_park, screens, take_ride, set_push, standing,
-  store_afternoon, story, tally, watch_again,
+  album_rows, begin_in, gauge_limit, open_park, readings, set_push, standing, store_afternoon,
+  story, take_ride, tally, watch_again,
 }
 
 with test_tabs
@@ -39,7 +40,7 @@ test "the sliders say what's been chosen" {
   tab = open_park()
   expect (tab.value("Heading"), tab.value("Speed"), tab.value("Lean")) == ("0", "13", "-3")
   set_push(tab, Push { heading: -7.5, speed: 16.5, lean: 0.3 })
-  expect tab.texts(css(".slider b")) == ["7.5° left", "16.5 km/h", "0.3° right"]
+  expect readings(tab) == ["7.5° left", "16.5 km/h", "0.3° right"]
 }
 
 test "the goal moves away after two safe rides in a row, and not after two with a fall between" {
@@ -106,8 +107,7 @@ test "nothing overlaps or spills over, on a phone or a laptop" {
   tab = open_park()
   tab.resize(width, height)
   take_ride(tab, feeble)
-  boxes = tab.bounding_boxes(css(".panel, .tools, .controls"))
-  for i, box in boxes { expect not boxes[..i].any(other => other.overlaps(box)) }
+  expect_apart(tab.bounding_boxes(css(".panel, .tools, .controls")))
   expect not tab.overflows_horizontally(css("html"))
 
   tab.click("Diary")
@@ -140,8 +140,9 @@ test "no notice of a failed save covers a control or a panel, or pushes one over
 
   for (width, height) in screens {
     tab.resize(width, height)
-    boxes = tab.bounding_boxes(role(:alert)) + tab.bounding_boxes(css(".panel, .tools, .controls"))
-    for i, box in boxes { expect not boxes[..i].any(other => other.overlaps(box)) }
+    expect_apart(
+      tab.bounding_boxes(role(:alert)) + tab.bounding_boxes(css(".panel, .tools, .controls"))
+    )
   }
 }
 
@@ -188,8 +189,7 @@ test "the longest report, of a best afternoon that ended in the hedge, overlaps 
     and tab.has_text(css(".report"), "best afternoon")
   for (width, height) in screens + [(821, 600)] {
     tab.resize(width, height)
-    boxes = tab.bounding_boxes(css(".panel, .tools, .controls, .notices"))
-    for i, box in boxes { expect not boxes[..i].any(other => other.overlaps(box)) }
+    expect_apart(tab.bounding_boxes(css(".panel, .tools, .controls, .notices")))
   }
 }
 

@@ -3,7 +3,7 @@ import test_tabs { BrowserTab, css, role, wait }
 import ./rules/afternoon { Saved }
 import ./rules/goal { Goal }
 import ./rules/samples { catching, feeble, grandma, saved_afternoon }
-import ./steps { begin_in, open_park, take_ride, set_push, standing, tally }
+import ./steps { begin_in, open_park, set_push, standing, take_ride, tally, watch_again }
 
 with test_tabs
 
@@ -112,8 +112,8 @@ test "a fall that's been saved as a catch is still a fall, in the counts, the di
 
   tab.click("Diary")
   expect tab.texts(css("tbody .outcome")) == ["Toppled"]
-  tab.click("Watch ride 1 again")
-  tab.click("Skip to the end")
+  tab.click("Back to the park")
+  watch_again(tab, 1)
   expect tab.texts(css(".report h2")) == ["Toppled"]
 }
 

@@ -93,9 +93,3 @@ pub fn tally(tab: BrowserTab) -> Text { tab.texts(css(".tally li")).join(", ") }
 pub fn standing(tab: BrowserTab) -> Text {
   tab.texts(css(".goal b, .goal small, .streak")).join(" | ")
 }
-
-// Every size of window that the layout is checked at.
-pub const screens: List<(Int, Int)> = [
-  (320, 568), (360, 640), (360, 700), (390, 664), (390, 700), (568, 320), (640, 360), (700, 900),
-  (740, 320), (844, 390), (1024, 600), (1280, 800),
-]

@@ -1,22 +1,22 @@
 import json
 import test_tabs { BrowserTab, css, role, wait }
+import ../measures { screens }
 import ../rules/afternoon { Afternoon }
 import ../rules/push { Push, opening_push }
 import ../rules/samples {
   after_catches, all_but_last, dash_at_grandma, feeble, learned, saved_afternoon,
 }
 import ../steps {
-  album_rows, begin_in, finish, store_afternoon, go_on_with, open_on_phone, open_park, park_of,
-  readings, screens, set_push, standing, take_ride, tally,
+  album_rows, begin_in, finish, go_on_with, open_on_phone, open_park, park_of, readings, set_push,
+  standing, store_afternoon, story, take_ride, tally, watch_again,
 }
 
 with test_tabs
 
 const to_the_right = Push { heading: 22.0, speed: 14.0 }
 
-fn story(tab: BrowserTab) -> Text {
-  tab.texts(css(".report h2, .report h2 + p")).join(": ").replace("\u{a0}", " ")
-}
+// The report's heading, and then its story.
+fn report(tab: BrowserTab) -> Text { "{tab.texts(css(".report h2")).join("")}: {story(tab)}" }
 
 // The ending and the length of each ride, the latest first.
 fn diary(tab: BrowserTab) -> Text {
@@ -56,7 +56,7 @@ fn tour(tab: BrowserTab) -> List<Text> {
     begin_in(tab, park)
     for push in [opening_push, to_the_right] {
       take_ride(tab, push)
-      stories.push(story(tab).cut_text(". ").0)
+      stories.push(report(tab).cut_text(". ").0)
     }
   }
 
@@ -86,8 +86,8 @@ test "each afternoon keeps its own rides, and replays them in its own park" {
 
   go_on_with(tab, 2)
   expect diary(tab) == "Cushioned 17.4 m Caught 13.3 m"
-  for button in ["Diary", "Watch ride 2 again", "Skip to the end"] { tab.click(button) }
-  expect story(tab).starts_with("Cushioned: The hedge stopped her after 17.4 m.")
+  watch_again(tab, 2)
+  expect report(tab).starts_with("Cushioned: The hedge stopped her after 17.4 m.")
 }
 
 test "a ride that's being shown isn't given away, and stays where it began" {
@@ -140,7 +140,7 @@ test "tabs share the Album and the present afternoon" {
   take_ride(one, opening_push)
   begin_in(other, "The Valley")
   take_ride(other, Push { heading: -12.0, speed: 13.0 })
-  expect story(other).starts_with("Toppled: She hopped clear after 11.0 m.")
+  expect report(other).starts_with("Toppled: She hopped clear after 11.0 m.")
   expect park_of(one) == "The Valley" and tally(one) == "0 caught, 0 cushioned, 1 toppled"
   for tab in [one, other] {
     expect album_rows(tab) == [
@@ -292,7 +292,7 @@ test "a best isn't given away during its ride, or told of again after a replay o
   tab.click("Skip to the end")
   expect says_best(tab) and marks(tab) == ["The Valley Best Present", "The Valley"]
 
-  for button in ["Diary", "Watch ride 12 again", "Skip to the end"] { tab.click(button) }
+  watch_again(tab, 12)
   expect not tab.has_text(css(".report"), "best")
   take_ride(tab, afternoon.rides[10].push)
   expect tab.has_text(css(".report"), "She can ride!") and not says_best(tab)

@@ -1,7 +1,7 @@
 import test_tabs { css }
 import ../rules/push { Push }
 import ../rules/samples { dash_at_grandma }
-import ../steps { open_park, take_ride, tally }
+import ../steps { open_park, take_ride, tally, watch_again }
 
 with test_tabs
 
@@ -25,9 +25,7 @@ test "a safe ride that's watched again ends the same way, and isn't counted agai
   tab = open_park()
   take_ride(tab, dash_at_grandma)
   tab.type("Heading", "5")
-  tab.click("Diary")
-  tab.click("Watch ride 1 again")
-  tab.click("Skip to the end")
+  watch_again(tab, 1)
   expect tab.texts(css(".report h2, .report .muted"))
     == ["Cushioned", "That was a replay of ride 1."]
   expect tally(tab) == "0 caught, 1 cushioned, 0 toppled"

@@ -1,7 +1,8 @@
 import test_tabs { css, wait }
+import ../measures { screens }
 import ../rules/push { Push }
 import ../rules/samples { after_catches, catching }
-import ../steps { gauge_limit, open_park, screens, set_push, store_afternoon }
+import ../steps { gauge_limit, open_park, set_push, store_afternoon }
 
 test "the chart draws both angles to the scale of the larger" {
   recent = [Angles { lean: 0.1, steer: -0.25 }, Angles {}, Angles { lean: -0.2, steer: 0.5 }]

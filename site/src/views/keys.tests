@@ -1,12 +1,12 @@
 import test_tabs { css, wait }
-import ../steps { open_park, tally }
+import ../steps { open_park, readings, tally }
 
 with test_tabs
 
 test "the keys change the push" {
   tab = open_park()
   for key in ["left", "left", "right", "up", "up", "down", "d", "d", "a"] { tab.press(key) }
-  expect tab.texts(css(".slider b")) == ["0.5° left", "13.5 km/h", "2.9° left"]
+  expect readings(tab) == ["0.5° left", "13.5 km/h", "2.9° left"]
 }
 
 test "no key steers her once she's been let go, and a held Space doesn't skip the ride" {
@@ -15,7 +15,7 @@ test "no key steers her once she's been let go, and a held Space doesn't skip th
   tab.key_repeat("space")
   tab.key_up("space")
   for key in ["right", "down", "d"] { tab.press(key) }
-  expect tab.texts(css(".slider b")) == ["straight", "13.0 km/h", "3.0° left"]
+  expect readings(tab) == ["straight", "13.0 km/h", "3.0° left"]
   tab.click("Skip to the end")
   expect tally(tab) == "1 caught, 0 cushioned, 0 toppled"
 }
@@ -70,8 +70,8 @@ test "no shortcut that's held through the end of a ride changes its report or it
       tab.key_up(key)
     }
 
-    expect tab.texts(css(".report h2, .slider b"))
-      == ["Toppled", "straight", "7.0 km/h", "3.0° left"]
+    expect tab.texts(css(".report h2")) == ["Toppled"]
+    expect readings(tab) == ["straight", "7.0 km/h", "3.0° left"]
     tab.press("space")
   }
 }

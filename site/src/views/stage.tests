@@ -1,5 +1,9 @@
-import test_tabs { BoundingBox, BrowserTab, TestColor, css, wait }
+import test_tabs { BrowserTab, TestColor, css, wait }
 import vectors { vec3 }
+import ../measures {
+  are_clear, caught_gold, color_of, cushioned_blue, expect_apart, layout_of, pixel_of, screens,
+  toppled_red,
+}
 import ../rules/afternoon { Afternoon }
 import ../rules/goal { Goal, Relative, Side }
 import ../rules/park { Park }
@@ -11,30 +15,14 @@ import ../rules/samples {
 }
 import ../scene/camera { on_ground }
 import ../scene/cast
-import ../scene/figure { Figure }
 import ../scene/ground
 import ../scene/playback { Playback }
 import ../steps {
-  begin_in, go_on_with, open_on_phone, open_park, screens, set_push, store_afternoon, take_ride,
+  begin_in, go_on_with, open_on_phone, open_park, set_push, store_afternoon, take_ride,
 }
 import ../words
 
 with test_tabs
-
-const caught_gold = TestColor { r: 245, g: 179, b: 1, a: 255 }
-const cushioned_blue = TestColor { r: 43, g: 127, b: 196, a: 255 }
-const toppled_red = TestColor { r: 217, g: 72, b: 47, a: 255 }
-
-fn pixel_of(tab: BrowserTab, camera: Camera, place: Point, park: Park = :green) -> Point {
-  box = tab.bounding_box(css("canvas"))
-  Lens(camera, vec2(box.width, box.height)).see(on_ground(park, place))?.pixel
-    else panic("it's in front")
-}
-
-fn color_of(tab: BrowserTab, camera: Camera, place: Point, park: Park = :green) -> TestColor {
-  pixel = pixel_of(tab, camera, place, park: park)
-  tab.color_at(css("canvas"), pixel.x, pixel.y)
-}
 
 test "a ride's track, and the mark at its end, stay through later rides" {
   tab = open_park()
@@ -67,9 +55,7 @@ test "from above, the surfaces are painted where the bicycle feels them" {
   take_ride(tab, long.push)
   tab.click("From above")
   wait(4s)
-  box = tab.bounding_box(css("canvas"))
-  camera =
-    shots.overhead(:green, [long.end().front(), grandma.hedge()], vec2(box.width, box.height))
+  camera = shots.overhead(:green, [long.end().front(), grandma.hedge()], layout_of(tab).size)
   expect color_of(tab, camera, long.end().front()) == toppled_red
 
   // This is the path's color, under one ride's worth of evening glow.
@@ -159,19 +145,17 @@ test "no way out of a dialog aims her, if it's pressed twice, and the park can b
   expect tab.value("Heading") == "-40"
 }
 
-fn fitted(tab: BrowserTab, take camera: Camera, goal: Goal, park: Park = :green) -> Camera {
-  canvas = tab.bounding_box(css("canvas"))
-  panels = tab.bounding_boxes(css(".progress, .tools"))
-    .map(box => page.Rect { x: box.x, y: box.y, width: box.width, height: box.height })
-  shots.clear_of(panels, camera, park, goal, vec2(canvas.width, canvas.height))
+// The camera as the page fits it while the player aims, once the welcome card has gone.
+fn fitted(take camera: Camera, goal: Goal, layout: Layout, park: Park = :green) -> Camera {
+  shots.clear_of(layout.top_panels, camera, park, goal, layout.size)
 }
 
 // Whether a place is on the canvas, with nothing lying over it.
-fn can_be_seen(tab: BrowserTab, camera: Camera, place: Point, park: Park = :green) -> Bool {
-  pixel = pixel_of(tab, camera, place, park: park)
-  dot = BoundingBox { x: pixel.x, y: pixel.y, width: 1.0, height: 1.0 }
-  dot.overlaps(tab.bounding_box(css("canvas")))
-    and not tab.bounding_boxes(css(".panel, .tools")).any(box => box.overlaps(dot))
+fn can_be_seen(place: Point, camera: Camera, layout: Layout, park: Park = :green) -> Bool {
+  pixel = Lens(camera, layout.size).see(on_ground(park, place))?.pixel else return false
+  dot = page.Rect { x: pixel.x, y: pixel.y, width: 1.0, height: 1.0 }
+  dot.overlaps(page.Rect { x: 0.0, y: 0.0, width: layout.size.x, height: layout.size.y })
+    and not (layout.top_panels + layout.low_panels).any(panel => panel.overlaps(dot))
 }
 
 test "the last relative isn't hidden behind the panel on a phone" {
@@ -181,10 +165,10 @@ test "the last relative isn't hidden behind the panel on a phone" {
   wait(3s)
 
   // An earlier catch has left its mark at her feet.
-  mia = Goal { relative: :sister, side: :left }
-  camera = fitted(tab, shots.aiming(mia), mia)
+  (mia, layout) = (Goal { relative: :sister, side: :left }, layout_of(tab))
+  camera = fitted(shots.aiming(mia), mia, layout)
   expect color_of(tab, camera, Ride(:green, catching(mia), mia).end().front()) == caught_gold
-  expect can_be_seen(tab, camera, mia.place())
+  expect can_be_seen(mia.place(), camera, layout)
 }
 
 test "every relative and hedge can be seen while aiming, in both views and on any screen" {
@@ -193,59 +177,24 @@ test "every relative and hedge can be seen while aiming, in both views and on an
     each((320, 568), (360, 640), (390, 664), (568, 320), (740, 320), (844, 390), (1024, 600))
   tab = open_park()
   tab.resize(width, height)
-  canvas = tab.bounding_box(css("canvas"))
   park = each(Park.all)
   var afternoon = Afternoon(park)
 
   // The panel grows a line once she has learned, so this goes on for two rides more.
   for _ in 0..14 {
     store_afternoon(tab, 1, afternoon)
-    goal = afternoon.goal()
+    (goal, layout) = (afternoon.goal(), layout_of(tab))
     ends = afternoon.rides.map(entry => entry.replay(park).end().front())
-    from_above = shots.overhead(park, ends + [goal.hedge()], vec2(canvas.width, canvas.height))
+    from_above = shots.overhead(park, ends + [goal.hedge()], layout.size)
     for shot in [shots.aiming(goal), from_above] {
-      camera = fitted(tab, shot, goal, park: park)
+      camera = fitted(shot, goal, layout, park: park)
       for place in [goal.place(), goal.hedge()] {
-        expect can_be_seen(tab, camera, place, park: park)
+        expect can_be_seen(place, camera, layout, park: park)
       }
     }
 
     _ = afternoon.let_go(catching(goal, park: park))
   }
-}
-
-fn layout_of(tab: BrowserTab) -> Layout {
-  canvas = tab.bounding_box(css("canvas"))
-  panels = tab.bounding_boxes(css(".panel, .tools")).map(box => page.Rect {
-    x: box.x - canvas.x,
-    y: box.y - canvas.y,
-    width: box.width,
-    height: box.height,
-  })
-
-  Layout {
-    size: vec2(canvas.width, canvas.height),
-    top_panels: panels[..2],
-    low_panels: panels[2..],
-  }
-}
-
-// Whether every part of these figures is on the canvas, with no panel over it.
-fn are_clear(figures: [Figure], camera: Camera, layout: Layout) -> Bool {
-  (sight, panels) = (Lens(camera, layout.size), layout.top_panels + layout.low_panels)
-  for rod in figures.flat_map(figure => figure.rods) {
-    for end in [rod.from, rod.to] {
-      seen = sight.see(end) else return false
-      width = rod.width * seen.scale
-      corner = seen.pixel - width / 2.0
-      box = page.Rect { x: corner.x, y: corner.y, width, height: width }
-      if not sight.frames(seen, -rod.width / 2.0) or panels.any(panel => panel.overlaps(box)) {
-        return false
-      }
-    }
-  }
-
-  true
 }
 
 test "from above, the report covers neither the child nor the hedge that stopped her" {
@@ -360,8 +309,7 @@ fn expect_controls_whole(tab: BrowserTab, width: Int, height: Int) {
   }
 
   for corner in corners {
-    boxes = tab.bounding_boxes(css("{corner}, .panel:not(.progress), .slider > *, .go"))
-    for i, box in boxes { expect not boxes[..i].any(other => other.overlaps(box)) }
+    expect_apart(tab.bounding_boxes(css("{corner}, .panel:not(.progress), .slider > *, .go")))
   }
 
   expect not tab.overflows_horizontally(css("html, .progress, .slider, .slider b, .go"))
