@@ -96,6 +96,12 @@ test "a ride from an older version's tab isn't saved over by the same push under
   }
 }
 
+// A tab from before there were editions rides in this afternoon, unless its save is spoiled.
+fn ride_in_older_tab(id: Id, push: Push) {
+  stored = json.try_decode<Saved>(Storage.get(:local, key_of(id)) else `{"rides":[]}`) else return
+  _ = Storage.set(:local, key_of(id), json.encode(after_older_ride(stored, id.park, push)))
+}
+
 fn editions(shelf: Shelf) -> List<Edition> {
   shelf.saved(shelf.present).rides.map(entry => entry.edition)
 }
@@ -264,14 +270,27 @@ test "if the present afternoon's name is damaged, the latest is opened"
 
 type Step = ride | begin(Park) | go_on(u8) | remove(u8) | hear | reload | full | room | spoil(u8)
 
-// Whether the storage has this text's rides under its key, or has the text itself set aside.
-fn is_kept(key: Str, text: Str) -> Bool {
-  if json.try_decode<Saved>(text) is some(was) {
-    return json.try_decode<Saved>(Storage.get(:local, key) else "") is some(now)
-      and now.rides.starts_with(was.rides)
-  }
+// The random tests below give each turn to any of a browser's tabs, which share its storage.
+data Turn { tab: u8, step: Step }
+data Browser { storage: FakeStorage, tabs: List<Shelf> }
 
-  Storage.keys(:local).any(place => place.starts_with(key) and Storage.get(:local, place) == text)
+fn Browser.with_two_tabs() -> Browser {
+  Browser { storage: FakeStorage(), tabs: [Shelf {}, Shelf {}] }
+}
+
+fn Browser.whose(self, turn: Turn) -> Int { Int(turn.tab) % @tabs.size }
+
+fn Browser.tab_of(self, turn: Turn) -> read Shelf { @tabs[@whose(turn)] }
+
+// A reload is tried on a copy of the storage, so that it can't put anything right.
+fn Browser.reloaded(self) -> Shelf {
+  with Storage = copy @storage { Shelf() }
+}
+
+fn Browser.stored(self) -> Map<Text, Text> {
+  with Storage = copy @storage {
+    Map.of(Storage.keys(:local), key => (key, Storage.get(:local, key) else ""))
+  }
 }
 
 fn picked(tab: Shelf, pick: u8) -> Id {
@@ -279,71 +298,79 @@ fn picked(tab: Shelf, pick: u8) -> Id {
   ids[Int(pick) % ids.size]
 }
 
-fn act(edit tab: Shelf, step: Step, number: Int) {
-  match step {
-    :ride => ride(edit tab, number)
-    :begin(park) => tab.begin(park, number / 8)
-    :go_on(pick) => tab.go_on_with(picked(tab, pick))
-    :remove(pick) => tab.remove(picked(tab, pick), tab.saved(picked(tab, pick)))
-    :hear | :full | :room => tab.catch_up()
-    :reload => tab = Shelf()
-    :spoil(pick) => _ = Storage.set(:local, key_of(picked(tab, pick)), "scribble {number}")
+// `number` tells this turn's ride or scribble from every other's.
+fn Browser.play(edit self, turn: Turn, number: Int) {
+  if turn.step is :full | :room { @storage.is_full = turn.step == :full }
+  edit tab = @tabs[@whose(turn)]
+  with Storage = edit @storage {
+    match turn.step {
+      :ride => ride(edit tab, number)
+      :begin(park) => tab.begin(park, number / 8)
+      :go_on(pick) => tab.go_on_with(picked(tab, pick))
+      :remove(pick) => tab.remove(picked(tab, pick), tab.saved(picked(tab, pick)))
+      :hear | :full | :room => tab.catch_up()
+      :reload => tab = Shelf()
+      :spoil(pick) => _ = Storage.set(:local, key_of(picked(tab, pick)), "scribble {number}")
+    }
   }
 }
 
-fn take_step(edit tab: Shelf, step: Step, number: Int) {
-  keys = Storage.keys(:local).filter(key => key != present_key and key.starts_with(key_prefix))
-  var kept = Map.of(keys, key => (key, Storage.get(:local, key) else ""))
-  if step is :remove(pick) {
+// The stored texts that have to outlast this turn, which are all but one that the player removes.
+fn Browser.to_keep(self, turn: Turn) -> Map<Text, Text> {
+  var texts = @stored()
+  texts.retain((key, _) => key != present_key and key.starts_with(key_prefix))
+  if turn.step is :remove(pick) {
+    tab = @tab_of(turn)
     id = picked(tab, pick)
-    if json.try_decode<Saved>(kept.get(key_of(id)) else "") is some(was) {
-      if tab.saved(id).rides.starts_with(was.rides) { _ = kept.swap_remove(key_of(id)) }
+    if json.try_decode<Saved>(texts.get(key_of(id)) else "") is some(was) {
+      if tab.saved(id).rides.starts_with(was.rides) { _ = texts.swap_remove(key_of(id)) }
     }
   }
 
-  act(edit tab, step, number)
-  if step is :spoil(_) { return }
-  for key, text in kept { expect is_kept(key, text) }
-  if step == :ride and not tab.has_failed {
-    expect lines(Shelf()) == lines(tab) and Shelf().present == tab.present
+  texts
+}
+
+// Whether the storage has this text's rides under its key, or has the text itself set aside.
+fn is_kept(stored: Map<Text, Text>, key: Str, text: Str) -> Bool {
+  if json.try_decode<Saved>(text) is some(was) {
+    return json.try_decode<Saved>(stored.get(key) else "") is some(now)
+      and now.rides.starts_with(was.rides)
   }
+
+  stored.any((place, there) => place.starts_with(key) and there == text)
 }
 
 test "whatever two tabs do, nothing stored is lost unasked, and a tab that's behind says so" (
-  steps: [(Bool, Step); 40],
+  turns: [Turn; 40],
 ) {
-  var storage = FakeStorage(), tabs = [Shelf {}, Shelf {}]
-  for i, (is_first, step) in steps {
-    if step is :full | :room { storage.is_full = step == :full }
-    with Storage = edit storage {
-      take_step(edit tabs[if is_first { 0 } else { 1 }], step, i)
+  var browser = Browser.with_two_tabs()
+  for i, turn in turns {
+    to_keep = browser.to_keep(turn)
+    browser.play(turn, i)
+    if turn.step is :spoil(_) { continue }
+    (tab, stored) = (browser.tab_of(turn), browser.stored())
+    for key, text in to_keep { expect is_kept(stored, key, text) }
+    if turn.step == :ride and not tab.has_failed {
+      reloaded = browser.reloaded()
+      expect lines(reloaded) == lines(tab) and reloaded.present == tab.present
     }
   }
-}
-
-// A tab from before there were editions rides in this afternoon, unless its save is spoiled.
-fn ride_in_older_tab(id: Id, push: Push) {
-  stored = json.try_decode<Saved>(Storage.get(:local, key_of(id)) else `{"rides":[]}`) else return
-  _ = Storage.set(:local, key_of(id), json.encode(after_older_ride(stored, id.park, push)))
 }
 
 // The older tab's rides are told from the others by their speed.
 test "whatever two tabs and an older one do, each ride keeps the rules that it was let go under" (
-  turns: [(Bool, Step, Bool); 40],
+  turns: [(Turn, Bool); 40],
 ) {
   set_time_limit(120s)
-  var storage = FakeStorage(), tabs = [Shelf {}, Shelf {}]
-  for i, (is_first, step, older_rides_next) in turns {
-    if step is :full | :room { storage.is_full = step == :full }
-    edit tab = tabs[if is_first { 0 } else { 1 }]
-    with Storage = edit storage {
-      act(edit tab, step, i)
-      if older_rides_next { ride_in_older_tab(tab.present, Push { speed: 7.0 }) }
+  var browser = Browser.with_two_tabs()
+  for i, (turn, older_rides_next) in turns {
+    browser.play(turn, i)
+    if older_rides_next {
+      present = browser.tab_of(turn).present
+      with Storage = edit browser.storage { ride_in_older_tab(present, Push { speed: 7.0 }) }
     }
 
-    // A reload is tried on a copy of the storage, so that it can't put anything right.
-    reloaded = with Storage = copy storage { Shelf() }
-    for shelf in [tab, reloaded] {
+    for shelf in [browser.tab_of(turn), browser.reloaded()] {
       for entry in shelf.listed().flat_map(id => shelf.saved(id).rides) {
         expect entry.edition == if entry.push.speed == 7.0 { :original } else { :strong_arms }
       }
@@ -356,43 +383,39 @@ fn headings(shelf: Shelf, id: Id) -> List<F64> {
 }
 
 test "whatever three tabs do, an afternoon leaves an Album only after a yes, and then stays away" (
-  turns: [(u8, Step); 40],
+  turns: [Turn; 40],
 ) {
   set_time_limit(120s)
   var storage = FakeStorage(), removed = Set<Id>(), asked_about = Map<Id, List<F64>>()
-  var tabs = with Storage = edit storage { [three_afternoons(), Shelf(), Shelf()] }
-  for i, (which, step) in turns {
-    if step is :full | :room { storage.is_full = step == :full }
-    edit tab = tabs[Int(which) % 3]
-    before = copy tab
-    with Storage = edit storage {
-      if step is :spoil(pick) {
-        // Only a text that's there can be spoiled.
-        if Storage.get(:local, key_of(picked(tab, pick))) is none { continue }
+  tabs = with Storage = edit storage { [three_afternoons(), Shelf(), Shelf()] }
+  var browser = Browser { storage, tabs }
+  for i, turn in turns {
+    before = copy browser.tab_of(turn)
+    if turn.step is :spoil(pick) {
+      // Only a text that's there can be spoiled.
+      if not browser.stored().has(key_of(picked(before, pick))) { continue }
 
-        // If it's under a removed afternoon's key, a tab that has missed the removal can't tell its
-        // copy from a good one, and keeps it.
-        _ = asked_about.swap_remove(picked(tab, pick))
-      }
-
-      act(edit tab, step, i - 40)
+      // If it's under a removed afternoon's key, a tab that has missed the removal can't tell its
+      // copy from a good one, and keeps it.
+      _ = asked_about.swap_remove(picked(before, pick))
     }
 
+    browser.play(turn, i - 40)
+    (tab, reloaded) = (browser.tab_of(turn), browser.reloaded())
     for id in before.listed().filter(id => not tab.listed().has(id)) {
-      if step is :remove(pick) and picked(before, pick) == id {
+      if turn.step is :remove(pick) and picked(before, pick) == id {
         removed.add(id)
         asked_about[id] = headings(before, id)
       }
 
-      expect removed.has(id) or step == :reload
+      expect removed.has(id) or turn.step == :reload
     }
 
     // It's only back if another tab had a ride in it that the player wasn't asked about.
-    reloaded = with Storage = copy storage { Shelf() }
     for id, asked in asked_about {
       expect not reloaded.listed().has(id) or headings(reloaded, id).any(one => not asked.has(one))
     }
 
-    if step == :ride and not tab.has_failed { expect lines(reloaded) == lines(tab) }
+    if turn.step == :ride and not tab.has_failed { expect lines(reloaded) == lines(tab) }
   }
 }
