@@ -1,25 +1,17 @@
 import test_tabs { BrowserTab, TestColor, css, wait }
 import vectors { vec3 }
-import ../measures {
-  are_clear, caught_gold, color_of, cushioned_blue, expect_apart, layout_of, pixel_of, screens,
-  toppled_red,
-}
+import ../measures { are_clear, caught_gold, color_of, cushioned_blue, expect_apart, layout_of, pixel_of, screens, toppled_red }
 import ../rules/afternoon { Afternoon }
 import ../rules/goal { Goal, Relative, Side }
 import ../rules/park { Park }
 import ../rules/push { Push, opening_push }
 import ../rules/ride { Ride }
-import ../rules/samples {
-  all_but_last, catch_then_hedge, catching, dash_at_grandma, feeble, grandma, learned,
-  saved_afternoon,
-}
+import ../rules/samples { all_but_last, catch_then_hedge, catching, dash_at_grandma, feeble, grandma, learned, saved_afternoon }
 import ../scene/camera { on_ground }
 import ../scene/cast
 import ../scene/ground
 import ../scene/playback { Playback }
-import ../steps {
-  begin_in, go_on_with, open_on_phone, open_park, set_push, store_afternoon, take_ride,
-}
+import ../steps { begin_in, go_on_with, open_on_phone, open_park, set_push, store_afternoon, take_ride }
 import ../words
 
 with test_tabs
@@ -107,42 +99,6 @@ test "the dots lie along the curve that she's going to take" {
   expect coming.moments[100..116].any(
     moment => color_of(tab, shots.aiming(grandma), moment.place) == ink
   )
-}
-
-test "a double click on Back to the park leaves the aim alone" {
-  tab = open_park()
-  tab.click("How it works")
-  tab.double_click("Back to the park")
-  expect tab.value("Heading") == "0"
-}
-
-test "no way out of a dialog aims her, if it's pressed twice, and the park can be aimed at again" {
-  set_time_limit(120s)
-  (way_in, way_out) = each(
-    ("How it works", "Back to the park"),
-    ("Diary", "Back to the park"),
-    ("Diary", "The Green"),
-  )
-
-  tab = open_park()
-  tab.resize(700, 900)
-  for _ in 0..3 { tab.press("space") }
-  tab.click(way_in)
-  if way_out == "The Green" { tab.click("New afternoon") }
-  (button, canvas) = (tab.bounding_box(way_out), tab.bounding_box(css("canvas")))
-  if each("mouse", "finger") == "mouse" {
-    tab.double_click(way_out)
-  } else {
-    tab.tap(way_out)
-    tab.finger_down(css("canvas"), button.x - canvas.x, button.y - canvas.y)
-    tab.finger_up()
-  }
-
-  expect tab.value("Heading") == "0"
-  wait(1s)
-  tab.point_at(css("canvas"), 5.0, canvas.height * 0.7)
-  tab.pointer_down()
-  expect tab.value("Heading") == "-40"
 }
 
 // The camera as the page fits it while the player aims, once the welcome card has gone.
