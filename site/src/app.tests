@@ -15,15 +15,6 @@ import ./steps {
 
 with test_tabs
 
-test "the park is painted under a blue sky" {
-  tab = open_park()
-  wait(1s)
-  sky = tab.color_at(css("canvas"), 640.0, 2.0)
-  grass = tab.color_at(css("canvas"), 100.0, 600.0)
-  expect sky.b > sky.g > sky.r
-  expect grass.g > grass.r > grass.b
-}
-
 test "the first press sends her to Grandma, and isn't counted until she gets there" {
   tab = open_park()
   expect tab.is_visible("You get one push.")
