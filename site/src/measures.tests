@@ -1,17 +1,43 @@
 // How the page tests measure where things are, and read what's painted there.
 import page
-import test_tabs { BrowserTab, BoundingBox, TestColor, css }
+import test_tabs { BoundingBox, BrowserTab, TestColor, css }
 import vectors { vec2 }
+import ./rules/goal { Goal, Relative, Side }
 import ./rules/park { Park, Point }
+import ./rules/push { Push }
+import ./rules/ride { Ride }
+import ./rules/samples { catching, feeble }
 import ./scene/camera { Camera, Lens, on_ground }
 import ./scene/figure { Figure }
 import ./scene/framing { Layout }
+import ./scene/playback { Playback }
 
 // Every size of window that the layout is checked at.
 pub const screens: List<(Int, Int)> = [
   (320, 568), (360, 640), (360, 700), (390, 664), (390, 700), (568, 320), (640, 360), (700, 900),
   (740, 320), (844, 390), (1024, 600), (1280, 800),
 ]
+
+// To each goal: a catch, a fall at the start, a dash at the relative, and the widest curves.
+pub fn settled_rides(park: Park) -> List<Playback> {
+  var rides = List<Playback>()
+  for relative in Relative.all {
+    for side in Side.all {
+      goal = Goal { relative, side }
+      for push in [
+        catching(goal, park: park),
+        feeble,
+        Push { heading: goal.bearing(), speed: 20.0 },
+        Push { heading: -40.0, speed: 20.0, lean: -6.0 },
+        Push { heading: 40.0, speed: 20.0, lean: 6.0 },
+      ] {
+        rides.push(Playback { ride: Ride(park, push, goal), seconds: 99.0 })
+      }
+    }
+  }
+
+  rides
+}
 
 // These mark where each ride ended.
 pub const caught_gold: TestColor = TestColor { r: 245, g: 179, b: 1, a: 255 }
