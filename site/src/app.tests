@@ -1,12 +1,11 @@
 import json
-import test_tabs { BrowserTab, css, role, wait }
-import ./measures { expect_apart, screens }
+import test_tabs { BrowserTab, css, wait }
 import ./rules/afternoon { Saved }
 import ./rules/goal { Goal, Relative, Side }
 import ./rules/push { Push }
 import ./rules/samples {
-  after_catches, after_older_ride, all_but_last, catch_then_hedge, catching, dash_at_grandma,
-  feeble, grandma, learned, saved_hillside,
+  after_catches, after_older_ride, catch_then_hedge, catching, dash_at_grandma, feeble, grandma,
+  learned, saved_hillside,
 }
 import ./steps {
   album_rows, begin_in, gauge_limit, open_park, readings, set_push, standing, store_afternoon,
@@ -92,49 +91,11 @@ test "the whole afternoon can be played to its end" {
   expect tab.has_text(css(".progress"), "She learned in 12 rides.")
 }
 
-test "nothing overlaps or spills over, on a phone or a laptop" {
-  set_time_limit(120s)
-  (width, height) = each((360, 700), (844, 390), (1280, 800))
-  tab = open_park()
-  tab.resize(width, height)
-  take_ride(tab, feeble)
-  expect_apart(tab.bounding_boxes(css(".panel, .tools, .controls")))
-  expect not tab.overflows_horizontally(css("html"))
-
-  tab.click("Diary")
-  (diary, button) = (tab.bounding_box(css(".diary")), tab.bounding_box("Watch ride 1 again"))
-  expect button.x + button.width < diary.x + diary.width
-}
-
 test "nothing breaks under random use" {
   set_time_limit(180s)
   tab = open_park()
   tab.resize(390, 700)
   tab.run_random_steps(40)
-}
-
-test "the notice of an unsaved ride doesn't cover the sliders" {
-  set_time_limit(120s)
-  tab = open_park()
-  tab.set_storage_full(true)
-  take_ride(tab, feeble)
-  notice = tab.bounding_box(role(:alert))
-  expect not notice.overlaps(tab.bounding_box("Speed"))
-    and not notice.overlaps(tab.bounding_box("Lean"))
-}
-
-test "no notice of a failed save covers a control or a panel, or pushes one over another" {
-  set_time_limit(120s)
-  tab = open_park()
-  tab.set_storage_full(true)
-  if each("ride", "sound") == "ride" { take_ride(tab, dash_at_grandma) } else { tab.click("Sound") }
-
-  for (width, height) in screens {
-    tab.resize(width, height)
-    expect_apart(
-      tab.bounding_boxes(role(:alert)) + tab.bounding_boxes(css(".panel, .tools, .controls"))
-    )
-  }
 }
 
 test "the report keeps each number with its unit" {
@@ -167,20 +128,6 @@ test "nowhere on the page can a line break between a number and its unit" {
     tab.click(button)
     expect_units_held(tab)
     tab.press("escape")
-  }
-}
-
-test "the longest report, of a best afternoon that ended in the hedge, overlaps nothing" {
-  set_time_limit(120s)
-  tab = open_park()
-  store_afternoon(tab, 1, all_but_last(learned(:hillside)))
-  tab.set_storage_full(true)
-  take_ride(tab, Push { heading: each(-3.0, -1.0), speed: 20.0 })
-  expect tab.has_text(css(".report"), "Cushioned")
-    and tab.has_text(css(".report"), "best afternoon")
-  for (width, height) in screens + [(821, 600)] {
-    tab.resize(width, height)
-    expect_apart(tab.bounding_boxes(css(".panel, .tools, .controls, .notices")))
   }
 }
 

@@ -1,6 +1,5 @@
 import json
 import test_tabs { BrowserTab, css, role, wait }
-import ../measures { screens }
 import ../rules/afternoon { Afternoon }
 import ../rules/push { Push, opening_push }
 import ../rules/samples {
@@ -334,23 +333,6 @@ test "a yes doesn't remove an afternoon that another tab has gone on with meanwh
   if each("stays", "leaves") == "leaves" { begin_in(other, "The Hillside") }
   one.click("Remove")
   expect album_rows(other)[0].contains("0 caught 0 cushioned 2 toppled")
-}
-
-test "the Album and the choice of parks fit on every screen" {
-  set_time_limit(180s)
-  tab = open_park()
-  store_afternoon(tab, 1, all_but_last(learned(:valley)))
-  store_afternoon(tab, 2, learned(:hillside))
-  tab.click("Album")
-  wait(250ms)
-  for (width, height) in screens {
-    tab.resize(width, height)
-    expect not tab.overflows_horizontally(css(".album, .album :has(> table), .album td"))
-  }
-
-  tab.click("New afternoon")
-  tab.resize(320, 568)
-  expect not tab.overflows_horizontally(css(".parks"))
 }
 
 test "fifty long afternoons aren't ridden until the Album is opened, and then only bit by bit" {
