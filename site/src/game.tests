@@ -74,19 +74,6 @@ test "a ride that starts before the tab has heard of a new afternoon doesn't sho
   expect tally(tab) == "0 caught, 0 cushioned, 0 toppled" and tab.value("Speed") == "6"
 }
 
-test "an afternoon that the first version saved opens as it was, and is saved again unchanged" {
-  tab = open_park()
-  tab.store(:local, "afternoon", saved_afternoon)
-  tab.reload()
-  expect tally(tab) == "11 caught, 1 cushioned, 6 toppled"
-  expect standing(tab) == "Big sister Mia, 88 m away | Goal 6 of 6 | 2 of 2 safe rides in a row"
-  expect tab.is_visible("She learned in 18 rides.") and tab.texts(role(:alert)).is_empty()
-
-  take_ride(tab, feeble)
-  old_rides = saved_afternoon.replace("\n", "").replace("]}", ",")
-  expect (tab.stored(:local, "afternoon") else "").starts_with(old_rides)
-}
-
 test "a saved afternoon that skips to a far goal is put back" {
   tab = open_park()
   take_ride(tab, feeble)

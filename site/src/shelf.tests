@@ -83,7 +83,7 @@ test "a tab that has parted neither saves over the other's rides nor removes the
   }
 }
 
-test "a ride from an older version's tab isn't saved over by the same push under the new limits" {
+test "a ride from an older tab isn't saved over by the same push under the new limits" {
   var storage = FakeStorage(), shelf = Shelf {}, older = Afternoon(:green)
   storage.is_full = true
   with Storage = edit storage { ride(edit shelf, 1) }

@@ -93,3 +93,8 @@ pub fn tally(tab: BrowserTab) -> Text { tab.texts(css(".tally li")).join(", ") }
 pub fn standing(tab: BrowserTab) -> Text {
   tab.texts(css(".goal b, .goal small, .streak")).join(" | ")
 }
+
+// The story of a ride that went too fast past a relative, and into the hedge.
+pub fn too_fast(meters: Str, name: Str, kmh: Int) -> Text {
+  "The hedge stopped her after {meters} m. She was too fast for {name}, who can hold up to {kmh} km/h."
+}

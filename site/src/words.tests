@@ -1,7 +1,9 @@
+import test_tabs { BrowserTab, css }
 import vectors { vec2 }
 import ./rules/goal { Edition, Goal }
 import ./rules/push { Push }
-import ./rules/samples { any_push, dash_at_grandma, grandma }
+import ./rules/samples { any_push, catch_then_hedge, dash_at_grandma, feeble, grandma }
+import ./steps { open_park, take_ride }
 
 fn excuse(push: Push) -> Text { why_not_caught(Ride(:green, push, grandma)) }
 
@@ -74,5 +76,38 @@ test "whatever is said of a miss is true of her track" (
     expect ride.outcome == :toppled
     expect said
       == "She ran out of speed {distance((ride.end().front() - place).length())} from {name}."
+  }
+}
+
+test "the report keeps each number with its unit" with test_tabs {
+  set_time_limit(120s)
+  tab = open_park()
+  for push in catch_then_hedge { take_ride(tab, push) }
+  for amount in ["17.3\u{a0}m", "14\u{a0}km/h", "25\u{a0}m"] {
+    expect tab.has_text(css(".report"), amount)
+  }
+}
+
+fn expect_units_held(tab: BrowserTab) {
+  pieces = tab.screen().split(' ').map(piece => "{piece}")
+  for i in 1..pieces.size {
+    follows_number = pieces[i - 1].bytes.last()?.is_digit() else false
+    word = pieces[i].replace(".", "\n").replace(",", "\n").cut('\n').0
+    expect not (follows_number and word is "m" | "km/h")
+  }
+}
+
+test "nowhere on the page can a line break between a number and its unit" with test_tabs {
+  set_time_limit(120s)
+  tab = open_park()
+  for push in catch_then_hedge + [feeble, Push { heading: 10.0, speed: 20.0 }] {
+    take_ride(tab, push)
+    expect_units_held(tab)
+  }
+
+  for button in ["Diary", "Album", "How it works"] {
+    tab.click(button)
+    expect_units_held(tab)
+    tab.press("escape")
   }
 }

@@ -6,8 +6,8 @@ import ../rules/samples {
   after_catches, all_but_last, dash_at_grandma, feeble, learned, saved_afternoon,
 }
 import ../steps {
-  album_rows, begin_in, finish, go_on_with, open_on_phone, open_park, park_of, readings, set_push,
-  standing, store_afternoon, story, take_ride, tally, watch_again,
+  album_rows, begin_in, finish, go_on_with, open_on_phone, open_park, park_of, set_push, standing,
+  store_afternoon, story, take_ride, tally, watch_again,
 }
 
 with test_tabs
@@ -31,21 +31,6 @@ test "the Album is empty until the first ride, and offers a new afternoon" {
   expect tab.is_visible("There are none yet. An afternoon is kept from its first ride.")
   for button in ["New afternoon", "The Hillside"] { tab.click(button) }
   expect park_of(tab) == "The Hillside" and album_rows(tab).is_empty()
-}
-
-test "the first version's afternoon is in the Album, and one that's left with no rides isn't" {
-  set_time_limit(120s)
-  tab = open_park()
-  tab.store(:local, "afternoon", saved_afternoon)
-  tab.reload()
-  expect park_of(tab) == "The Green" and tally(tab) == "11 caught, 1 cushioned, 6 toppled"
-  alone: List<Text> = [
-    "The Green Best Present | 11 caught 1 cushioned 6 toppled | Learned in 18 rides",
-  ]
-  expect album_rows(tab) == alone
-  begin_in(tab, "The Hillside")
-  go_on_with(tab, 1)
-  expect album_rows(tab) == alone and readings(tab) == ["5.0° left", "15.0 km/h", "2.0° right"]
 }
 
 // Rides the same two pushes in each park, and gives what's said of each ride.

@@ -1,7 +1,23 @@
 import test_tabs { css, wait }
-import ../steps { open_park, readings }
+import ../rules/push { Push }
+import ../steps { open_park, readings, set_push, tally }
 
 with test_tabs
+
+test "the sliders say what's been chosen" {
+  tab = open_park()
+  expect (tab.value("Heading"), tab.value("Speed"), tab.value("Lean")) == ("0", "13", "-3")
+  set_push(tab, Push { heading: -7.5, speed: 16.5, lean: 0.3 })
+  expect readings(tab) == ["7.5° left", "16.5 km/h", "0.3° right"]
+}
+
+test "a double click starts one ride, and doesn't skip it" {
+  tab = open_park()
+  tab.double_click("Let go")
+  tab.click("Skip to the end")
+  tab.click("Next ride")
+  expect tally(tab) == "1 caught, 0 cushioned, 0 toppled"
+}
 
 test "after a ride, the same key corrects the same slider" {
   set_time_limit(120s)
