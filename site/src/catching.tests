@@ -1,7 +1,7 @@
 // How fast each relative can catch her, as the page shows it.
 import test_tabs
 import ./rules/push { Push }
-import ./rules/samples { after_catches, dash_at_grandma }
+import ./rules/samples { after_catches, dash_at_grandma, to_the_right }
 import ./steps {
   album_rows, gauge_limit, open_park, standing, store_afternoon, story, take_ride, too_fast,
   watch_again,
@@ -14,7 +14,7 @@ test "Grandma and Grandpa still hold only 14 km/h" {
   tab = open_park()
   take_ride(tab, dash_at_grandma)
   expect story(tab) == too_fast("17.3", "Grandma", 14)
-  take_ride(tab, Push { heading: 22.0, speed: 14.0 })
+  take_ride(tab, to_the_right)
   expect story(tab).starts_with("Grandma caught her")
   take_ride(tab, Push { heading: -7.0, speed: 20.0 })
   expect story(tab) == too_fast("27.3", "Grandpa", 14)

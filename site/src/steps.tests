@@ -3,8 +3,8 @@ import json
 import test_tabs { BrowserTab, becomes_true, css, open_blank_tab }
 import ./rules/afternoon { Afternoon }
 import ./rules/album { Id }
-import ./rules/push { Push }
-import ./rules/samples { all_but_last }
+import ./rules/push { Push, opening_push }
+import ./rules/samples { all_but_last, to_the_right }
 import ./shelf { key_of }
 
 // Few frames are drawn, since a test's browser paints them slowly.
@@ -70,6 +70,20 @@ pub fn finish(tab: BrowserTab, begun: Int, afternoon: Afternoon) {
   take_ride(tab, afternoon.rides[afternoon.rides.size - 1].push)
 }
 
+// Rides the same two pushes in each park, and gives what's said of each ride.
+pub fn tour(tab: BrowserTab) -> List<Text> {
+  var stories = List<Text>()
+  for park in ["The Green", "The Hillside", "The Valley"] {
+    begin_in(tab, park)
+    for push in [opening_push, to_the_right] {
+      take_ride(tab, push)
+      stories.push(report(tab).cut_text(". ").0)
+    }
+  }
+
+  stories
+}
+
 // Plays a ride again from the Diary, to its end. The first is 1.
 pub fn watch_again(tab: BrowserTab, number: Int) {
   for button in ["Diary", "Watch ride {number} again", "Skip to the end"] { tab.click(button) }
@@ -77,6 +91,17 @@ pub fn watch_again(tab: BrowserTab, number: Int) {
 
 // What the report says of how the ride ended.
 pub fn story(tab: BrowserTab) -> Text { tab.texts(css(".report p:not(.muted)")).join("") }
+
+// The report's heading, and then its story.
+pub fn report(tab: BrowserTab) -> Text { "{tab.texts(css(".report h2")).join("")}: {story(tab)}" }
+
+// The ending and the length of each ride, the latest first.
+pub fn diary(tab: BrowserTab) -> Text {
+  tab.click("Diary")
+  cells = tab.texts(css(".diary td:is(:nth-child(2), :nth-child(4))"))
+  tab.click("Back to the park")
+  cells.join(" ")
+}
 
 // The km/h at which the gauge's "too fast to catch" begins, on a scale that ends at 30.
 pub fn gauge_limit(tab: BrowserTab) -> F64? {
@@ -87,6 +112,8 @@ pub fn gauge_limit(tab: BrowserTab) -> F64? {
 pub fn park_of(tab: BrowserTab) -> Text { tab.texts(css(".progress .park")).join("") }
 
 pub fn readings(tab: BrowserTab) -> List<Text> { tab.texts(css(".slider b")) }
+
+pub fn says_unsaved(tab: BrowserTab) -> Bool { tab.has_text(css("body"), "couldn't be saved") }
 
 pub fn tally(tab: BrowserTab) -> Text { tab.texts(css(".tally li")).join(", ") }
 

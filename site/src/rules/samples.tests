@@ -13,6 +13,9 @@ pub const feeble: Push = Push { speed: 6.0 }
 // This goes straight at that goal, too fast for Grandma to hold, and on into her hedge.
 pub const dash_at_grandma: Push = Push { heading: -12.0, speed: 20.0 }
 
+// On the Green, Grandma catches this once she has crossed to the right.
+pub const to_the_right: Push = Push { heading: 22.0, speed: 14.0 }
+
 // The opening push, and then one that goes past Grandma, on the right, and into the hedge.
 pub const catch_then_hedge: List<Push> = [opening_push, Push { heading: 22.0, speed: 20.0 }]
 

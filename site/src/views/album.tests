@@ -1,29 +1,16 @@
 import json
-import test_tabs { BrowserTab, css, role, wait }
+import test_tabs { BrowserTab, css, wait }
 import ../rules/afternoon { Afternoon }
 import ../rules/push { Push, opening_push }
 import ../rules/samples {
-  after_catches, all_but_last, dash_at_grandma, feeble, learned, saved_afternoon,
+  all_but_last, dash_at_grandma, feeble, learned, saved_afternoon, to_the_right,
 }
 import ../steps {
-  album_rows, begin_in, finish, go_on_with, open_on_phone, open_park, park_of, set_push, standing,
-  store_afternoon, story, take_ride, tally, watch_again,
+  album_rows, begin_in, diary, finish, go_on_with, open_park, park_of, report, set_push, standing,
+  store_afternoon, take_ride, tally, tour, watch_again,
 }
 
 with test_tabs
-
-const to_the_right = Push { heading: 22.0, speed: 14.0 }
-
-// The report's heading, and then its story.
-fn report(tab: BrowserTab) -> Text { "{tab.texts(css(".report h2")).join("")}: {story(tab)}" }
-
-// The ending and the length of each ride, the latest first.
-fn diary(tab: BrowserTab) -> Text {
-  tab.click("Diary")
-  cells = tab.texts(css(".diary td:is(:nth-child(2), :nth-child(4))"))
-  tab.click("Back to the park")
-  cells.join(" ")
-}
 
 test "the Album is empty until the first ride, and offers a new afternoon" {
   tab = open_park()
@@ -31,20 +18,6 @@ test "the Album is empty until the first ride, and offers a new afternoon" {
   expect tab.is_visible("There are none yet. An afternoon is kept from its first ride.")
   for button in ["New afternoon", "The Hillside"] { tab.click(button) }
   expect park_of(tab) == "The Hillside" and album_rows(tab).is_empty()
-}
-
-// Rides the same two pushes in each park, and gives what's said of each ride.
-fn tour(tab: BrowserTab) -> List<Text> {
-  var stories = List<Text>()
-  for park in ["The Green", "The Hillside", "The Valley"] {
-    begin_in(tab, park)
-    for push in [opening_push, to_the_right] {
-      take_ride(tab, push)
-      stories.push(report(tab).cut_text(". ").0)
-    }
-  }
-
-  stories
 }
 
 test "each afternoon keeps its own rides, and replays them in its own park" {
@@ -131,96 +104,6 @@ test "tabs share the Album and the present afternoon" {
       "The Valley Present | 0 caught 0 cushioned 1 toppled | Riding to Grandma",
       "The Green | 1 caught 0 cushioned 0 toppled | Riding to Grandma",
     ]
-  }
-}
-
-test "a new afternoon in a tab that has parted doesn't wipe what the other saved" {
-  set_time_limit(120s)
-  (one, other) = (open_park(), open_park())
-  one.set_storage_full(true)
-  take_ride(one, opening_push)
-  expect one.has_text(role(:alert), "couldn't be saved")
-  one.set_storage_full(false)
-  take_ride(other, feeble)
-  begin_in(one, "The Valley")
-  take_ride(one, opening_push)
-
-  // Its ride on the Green still isn't saved.
-  expect one.has_text(role(:alert), "couldn't be saved")
-  one.reload()
-  expect album_rows(one) == [
-    "The Valley Present | 1 caught 0 cushioned 0 toppled | Riding to Grandma",
-    "The Green | 0 caught 0 cushioned 1 toppled | Riding to Grandma",
-  ]
-  go_on_with(one, 1)
-  expect diary(one) == "Toppled 2.8 m"
-}
-
-test "an afternoon that can't be read is set aside, and the others are kept" {
-  set_time_limit(180s)
-  tab = open_park()
-  _ = tour(tab)
-  key = tab.stored_keys(:local).first_where(name => name.contains("hillside"))
-    else panic("it was saved")
-  spoiled = (tab.stored(:local, key) else "").replace(`"speed":14`, `"speed":99`)
-  tab.store(:local, key, spoiled)
-  tab.reload()
-  expect park_of(tab) == "The Valley" and tally(tab) == "1 caught, 0 cushioned, 1 toppled"
-  expect tab.texts(role(:alert)) == ["An afternoon couldn't be read, and has been set aside."]
-  expect album_rows(tab).map(row => row.first_bytes(9)) == ["The Valle", "The Green"]
-  expect tab.stored(:local, "{key}.unread") == spoiled
-
-  take_ride(tab, feeble)
-  expect tab.texts(role(:alert)).is_empty()
-  tab.reload()
-  expect tab.texts(role(:alert)).is_empty() and tab.stored(:local, "{key}.unread") == spoiled
-  expect album_rows(tab) == [
-    "The Valley Present | 1 caught 0 cushioned 2 toppled | Riding to Grandma",
-    "The Green | 2 caught 0 cushioned 0 toppled | Riding to Grandpa",
-  ]
-}
-
-// Makes four catches in the Valley, and gives the key that they're saved under.
-fn catch_four_in_valley(tab: BrowserTab) -> Text {
-  finish(tab, 1, after_catches(:valley, 4))
-  tab.stored(:local, "afternoon.present") else panic("it was begun")
-}
-
-fn cut_short(tab: BrowserTab, key: Str) {
-  tab.store(:local, key, (tab.stored(:local, key) else panic("it was saved")).first_bytes(100))
-}
-
-test "a tab keeps its good copy of a spoiled afternoon, and saves it, though another rides first" {
-  set_time_limit(180s)
-  one = open_on_phone(390, 700)
-  cut_short(one, catch_four_in_valley(one))
-  other = open_on_phone(390, 700)
-  expect other.is_visible("The earlier afternoon couldn't be read, so this is a new one.")
-  take_ride(other, opening_push)
-  valley = "The Valley | 4 caught 0 cushioned 0 toppled | Riding to Aunt Rosa"
-  expect park_of(one) == "The Green" and album_rows(one).last() == valley
-
-  take_ride(one, feeble)
-  for tab in [one, other] {
-    tab.reload()
-    expect tab.texts(role(:alert)).is_empty()
-    expect album_rows(tab)
-      == ["The Green Present | 1 caught 0 cushioned 1 toppled | Riding to Grandma", valley]
-  }
-}
-
-test "a spoiled afternoon that's removed in one tab isn't brought back by another's good copy" {
-  set_time_limit(180s)
-  (one, other) = (open_on_phone(390, 700), open_on_phone(390, 700))
-  key = catch_four_in_valley(one)
-  begin_in(one, "The Green")
-  cut_short(one, key)
-  for button in ["Album", "Remove afternoon 1", "Remove"] { other.click(button) }
-  take_ride(one, opening_push)
-  for tab in [one, other] {
-    tab.reload()
-    expect album_rows(tab)
-      == ["The Green Present | 1 caught 0 cushioned 0 toppled | Riding to Grandma"]
   }
 }
 

@@ -1,6 +1,6 @@
 import test_tabs { BrowserTab, css, wait }
 import ../rules/push { Push }
-import ../rules/samples { after_catches }
+import ../rules/samples { after_catches, to_the_right }
 import ../steps { open_on_phone, open_park, readings, store_afternoon, story, take_ride, tally }
 
 with test_tabs
@@ -131,7 +131,7 @@ test "the second half of a double press out of any dialog does nothing, by finge
   tab = if pointer == :finger { open_on_phone(width, height) } else { open_park() }
   tab.resize(width, height)
   for begun in 1..=2 { store_afternoon(tab, begun, after_catches(:green, 1)) }
-  take_ride(tab, Push { heading: 22.0, speed: 14.0 })
+  take_ride(tab, to_the_right)
   for way in ways_out {
     for button in way[..way.size - 1] { tab.press_in(button, "enter") }
     place = middle_of(tab, way[way.size - 1])
@@ -151,7 +151,7 @@ test "a double press outside a dialog only closes it, whatever it's on, and keys
   pointer = each(Pointer.all)
   tab = if pointer == :finger { open_on_phone(700, 900) } else { open_park() }
   tab.resize(700, 900)
-  take_ride(tab, Push { heading: 22.0, speed: 14.0 })
+  take_ride(tab, to_the_right)
   for under in ["Heading", "Speed", "Lean", "Next ride", "From above", "Sound"] {
     place = middle_of(tab, under)
     tab.press_in("Diary", "enter")
