@@ -12,6 +12,20 @@ import ./steps {
 
 with test_tabs
 
+test "the first ride is stored under just three keys" {
+  tab = open_park()
+  take_ride(tab, opening_push)
+  expect tab.stored_keys(:local).sorted() == ["afternoon", "afternoon.present", "starts/afternoon"]
+  expect tab.stored(:local, "afternoon.present") == "afternoon"
+  expect tab.stored(:local, "starts/afternoon")
+    == `{"rides":[{"push":{"heading":0,"speed":13,"lean":-3},"edition":"strong_arms"}]}`
+
+  saved = json.decode<Saved>(tab.stored(:local, "afternoon") else panic("the ride was saved"))
+  [ride] = saved.rides else panic("there was one ride")
+  expect ride.push == opening_push and ride.edition == :strong_arms
+  expect ride.goal == grandma and ride.outcome == :caught and ride.meters.to_fixed(2) == "13.18"
+}
+
 test "a ride that's cut short by a reload is still recorded, once" {
   tab = open_park()
   take_ride(tab, catching(grandma))
@@ -88,6 +102,26 @@ test "each ride that can't be saved is followed by a notice, until there's room"
   expect not says_unsaved(tab)
   tab.reload()
   expect tally(tab) == "0 caught, 0 cushioned, 3 toppled"
+}
+
+test "the notice of an unsaved sound switch gives way to that of an unsaved ride, and comes back" {
+  set_time_limit(120s)
+  sound_notice = "Your choice of sound won't be remembered."
+  tab = open_park()
+  tab.set_storage_full(true)
+  tab.click("Sound")
+  expect tab.attribute("Sound", "aria-pressed") == "false"
+  expect tab.texts(role(:alert)) == [sound_notice]
+  take_ride(tab, opening_push)
+  expect tab.texts(role(:alert))
+    == ["The afternoon couldn't be saved. Its latest changes will be lost when you leave."]
+  tab.set_storage_full(false)
+  take_ride(tab, feeble)
+  expect tab.texts(role(:alert)) == [sound_notice]
+
+  tab.reload()
+  expect tab.texts(role(:alert)).is_empty() and tab.attribute("Sound", "aria-pressed") == "true"
+  expect tally(tab) == "1 caught, 0 cushioned, 1 toppled"
 }
 
 test "a tab that has parted from another says that its next ride isn't saved either" {

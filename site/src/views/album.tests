@@ -6,8 +6,8 @@ import ../rules/samples {
   all_but_last, dash_at_grandma, feeble, learned, saved_afternoon, to_the_right,
 }
 import ../steps {
-  album_rows, begin_in, diary, finish, go_on_with, open_park, park_of, report, set_push, standing,
-  store_afternoon, take_ride, tally, tour, watch_again,
+  album_rows, begin_in, diary, finish, go_on_with, open_park, park_of, readings, report, set_push,
+  standing, store_afternoon, take_ride, tally, tour, watch_again,
 }
 
 with test_tabs
@@ -71,6 +71,18 @@ test "a ride that's being shown isn't given away, and stays where it began" {
   go_on_with(tab, 2)
   expect diary(tab) == "Toppled 4.5 m Caught 13.3 m"
   expect standing(tab) == "Grandma, 15 m away | Goal 1 of 6 | 0 of 2 safe rides in a row"
+}
+
+test "going on with the present afternoon only closes the Album" {
+  set_time_limit(120s)
+  tab = open_park()
+  take_ride(tab, opening_push)
+  go_on_with(tab, 1)
+  expect tab.count(css("dialog")) == 0 and tab.is_visible("Next ride")
+  expect report(tab) == "Caught: Grandma caught her after 13.2 m, at 10.0 km/h."
+  tab.type("Speed", "9")
+  go_on_with(tab, 1)
+  expect tab.count(css("dialog")) == 0 and readings(tab) == ["straight", "9.0 km/h", "3.0° left"]
 }
 
 test "the Album believes only an afternoon's pushes, and keeps up with another tab's" {
@@ -188,6 +200,17 @@ test "an afternoon is removed only after a yes, and the present one can't be" {
   expect album_rows(tab) == after
   tab.reload()
   expect album_rows(tab) == after
+}
+
+test "removing the only afternoon that has a ride leaves nothing of it in the storage" {
+  set_time_limit(120s)
+  tab = open_park()
+  take_ride(tab, opening_push)
+  begin_in(tab, "The Valley")
+  for button in ["Album", "Remove afternoon 1"] { tab.click(button) }
+  expect tab.is_visible("The Green, with 1 ride. It can't be brought back.")
+  for button in ["Remove", "Back to the park"] { tab.click(button) }
+  expect album_rows(tab).is_empty() and tab.stored_keys(:local) == ["afternoon.present"]
 }
 
 test "a yes doesn't remove an afternoon that another tab has gone on with meanwhile" {

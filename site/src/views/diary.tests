@@ -1,7 +1,7 @@
-import test_tabs { css }
+import test_tabs { BrowserTab, css }
 import ../rules/push { Push }
-import ../rules/samples { dash_at_grandma }
-import ../steps { open_park, take_ride, tally, watch_again }
+import ../rules/samples { dash_at_grandma, feeble, to_the_right }
+import ../steps { open_park, set_push, story, take_ride, tally, watch_again }
 
 with test_tabs
 
@@ -30,4 +30,40 @@ test "a safe ride that's watched again ends the same way, and isn't counted agai
     == ["Cushioned", "That was a replay of ride 1."]
   expect tally(tab) == "0 caught, 1 cushioned, 0 toppled"
   expect tab.value("Heading") == "-12"
+}
+
+fn ride_numbers(tab: BrowserTab) -> List<Text> {
+  tab.texts(css("tbody tr:has(.outcome) td:first-child"))
+}
+
+test "the diary sorts by how far she rolled, and a sorted row replays its own ride" {
+  set_time_limit(120s)
+  tab = open_park()
+  for push in [dash_at_grandma, feeble, to_the_right] { take_ride(tab, push) }
+  for button in ["Diary", "Rolled"] { tab.click(button) }
+  expect tab.texts(css("tbody tr:has(.outcome)")) == [
+    "2 Toppled Grandma 2.8 m straight 6.0 km/h upright",
+    "3 Caught Grandma 13.1 m 22.0° right 14.0 km/h upright",
+    "1 Cushioned Grandma 17.3 m 12.0° left 20.0 km/h upright",
+  ]
+
+  tab.click(css("tbody tr:nth-last-child(1 of :has(.outcome)) button"))
+  tab.click("Skip to the end")
+  expect story(tab).starts_with("The hedge stopped her after 17.3 m.")
+  expect tab.texts(css(".report .muted")) == ["That was a replay of ride 1."]
+  expect tally(tab) == "1 caught, 1 cushioned, 1 toppled"
+}
+
+test "the diary has 25 rides to a page" {
+  set_time_limit(180s)
+  tab = open_park()
+  set_push(tab, feeble)
+  for _ in 0..26 {
+    for button in ["Let go", "Skip to the end", "Next ride"] { tab.click(button) }
+  }
+
+  tab.click("Diary")
+  expect ride_numbers(tab) == List.filled_by(25, i => "{26 - i}")
+  tab.click("Next page")
+  expect ride_numbers(tab) == ["1"]
 }

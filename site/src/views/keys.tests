@@ -1,5 +1,6 @@
-import test_tabs { css, wait }
-import ../steps { open_park, readings, tally }
+import test_tabs { BrowserTab, css, wait }
+import ../rules/push { Push }
+import ../steps { open_park, readings, set_push, tally }
 
 with test_tabs
 
@@ -7,6 +8,21 @@ test "the keys change the push" {
   tab = open_park()
   for key in ["left", "left", "right", "up", "up", "down", "d", "d", "a"] { tab.press(key) }
   expect readings(tab) == ["0.5° left", "13.5 km/h", "2.9° left"]
+}
+
+fn readings_after(tab: BrowserTab, keys: [Str]) -> List<Text> {
+  tab.focus("Let go")
+  for key in keys { tab.press(key) }
+  readings(tab)
+}
+
+test "the keys stop at each end of the sliders, and come back by one step" {
+  tab = open_park()
+  set_push(tab, Push { heading: 40.0, speed: 20.0, lean: 6.0 })
+  expect readings_after(tab, ["right", "up", "d"]) == ["40.0° right", "20.0 km/h", "6.0° right"]
+  set_push(tab, Push { heading: -40.0, speed: 6.0, lean: -6.0 })
+  expect readings_after(tab, ["left", "down", "a"]) == ["40.0° left", "6.0 km/h", "6.0° left"]
+  expect readings_after(tab, ["right", "up", "d"]) == ["39.5° left", "6.5 km/h", "5.9° left"]
 }
 
 test "no key steers her once she's been let go, and a held Space doesn't skip the ride" {

@@ -1,7 +1,7 @@
 import test_tabs { BrowserTab, css, wait }
 import ../measures { pixel_of }
 import ../rules/samples { grandma }
-import ../steps { open_park }
+import ../steps { open_park, story }
 
 with test_tabs
 
@@ -35,4 +35,41 @@ test "a drag that's still going when she's let go doesn't steer her, or hide how
   wait(5s)
   point_toward(tab, vec2(4.0, 10.0))
   expect tab.texts(css(".report h2")) == ["Caught"] and tab.value("Heading") == "0"
+}
+
+// The button has to agree with the picture, which has sky at its top only from behind.
+fn is_from_above(tab: BrowserTab) -> Bool {
+  wait(250ms)
+  top = tab.color_at(css("canvas"), 640.0, 2.0)
+  is_pressed = tab.attribute("From above", "aria-pressed") == "true"
+  expect is_pressed == (top.b < top.g)
+  is_pressed
+}
+
+test "the page opens from above just for a player who has asked for reduced motion" {
+  is_reduced = each(true, false)
+  tab = open_park()
+  tab.set_reduced_motion(is_reduced)
+  tab.reload()
+  expect is_from_above(tab) == is_reduced
+}
+
+test "V switches the view once, however long it's held, and works during a ride" {
+  set_time_limit(120s)
+  tab = open_park()
+  tab.set_reduced_motion(true)
+  tab.reload()
+  tab.key_down("v")
+  for _ in 0..3 {
+    tab.key_repeat("v")
+    expect not is_from_above(tab)
+  }
+
+  tab.key_up("v")
+  tab.click("Let go")
+  wait(2s)
+  tab.press("v")
+  expect is_from_above(tab) and tab.is_visible("Skip to the end")
+  wait(5s)
+  expect story(tab) == "Grandma caught her after 13.2 m, at 10.0 km/h."
 }
