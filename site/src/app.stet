@@ -1,5 +1,6 @@
 import widgets/dialog
 import ./game
+import ./local_storage
 import ./shelf
 import ./sound
 import ./views/album { Album }
@@ -16,16 +17,25 @@ import ./views/toolbar { Toolbar }
 
 // An afternoon is never removed unless the player has agreed.
 claim before shelf.Shelf.remove(_, _, _) { dialog.confirm returned true }
-claim never uses shelf.erase except [shelf.Shelf.remove]
+claim never uses local_storage.erase except [shelf.Shelf.remove]
 
 // Every save goes through one of these.
 claim never uses Storage.set except [
-  shelf.store,
-  shelf.erase,
-  shelf.set_aside,
-  shelf.leave_placeholder,
-  shelf.name_present,
-  shelf.note_starts,
+  local_storage.store,
+  local_storage.erase,
+  local_storage.set_aside,
+  local_storage.leave_placeholder,
+  local_storage.name_present,
+  local_storage.note_starts,
+  sound.toggle,
+]
+
+// No other code goes round the shelf to call those.
+claim never uses Storage.set except [
+  shelf.Shelf.catch_up,
+  shelf.Shelf.save,
+  shelf.Shelf.record,
+  shelf.Shelf.remove,
   sound.toggle,
 ]
 

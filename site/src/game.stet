@@ -1,5 +1,6 @@
 // The page's state: the afternoons so far, the next push, and the ride that's being shown.
 import storage
+import ./local_storage { key_prefix }
 import ./rules/afternoon { Afternoon, Saved }
 import ./rules/album { Id, Leaf }
 import ./rules/goal { Relative }
@@ -7,7 +8,7 @@ import ./rules/park { Park }
 import ./rules/push { Push, opening_push }
 import ./rules/ride { Ride }
 import ./scene/playback { Playback }
-import ./shelf { Shelf, key_prefix }
+import ./shelf { Shelf }
 import ./words
 
 pub type Phase = aiming | riding | arrived

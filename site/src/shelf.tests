@@ -1,4 +1,5 @@
 import page { FakeStorage }
+import ./local_storage { key_prefix }
 import ./rules/afternoon { Afternoon }
 import ./rules/goal { Edition }
 import ./rules/push { Push }
@@ -118,7 +119,7 @@ test "this version rides on after an older tab has, and can remove the afternoon
   expect editions(Shelf()) == [:strong_arms, :original, :strong_arms, :original]
   shelf.begin(:valley, 100)
   shelf.remove(album.first, shelf.saved(album.first))
-  expect Storage.keys(:local) == [present_key]
+  expect Storage.keys(:local) == ["afternoon.present"]
 }
 
 test "the previous version's editions outlast an older tab, once this version has read them"
@@ -148,10 +149,7 @@ test "a ride that there's only half the room for isn't stored, nor taken for an 
 test "starts that are spoiled, or are another afternoon's, change no ride"
     with Storage = FakeStorage() {
   put("afternoon", saved_afternoon)
-  put(
-    starts_key("afternoon"),
-    each("scribble", json.encode(after_catches(:valley, 6).saved().starts())),
-  )
+  put("starts/afternoon", each("scribble", json.encode(after_catches(:valley, 6).saved().starts())))
   expect Shelf().saved(album.first) == json.decode<Saved>(saved_afternoon)
   expect not Shelf().has_unreadable
 }
@@ -264,7 +262,7 @@ test "an afternoon under a damaged key is set aside too" with Storage = FakeStor
 test "if the present afternoon's name is damaged, the latest is opened"
     with Storage = FakeStorage() {
   _ = three_afternoons()
-  put(present_key, "scribble")
+  put("afternoon.present", "scribble")
   expect line(Shelf(), Shelf().present) == "valley: 3"
 }
 
@@ -318,7 +316,7 @@ fn Browser.play(edit self, turn: Turn, number: Int) {
 // The stored texts that have to outlast this turn, which are all but one that the player removes.
 fn Browser.to_keep(self, turn: Turn) -> Map<Text, Text> {
   var texts = @stored()
-  texts.retain((key, _) => key != present_key and key.starts_with(key_prefix))
+  texts.retain((key, _) => key != "afternoon.present" and key.starts_with(key_prefix))
   if turn.step is :remove(pick) {
     tab = @tab_of(turn)
     id = picked(tab, pick)

@@ -1,11 +1,11 @@
 // Steps that the page tests share.
 import json
 import test_tabs { BrowserTab, becomes_true, css, open_blank_tab }
+import ./local_storage { key_of }
 import ./rules/afternoon { Afternoon }
 import ./rules/album { Id }
 import ./rules/push { Push, opening_push }
 import ./rules/samples { all_but_last, to_the_right }
-import ./shelf { key_of }
 
 // Few frames are drawn, since a test's browser paints them slowly.
 pub fn open_park() -> BrowserTab {

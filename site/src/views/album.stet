@@ -4,10 +4,10 @@ import icons { Icon }
 import extra/data_table { actions_column, column }
 import widgets/dialog
 import ../game
+import ../local_storage { key_of }
 import ../rules/album { Leaf }
 import ../rules/goal { Outcome }
 import ../rules/park { Park }
-import ../shelf { key_of }
 import ../words
 import ./parks { NewAfternoon }
 
