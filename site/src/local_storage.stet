@@ -46,6 +46,38 @@ pub fn afternoon_texts() -> Map<Text, Text> {
 
 pub fn key_of_present() -> Text? { Storage.get(:local, present_key) }
 
+// A text that could be read. `saved` has its rides, with any editions that an older tab dropped.
+pub type Reading { pub readonly saved: Saved, as_written: Saved, noted: Starts }
+
+// This is none if the text is spoiled.
+pub fn read(key: Str, text: Str) -> Reading? {
+  as_written = try json.try_decode<Saved>(text)
+  noted = noted_starts(key)
+  Reading { saved: as_written.with_editions(noted), as_written, noted }
+}
+
+// There are none for an afternoon that only earlier versions have seen.
+fn noted_starts(key: Str) -> Starts {
+  json.try_decode<Starts>(Storage.get(:local, starts_key(key)) else "") else Starts { rides: [] }
+}
+
+// The previous version wrote editions and no starts, so an older tab could still drop those.
+pub fn Reading.lacks_starts(self) -> Bool {
+  @as_written.rides.any(ride => ride.edition != :original)
+    and not @noted.rides.starts_with(@saved.starts().rides)
+}
+
+// A second copy of something that's under this key.
+pub type Backup = starts(key: Text, starts: Starts) | spoiled(key: Text, text: Text)
+
+// There may be no room. The original is still in its place then, so that isn't a failed save.
+pub fn back_up(backup: Backup) {
+  _ = match backup {
+    :starts(key, starts) => note_starts(key, json.encode(starts))
+    :spoiled(key, text) => set_aside(key, text)
+  }
+}
+
 pub fn name_present(key: Str) -> Bool {
   Storage.get(:local, present_key) == key or Storage.set(:local, present_key, key)
 }
@@ -80,11 +112,6 @@ pub fn store(key: Str, saved: Saved) -> Bool {
 }
 
 pub fn note_starts(key: Str, text: Str?) -> Bool { Storage.set(:local, starts_key(key), text) }
-
-// There are none for an afternoon that only earlier versions have seen.
-pub fn noted_starts(key: Str) -> Starts {
-  json.try_decode<Starts>(Storage.get(:local, starts_key(key)) else "") else Starts { rides: [] }
-}
 
 pub fn leave_placeholder(key: Str) {
   // Nobody has been asked, so a text is replaced only if it has no rides, or has been set aside.
@@ -134,14 +161,14 @@ spec fn has_pushes(saved: Saved, text: Str, noted: Starts) -> Bool {
 
 // A text may go if `saved` has all of its rides, or if it can't be read and has been set aside.
 fn gives_way(key: Str, text: Str, saved: Saved) -> Bool {
-  match json.try_decode<Saved>(text) {
-    some(there) => saved.goes_on_from(there.with_editions(noted_starts(key)))
+  match read(key, text) {
+    some(there) => saved.goes_on_from(there.saved)
     none => set_aside(key, text)
   }
 }
 
 // Keeps a copy of a text, under a key that no earlier one has taken.
-pub fn set_aside(key: Str, text: Str) -> Bool {
+fn set_aside(key: Str, text: Str) -> Bool {
   claim before Storage.set_if_unchanged(_, _, replaced, value) {
     replaced is none and value == text
   }

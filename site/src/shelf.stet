@@ -1,7 +1,6 @@
 // What one tab knows of the stored afternoons, and when it saves them. local_storage.stet has how.
 // An afternoon with no rides has nothing to save, so it's gone once it's no longer the present one.
-import json
-import ./local_storage { id_at, key_of }
+import ./local_storage { Backup, id_at, key_of }
 import ./rules/afternoon { Saved }
 import ./rules/album { Id }
 import ./rules/park { Park }
@@ -38,12 +37,31 @@ pub fn Shelf.listed(self) -> List<Id> {
 
 pub fn Shelf.saved(self, id: Id) -> Saved { @afternoons.get(id) else Saved { rides: [] } }
 
-// Takes in what other tabs have saved. This tab's unsaved changes stand, and so does its copy of an
-// afternoon whose text has been spoiled since it was read.
+// Takes in what other tabs have saved, and then copies whatever of that could otherwise be lost.
+// It saves none of this tab's own changes.
 pub fn Shelf.catch_up(edit self) {
+  for backup in @take_in() { local_storage.back_up(backup) }
+}
+
+// This tab's unsaved changes stand, and so does its copy of an afternoon whose text has been
+// spoiled since it was read. Returns the backups that the changed texts need.
+fn Shelf.take_in(edit self) -> List<Backup> {
+  claim never uses Storage.set
+
+  var backups = List<Backup>()
   texts = local_storage.afternoon_texts()
   for key, text in texts {
-    if @texts.get(key) != text { @take_in(key, text) }
+    if @texts.get(key) == text { continue }
+    if id_at(key) is some(id) and local_storage.read(key, text) is some(reading) {
+      if reading.lacks_starts() { backups.push(:starts(key, reading.saved.starts())) }
+      @take_in_save(id, reading.saved)
+    } else {
+      @spoiled.add(key)
+      if @is_lost(key) and text != local_storage.placeholder {
+        @has_unreadable = true
+        backups.push(:spoiled(key, text))
+      }
+    }
   }
 
   unsaved = @unsaved
@@ -51,35 +69,18 @@ pub fn Shelf.catch_up(edit self) {
   @spoiled.retain(key => texts.has(key))
   @texts = texts
   if not @is_present_unsaved { @find_present() }
+  backups
 }
 
-fn Shelf.take_in(edit self, key: Str, text: Str) {
-  if id_at(key) is some(id) and json.try_decode<Saved>(text) is some(stored) {
-    noted = local_storage.noted_starts(key)
-    saved = stored.with_editions(noted)
-
-    // One earlier version named editions, and didn't note them.
-    if stored.rides.any(ride => ride.edition != :original)
-        and not noted.rides.starts_with(saved.starts().rides) {
-      _ = local_storage.note_starts(key, json.encode(saved.starts()))
-    }
-
-    // A tab that was behind may have saved a shorter copy over the spoiled text.
-    ours = @saved(id)
-    if @spoiled.has(key) and ours.rides.size > saved.rides.size and ours.goes_on_from(saved) {
-      return
-    }
-
-    _ = @spoiled.swap_remove(key)
-    if not @unsaved.has(id) { @afternoons[id] = saved }
+fn Shelf.take_in_save(edit self, id: Id, saved: Saved) {
+  // A tab that was behind may have saved a shorter copy over the spoiled text.
+  (key, ours) = (key_of(id), @saved(id))
+  if @spoiled.has(key) and ours.rides.size > saved.rides.size and ours.goes_on_from(saved) {
     return
   }
 
-  @spoiled.add(key)
-  if @is_lost(key) and text != local_storage.placeholder {
-    @has_unreadable = true
-    _ = local_storage.set_aside(key, text)
-  }
+  _ = @spoiled.swap_remove(key)
+  if not @unsaved.has(id) { @afternoons[id] = saved }
 }
 
 fn Shelf.is_lost(self, key: Str) -> Bool {

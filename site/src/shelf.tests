@@ -1,3 +1,4 @@
+import json
 import page { FakeStorage }
 import ./local_storage { key_prefix }
 import ./rules/afternoon { Afternoon }
