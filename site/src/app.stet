@@ -17,12 +17,12 @@ import ./views/toolbar { Toolbar }
 
 // An afternoon is never removed unless the player has agreed.
 claim before shelf.Shelf.remove(_, _, _) { dialog.confirm returned true }
-claim never uses local_storage.erase except [shelf.Shelf.remove]
+claim never uses local_storage.erase_rides except [shelf.Shelf.remove]
 
 // Every save goes through one of these.
 claim never uses Storage.set except [
   local_storage.store,
-  local_storage.erase,
+  local_storage.erase_rides,
   local_storage.set_aside,
   local_storage.leave_placeholder,
   local_storage.name_present,

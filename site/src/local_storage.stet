@@ -99,7 +99,7 @@ pub fn store(key: Str, saved: Saved) -> Bool {
   }
 
   was = Storage.get(:local, key)
-  if was is some(text) and not gives_way(key, text, saved) { return false }
+  if was is some(text) and make_way(key, text, saved) != :clear { return false }
 
   // The starts go first, so that no ride is ever stored without them.
   starts_before = Storage.get(:local, starts_key(key))
@@ -111,7 +111,7 @@ pub fn store(key: Str, saved: Saved) -> Bool {
   false
 }
 
-pub fn note_starts(key: Str, text: Str?) -> Bool { Storage.set(:local, starts_key(key), text) }
+fn note_starts(key: Str, text: Str?) -> Bool { Storage.set(:local, starts_key(key), text) }
 
 pub fn leave_placeholder(key: Str) {
   // Nobody has been asked, so a text is replaced only if it has no rides, or has been set aside.
@@ -125,14 +125,24 @@ pub fn leave_placeholder(key: Str) {
   }
 
   text = Storage.get(:local, key) else return
-  if text != placeholder and gives_way(key, text, Saved { rides: [] }) {
+  if text != placeholder and make_way(key, text, Saved { rides: [] }) == :clear {
     _ = Storage.set_if_unchanged(:local, key, text, placeholder)
   }
 }
 
 pub type Erasure = gone | kept | refused
 
+// Erases an afternoon and its starts. It's kept if it has a ride that the player hasn't `seen`.
 pub fn erase(key: Str, seen: Saved) -> Erasure {
+  // The starts go only once the rides have.
+  claim before note_starts(whose, _) { whose == key and erase_rides(key, seen) returned :gone }
+
+  erasure = erase_rides(key, seen)
+  if erasure == :gone { _ = note_starts(key, none) }
+  erasure
+}
+
+fn erase_rides(key: Str, seen: Saved) -> Erasure {
   // No ride goes but those that were seen, unless the text has been set aside.
   claim before Storage.set(_, erased, _) {
     erased == key
@@ -146,11 +156,11 @@ pub fn erase(key: Str, seen: Saved) -> Erasure {
   }
 
   text = Storage.get(:local, key) else return :gone
-  if not gives_way(key, text, seen) {
-    return if json.try_decode<Saved>(text) is none { :refused } else { :kept }
+  match make_way(key, text, seen) {
+    :clear => if Storage.set(:local, key, none) { :gone } else { :refused }
+    :has_other_rides => :kept
+    :no_room => :refused
   }
-
-  if Storage.set(:local, key, none) { :gone } else { :refused }
 }
 
 spec fn has_pushes(saved: Saved, text: Str, noted: Starts) -> Bool {
@@ -159,11 +169,14 @@ spec fn has_pushes(saved: Saved, text: Str, noted: Starts) -> Bool {
     and every i in 0..there.rides.size { start_alike(there.rides[i], saved.rides[i]) }
 }
 
-// A text may go if `saved` has all of its rides, or if it can't be read and has been set aside.
-fn gives_way(key: Str, text: Str, saved: Saved) -> Bool {
+type Way = clear | has_other_rides | no_room
+
+// Gets a text ready to be replaced or erased. It may go if `saved` has all of its rides. A spoiled
+// one may go too, once this has set it aside.
+fn make_way(key: Str, text: Str, saved: Saved) -> Way {
   match read(key, text) {
-    some(there) => saved.goes_on_from(there.saved)
-    none => set_aside(key, text)
+    some(there) => if saved.goes_on_from(there.saved) { :clear } else { :has_other_rides }
+    none => if set_aside(key, text) { :clear } else { :no_room }
   }
 }
 

@@ -135,13 +135,11 @@ pub fn Shelf.record(edit self, take saved: Saved) {
 pub fn Shelf.remove(edit self, id: Id, seen: Saved) {
   @catch_up()
   if id == @present or not @afternoons.has(id) or not seen.goes_on_from(@saved(id)) { return }
-  erasure = local_storage.erase(key_of(id), seen)
-  if erasure == :refused {
+  if local_storage.erase(key_of(id), seen) == :refused {
     @has_failed = true
     return
   }
 
-  if erasure == :gone { _ = local_storage.note_starts(key_of(id), none) }
   _ = @afternoons.swap_remove(id)
   @forget_change(id)
   @save()
