@@ -1,9 +1,9 @@
 // What earlier versions have saved, and what an older tab saves now. README.md tells them apart.
 import json
 import test_tabs { BrowserTab, role }
-import ./rules/afternoon { Saved }
 import ./rules/push { Push }
 import ./rules/samples { after_catches, after_older_ride, feeble, saved_afternoon, saved_hillside }
+import ./rules/saves { Saved }
 import ./steps {
   album_rows, begin_in, gauge_limit, go_on_with, open_park, park_of, readings, standing, story,
   take_ride, tally, too_fast, watch_again,

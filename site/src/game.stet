@@ -1,12 +1,13 @@
 // The page's state: the afternoons so far, the next push, and the ride that's being shown.
 import storage
 import ./local_storage { key_prefix }
-import ./rules/afternoon { Afternoon, Saved }
+import ./rules/afternoon { Afternoon }
 import ./rules/album { Id, Leaf }
 import ./rules/goal { Relative }
 import ./rules/park { Park }
 import ./rules/push { Push, opening_push }
 import ./rules/ride { Ride }
+import ./rules/saves { Saved }
 import ./scene/playback { Playback }
 import ./shelf { Shelf }
 import ./words
@@ -76,7 +77,7 @@ pub live leaves = @shelf.listed().map(id => Leaf { id, afternoon: as_shown(id) }
 fn as_shown(id: Id) -> Afternoon? {
   if id == @shelf.present { return @afternoon }
   (known, saved) = (try @others.get(id), @shelf.saved(id))
-  if known.rides.size == saved.rides.size and saved.goes_on_from(known.saved()) {
+  if known.rides.size == saved.rides.size and saved.goes_on_from(Saved(known)) {
     known
   } else {
     none
@@ -169,7 +170,7 @@ fn let_go() {
 
   @before_ride = @record
   ride = @record.let_go(chosen)
-  @shelf.record(@record.saved())
+  @shelf.record(Saved(@record))
   @playing = Playback { ..Playback(ride), is_finale: @record.streak() == 2 }
   @postscript = words.next_step(@record)
 }

@@ -2,6 +2,7 @@ import json
 import test_tabs { css, wait }
 import ./rules/goal { Goal }
 import ./rules/samples { catching, feeble, grandma }
+import ./rules/saves { Saved }
 import ./steps { begin_in, open_park, set_push, take_ride, tally }
 
 with test_tabs
@@ -53,7 +54,7 @@ test "a ride that starts before the tab has heard of a new afternoon doesn't sho
   take_ride(tab, feeble)
   tab.click("Next ride")
   if each("emptied", "begun") == "emptied" {
-    tab.store(:local, "afternoon", json.encode(Afternoon(:green).saved()), is_heard: false)
+    tab.store(:local, "afternoon", json.encode(Saved(Afternoon(:green))), is_heard: false)
   } else {
     tab.store(:local, "afternoon.present", "afternoon/valley/1", is_heard: false)
   }

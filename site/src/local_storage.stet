@@ -1,9 +1,9 @@
 // How the afternoons are written in the browser's storage. Each has a key of its own, so that
 // saving or spoiling one can't touch another, and one more key names the present afternoon.
 import json
-import ./rules/afternoon { Saved, Starts, start_alike }
 import ./rules/album { Id }
 import ./rules/park { Park }
+import ./rules/saves { Saved, Starts, start_alike }
 
 // Every key that another tab needs to hear of begins with this.
 pub const key_prefix = "afternoon"

@@ -1,10 +1,11 @@
 // What a reload brings back, and what the page says when it can't save.
 import json
 import test_tabs { BrowserTab, css, role }
-import ./rules/afternoon { Afternoon, Saved }
+import ./rules/afternoon { Afternoon }
 import ./rules/goal { Goal }
 import ./rules/push { Push, opening_push }
 import ./rules/samples { catching, feeble, grandma, saved_afternoon }
+import ./rules/saves { Saved }
 import ./steps {
   album_rows, begin_in, diary, go_on_with, open_park, says_unsaved, set_push, standing, take_ride,
   tally, watch_again,
@@ -75,7 +76,7 @@ test "an afternoon of five hundred rides opens, and takes another" {
   }
 
   tab = open_park()
-  tab.store(:local, "afternoon", json.encode(long.saved()))
+  tab.store(:local, "afternoon", json.encode(Saved(long)))
   tab.reload()
   take_ride(tab, catching(long.goal()))
   expect tally(tab) == "1 caught, 0 cushioned, 500 toppled"

@@ -1,9 +1,9 @@
 // What one tab knows of the stored afternoons, and when it saves them. local_storage.stet has how.
 // An afternoon with no rides has nothing to save, so it's gone once it's no longer the present one.
 import ./local_storage { Backup, id_at, key_of }
-import ./rules/afternoon { Saved }
 import ./rules/album { Id }
 import ./rules/park { Park }
+import ./rules/saves { Saved }
 
 // What one tab knows of the storage, along with the changes that it couldn't save there.
 pub type Shelf {

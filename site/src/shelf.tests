@@ -11,7 +11,7 @@ fn ride(edit shelf: Shelf, heading: Int) {
   shelf.catch_up()
   var afternoon = shelf.saved(shelf.present).ridden_again(Afternoon(shelf.present.park))
   _ = afternoon.let_go(Push { heading: F64(heading), speed: 6.0 })
-  shelf.record(afternoon.saved())
+  shelf.record(Saved(afternoon))
 }
 
 fn line(shelf: Shelf, id: Id) -> Text {
@@ -92,13 +92,13 @@ test "a ride from an older tab isn't saved over by the same push under the new l
   storage.is_full = false
   with Storage = edit storage {
     _ = older.let_go(Push { heading: 1.0, speed: 6.0 }, edition: :original)
-    put("afternoon", json.encode(older.saved()))
+    put("afternoon", json.encode(Saved(older)))
     ride(edit shelf, 2)
-    expect shelf.has_failed and Shelf().saved(album.first) == older.saved()
+    expect shelf.has_failed and Shelf().saved(album.first) == Saved(older)
   }
 }
 
-// A tab from before there were editions rides in this afternoon, unless its save is spoiled.
+// An older tab rides in this afternoon, unless its save is spoiled.
 fn ride_in_older_tab(id: Id, push: Push) {
   stored = json.try_decode<Saved>(Storage.get(:local, key_of(id)) else `{"rides":[]}`) else return
   _ = Storage.set(:local, key_of(id), json.encode(after_older_ride(stored, id.park, push)))
@@ -125,7 +125,7 @@ test "this version rides on after an older tab has, and can remove the afternoon
 
 test "the previous version's editions outlast an older tab, once this version has read them"
     with Storage = FakeStorage() {
-  put("afternoon", json.encode(after_catches(:green, 2).saved()))
+  put("afternoon", json.encode(Saved(after_catches(:green, 2))))
   _ = Shelf()
   ride_in_older_tab(album.first, Push { speed: 7.0 })
   expect editions(Shelf()) == [:strong_arms, :strong_arms, :original]
@@ -150,7 +150,7 @@ test "a ride that there's only half the room for isn't stored, nor taken for an 
 test "starts that are spoiled, or are another afternoon's, change no ride"
     with Storage = FakeStorage() {
   put("afternoon", saved_afternoon)
-  put("starts/afternoon", each("scribble", json.encode(after_catches(:valley, 6).saved().starts())))
+  put("starts/afternoon", each("scribble", json.encode(Saved(after_catches(:valley, 6)).starts())))
   expect Shelf().saved(album.first) == json.decode<Saved>(saved_afternoon)
   expect not Shelf().has_unreadable
 }

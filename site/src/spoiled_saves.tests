@@ -4,6 +4,7 @@ import test_tabs { BrowserTab, role }
 import ./rules/afternoon { Afternoon }
 import ./rules/push { opening_push }
 import ./rules/samples { after_catches, catching, feeble, grandma, saved_afternoon }
+import ./rules/saves { Saved }
 import ./steps {
   album_rows, begin_in, finish, open_on_phone, open_park, park_of, says_unsaved, take_ride, tally,
   tour,
@@ -60,7 +61,7 @@ test "the page says that it has started afresh just when it has dropped a save" 
     expect tab.texts(role(:alert)) == [starts_afresh]
   }
 
-  for intact in [none, some(json.encode(Afternoon(:green).saved())), some("{saved_afternoon}")] {
+  for intact in [none, some(json.encode(Saved(Afternoon(:green)))), some("{saved_afternoon}")] {
     tab.store(:local, "afternoon", intact)
     tab.reload()
     expect tab.texts(role(:alert)).is_empty()

@@ -6,6 +6,7 @@ import ./rules/afternoon { Afternoon }
 import ./rules/album { Id }
 import ./rules/push { Push, opening_push }
 import ./rules/samples { all_but_last, to_the_right }
+import ./rules/saves { Saved }
 
 // Few frames are drawn, since a test's browser paints them slowly.
 pub fn open_park() -> BrowserTab {
@@ -60,7 +61,7 @@ pub fn go_on_with(tab: BrowserTab, number: Int) {
 // Saves an afternoon as another tab would, and makes it the present one.
 pub fn store_afternoon(tab: BrowserTab, begun: Int, afternoon: Afternoon) {
   key = key_of(Id { park: afternoon.park, begun })
-  tab.store(:local, key, json.encode(afternoon.saved()))
+  tab.store(:local, key, json.encode(Saved(afternoon)))
   tab.store(:local, "afternoon.present", key)
 }
 

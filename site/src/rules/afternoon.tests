@@ -1,17 +1,6 @@
 import ./push { opening_push, to_kmh }
-import ./samples {
-  after_catches, catching, dash_at_grandma, feeble, saved_afternoon, saved_hillside,
-}
-
-// Plays a ride for each letter, where c is caught and t is toppled.
-fn played(letters: Str) -> Afternoon {
-  var afternoon = Afternoon(:green)
-  for letter in letters.chars {
-    _ = afternoon.let_go(if letter == 'c' { catching(afternoon.goal()) } else { feeble })
-  }
-
-  afternoon
-}
+import ./samples { after_catches, catching, dash_at_grandma, feeble, played }
+import ./saves { Saved }
 
 fn standing(letters: Str) -> Text {
   afternoon = played(letters)
@@ -58,49 +47,6 @@ test "the goal agrees with a plain counter" (rides: [Bool; 20]) {
   }
 }
 
-// If this fails, the park, the bicycle or a goal has changed. Players' saved rides would then end
-// differently when they're read, which can set their goal back.
-test "the pushes of an old afternoon still make the rides that were saved" {
-  (park, text) = each((Park.green, saved_afternoon), (Park.hillside, saved_hillside))
-  again = json.decode<Saved>(text).ridden_again(Afternoon(park))
-  expect json.encode(again.saved()) == text.replace("\n", "")
-}
-
-test "a saved afternoon reads back as it was" (pushes: [Push; 3]) {
-  var afternoon = played("ccc")
-  for push in pushes { _ = afternoon.let_go(push) }
-  saved = json.decode<Saved>(json.encode(afternoon.saved()))
-  expect saved.ridden_again(Afternoon(:green)).rides == afternoon.rides
-}
-
-test "it makes no difference whether what's known is behind the save, ahead of it or unlike it" {
-  known = played(each("", "ct", "ctc", "ctcc", "cc", "ctt"))
-  expect played("ctc").saved().ridden_again(known).rides == played("ctc").rides
-}
-
-test "a saved ride's goal, ending and length are put right, wherever it is" (wrong: Entry) {
-  honest = played("tcct")
-  var saved = honest.saved()
-  edit entry = saved.rides[each(0..4)]
-  entry = Entry { ..wrong, push: entry.push, edition: entry.edition, meters: 999.0 }
-  expect saved.ridden_again(Afternoon(:green)).rides == honest.rides
-}
-
-// To the reader, a changed park looks like this: a push that no longer ends as it was saved.
-test "when a catch has become a fall, the later pushes aim for the goals that she really earned" {
-  var saved = played("ccc").saved()
-  saved.rides[1].push = feeble
-  found = saved.ridden_again(Afternoon(:green))
-  expect found.rides.map(ride => "{ride.goal.relative.name} {ride.outcome.name}")
-    == ["grandma caught", "grandma toppled", "grandma toppled"]
-}
-
-test "a saved push that the controls don't allow is refused" {
-  honest = json.encode(played("t").saved())
-  expect json.try_decode<Saved>(honest.replace(`"speed":6`, `"speed":20`)) is not none
-  expect json.try_decode<Saved>(honest.replace(`"speed":6`, `"speed":20.5`)) is none
-}
-
 test "twelve catches teach her in each new park, and each is as long as it has always been" {
   (park, lengths) = each(
     (Park.hillside, "13.1 13.1 23.3 23.2 34.6 34.4 52.1 51.9 63.7 63.6 91.2 88.4"),
@@ -115,7 +61,7 @@ test "twelve catches teach her in each new park, and each is as long as it has a
 
   expect afternoon.count(:caught) == 12 and afternoon.rides_to_learn() == 12
   expect afternoon.rides.map(ride => ride.meters.to_fixed(1)).join(" ") == lengths
-  expect afternoon.saved().ridden_again(Afternoon(park)) == afternoon
+  expect Saved(afternoon).ridden_again(Afternoon(park)) == afternoon
 }
 
 test "the same two pushes make different rides in each park" {
@@ -165,26 +111,4 @@ test "Uncle Ben dodges 18.2 km/h, and his catch at 17.6 counts like any other" {
   expect held.outcome == :caught and held.meters().to_fixed(1) == "63.2"
   expect to_kmh(held.end().speed).to_fixed(1) == "17.6"
   expect afternoon.streak() == 1
-}
-
-test "a new ride in an old afternoon has the higher limit, and is saved so beside the old ones" {
-  var afternoon = json.decode<Saved>(saved_hillside).ridden_again(Afternoon(:hillside))
-  expect afternoon.let_go(Push { heading: -1.0, speed: 16.0 }).outcome == :caught
-  text = json.encode(afternoon.saved())
-  expect text.starts_with(saved_hillside.replace("\n", "").replace("]}", ","))
-  expect text.ends_with(`,"edition":"strong_arms"}]}`)
-  expect json.decode<Saved>(text).ridden_again(Afternoon(:hillside)) == afternoon
-  expect json.try_decode<Saved>(text.replace("strong_arms", "long_arms")) is none
-}
-
-test "what's known of the same pushes under another edition isn't taken for the save" {
-  both = Edition.all.map(edition => {
-    var afternoon = after_catches(:green, 4)
-    _ = afternoon.let_go(dash_at_grandma, edition: edition)
-    afternoon
-  })
-
-  expect both.map(afternoon => afternoon.rides[4].outcome) == [:cushioned, :caught]
-  (saved, known) = (each(both), each(both))
-  expect saved.saved().ridden_again(known) == saved
 }

@@ -1,8 +1,9 @@
 // The goals, pushes and afternoons that the tests share.
-import ./afternoon { Afternoon, Saved }
+import ./afternoon { Afternoon }
 import ./goal { Goal, Relative, Side }
 import ./park { Park }
 import ./push { Push, opening_push }
+import ./saves { Saved }
 
 // The goal that every afternoon begins with.
 pub const grandma: Goal = Goal { relative: :grandma, side: :left }
@@ -81,6 +82,16 @@ table catching_in_valley(relative: Relative, side: Side) -> Push {
   :sister  | :right => Push { heading: -26.0, speed: 19.0 }
 }
 
+// Plays a ride on the Green for each letter, where c is caught and t is toppled.
+pub fn played(letters: Str) -> Afternoon {
+  var afternoon = Afternoon(:green)
+  for letter in letters.chars {
+    _ = afternoon.let_go(if letter == 'c' { catching(afternoon.goal()) } else { feeble })
+  }
+
+  afternoon
+}
+
 // After these pushes, she's caught every time until she has learned.
 pub fn learned(park: Park, start: [Push] = []) -> Afternoon {
   var afternoon = Afternoon(park)
@@ -106,15 +117,15 @@ pub fn all_but_last(afternoon: Afternoon) -> Afternoon {
   Saved { rides: afternoon.rides[..afternoon.rides.size - 1] }.ridden_again(afternoon)
 }
 
-// What a tab from before there were editions saves over this when it takes one more ride. It reads
-// only the pushes, so it rides them all at 14 km/h, and names no edition.
+// What an older tab saves over this when it takes one more ride. It reads only the pushes, so it
+// rides them all at 14 km/h, and names no edition.
 pub fn after_older_ride(saved: Saved, park: Park, push: Push) -> Saved {
   var afternoon = Afternoon(park)
   for one in saved.rides.map(ride => ride.push) + [push] {
     _ = afternoon.let_go(one, edition: :original)
   }
 
-  afternoon.saved()
+  Saved(afternoon)
 }
 
 // This is as the page's first version saved it. It has every goal, every ending and every patch of

@@ -5,6 +5,7 @@ import ../rules/push { Push, opening_push }
 import ../rules/samples {
   all_but_last, dash_at_grandma, feeble, learned, saved_afternoon, to_the_right,
 }
+import ../rules/saves { Saved }
 import ../steps {
   album_rows, begin_in, diary, finish, go_on_with, open_park, park_of, readings, report, set_push,
   standing, store_afternoon, take_ride, tally, tour, watch_again,
@@ -232,7 +233,7 @@ test "fifty long afternoons aren't ridden until the Album is opened, and then on
   var long = learned(:valley)
   for _ in 12..40 { _ = long.let_go(feeble) }
   for begun in 1..=50 {
-    tab.store(:local, "afternoon/valley/{begun}", json.encode(long.saved()), is_heard: false)
+    tab.store(:local, "afternoon/valley/{begun}", json.encode(Saved(long)), is_heard: false)
   }
 
   store_afternoon(tab, 51, Afternoon(:green))
