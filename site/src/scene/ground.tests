@@ -48,3 +48,19 @@ test "wherever the hardest pushes end beyond the lawn, there are tufts all round
     }
   }
 }
+
+// Each kind has its count, and a sum that changes if any one of them moves.
+test "every tuft and flower is where it has always been" {
+  (park, tallies) = each(
+    (Park.green, "5986 501040.12, 1903 186657.33, 1850 183220.74, 1018 87867.62, 390 33176.40"),
+    (Park.hillside, "6113 509298.70, 2420 293687.69, 2402 296121.74, 1043 90616.42, 421 34872.55"),
+    (Park.valley, "6081 508691.00, 1489 176425.73, 1458 178563.00, 1037 90757.92, 405 32454.58"),
+  )
+
+  found = growths(park).map(growth => {
+    sum = math.sum_of(growth.roots, root => root.x + 2.0 * root.y)
+    "{growth.roots.size} {sum.to_fixed(2)}"
+  })
+
+  expect found.join(", ") == tallies
+}

@@ -25,3 +25,9 @@ test "the longest rides that a search found keep clear of the trees too" {
   end = Ride(park, push, grandma).end().place
   expect end.y > 110.0 and trees(park).all(tree => (tree.base.xy() - end).length() > 2.0)
 }
+
+// The sum changes if any one of them moves.
+test "every tree is where it has always been" {
+  (park, sum) = each((Park.green, "5911.96"), (Park.hillside, "5927.36"), (Park.valley, "5866.61"))
+  expect math.sum_of(trees(park), tree => tree.base.x + 2.0 * tree.base.y).to_fixed(2) == sum
+}
