@@ -5,6 +5,7 @@ import vectors { vec2 }
 import ../rules/park { Park, Point, lawn_center, lawn_radii }
 import ./camera { Spot, on_ground }
 import ./ground { tree_margin }
+import ./outline
 import ./palette { Palette }
 
 // The tiles are narrow, since one wide shape would be cut off straight across the Valley, above
@@ -42,7 +43,7 @@ fn tiles(park: Park, radii: Point, top: F64, foot: F64) -> List<List<Spot>> {
   edges = List.filled_by(columns + 1, i => {
     // They're closer together at the sides, where the outline turns.
     across = -(pi * F64(i) / F64(columns)).cos()
-    (x, reach) = (radii.x * across, radii.y * (1.0 - across.powi(4)).pow(0.25))
+    (x, reach) = (radii.x * across, radii.y * outline.reach_at(across))
     [top, foot].map(height => {
       y = contour_y(park, x, height).clamp(lawn_center.y - reach, lawn_center.y + reach)
       on_ground(park, vec2(x, y))

@@ -7,6 +7,7 @@ import ../rules/park {
   patches_of, path_width, path_x,
 }
 import ./camera { Spot, on_ground }
+import ./outline
 import ./palette { Palette }
 
 pub data Shape { color: Literal, corners: List<Spot> }
@@ -52,15 +53,11 @@ pub fn oval(park: Park, color: Literal, center: Point, radii: Point) -> Shape {
 fn lawn() -> Shape {
   Shape {
     color: Palette(:green).lawn,
-    corners: List.filled_by(120, i => on_ground(:green, round_lawn(F64(i) / 120.0))),
+    corners: List.filled_by(
+      120,
+      i => on_ground(:green, outline.place_round(lawn_radii, F64(i) / 120.0)),
+    ),
   }
-}
-
-// The place that's this share of the way round the lawn, and `margin` meters outside it.
-pub fn round_lawn(share: F64, margin: Point = vec2(0.0, 0.0)) -> Point {
-  outward = along(tau * share)
-  to_edge = (outward.x.powi(4) + outward.y.powi(4)).pow(-0.25)
-  lawn_center + outward * to_edge * (lawn_radii + margin)
 }
 
 // How deep in the long grass the trees begin, to the sides and at the ends. No bicycle gets so far.
@@ -78,7 +75,7 @@ fn mown_stripe(left: F64, right: F64) -> Shape {
 
 // `end` is 1 for the far edge, and -1 for the near one.
 fn lawn_edge(x: F64, end: F64) -> Point {
-  vec2(x, lawn_center.y + end * lawn_radii.y * max(1.0 - (x / lawn_radii.x).powi(4), 0.0).pow(0.25))
+  vec2(x, lawn_center.y + end * lawn_radii.y * outline.reach_at(x / lawn_radii.x))
 }
 
 // Enough places along a straight line for it to follow the slopes.
@@ -103,7 +100,7 @@ fn bank_shade(bank: Bank, share: F64) -> Shape {
 }
 
 fn across_lawn(y: F64) -> List<Point> {
-  x = lawn_radii.x * (1.0 - ((y - lawn_center.y) / lawn_radii.y).powi(4)).pow(0.25)
+  x = lawn_radii.x * outline.reach_at((y - lawn_center.y) / lawn_radii.y)
   between(vec2(-x, y), vec2(x, y))
 }
 
@@ -169,8 +166,7 @@ fn far_roots(edit rng: random.Rng, park: Park) -> List<Spot> {
   scattered(edit rng, park, seeds, :long_grass, lawn_center, radii).filter(root => {
     offset = (root.xy() - lawn_center).abs()
     is_in_meadow = offset.x <= meadow_radii.x and offset.y <= meadow_radii.y
-    is_in_corner = (offset.x / radii.x).powi(4) + (offset.y / radii.y).powi(4) > 1.0
-    root.y > 0.0 and not is_in_meadow and not is_in_corner
+    root.y > 0.0 and not is_in_meadow and outline.encloses(radii, root.xy())
   })
 }
 

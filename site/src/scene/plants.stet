@@ -3,9 +3,10 @@ import math { tau }
 import random
 import vectors { Vec3, vec2, vec3 }
 import ../rules/goal { Goal, hedge_half_depth, hedge_half_length }
-import ../rules/park { Park, along }
+import ../rules/park { Park, along, lawn_radii }
 import ./figure { Figure, Rod, ball, placed, rod }
-import ./ground { round_lawn, tree_margin }
+import ./ground { tree_margin }
+import ./outline
 
 table Foliage | shade: Literal | body: Literal | light: Literal {
   oak         | "#3c7146"      | "#4d8650"     | "#69a05a"
@@ -21,7 +22,8 @@ table Foliage | shade: Literal | body: Literal | light: Literal {
 pub fn trees(park: Park) -> List<Figure> {
   var rng = random.new(3)
   List.filled_by(70, i => {
-    place = round_lawn(F64(i) / 70.0, margin: tree_margin(park) + 9.0 * rng.float())
+    margin = tree_margin(park) + 9.0 * rng.float()
+    place = outline.place_round(lawn_radii + margin, F64(i) / 70.0)
     model = match park {
       :green => round_tree(if i % 9 == 4 { :maple } else { Foliage.all[rng.below(3)] })
       :hillside => poplar([Foliage.maple, Foliage.copper, Foliage.amber][rng.below(3)])
