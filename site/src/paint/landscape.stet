@@ -4,8 +4,9 @@ import vectors { vec2 }
 import ../scene/camera { Sighting }
 import ../scene/contours { Band }
 import ../scene/daylight { Daylight }
-import ../scene/ground { Growth, Shape }
+import ../scene/ground { Shape }
 import ../scene/palette { Palette }
+import ../scene/tufts { Growth }
 import ./brush { Brush }
 
 pub fn paint_distance(brush: Brush, daylight: Daylight) {

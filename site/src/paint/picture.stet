@@ -5,10 +5,11 @@ import ../scene/cast { cast }
 import ../scene/contours { Band }
 import ../scene/daylight { Daylight }
 import ../scene/figure { Figure }
-import ../scene/ground { Growth, Shape }
+import ../scene/ground { Shape }
 import ../scene/plants
 import ../scene/playback { Playback }
 import ../scene/tracks { Track, Tracks }
+import ../scene/tufts { Growth }
 import ./brush { Brush }
 import ./figures { paint_figures }
 import ./guides
@@ -30,7 +31,7 @@ pub fn Scenery.new(park: Park) -> Scenery {
     park,
     bands: contours.bands(park),
     shapes: ground.shapes(park),
-    growths: ground.growths(park),
+    growths: tufts.growths(park),
     trees: plants.trees(park),
     arrows: ground.slope_arrows(park),
   }

@@ -124,7 +124,7 @@ test "tufts are painted beyond the end of the longest rides" {
   camera = shots.wanted(Playback { ride, seconds: 99.0 }, [], layout)
   bare = color_of(tab, camera, end + vec2(0.8, 0.0), park: park)
   sight = Lens(camera, layout.size)
-  painted = ground.growths(park)[2].roots
+  painted = tufts.growths(park)[2].roots
     .filter(root => root.y > end.y and (root.xy() - end).length() < 8.0)
     .filter_map(root => sight.see(root + vec3(0.0, 0.0, 0.06)))
     .filter(seen => sight.frames(seen, -0.1))

@@ -4,9 +4,9 @@ import math { pi }
 import vectors { vec2 }
 import ../rules/park { Park, Point, lawn_center, lawn_radii }
 import ./camera { Spot, on_ground }
-import ./ground { tree_margin }
 import ./outline
 import ./palette { Palette }
+import ./plants { tree_margin }
 
 // The tiles are narrow, since one wide shape would be cut off straight across the Valley, above
 // the camera.

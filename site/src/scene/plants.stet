@@ -3,9 +3,8 @@ import math { tau }
 import random
 import vectors { Vec3, vec2, vec3 }
 import ../rules/goal { Goal, hedge_half_depth, hedge_half_length }
-import ../rules/park { Park, along, lawn_radii }
+import ../rules/park { Park, Point, along, lawn_radii }
 import ./figure { Figure, Rod, ball, placed, rod }
-import ./ground { tree_margin }
 import ./outline
 
 table Foliage | shade: Literal | body: Literal | light: Literal {
@@ -17,6 +16,13 @@ table Foliage | shade: Literal | body: Literal | light: Literal {
   amber       | "#bf6f2a"      | "#e08f30"     | "#f2b04c"
   spruce      | "#1f4f4c"      | "#2a625a"     | "#3f7d70"
   cherry      | "#d98fb0"      | "#eeaec8"     | "#fbd5df"
+}
+
+// How deep in the long grass the trees begin, to the sides and at the ends. No bicycle gets so far.
+pub table tree_margin(park: Park) -> Point {
+  :green    => vec2(17.0, 17.0)
+  :hillside => vec2(27.0, 29.0)
+  :valley   => vec2(7.0, 31.0)
 }
 
 pub fn trees(park: Park) -> List<Figure> {
