@@ -5,8 +5,8 @@ import ../rules/bicycle { Bicycle }
 import ../rules/goal { Goal, reach }
 import ../rules/ride { Ride }
 import ../scene/camera { Spot, on_ground }
-import ../scene/ground { oval }
 import ../scene/palette { Palette }
+import ../scene/shape { oval }
 import ./brush { Brush }
 
 const chalk: Literal = "#fffaee"
@@ -37,9 +37,9 @@ pub fn paint_slopes(brush: Brush, arrows: [List<Spot>]) {
 }
 
 pub fn paint_reach(brush: Brush, goal: Goal) {
-  ring = oval(brush.park, "rgb(255 250 238 / 0.3)", goal.place(), vec2(reach, reach))
-  brush.fill(ring.color, () => brush.add_polygon(ring.corners))
-  brush.stroke(chalk, 1.5, () => brush.add_line(ring.corners + [ring.corners[0]]))
+  ring = oval(goal.place(), vec2(reach, reach)).map(place => on_ground(brush.park, place))
+  brush.fill("rgb(255 250 238 / 0.3)", () => brush.add_polygon(ring))
+  brush.stroke(chalk, 1.5, () => brush.add_line(ring + [ring[0]]))
 }
 
 pub fn paint_name(brush: Brush, goal: Goal) {

@@ -2,10 +2,9 @@
 import browser
 import vectors { vec2 }
 import ../scene/camera { Sighting }
-import ../scene/contours { Band }
 import ../scene/daylight { Daylight }
-import ../scene/ground { Shape }
 import ../scene/palette { Palette }
+import ../scene/shape { Shape }
 import ../scene/tufts { Growth }
 import ./brush { Brush }
 
@@ -52,12 +51,8 @@ fn add_hills(brush: Brush, height: F64, frequency: F64) {
   brush.pen.line_to(lens.size.x, foot)
 }
 
-pub fn paint_band(brush: Brush, band: Band) {
-  brush.fill(band.color, () => for tile in band.tiles { brush.add_polygon(tile) })
-}
-
 pub fn paint_shape(brush: Brush, shape: Shape) {
-  brush.fill(shape.color, () => brush.add_polygon(shape.corners))
+  brush.fill(shape.color, () => for corners in shape.polygons { brush.add_polygon(corners) })
 }
 
 pub fn paint_growth(brush: Brush, growth: Growth) {

@@ -2,12 +2,12 @@
 import ../rules/park { Park }
 import ../scene/camera { Spot }
 import ../scene/cast { cast }
-import ../scene/contours { Band }
 import ../scene/daylight { Daylight }
 import ../scene/figure { Figure }
-import ../scene/ground { Shape }
+import ../scene/ground
 import ../scene/plants
 import ../scene/playback { Playback }
+import ../scene/shape { Shape }
 import ../scene/tracks { Track, Tracks }
 import ../scene/tufts { Growth }
 import ./brush { Brush }
@@ -19,7 +19,6 @@ import ./markings
 // The parts of the picture that never change, in one park.
 pub type Scenery {
   pub readonly park: Park,
-  bands: List<Band>,
   shapes: List<Shape>,
   growths: List<Growth>,
   trees: List<Figure>,
@@ -29,7 +28,6 @@ pub type Scenery {
 pub fn Scenery.new(park: Park) -> Scenery {
   Scenery {
     park,
-    bands: contours.bands(park),
     shapes: ground.shapes(park),
     growths: tufts.growths(park),
     trees: plants.trees(park),
@@ -47,7 +45,6 @@ pub fn paint(
 ) {
   (ride, daylight) = (playback.ride, Daylight(tracks.laid.size))
   landscape.paint_distance(brush, daylight)
-  for band in scenery.bands { landscape.paint_band(brush, band) }
   for shape in scenery.shapes { landscape.paint_shape(brush, shape) }
   for growth in scenery.growths { landscape.paint_growth(brush, growth) }
   guides.paint_slopes(brush, scenery.arrows)

@@ -7,38 +7,38 @@ import ./camera { Spot, on_ground }
 import ./outline
 import ./palette { Palette }
 import ./plants { tree_margin }
-
-// The tiles are narrow, since one wide shape would be cut off straight across the Valley, above
-// the camera.
-pub data Band { color: Text, tiles: List<List<Spot>> }
+import ./shape { Shape }
 
 const columns = 32
 
 // The ground falls this many meters across each band.
 const fall = 0.125
 
-// These are in the order to paint them in. The Green has none.
-pub fn bands(park: Park) -> List<Band> {
-  if park == :green { return [] }
+// The long grass, the lawn and then its bands, which is the order to paint them in.
+pub fn lawn(park: Park) -> List<Shape> {
+  require park != :green
+
   palette = Palette(park)
 
   // This reaches past the trees, which would otherwise stand in the sky on high ground.
   meadow = tiles(park, lawn_radii + tree_margin(park) + 13.0, 99.0, -99.0)
-  var all: List<Band> = [
-    Band { color: palette.long_grass, tiles: meadow },
-    Band { color: palette.lawn, tiles: tiles(park, lawn_radii, 99.0, -99.0) },
+  var all: List<Shape> = [
+    Shape { color: palette.long_grass, polygons: meadow },
+    Shape { color: palette.lawn, polygons: tiles(park, lawn_radii, 99.0, -99.0) },
   ]
   for number in -28..20 {
     foot = F64(number) * fall
     light = (foot + 0.9) * 0.09 + if number % 2 == 0 { 0.05 } else { -0.05 }
     color = if light > 0.0 { "rgb(255 255 215 / {light})" } else { "rgb(25 60 30 / {-light})" }
-    all.push(Band { color, tiles: tiles(park, lawn_radii, foot + fall, foot) })
+    all.push(Shape { color, polygons: tiles(park, lawn_radii, foot + fall, foot) })
   }
 
-  all.filter(band => not band.tiles.is_empty())
+  all.filter(band => not band.polygons.is_empty())
 }
 
-// Covers what lies between two heights, in a box that has the lawn's shape and these radii.
+// Covers what lies between two heights, in a box that has the lawn's shape and these radii. The
+// tiles are narrow, since one wide shape would be cut off straight across the Valley, above the
+// camera.
 fn tiles(park: Park, radii: Point, top: F64, foot: F64) -> List<List<Spot>> {
   edges = List.filled_by(columns + 1, i => {
     // They're closer together at the sides, where the outline turns.

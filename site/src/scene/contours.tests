@@ -3,16 +3,16 @@ import ./plants { trees }
 // The Valley's contours bend, so a tile's corner is checked, and not its middle.
 test "each mown band lies between two contours, and together they cover the lawn once" {
   park = each(Park.hillside, Park.valley)
-  all = bands(park)
+  all = lawn(park)
   var covered = 0.0
   for band in all[2..] {
-    inner = band.tiles.flat_map(tile => tile).filter(spot => is_well_inside(spot.xy()))
+    inner = band.polygons.flat_map(tile => tile).filter(spot => is_well_inside(spot.xy()))
     heights = inner.map(spot => park.height_at(spot.xy()))
     expect heights.all(height => (height - heights[0]).abs() < fall + 1e-9)
-    for tile in band.tiles { covered += area(tile) }
+    for tile in band.polygons { covered += area(tile) }
   }
 
-  expect covered.is_near(math.sum_of(all[1].tiles, tile => area(tile)), 1e-6)
+  expect covered.is_near(math.sum_of(all[1].polygons, tile => area(tile)), 1e-6)
 
   // A box of this shape has 0.927 of the area of a square one.
   expect (covered / (56.0 * 108.0)).is_near(0.927, 0.01)
@@ -28,7 +28,7 @@ fn area(tile: [Spot]) -> F64 {
 
 test "every tree has painted ground under it" {
   park = each(Park.hillside, Park.valley)
-  meadow = bands(park)[0].tiles
+  meadow = lawn(park)[0].polygons
   for tree in trees(park) {
     (x, y) = (tree.base.x, tree.base.y)
     tile = meadow.first_where(one => one[0].x <= x <= one[2].x) else panic("it's off to the side")
