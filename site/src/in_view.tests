@@ -67,7 +67,7 @@ test "the first screen shows everyone, however she's aimed, in either view and o
 
 // The camera as the page fits it while the player aims, once the welcome card has gone.
 fn fitted(take camera: Camera, goal: Goal, layout: Layout, park: Park = :green) -> Camera {
-  shots.clear_of(layout.top_panels, camera, park, goal, layout.size)
+  framing.below_top_panels(shots.goal_tops(park, goal), camera, layout, shots.name_room)
 }
 
 // Whether a place is on the canvas, with nothing lying over it.

@@ -1,8 +1,16 @@
-// Fits what has to be seen into a gap between the panels.
+// Zooms the camera out from under the panels. There are two ways, for two jobs.
+//
+// `showing` is for when there's a card at the foot of the canvas, which is the welcome or a report.
+// Everyone has come to rest, so it fits whole figures into the best gap between all of the panels,
+// and slides the picture whichever way that takes.
+//
+// `below_top_panels` is for when there's no such card, and only the goal is likely to be hidden. It
+// brings that down just far enough, and keeps the picture standing on the canvas's lower edge. It
+// takes no notice of the gauges, or of the child, so it doesn't chase her as she rides.
 import page { Rect }
 import vectors { vec2 }
 import ../rules/park { Point }
-import ./camera { Camera, Lens }
+import ./camera { Camera, Lens, Spot }
 import ./figure { Figure }
 
 // In pixels.
@@ -109,4 +117,42 @@ fn Span.zoom_into(self, gap: Span, length: F64) -> F64 {
 fn Span.slide_into(self, gap: Span, length: F64, zoom: F64) -> F64 {
   centered = length * (1.0 - zoom) / 2.0
   min(max(centered, gap.low - @low * zoom), gap.high - @high * zoom)
+}
+
+// If one of these spots would be behind a panel at the top of the canvas, this zooms out until
+// they're below it. `label_room` is as for `showing`.
+pub fn below_top_panels(
+  spots: [Spot],
+  take camera: Camera,
+  layout: Layout,
+  label_room: F64,
+) -> Camera {
+  (size, panels) = (layout.size, layout.top_panels)
+  lens = Lens(camera, size)
+  tops = spots.filter_map(spot => lens.see(spot)?.pixel)
+  is_hidden = panels.any(
+    panel => tops.any(
+      top => -label_room < top.x - panel.x < panel.width + label_room
+        and top.y < panel.y + panel.height + label_room
+    )
+  )
+  if not is_hidden { return camera }
+
+  // Zooming out draws the goal toward the middle, so only the panels on its way there matter.
+  in_the_way = panels.filter(
+    panel => tops.any(
+      top => panel.x - label_room < max(top.x, size.x / 2.0)
+        and min(top.x, size.x / 2.0) < panel.x + panel.width + label_room
+    )
+  )
+  lowest = in_the_way.map(panel => panel.y + panel.height).max() else panic("a panel hides it")
+  highest = tops.map(top => top.y).min() else panic("a panel hides it")
+
+  // With very large text, the panels may leave no room at all.
+  room = size.y - lowest - label_room
+  if room <= 0.0 { return camera }
+
+  // The middle of the picture's lower edge stays where it is.
+  zoom = room / (size.y - highest)
+  Camera { ..camera, zoom, corner: vec2(size.x / 2.0, size.y) * (1.0 - zoom) }
 }

@@ -1,17 +1,16 @@
 // Where the camera wants to be.
 import math { pi }
-import page { Rect }
 import vectors { Vec3, vec2 }
 import ../rules/goal { Goal }
 import ../rules/park { Park, Point, along, ease, right_of }
-import ./camera { Camera, Lens, focal_length, on_ground }
+import ./camera { Camera, Spot, focal_length, on_ground }
 import ./cast
 import ./figure { Figure, placed, rod }
 import ./framing { Layout }
 import ./playback { Playback }
 
 // The pixels to leave for the relative's name.
-const name_room = 32.0
+pub const name_room = 32.0
 
 // Posts round wherever she and her parent may wait, so that the camera keeps still as she's aimed.
 fn starting_place(park: Park) -> Figure {
@@ -21,7 +20,8 @@ fn starting_place(park: Park) -> Figure {
   placed(posts, park, vec2(0.0, 0.0))
 }
 
-// `ends` are where the afternoon's tracks end.
+// Chooses a shot, and then has framing.stet fit it round the panels. `ends` are where the
+// afternoon's tracks end.
 pub fn wanted(
   playback: Playback,
   ends: [Point],
@@ -51,7 +51,13 @@ pub fn wanted(
     return framing.showing(figures, camera, layout, label_room: name_room)
   }
 
-  if shows_goal { clear_of(layout.top_panels, camera, park, goal, layout.size) } else { camera }
+  if not shows_goal { return camera }
+  framing.below_top_panels(goal_tops(park, goal), camera, layout, name_room)
+}
+
+// These are just over the relative's head, and as high over the hedge.
+pub fn goal_tops(park: Park, goal: Goal) -> List<Spot> {
+  [goal.place(), goal.hedge()].map(place => on_ground(park, place, above: 2.1))
 }
 
 // From behind the parent. The farther the goal is, the higher this goes to show the ground between.
@@ -105,44 +111,4 @@ pub fn overhead(park: Park, places: [Point], size: Point) -> Camera {
     pitch,
     distance: to_near_edge + deep / 2.0 * pitch.cos(),
   }
-}
-
-// If the goal would be behind one of the panels at the top of the canvas, this zooms out until it's
-// below them.
-pub fn clear_of(
-  panels: [Rect],
-  take camera: Camera,
-  park: Park,
-  goal: Goal,
-  size: Point,
-) -> Camera {
-  lens = Lens(camera, size)
-  tops = [goal.place(), goal.hedge()].filter_map(
-    place => lens.see(on_ground(park, place, above: 2.1))?.pixel
-  )
-  is_hidden = panels.any(
-    panel => tops.any(
-      top => -name_room < top.x - panel.x < panel.width + name_room
-        and top.y < panel.y + panel.height + name_room
-    )
-  )
-  if not is_hidden { return camera }
-
-  // Zooming out draws the goal toward the middle, so only the panels on its way there matter.
-  in_the_way = panels.filter(
-    panel => tops.any(
-      top => panel.x - name_room < max(top.x, size.x / 2.0)
-        and min(top.x, size.x / 2.0) < panel.x + panel.width + name_room
-    )
-  )
-  lowest = in_the_way.map(panel => panel.y + panel.height).max() else panic("a panel hides it")
-  highest = tops.map(top => top.y).min() else panic("a panel hides it")
-
-  // With very large text, the panels may leave no room at all.
-  room = size.y - lowest - name_room
-  if room <= 0.0 { return camera }
-
-  // The middle of the picture's lower edge stays where it is.
-  zoom = room / (size.y - highest)
-  Camera { ..camera, zoom, corner: vec2(size.x / 2.0, size.y) * (1.0 - zoom) }
 }
