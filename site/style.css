@@ -109,8 +109,24 @@ dialog h2 { font-size: 1.4rem }
 .choices { display: flex; gap: 0.25rem }
 .counts { display: flex; flex-wrap: wrap; gap: 0 0.8rem; white-space: nowrap }
 
-/* A phone, either way up. */
-@media (max-width: 820px), (max-height: 500px) {
+/* The eight queries below fit the page to smaller screens. A screen gets each one that it matches,
+   and a later one overrides an earlier. layout.tests and in_view.tests check the results.
+
+     Screen                   Size         Gets
+     the narrowest phone      320 by 568   compact, narrow, upright, narrowest
+     a phone                  390 by 700   compact, narrow, upright
+     the smallest, sideways   568 by 320   compact, chartless, short, narrow, sideways, shortest
+     a small one, sideways    640 by 360   compact, chartless, short, narrow, sideways
+     a large one, sideways    844 by 390   compact, chartless, short, sideways
+     a small tablet           700 by 900   compact
+     a wide small window      800 by 600   compact, sideways
+     a low window             1024 by 520  chartless
+     a laptop                 1280 by 800  none
+*/
+
+/* Compact: a phone either way up, or a small tablet. The panels shrink and the buttons lose their
+   words, which leaves more park. */
+@media (width <= 820px), (height <= 500px) {
   .panel { gap: 0.15rem; padding: 0.5rem 0.7rem; font-size: 0.8rem }
   .progress { top: 0.5rem; left: 0.5rem; max-width: calc(100% - 7.2rem) }
   .progress hgroup { display: flex; flex-wrap: wrap; gap: 0 0.4rem; justify-content: space-between; align-items: baseline }
@@ -128,20 +144,26 @@ dialog h2 { font-size: 1.4rem }
   .controls { column-gap: 1rem; padding: 0.6rem 1rem }
 }
 
+/* Chartless: with its chart, the gauges' panel would reach up to the goal's. They meet sooner where
+   they aren't compact. */
 @media (height <= 500px), (width > 820px) and (height <= 540px) {
   .chart, .gauges small { display: none }
 }
 
-@media (max-height: 500px) {
+/* Short: the buttons take two rows and not three, which keeps them above the report. */
+@media (height <= 500px) {
   .tools { grid-template-columns: auto auto auto }
   .progress { max-width: calc(100% - 10.3rem) }
 }
 
-@media (max-width: 640px) {
+/* Narrow: the gauges give up their room to the report once a ride is over. The help leaves out its
+   two columns of keys, since a screen this narrow is likely to be a phone's. */
+@media (width <= 640px) {
   .gauges.stopped, .help .shortcuts { display: none }
 }
 
-/* A small screen held sideways. The controls have one row, which fits under the park at 568 by 320. */
+/* Sideways: a small screen held that way. The controls have one row, which fits under the park at
+   568 by 320. */
 @media (width >= 568px) and (height <= 500px), (640px < width <= 820px) and (orientation: landscape) {
   .controls {
     grid-template-columns: repeat(3, minmax(0, 17rem)) 10em;
@@ -153,13 +175,14 @@ dialog h2 { font-size: 1.4rem }
   .go { height: 2.75rem; font-size: 1.1em }
 }
 
-/* On the shortest of those, one row of buttons leaves room for a long report. */
+/* Shortest: on the lowest of those, one row of buttons leaves room for a long report. */
 @media (width >= 568px) and (height < 360px) {
   .tools { grid-template-columns: repeat(5, auto) }
   .progress { max-width: calc(100% - 16.6rem) }
 }
 
-/* An upright phone. */
+/* Upright: there's no room for the controls side by side, so each has a row. The gauges and the
+   report take the whole width. */
 @media (width < 568px), (width <= 640px) and (height > 500px) {
   .gauges, .report { width: calc(100% - 1rem) }
   .gauges { grid-template-columns: 3fr 2fr; column-gap: 0.75rem }
@@ -170,8 +193,8 @@ dialog h2 { font-size: 1.4rem }
   .slider input { grid-area: 1 / 2; height: 2.1rem }
 }
 
-/* The narrowest phones. One column of buttons lets the panel be shorter, which leaves more park. */
-@media (max-width: 350px) and (min-height: 560px) {
+/* Narrowest: one column of buttons lets the goal's panel be shorter, which leaves more park. */
+@media (width <= 350px) and (height >= 560px) {
   .progress { max-width: calc(100% - 4.1rem) }
   .tools { grid-template-columns: auto; gap: 0.1rem }
   .tools button { height: 2.25rem }
