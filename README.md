@@ -1,21 +1,46 @@
 # Letting Go of the Bicycle
 
-Give a child's bicycle one push, and watch it balance itself across a park for as long as its
-speed lasts. Six relatives wait in turn, from 15 to 88 meters away, each with a soft hedge near by.
+This is a game in a web page, about the moment when a parent lets go of a child's bicycle. You give
+her one push, and then watch the bicycle balance itself across a park for as long as its speed
+lasts. Six relatives wait in turn to catch her, from 15 to 88 meters away, each with a soft hedge
+near by.
 
-Choose a heading, a speed and a lean, and press **Let go**. You can also drag on the park to aim,
-or use the arrows, A, D and Space. **From above** shows the afternoon's tire tracks, and the
-**Diary** lists every ride and can play one again.
+It's written in Stet, whose pages are experimental, and it has only been tried in Chromium. It has
+no server, so your rides are kept in your browser.
 
-A **New afternoon** can be on the Green, on the Hillside or in the Valley. The **Album** keeps every
-afternoon in your browser, to go on with or remove, and marks each park's best.
+## Running it
 
-    stet run --watch    # serves the page, and prints its address
-    stet test           # needs Node 22.15 or later, and Chromium; --scripts tries high contrast too
-    stet prove
-    stet release        # writes the site to site/dist
+You need Stet, and Node 22.15 or later. The tests need Chromium too. Run these in this folder.
 
-It's written in Stet, whose pages are experimental. It has only been tried in Chromium.
+    stet run --watch      # This serves the page, and prints the address to open.
+    stet test --scripts   # This runs the tests, which takes several minutes.
+    stet prove            # This proves the claims.
+    stet release          # This writes the site to site/dist.
+
+## Playing
+
+Choose a heading, a speed and a lean with the sliders, and press **Let go**. A lean sends her round
+a curve. A slow bicycle wobbles, grass and sand drain its speed, and the slopes give it back. You
+can also drag on the park to aim. On a keyboard, the arrows set the heading and the speed, A and D
+set the lean, Space lets go, and V switches the view.
+
+Try these four rides on a first visit. The sliders start at the first of them, which is the
+*opening push*.
+
+| Heading | Speed | Lean | What the report says |
+|-|-|-|-|
+| straight | 13.0 km/h | 3.0° left | **Caught.** Grandma caught her after 13.2 m, at 10.0 km/h. That's one safe ride. Grandma crosses the park for the second. |
+| straight | 6.0 km/h | upright | **Toppled.** She hopped clear after 2.8 m. She ran out of speed 12.4 m from Grandma. Grandma waits in the same spot for another try. |
+| 22.0° right | 14.0 km/h | upright | **Caught.** Grandma caught her after 13.1 m, at 10.8 km/h. That's one safe ride. Grandma crosses the park for the second. |
+| 12.0° left | 20.0 km/h | upright | **Cushioned.** The hedge stopped her after 17.3 m. She was too fast for Grandma, who can hold up to 14 km/h. Two in a row! Now Grandpa is waiting, 25 m away. |
+
+The fall broke her streak, so it took the last two rides to move the goal. She has learned to ride
+once she reaches the sixth relative twice in a row.
+
+**From above** shows the afternoon's tire tracks, and the **Diary** lists every ride and can play
+one again. **New afternoon**, which is in the Diary, starts over on the Green, on the Hillside or in
+the Valley. The **Album** keeps every afternoon for you to go on with or remove, and marks each
+park's best.
 
 ## Afternoons and versions
 
@@ -180,10 +205,11 @@ likeness. The run-up, the people and the coming to rest are animation.
 
 ## What's proved
 
-The proofs are of the rules, in this version of the page. That the page gives the rules the right
-push, park and afternoons, and shows their answers, is only tested.
+A proof covers every input, and a test covers only those that it tries. The proofs are of the rules
+in today's page. It's only tested that the page gives those rules the right push, park and
+afternoons, and shows their answers.
 
-A ride:
+### Of a ride
 
 - Nothing steers her. She starts as she was pushed, and each moment follows from the one before and
   the park. So one push in one park always takes the same path, whatever the goal, until the ride
@@ -191,17 +217,17 @@ A ride:
   same numbers.
 - A ride ends at the first moment that she's down (toppled), in reach and slow enough (caught), or
   in the hedge (cushioned). One still going after 90 seconds counts as toppled.
-- "Down" is just the three limits given above. "In reach" is within 1.2 m of the relative, and "in
-  the hedge" is within half a meter of its 4.4 m middle line.
-- "Slow enough" is up to 18 km/h for Aunt Rosa and Uncle Ben, and 14 for the others. In a ride from
-  before the higher limit, it's 14 for everyone. Nobody catches her from farther away, or faster.
+- "Down" is just the three limits at which the rules above say that she topples. "In reach" is
+  within 1.2 m of the relative, and "in the hedge" is within half a meter of its 4.4 m middle line.
+- "Slow enough" is up to 18 km/h for Aunt Rosa and Uncle Ben, and 14 for the others. In the original
+  edition, it's 14 for everyone. Nobody catches her from farther away, or faster.
 - The limit that a ride gives the gauge and the report never contradicts whether or when she was
   caught. That it's exactly 14 or 18, and that a new ride gets the new limits, is only tested.
 - The measuring is only tested: turning a push into meters and radians, each park's ground, where
   the relative, the hedge and the front wheel are, which side is left, and a ride's length. So is
   that the model behaves like a bicycle.
 
-An afternoon:
+### Of an afternoon
 
 - Letting go records one ride, with its own ending, and changes neither the earlier rides nor the
   park. The three counts add up to the number of rides.
@@ -217,14 +243,14 @@ An afternoon:
 - Once a park's afternoons have been counted, it has a best one if she has learned in any. She
   learned in that one, and no other beats it on rides, then catches, then when it was begun.
 
-Saving:
+### Of saving
 
 - Riding a save again keeps all of its pushes and their editions, and gives back just the afternoon
   that was saved. That a later version still does is only tested. So is the trip through JSON and
   storage, and that a ride saved with no edition keeps the old limits.
-- If an older tab saves the same pushes with no editions, and adds its own, the afternoon's starts
-  bring back every earlier ride just as it was, and the added ones have the old limits. That the
-  right starts are stored with each ride, and read with it, is only tested.
+- If an older tab saves the same pushes with no editions, and adds its own, the second copy of the
+  editions brings back every earlier ride just as it was, and the added ones have the old limits.
+  It's only tested that the right copy is stored with each ride, and read with it.
 - Saving an afternoon replaces only a save whose pushes and editions it begins with, or one that's
   been set aside. A save that's set aside never takes the place of anything else.
 - An afternoon is erased only after a yes in a dialog. Removing one erases no pushes but those on
@@ -238,62 +264,74 @@ Saving:
 
 ## What's only tested
 
-- The model's matrices and range of stable speeds, against the paper's benchmark bicycle.
-- That the wheel steers into a fall, slow bicycles wobble, slopes restore speed and grass drains it.
-- That in each park every relative can be reached on both sides, and sampled rides end within a
-  minute and keep clear of the trees.
-- That two afternoons which earlier versions saved still ride to the same goals, endings and
-  lengths. That's what stops a later version from changing a saved ride. It covers only those 29
-  rides, of which some were too fast for Aunt Rosa or Uncle Ben and now wouldn't be, and some 30
-  more under the present limits, whose lengths are checked to a tenth of a meter.
-- That there are tufts all round her where the hardest pushes end beyond the lawn, and that the
-  gauge's labels are apart at both limits.
-- That whatever two tabs do, with full storage and spoiled saves, nothing stored is lost unasked,
-  and that a tab with no notice has after each ride just what a reload would show.
-- That whatever three tabs do, an afternoon leaves a tab's Album only after a yes or a reload, and
-  that one which was removed comes back only with a ride that the player wasn't asked about.
-- That whatever an older tab rides meanwhile, each ride keeps its edition. The tests stand in for
-  that tab with a few lines that save as it does.
-- The Album: its order, counts and marks, what it hides during a ride, and going on and removing.
-- That the page's afternoon has the pushes that are saved, that it shows no other rides and reports
-  no stale goal, and that the family gathers just when the page says that she can ride. These are
-  tested after every event of every page test.
-- That what's said of a miss is true of her track, that the camera follows her smoothly, and that
-  no panel hides the goal while the player is aiming.
-- That no panel covers her after a ride, for 60 rides in each park on twelve screens from 320 by 568
-  to 1280 by 800, and that none covers anyone on the first screen.
-- That the controls show whole on 42 sideways screens from 568 by 320, by touch and with a mouse,
-  and that no panel covers her there either.
-- That the panels' words and marks stand out in high-contrast themes, as Chromium emulates them.
-- That a held key doesn't dismiss a report.
-- That the second half of a double press out of a dialog changes nothing, by finger or by mouse.
-- That a slider gets the focus back after a ride, and doesn't take it from anything else.
-- That there's a notice after just the rides that aren't stored, and that it covers nothing.
-- That the page tells of a save that it couldn't read, and of no other.
-- That relatives face her, that eyes stay on faces, and that numbers keep their units.
-- The page itself: the controls, which are locked during a ride; the counts, the streak, the words
-  and the diary as they're shown; the tracks, aiming dots and gauges; saving, reloading and two
-  tabs; and the layout.
+- The model's matrices and its range of stable speeds match the paper's benchmark bicycle. The wheel
+  steers into a fall, slow bicycles wobble, slopes restore speed and grass drains it.
+- In each park every relative can be reached on both sides, and sampled rides end within a minute
+  and keep clear of the trees.
+- Every tuft and tree stays where it is, and there are tufts all round her where the hardest pushes
+  end beyond the lawn. Relatives face her, and eyes stay on faces.
+- Two afternoons that earlier versions saved still ride to the same goals, endings and lengths.
+  That's what stops a later version from changing a saved ride. It covers only those 29 rides, of
+  which some were too fast for Aunt Rosa or Uncle Ben and now wouldn't be, and some 30 more under
+  today's limits, whose lengths are checked to a tenth of a meter.
+- Whatever two tabs do, with full storage and spoiled saves, nothing stored is lost unasked. After
+  each ride, a tab with no notice has just what a reload would show.
+- Whatever three tabs do, an afternoon leaves a tab's Album only after a yes or a reload. One that
+  was removed comes back only with a ride that the player wasn't asked about.
+- Whatever an older tab rides meanwhile, each ride keeps its edition. The tests stand in for that
+  tab with a few lines that save as it does.
+- There's a notice after just the rides that aren't stored, and it covers nothing. The page tells of
+  a save that it couldn't read, and of no other.
+- The Album has the right order, counts and marks, hides the end of a ride that's being shown, and
+  goes on with or removes the right afternoon.
+- After every event of every page test, the page's afternoon has the pushes that are saved, and it
+  shows no other rides and reports no stale goal. The family gathers just when the page says that
+  she can ride.
+- What's said of a miss is true of her track, and numbers keep their units.
+- The camera follows her smoothly. No panel hides the goal while the player is aiming, or covers
+  anyone on the first screen. None covers her after a ride, for 60 rides in each park on twelve
+  screens from 320 by 568 to 1280 by 800.
+- The controls show whole on 42 sideways screens from 568 by 320, by touch and with a mouse, and no
+  panel covers her there either. The gauge's labels are apart at both limits.
+- The panels' words and marks stand out in high-contrast themes, as Chromium emulates them.
+- The controls are locked during a ride, and a held key doesn't dismiss its report. A slider gets
+  the focus back afterward, and doesn't take it from anything else.
+- The second half of a double press out of a dialog changes nothing, by finger or by mouse.
+- The page shows the right counts, streak, words, Diary, tracks, aiming dots and gauges, including
+  for the four rides under Playing. It keeps them through a reload, and shares them between tabs.
 
-A push's range is checked at run time, as it's chosen or read from a save.
+A push's range is checked at run time, as it's chosen or read from a save. The sound's switch is
+tested, but nobody has listened to its notes.
 
-The sound's switch is tested, but nobody has listened to its notes. Every track is repainted in
-each frame, so with 500 rides a frame takes half as long again on a browser with no GPU. Riding a
-save again adds up to about 2 ms a ride to opening the page, or a second for 500 of the longest.
-That's only for the present afternoon, and going on with another takes as long. Timed by hand, 50
-others of 40 long rides added under 0.05 s to opening the page. Their Album opened at once, never
-held the page for 0.1 s, and took 3.6 s to count its first 25 rows.
+The page's speed has only been timed by hand. Every track is repainted in each frame, so with 500
+rides a frame takes half as long again on a browser with no GPU. Riding a save again adds up to
+about 2 ms a ride to opening the page, or a second for 500 of the longest. That's only for the
+present afternoon, and going on with another takes as long. Fifty others of 40 long rides added
+under 0.05 s to opening the page. Their Album opened at once, never held the page for 0.1 s, and
+took 3.6 s to count its first 25 rows.
 
 ## The code
 
-In site/src, rules/ has the bicycle, the parks, the afternoon and the Album, with their claims.
-scene/ works out what to draw, paint/ puts it on the canvas, views/ has the markup, game.stet has
-the state, and shelf.stet saves it.
+The code is in site/src, and the styles are in site/style.css, which lists the screens that it fits.
 
-Each afternoon is stored under `afternoon/PARK/BEGUN`, but for the first, which is under `afternoon`
-as it always was. `afternoon.present` names the present one, and a text that's set aside has
-`.unread` added to its key. A slot would have put every afternoon in one text, for one bad byte to
-spoil. `storage.records` loads after the page has opened, and lets the later of two tabs' saves win.
+- rules/ has the bicycle, the parks, the afternoon, its saves and the Album, with their claims.
+- scene/ works out what to draw, paint/ puts it on the canvas, and views/ has the markup.
+- game.stet has the page's state. shelf.stet has what a tab knows of the stored afternoons, and
+  local_storage.stet reads and writes them.
+
+A module's tests are beside it, and app.tests plays the game as a whole. The page tests that span
+several modules are named for their subjects, which are catching, saving, spoiled_saves,
+earlier_versions, layout and in_view. They share the pushes in rules/samples.tests, and the helpers
+in steps.tests and measures.tests.
+
+Some things are written twice on purpose. The spec functions, the limits that claims spell out and
+the tests' stand-in for an older tab all check other code, so they must never be merged with it.
+
+Each afternoon is stored under `afternoon/PARK/BEGUN`, but for a first visit's, which is under
+`afternoon`. `afternoon.present` names the present one, and a text that's set aside has `.unread`
+added to its key. Stet's own ways of saving didn't fit. A slot would have put every afternoon in one
+text, for one bad byte to spoil. `storage.records` loads after the page has opened, and lets the
+later of two tabs' saves win.
 
 An afternoon's *starts*, which are its pushes and their editions, are stored again with `starts/`
 before its key. An older tab drops the editions when it saves, and never touches that key.

@@ -1,6 +1,7 @@
 import test_tabs { css, wait }
 import ./rules/goal { Goal, Relative, Side }
-import ./rules/samples { catching, dash_at_grandma, feeble, grandma, learned }
+import ./rules/push { opening_push }
+import ./rules/samples { catching, dash_at_grandma, feeble, grandma, learned, to_the_right }
 import ./steps { open_park, standing, take_ride, tally }
 
 with test_tabs
@@ -15,6 +16,38 @@ test "the first press sends her to Grandma, and isn't counted until she gets the
   wait(4s)
   expect tab.texts(css(".report h2")) == ["Caught"]
   expect tally(tab) == "1 caught, 0 cushioned, 0 toppled"
+}
+
+test "the first rides go as README.md shows them" {
+  set_time_limit(120s)
+  tab = open_park()
+  reports = [opening_push, feeble, to_the_right, dash_at_grandma].map(push => {
+    take_ride(tab, push)
+    tab.texts(css(".report h2, .report p"))
+  })
+
+  expect reports == [
+    [
+      "Caught",
+      "Grandma caught her after 13.2 m, at 10.0 km/h.",
+      "That's one safe ride. Grandma crosses the park for the second.",
+    ],
+    [
+      "Toppled",
+      "She hopped clear after 2.8 m. She ran out of speed 12.4 m from Grandma.",
+      "Grandma waits in the same spot for another try.",
+    ],
+    [
+      "Caught",
+      "Grandma caught her after 13.1 m, at 10.8 km/h.",
+      "That's one safe ride. Grandma crosses the park for the second.",
+    ],
+    [
+      "Cushioned",
+      "The hedge stopped her after 17.3 m. She was too fast for Grandma, who can hold up to 14 km/h.",
+      "Two in a row! Now Grandpa is waiting, 25 m away.",
+    ],
+  ]
 }
 
 test "the goal moves away after two safe rides in a row, and not after two with a fall between" {
